@@ -1,0 +1,63 @@
+// Writes the files that Linux would have in /proc, on a test's fake disk.
+import file_details
+import io
+import system
+
+// The amounts are in KiB. `shared` is anonymous memory that it shares with one other process.
+pub data FakeProcess {
+  pid: Int,
+  program: Text,
+  children: List<Int> = [],
+  private: Int = 0,
+  shared: Int = 0,
+  files: Int = 0,
+  swapped: Int = 0,
+  is_fork: Bool = false,
+  thread: Int? = none,
+}
+
+pub fn FakeProcess.folder(self) -> Path { "/proc/{@pid}/task/{@thread else @pid}" }
+
+pub fn FakeProcess.stat(self, address_space: Int = 4096) -> Text {
+  flags = if @is_fork { 0x400040 } else { 0x400000 }
+  "{@pid} ({@program}) S 1 1 1 0 -1 {flags} 0 0 0 0 0 0 0 0 20 0 1 0 777 {address_space} 0\n"
+}
+
+pub fn FakeProcess.appear(self) {
+  folder = @folder()
+  io.make_folders(folder)
+  io.save("{folder}/stat", @stat())
+  io.save("{folder}/children", @children.map(pid => "{pid} ").join(""))
+  io.save("{folder}/cmdline", "{@program}\0")
+  io.remove("{folder}/exe")
+  file_details.make_symlink(system.any_path("/usr/bin/{@program}"), "{folder}/exe")
+
+  resident = @private + @shared + @files
+  io.save(
+    "{folder}/status",
+    """
+      Name:\t{@program}
+      VmHWM:\t {resident} kB
+      VmRSS:\t {resident} kB
+      RssAnon:\t {@private + @shared} kB
+      RssFile:\t {@files} kB
+      RssShmem:\t 0 kB
+      VmSwap:\t {@swapped} kB
+      HugetlbPages:\t 0 kB
+      """,
+  )
+  io.save(
+    "{folder}/smaps_rollup",
+    """
+      563de6e22000-7fff4a428000 ---p 00000000 00:00 0    [rollup]
+      Rss:        {resident} kB
+      Pss_Anon:   {@private + @shared / 2} kB
+      Pss_File:   {@files} kB
+      Pss_Shmem:  0 kB
+      Private_Hugetlb: 0 kB
+      SwapPss:    {@swapped} kB
+      """,
+  )
+}
+
+pub fn FakeProcess.vanish(self) { io.remove_tree("/proc/{@pid}") }

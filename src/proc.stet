@@ -1,0 +1,195 @@
+// Samples a tree of processes through Linux's /proc.
+import file_details
+import io
+import system
+import unix
+import ./amounts { Amount, kib }
+import ./programs
+import ./recorder { ProcessId, Reading }
+
+// A file in /proc isn't in the form that Linux documents.
+pub data Garbled { pid: Int }
+
+pub Garbled is Shown {
+  fn text(self) -> LogLine { "can't understand /proc for process {@pid}" }
+}
+
+// What we need from /proc/PID/stat.
+// - `is_fork`: it hasn't called exec since it was forked.
+// - `has_memory`: false once it has begun to exit.
+data Stat { name: Text, start_time: Int, is_fork: Bool, has_memory: Bool }
+
+// `folder` is that of one of its threads, since the first can exit while the others run on.
+data Found { pid: Int, folder: Path, stat: Stat }
+
+// It remembers the pid and start time of each process in its last sample.
+pub type Sampler { root: Int, seen: Set<(Int, Int)> = Set() }
+
+// It samples the processes below `root`, but not that one.
+pub fn Sampler.new(root: Int) -> Sampler { Sampler { root } }
+
+// Reading takes time, so this lists the processes, reads them, and then drops any that has ended or
+// called exec meanwhile. So those that it returns really did run at one moment, and a page that
+// passed from one to another isn't counted for both.
+pub fn Sampler.sample(edit self) -> List<Reading> {
+  var listed = List<Found>()
+  for pid in descendants_of(@root) {
+    if find(pid) is some(process) { listed.push(process) }
+  }
+
+  seen_before = replace(edit @seen, Set.of(listed.map(each => (each.pid, each.stat.start_time))))
+  var read = List<(Found, Reading)>()
+  for process in listed {
+    // After vfork, and until its exec, a child reports all of its parent's memory as its own.
+    if process.stat.is_fork and not seen_before.has((process.pid, process.stat.start_time)) {
+      continue
+    }
+
+    if read_memory(process) is some(reading) { read.push((process, reading)) }
+  }
+
+  var sample = List<Reading>()
+  for (process, reading) in read {
+    if is_unchanged(process) { sample.push(reading) }
+  }
+
+  sample
+}
+
+fn descendants_of(root: Int) -> List<Int> {
+  var found = Set<Int>(), waiting: List<Int> = [root]
+  while waiting.pop() is some(pid) {
+    for child in children_of(pid) {
+      // A child can be listed twice, if the thread that started it exits while we read.
+      if not found.has(child) { waiting.push(child) }
+      found.add(child)
+    }
+  }
+
+  found.keys()
+}
+
+pub fn children_of(pid: Int) -> List<Int> {
+  var children = List<Int>()
+  for thread in threads_of(pid) {
+    listing = read_if_running("{thread}/children") else continue
+    for word in listing.words() { children.push(word.to_int() else fail Garbled { pid }) }
+  }
+
+  children
+}
+
+fn threads_of(pid: Int) -> List<Path> {
+  names = io.list_names("/proc/{pid}/task") catch e {
+    if not is_gone(e) { fail e }
+    return []
+  }
+
+  names.map(name => thread_folder(pid, name))
+}
+
+fn thread_folder(pid: Int, thread: Str) -> Path { "/proc/{pid}/task/{thread}" }
+
+fn find(pid: Int) -> Found? {
+  for folder in threads_of(pid) {
+    if read_stat(pid, folder) is some(stat) and stat.has_memory {
+      return Found { pid, folder, stat }
+    }
+  }
+
+  none
+}
+
+fn is_unchanged(process: Found) -> Bool {
+  now = read_stat(process.pid, process.folder) else return false
+  now.has_memory
+    and now.start_time == process.stat.start_time
+    and now.is_fork == process.stat.is_fork
+}
+
+fn read_stat(pid: Int, folder: Path) -> Stat? {
+  parse_stat(try read_if_running("{folder}/stat")) else fail Garbled { pid }
+}
+
+// The flag PF_FORKNOEXEC.
+const forked_without_exec = 0x40
+
+// The name is in parentheses, and may hold any characters. proc(5) numbers the fields after it
+// from 3.
+fn parse_stat(line: Str) -> Stat? {
+  (name, rest) = (try line.cut('(').1).cut_last(')')
+  fields = (try rest).words().list()
+  flags = try (try fields.get(9 - 3)).to_int()
+  start_time = try (try fields.get(22 - 3)).to_int()
+  address_space = try fields.get(23 - 3)
+  is_fork = (flags & forked_without_exec) != 0
+  Stat { name, start_time, is_fork, has_memory: address_space != "0" }
+}
+
+fn read_memory(found: Found) -> Reading? {
+  // The name comes first, so that an exec can't put the old program's memory under the new name.
+  process = ProcessId {
+    pid: found.pid,
+    start_time: found.stat.start_time,
+    stage: try stage_of(found),
+  }
+
+  // Only root may read the shares of a process that's set-uid or can't be dumped.
+  shares = read_if_running("{found.folder}/smaps_rollup") catch io.Error { reason: :denied, .. } {
+    ""
+  }
+
+  if shares is none { return none }
+  status = try read_if_running("{found.folder}/status")
+
+  // Where there are no shares, whole pages are counted, which can only be too much. A process that
+  // has begun to exit has none of these fields.
+  needed = sum_of(try shares, ["Pss_Anon", "Pss_Shmem", "SwapPss", "Private_Hugetlb"])
+    else try sum_of(status, ["RssAnon", "RssShmem", "VmSwap", "HugetlbPages"])
+  Reading {
+    process,
+    needed,
+    resident: try sum_of(status, ["VmRSS"]),
+    high_water: try sum_of(status, ["VmHWM"]),
+  }
+}
+
+fn stage_of(process: Found) -> Text? {
+  executable = file_details.link_target("{process.folder}/exe") catch e {
+    if e.reason is :denied { return process.stat.name }
+    if not is_gone(e) { fail e }
+    return none
+  }
+
+  words = (try read_if_running("{process.folder}/cmdline")).split('\0').map(word => copy word)
+  programs.name_of(executable.utf8_lossy(), words[1..].filter(word => not word.is_empty()))
+}
+
+// Adds up lines such as "VmRSS:   12 kB". Returns none unless they're all there.
+fn sum_of(file: Str, names: [Str]) -> Amount? {
+  var parts = List<Amount>()
+  for line in file.lines() {
+    (name, some(value)) = line.cut(':') else continue
+    if not names.has(name) { continue }
+    count = try value.trim().trim_suffix(" kB").parse_digits(10)
+    parts.push(try Amount.of(try count.checked_mul(kib)))
+  }
+
+  if parts.size == names.size { amounts.total(parts) } else { none }
+}
+
+fn read_if_running(path: Path) -> Text? {
+  contents = io.read(path) catch e {
+    if not is_gone(e) { fail e }
+    return none
+  }
+
+  contents.utf8_lossy()
+}
+
+// The error ESRCH, which a process's files give while it exits.
+const no_such_process = 3
+
+fn is_gone(e: io.Error) -> Bool {
+  e.reason is :missing or FileInfo.take_cause(e.reason)?.number == no_such_process
+}

@@ -1,0 +1,84 @@
+import system { FakeDisk }
+import ./fake_proc { FakeProcess }
+
+with Fs, Disk, FileInfo, FileControl = FakeDisk.new()
+
+fn sampler_above(children: [Int]) -> Sampler {
+  FakeProcess { pid: 10, program: "root", children, private: 999 }.appear()
+  Sampler.new(10)
+}
+
+fn Sampler.described(edit self) -> Text {
+  @sample().map(each => "{each.process.stage}={each.needed / kib}").sorted().join(" ")
+}
+
+test "it finds the children of every thread, at any depth, and no other process" {
+  var sampler = sampler_above([11, 404])
+  FakeProcess { pid: 11, program: "import", private: 1 }.appear()
+  FakeProcess { pid: 11, thread: 12, program: "import", private: 1, children: [13] }.appear()
+  FakeProcess { pid: 13, program: "a) S (b", private: 2 }.appear()
+  FakeProcess { pid: 14, program: "stranger", private: 3 }.appear()
+  expect sampler.described() == "a) S (b=2 import=1"
+}
+
+test "swap counts, shared memory counts once, and mapped files don't count" {
+  var sampler = sampler_above([11])
+  FakeProcess {
+    pid: 11,
+    program: "ways",
+    private: 100,
+    shared: 40,
+    files: 9000,
+    swapped: 3,
+  }.appear()
+
+  expect sampler.described() == "ways=123"
+}
+
+test "a process that hides its shares is counted by whole pages" {
+  var sampler = sampler_above([11])
+  FakeProcess {
+    pid: 11,
+    program: "ways",
+    private: 100,
+    shared: 40,
+    files: 9000,
+    swapped: 3,
+  }.appear()
+
+  Fs.denied = ["/proc/11/task/11/smaps_rollup"]
+  expect sampler.described() == "ways=143"
+}
+
+test "a fork counts from its second sample, when it can't be a passing vfork" {
+  var sampler = sampler_above([11])
+  FakeProcess { pid: 11, program: "tiles", private: 100, children: [12] }.appear()
+  FakeProcess { pid: 12, program: "tiles", private: 50, is_fork: true }.appear()
+  expect sampler.described() == "tiles=100"
+  expect sampler.described() == "tiles=100 tiles=50"
+}
+
+test "a process is read through another thread once its first has exited" {
+  var sampler = sampler_above([11])
+  first = FakeProcess { pid: 11, program: "ways" }
+  first.appear()
+  io.save("{first.folder()}/stat", first.stat(address_space: 0))
+  expect sampler.described() == ""
+  FakeProcess { ..first, thread: 12, private: 7 }.appear()
+  expect sampler.described() == "ways=7"
+}
+
+test "a process that ends while it's read is left out" {
+  var sampler = sampler_above([11])
+  ending = FakeProcess { pid: 11, program: "ways", private: 7 }
+  ending.appear()
+  io.remove("{ending.folder()}/{each("stat", "exe", "cmdline", "smaps_rollup", "status")}")
+  expect sampler.described() == ""
+}
+
+test "a file that makes no sense isn't taken for an ended process" {
+  var sampler = sampler_above([11])
+  FakeProcess { pid: 11, program: "ways" }.appear()
+  io.save("/proc/11/task/11/stat", "11 (ways) S")
+  expect sampler.sample() fails Garbled { pid: 11 }
+}
