@@ -90,6 +90,8 @@ fn threads_of(pid: Int) -> List<Path> {
 
 fn thread_folder(pid: Int, thread: Str) -> Path { "/proc/{pid}/task/{thread}" }
 
+pub fn is_running(pid: Int) -> Bool { find(pid) is not none }
+
 fn find(pid: Int) -> Found? {
   for folder in threads_of(pid) {
     if read_stat(pid, folder) is some(stat) and stat.has_memory {

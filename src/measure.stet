@@ -1,0 +1,69 @@
+// The command `mapfit measure`, which runs one trial for each extract.
+import cli
+import error
+import io
+import printf
+import unix
+import ./amounts { KnownSize, TypedSize, show }
+import ./runner { Extract, Plan }
+import ./trials { Trial }
+
+pub data Options {
+  extracts: Extracts,         // a regional extract; give at least four, of different sizes
+  ceiling: TypedSize?,        // stop a trial at this much memory (default: 90% of what's free)
+  interval: Interval = 20ms,  // the pause between samples
+}
+
+pub Options is cli.Cli {
+  extracts as "-e --extract FILE", ceiling as "--ceiling SIZE", interval as "--interval TIME"
+}
+
+type Extracts = List<cli.File> where it.size > 0, "is needed"
+type Interval = Duration where it >= 1ms, "must be at least 1ms"
+
+pub type Importer = List<Text>
+  where it.any(word => word.contains(runner.placeholder)),
+    "needs \{extract} where the extract's path goes"
+
+pub fn run(importer: Importer, options: Options) {
+  extracts = options.extracts.map(examine).sorted_by(extract => extract.size)
+  ceiling = options.ceiling?.bytes else default_ceiling()
+  plan = Plan { importer, ceiling, interval: options.interval }
+
+  for at, extract in extracts {
+    Log.line("mapfit: importing {extract.name}")
+    trial = runner.run(plan, extract)
+    io.write_stdout("{summary(trial)}\n")
+
+    left = extracts.size - at - 1
+    if trial.ending is :hit_ceiling and left > 0 {
+      io.write_stdout("Skipped {left.with_noun("larger extract", "larger extracts")}.\n")
+      return
+    }
+  }
+}
+
+fn examine(file: cli.File) -> Extract {
+  stat = io.stat(file.path()) else fail io.error(file.path(), :missing)
+  if stat.kind is not :file { fail io.error(file.path(), :not_file) }
+  size = KnownSize.of(stat.size) else fail error.other("{file} is empty")
+  Extract { path: file.path(), name: file.text(), size }
+}
+
+// The tenth that's left over is for what the importer takes between two samples.
+fn default_ceiling() -> KnownSize {
+  :ok(memory) =
+    Machine.memory() else fail error.other("can't tell how much memory is free; give --ceiling")
+  KnownSize.of(memory.available / 10 * 9) else fail error.other("no memory is free")
+}
+
+fn summary(trial: Trial) -> Text {
+  peak = show(trial.peak())
+  outcome = match trial.ending {
+    :finished => "peak {peak}"
+    :hit_ceiling => "at least {peak}, stopped at the ceiling"
+    :missed_peak => "at least {peak}, but sampling missed a higher peak; try a shorter --interval"
+  }
+
+  printf.replace_control_chars("{trial.extract} ({show(trial.size)}): {outcome}")
+}

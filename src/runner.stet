@@ -1,0 +1,117 @@
+// Runs the importer on one extract, and watches it until everything that it started has ended.
+import exec
+import io
+import system
+import tasks
+import unix
+import ./amounts { KnownSize }
+import ./proc
+import ./recorder { Recorder }
+import ./trials { Ending, Trial }
+
+// In the importer's command, this stands for the extract's path.
+pub const placeholder = "\{extract}"
+
+pub data Extract { path: Path, name: Text, size: KnownSize }
+pub data Plan { importer: List<Text>, ceiling: KnownSize, interval: Duration }
+
+// Why a run says nothing about the importer's needs.
+pub type Spoiled =
+  | not_a_program
+  | not_started(system.FsError)
+  | exited(Int)
+  | killed(Int)
+  | needs_terminal
+  | cannot_list_children
+  | lost
+  | interrupted
+
+pub Spoiled is Shown {
+  fn text(self) -> LogLine {
+    match self {
+      :not_a_program => "the importer isn't a program"
+      :not_started(reason) => "the importer didn't start: {reason}"
+      :exited(code) => "the importer failed with exit code {code}"
+      :killed(signal) => "the importer was killed by signal {signal}"
+      :needs_terminal => "the importer wanted the terminal, perhaps to ask for a password"
+      :cannot_list_children => "this kernel's /proc doesn't list a process's children"
+      :lost => "lost track of the importer"
+      :interrupted => "interrupted"
+    }
+  }
+}
+
+// How long the importer has to clean up after Ctrl-C.
+pub const grace = 5s
+
+pub fn run(plan: Plan, extract: Extract) -> Trial {
+  me = Process.pid()
+  if not io.exists("/proc/{me}/task/{me}/children") { fail Spoiled.cannot_list_children }
+
+  child = start(plan, extract)
+  var recorder = Recorder.new()
+  ending = watch(child, plan, edit recorder) catch e {
+    _ = exec.stop(child, :term, grace)
+    fail e
+  }
+
+  // There's no grace here, since it could go on growing until the machine ran out.
+  if ending is :hit_ceiling and exec.stop(child, :kill, 0s) is :timed_out {
+    // Freeing a lot of memory takes a while, and the next trial mustn't start meanwhile.
+    if exec.wait_for_end(child) is :timed_out { fail Spoiled.interrupted }
+  }
+
+  recorder.finish(extract.name, extract.size, ending)
+}
+
+fn start(plan: Plan, extract: Extract) -> exec.Child {
+  path = exec.path_argument(extract.path)
+  words = plan.importer.map(word => word.replace(placeholder, path))
+
+  // A tree has a keeper process, which adopts every orphan and waits for the last of them. It kills
+  // them all if this program dies.
+  options = exec.Start { output: :inherit, error: :inherit, group: :tree(forever) }
+  match exec.start(exec.any_program(words[0], words[1..]), options) {
+    :started(child) => child
+    :not_runnable => fail Spoiled.not_a_program
+    :failed(reason) => fail Spoiled.not_started(reason)
+  }
+}
+
+fn watch(child: exec.Child, plan: Plan, edit recorder: Recorder) -> Ending {
+  [keeper] = proc.children_of(Process.pid()) else fail Spoiled.lost
+  var sampler = proc.Sampler.new(keeper)
+
+  // This keeps the kernel's account of the run until we've read it.
+  Exec.defer_reaping(child, true)
+  importer = Exec.pid(child)
+  var has_said_why = false
+  loop {
+    has_exited = not proc.is_running(importer)
+    sample = sampler.sample()
+    if recorder.observe(sample) >= plan.ceiling { return :hit_ceiling }
+
+    // If what's left is a server, the wait would otherwise look like a hang.
+    if has_exited and not has_said_why and sample.first() is some(left) {
+      Log.line(
+        "mapfit: the importer has exited; waiting for {left.process.stage}, which it started"
+      )
+      has_said_why = true
+    }
+
+    match tasks.limit_waits(plan.interval, () => Exec.wait(child)) {
+      :exited(0) => break
+      :exited(code) => fail Spoiled.exited(code)
+      :killed(signal) => fail Spoiled.killed(signal)
+      :stopped(_) => fail Spoiled.needs_terminal
+      :closed | :malformed => fail Spoiled.lost
+      :timed_out | :canceled => if tasks.is_canceled() { fail Spoiled.interrupted }
+    }
+  }
+
+  has_missed =
+    Exec.resource_usage(child) is :ok(_, _, some(largest)) and recorder.has_missed(largest)
+  Exec.defer_reaping(child, false)
+  _ = exec.wait_for_end(child)
+  if has_missed { :missed_peak } else { :finished }
+}

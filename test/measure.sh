@@ -1,0 +1,99 @@
+#!/bin/sh
+# Measures real processes whose memory is known.
+set -eu
+. "$(dirname "$0")/helpers.sh"
+echo map > town
+echo larger map > county
+
+# measure CODE [OPTION...] -- COMMAND...
+measure() {
+  expected=$1
+  shift
+  expect_exit "$expected" "$PROGRAM" measure -e town "$@" '{extract}'
+}
+
+# The interpreter adds a few MiB to the hundreds that are asked for.
+expect_peak() { expect_text out "peak $1[01][0-9] MiB"; }
+
+expect_ended() {
+  if kill -0 "$(cat pid)" 2> /dev/null; then echo "process $(cat pid) is still running"; exit 1; fi
+}
+
+cat > hold.py <<'END'
+import os, sys, time
+open("pid", "w").write(str(os.getpid()))
+held = b"x" * (int(sys.argv[1]) << 20)
+time.sleep(float(sys.argv[2]))
+END
+
+echo "Processes are added when they overlap, and not when they take turns."
+measure 0 -- sh -c "$python hold.py 200 1; $python hold.py 100 1"
+expect_peak 2
+measure 0 -- sh -c "$python hold.py 200 2 & $python hold.py 100 2; wait"
+expect_peak 3
+
+echo "A process that detaches is still measured, and waited for."
+measure 0 -- sh -c "(setsid $python hold.py 100 1 &)"
+expect_peak 1
+expect_text err 'the importer has exited; waiting for'
+
+echo "Memory that forked workers share counts once."
+measure 0 -- "$python" -c '
+import os, time
+held = b"x" * (100 << 20)
+os.fork(); os.fork(); time.sleep(1); os._exit(0)'
+expect_peak 1
+
+echo "Nor is it doubled by vfork, and processes that come and go don't upset the sampling."
+measure 0 --interval 1ms -- "$python" -c '
+import subprocess
+held = b"x" * (100 << 20)
+for _ in range(2000): subprocess.run(["true"])'
+expect_peak 1
+
+echo "A mapped file isn't memory that the import needs."
+measure 0 -- "$python" -c '
+import mmap, time
+held = b"x" * (100 << 20)
+with open("big", "wb") as big: big.truncate(200 << 20)
+with open("big", "rb") as big: pages = mmap.mmap(big.fileno(), 0, prot=mmap.PROT_READ)
+pages.find(b"x"); time.sleep(1)'
+expect_peak 1
+rm big
+
+echo "A spike between two samples is found."
+measure 0 --interval 2s -- "$python" -c '
+import time
+time.sleep(0.3); held = b"x" * (100 << 20); del held; time.sleep(3)'
+expect_peak 1
+
+echo "A process that no sample saw makes the trial a lower bound."
+measure 0 --interval 1m -- sh -c "sleep 0.5; $python hold.py 100 0"
+expect_text out 'at least .* sampling missed'
+
+echo "The ceiling stops even a detached process, and no larger extract is tried."
+measure 0 -e county --ceiling 100M -- sh -c "(setsid $python hold.py 200 60 &)"
+expect_text out '^town .*at least [12].. MiB, stopped at the ceiling'
+expect_text out 'Skipped 1 larger extract'
+expect_ended
+
+echo "A signal stops everything that the importer started."
+for signal in TERM KILL; do
+  rm pid
+  "$PROGRAM" measure -e town -- sh -c "setsid $python hold.py 1 60 & wait" '{extract}' 2> err &
+  for _ in $(seq 100); do [ -s pid ] || sleep 0.1; done
+  kill -$signal $!
+  if wait $!; then echo "a stopped run succeeded"; exit 1; fi
+  if [ $signal = KILL ]; then
+    for _ in $(seq 100); do if kill -0 "$(cat pid)" 2> /dev/null; then sleep 0.1; fi; done
+  fi
+  expect_ended
+done
+
+echo "An importer that fails gives no trial."
+measure 1 -- sh -c 'exit 3'
+expect_text err 'failed with exit code 3'
+measure 1 -- sh -c 'kill -9 $$'
+expect_text err 'killed by signal 9'
+measure 1 -- ./absent
+expect_text err "didn't start"
