@@ -1,7 +1,5 @@
 // Writes the files that Linux would have in /proc, on a test's fake disk.
-import file_details
 import io
-import system
 
 // The amounts are in KiB. `shared` is anonymous memory that it shares with one other process.
 pub data FakeProcess {
@@ -29,8 +27,6 @@ pub fn FakeProcess.appear(self) {
   io.save("{folder}/stat", @stat())
   io.save("{folder}/children", @children.map(pid => "{pid} ").join(""))
   io.save("{folder}/cmdline", "{@program}\0")
-  io.remove("{folder}/exe")
-  file_details.make_symlink(system.any_path("/usr/bin/{@program}"), "{folder}/exe")
 
   resident = @private + @shared + @files
   io.save(
@@ -59,5 +55,3 @@ pub fn FakeProcess.appear(self) {
       """,
   )
 }
-
-pub fn FakeProcess.vanish(self) { io.remove_tree("/proc/{@pid}") }

@@ -11,13 +11,16 @@ fn expect_refusal(command: Str, message: Str) {
   expect result.exit_code == 2 and result.stdout == "" and result.stderr.contains(message)
 }
 
-test "measure refuses a mistake before it starts anything" with scenarios {
+test "measure -t t.json refuses a mistake before it starts anything" with scenarios {
   with_tool(() => {
-    expect_refusal("measure -e town -- import town", "needs \{extract}")
-    expect_refusal("measure -- import \{extract}", "--extract")
-    expect_refusal("measure -e town -e absent -- import \{extract}", "no such file")
-    expect_refusal("measure -e town -e empty -- import \{extract}", "is empty")
-    expect_refusal("measure -e town --ceiling 0 -- import \{extract}", "a size above zero")
-    expect_refusal("measure -e town --interval 0s -- import \{extract}", "at least 1ms")
+    expect_refusal("measure -t t.json -e town -- import town", "needs \{extract}")
+    expect_refusal("measure -t t.json -- import \{extract}", "--extract")
+    expect_refusal("measure -t t.json -e town -e absent -- import \{extract}", "no such file")
+    expect_refusal("measure -t t.json -e town -e empty -- import \{extract}", "is empty")
+    expect_refusal(
+      "measure -t t.json -e town --ceiling 0 -- import \{extract}",
+      "a size above zero",
+    )
+    expect_refusal("measure -t t.json -e town --interval 0s -- import \{extract}", "at least 1ms")
   })
 }

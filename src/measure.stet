@@ -5,16 +5,19 @@ import io
 import printf
 import unix
 import ./amounts { KnownSize, TypedSize, show }
+import ./logbook
 import ./runner { Extract, Plan }
 import ./trials { Trial }
 
 pub data Options {
+  trials: cli.File,           // the file that the trials are added to
   extracts: Extracts,         // a regional extract; give at least four, of different sizes
   ceiling: TypedSize?,        // stop a trial at this much memory (default: 90% of what's free)
   interval: Interval = 20ms,  // the pause between samples
 }
 
 pub Options is cli.Cli {
+  trials as "-t --trials FILE"
   extracts as "-e --extract FILE", ceiling as "--ceiling SIZE", interval as "--interval TIME"
 }
 
@@ -29,15 +32,18 @@ pub fn run(importer: Importer, options: Options) {
   extracts = options.extracts.map(examine).sorted_by(extract => extract.size)
   ceiling = options.ceiling?.bytes else default_ceiling()
   plan = Plan { importer, ceiling, interval: options.interval }
+  trials_file = options.trials.path()
+  logbook.add(trials_file, importer, [])
 
   for at, extract in extracts {
     Log.line("mapfit: importing {extract.name}")
     trial = runner.run(plan, extract)
+    as_cleanup(() => logbook.add(trials_file, importer, [copy trial]))
     io.write_stdout("{summary(trial)}\n")
 
     left = extracts.size - at - 1
     if trial.ending is :hit_ceiling and left > 0 {
-      io.write_stdout("Skipped {left.with_noun("larger extract", "larger extracts")}.\n")
+      io.write_stdout("Skipped {left.with_noun("more extract", "more extracts")}.\n")
       return
     }
   }

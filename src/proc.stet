@@ -1,5 +1,4 @@
 // Samples a tree of processes through Linux's /proc.
-import file_details
 import io
 import system
 import unix
@@ -157,14 +156,10 @@ fn read_memory(found: Found) -> Reading? {
 }
 
 fn stage_of(process: Found) -> Text? {
-  executable = file_details.link_target("{process.folder}/exe") catch e {
-    if e.reason is :denied { return process.stat.name }
-    if not is_gone(e) { fail e }
-    return none
-  }
-
+  // A process whose first thread has exited can't be looked up, but it still has its short name.
+  :ok(info) = Machine.process(process.pid) else return process.stat.name
   words = (try read_if_running("{process.folder}/cmdline")).split('\0').map(word => copy word)
-  programs.name_of(executable.utf8_lossy(), words[1..].filter(word => not word.is_empty()))
+  programs.name_of(info.name, words[1..].filter(word => not word.is_empty()))
 }
 
 // Adds up lines such as "VmRSS:   12 kB". Returns none unless they're all there.

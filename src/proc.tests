@@ -1,7 +1,17 @@
 import system { FakeDisk }
+import unix { FakeMachine, ProcessInfo }
 import ./fake_proc { FakeProcess }
 
-with Fs, Disk, FileInfo, FileControl = FakeDisk.new()
+with Fs, Disk, FileInfo, FileControl = FakeDisk.new(),
+  Process = unix.FakeProcess.new(),
+  Machine = machine()
+
+// Only process 20 can be looked up, so the others go by their short names.
+fn machine() -> FakeMachine {
+  var fake = FakeMachine.new()
+  fake.processes[20] = ProcessInfo { name: "python3.11", parent: 10, memory: none }
+  fake
+}
 
 fn sampler_above(children: [Int]) -> Sampler {
   FakeProcess { pid: 10, program: "root", children, private: 999 }.appear()
@@ -19,6 +29,14 @@ test "it finds the children of every thread, at any depth, and no other process"
   FakeProcess { pid: 13, program: "a) S (b", private: 2 }.appear()
   FakeProcess { pid: 14, program: "stranger", private: 3 }.appear()
   expect sampler.described() == "a) S (b=2 import=1"
+}
+
+test "a script is a stage of its own" {
+  var sampler = sampler_above([20])
+  script = FakeProcess { pid: 20, program: "python3", private: 5 }
+  script.appear()
+  io.save("{script.folder()}/cmdline", "python3\0bin/ways.py\0town.pbf\0")
+  expect sampler.described() == "ways.py=5"
 }
 
 test "swap counts, shared memory counts once, and mapped files don't count" {
@@ -69,10 +87,10 @@ test "a process is read through another thread once its first has exited" {
 }
 
 test "a process that ends while it's read is left out" {
-  var sampler = sampler_above([11])
-  ending = FakeProcess { pid: 11, program: "ways", private: 7 }
+  var sampler = sampler_above([20])
+  ending = FakeProcess { pid: 20, program: "ways", private: 7 }
   ending.appear()
-  io.remove("{ending.folder()}/{each("stat", "exe", "cmdline", "smaps_rollup", "status")}")
+  io.remove("{ending.folder()}/{each("stat", "cmdline", "smaps_rollup", "status")}")
   expect sampler.described() == ""
 }
 

@@ -10,9 +10,8 @@ const script_endings: List<Text> = [
   ".sh", ".py", ".pl", ".rb", ".js", ".mjs", ".lua", ".php", ".jar",
 ]
 
-// `arguments` leaves out the program's own name.
-pub fn name_of(executable: Str, arguments: [Text]) -> Text {
-  program = file_name(executable.trim_suffix(" (deleted)"))
+// `program` is the name of its file, and `arguments` leaves out the program's own name.
+pub fn name_of(program: Str, arguments: [Text]) -> Text {
   if not is_interpreter(program) { return program }
   file_name(script_in(arguments) else program)
 }

@@ -9,7 +9,8 @@ echo larger map > county
 measure() {
   expected=$1
   shift
-  expect_exit "$expected" "$PROGRAM" measure -e town "$@" '{extract}'
+  rm -f trials.json
+  expect_exit "$expected" "$PROGRAM" measure -t trials.json -e town "$@" '{extract}'
 }
 
 # The interpreter adds a few MiB to the hundreds that are asked for.
@@ -31,6 +32,7 @@ measure 0 -- sh -c "$python hold.py 200 1; $python hold.py 100 1"
 expect_peak 2
 measure 0 -- sh -c "$python hold.py 200 2 & $python hold.py 100 2; wait"
 expect_peak 3
+expect_text trials.json '"hold.py": 3[1-3][0-9]{7}'
 
 echo "A process that detaches is still measured, and waited for."
 measure 0 -- sh -c "(setsid $python hold.py 100 1 &)"
@@ -74,13 +76,14 @@ expect_text out 'at least .* sampling missed'
 echo "The ceiling stops even a detached process, and no larger extract is tried."
 measure 0 -e county --ceiling 100M -- sh -c "(setsid $python hold.py 200 60 &)"
 expect_text out '^town .*at least [12].. MiB, stopped at the ceiling'
-expect_text out 'Skipped 1 larger extract'
+expect_text trials.json '"ending": "hit_ceiling"'
+expect_text out 'Skipped 1 more extract'
 expect_ended
 
 echo "A signal stops everything that the importer started."
 for signal in TERM KILL; do
-  rm pid
-  "$PROGRAM" measure -e town -- sh -c "setsid $python hold.py 1 60 & wait" '{extract}' 2> err &
+  rm -f pid trials.json
+  "$PROGRAM" measure -t trials.json -e town -- sh -c "setsid $python hold.py 1 60 & wait" '{extract}' 2> err &
   for _ in $(seq 100); do [ -s pid ] || sleep 0.1; done
   kill -$signal $!
   if wait $!; then echo "a stopped run succeeded"; exit 1; fi
@@ -93,6 +96,7 @@ done
 echo "An importer that fails gives no trial."
 measure 1 -- sh -c 'exit 3'
 expect_text err 'failed with exit code 3'
+expect_text trials.json '"trials": \[\]'
 measure 1 -- sh -c 'kill -9 $$'
 expect_text err 'killed by signal 9'
 measure 1 -- ./absent
