@@ -1,0 +1,77 @@
+// Sorts the trials by what each may be used for.
+import ./amounts { KnownSize }
+import ./trials { Trial }
+
+// A curve has up to three parameters, and one more size is held back to test it.
+pub const sizes_needed = 4
+
+// Curves are fitted to `training` and tested on `held_back`. They only have to reach
+// `lower_bounds`.
+pub type Evidence {
+  pub readonly training: List<Trial>,
+  pub readonly held_back: List<Trial>,
+  pub readonly lower_bounds: List<Trial>,
+}
+  claim @training.size > 0 and @held_back.size > 0
+  // A trial that was cut short is never taken for a measurement.
+  claim every trial in @training { trial.ending is :finished }
+  claim every trial in @held_back { trial.ending is :finished }
+  // No run that tests a curve was used to fit it.
+  claim every fitted in @training {
+    every held in @held_back { fitted.size < held.size }
+  }
+
+pub data TooFewSizes { found: Int }
+
+// Nearly equal extracts say nothing about growth, and any curve would pass a test on them.
+fn is_clearly_below(smaller: KnownSize, larger: KnownSize) -> Bool { 5 * smaller <= 4 * larger }
+
+// Returns as many sizes as it can that are clearly apart, beginning with the largest.
+fn distinct_sizes(all: [Trial]) -> List<KnownSize> {
+  claim every i in 1..result.size { 5 * result[i] <= 4 * result[i - 1] }
+  claim every size in result {
+    any trial in all { trial.ending is :finished and trial.size == size }
+  }
+
+  var sizes = List<KnownSize>()
+  for trial in reverse all.sorted_by(trial => trial.size) {
+    is_distinct = if sizes.last() is some(last) { is_clearly_below(trial.size, last) } else { true }
+    if trial.is_exact() and is_distinct { sizes.push(trial.size) }
+  }
+
+  sizes
+}
+
+// Four trials ran to their end, and each was at least a quarter larger than the one before.
+pub spec fn has_four_sizes(all: [Trial]) -> Bool {
+  any a in all {
+    any b in all {
+      any c in all {
+        any d in all {
+          a.ending is :finished
+            and b.ending is :finished
+            and c.ending is :finished
+            and d.ending is :finished
+            and 5 * a.size <= 4 * b.size
+            and 5 * b.size <= 4 * c.size
+            and 5 * c.size <= 4 * d.size
+        }
+      }
+    }
+  }
+}
+
+// The largest size is the one that's held back, since a forecast also has to reach upward.
+pub fn Evidence.of(all: [Trial]) -> Evidence {
+  claim if succeeds { has_four_sizes(all) }
+
+  sizes = distinct_sizes(all)
+  if sizes.size < sizes_needed { fail TooFewSizes { found: sizes.size } }
+
+  largest = sizes[0]
+  Evidence {
+    training: all.filter(trial => trial.is_exact() and is_clearly_below(trial.size, largest)),
+    held_back: all.filter(trial => trial.is_exact() and not is_clearly_below(trial.size, largest)),
+    lower_bounds: all.filter(trial => not trial.is_exact()),
+  }
+}

@@ -1,0 +1,27 @@
+// Makes up trials for the tests. Sizes and peaks are in MiB.
+import ./amounts { mib }
+import ./trials { Ending, Snapshot, Trial }
+
+// Each inner list has the stages of one moment.
+pub fn trial_with(size: Int, moments: [List<(Str, Int)>], ending: Ending = :finished) -> Trial {
+  var peaks: Snapshot = Map(), snapshots = List<Snapshot>()
+  for moment in moments {
+    var snapshot: Snapshot = Map()
+    for (stage, used) in moment {
+      snapshot[stage] = used * mib
+      peaks[stage] = max(peaks.get(stage) else 0, used * mib)
+    }
+
+    snapshots.push(snapshot)
+  }
+
+  Trial { extract: "{size}.pbf", size: size * mib, ending, peaks, snapshots }
+}
+
+// Its only stage is named "import".
+pub fn trial_of(size: Int, peak: Int, ending: Ending = :finished) -> Trial {
+  trial_with(size, [[("import", peak)]], ending)
+}
+
+// Sizes that a community might try.
+pub const sizes: List<Int> = [100, 200, 400, 800]
