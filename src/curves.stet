@@ -15,20 +15,21 @@ pub data Point { size: KnownSize, peak: Amount }
 // peak = base + slope * growth(size). Only a power has an exponent.
 pub type Curve { pub readonly shape: Shape, exponent: F64 = 0.0, base: F64 = 0.0, slope: F64 = 0.0 }
 
-// The exponents that are tried for a power, in hundredths.
-const least_exponent = 105
-const greatest_exponent = 300
-
 // The points have to have more than one size.
 pub fn fit(shape: Shape, points: [Point]) -> Curve {
   if shape is not :power { return Curve { shape }.refit(points) }
+  steeper = powers(points).filter(curve => curve.exponent >= 1.05)
+  steeper.min_by(curve => curve.squared_error(points)) else panic("there are exponents to try")
+}
 
-  var candidates = List<Curve>()
-  for hundredths in least_exponent..=greatest_exponent {
-    candidates.push(Curve { shape, exponent: F64(hundredths) / 100.0 }.refit(points))
+// Fits every power from the square root to the cube, in steps of 0.01.
+pub fn powers(points: [Point]) -> List<Curve> {
+  var fitted = List<Curve>()
+  for hundredths in 50..=300 {
+    fitted.push(Curve { shape: :power, exponent: F64(hundredths) / 100.0 }.refit(points))
   }
 
-  candidates.min_by(curve => curve.squared_error(points)) else panic("there are exponents to try")
+  fitted
 }
 
 // Keeps the shape and the exponent. The slope is never negative, since a downward trend is noise,
@@ -67,6 +68,8 @@ fn to_amount(bytes: F64) -> Amount { bytes.round().to_int_clamped(0, off_the_sca
 pub fn Curve.at(self, size: KnownSize) -> Amount { to_amount(@height(size)) }
 
 pub data Range { low: Amount, high: Amount } where low <= high
+
+pub fn Range.of(amount: Amount) -> Range { Range { low: amount, high: amount } }
 
 pub fn Range.spanning(self, other: Range) -> Range {
   Range { low: min(@low, other.low), high: max(@high, other.high) }

@@ -1,0 +1,65 @@
+import random
+import ./made_up { sizes, trial_of }
+
+const full = 80_000 * mib
+
+fn predicted(peaks: [Int], bounds: [Trial] = []) -> Prediction {
+  var runs = copy bounds
+  for at, peak in peaks { runs.push(trial_of(sizes[at], peak)) }
+  predict(Evidence.of(runs), "import", full)
+}
+
+fn Prediction.covers(self, peak: Int) -> Bool { @range.low <= peak * mib <= @range.high }
+
+test "each kind of growth is told from the others" {
+  flat = predicted([500, 500, 500, 500])
+  expect flat.curve.shape is :constant and flat.range == Range { low: 475 * mib, high: 525 * mib }
+
+  line = predicted([250, 450, 850, 1650])
+  expect line.curve.shape is :linear and line.likely == 160_050 * mib
+  expect line.covers(160_050) and not line.covers(140_000) and not line.covers(240_000)
+
+  square = predicted([60, 90, 210, 690])
+  expect square.curve.shape is :quadratic and square.covers(6_400_050)
+  expect predicted([100, 283, 800, 2263]).curve.describe() == "n^1.50"
+}
+
+test "growth isn't hidden by a large fixed cost" {
+  expect predicted([4001, 4002, 4004, 4008]).covers(4800)
+  expect predicted([4001, 4004, 4016, 4064]).covers(644_000)
+}
+
+test "noise on a flat stage isn't taken for steep growth" {
+  noisy = predicted([500, 503, 499, 504])
+  expect noisy.curve.shape is :constant and noisy.covers(502) and not noisy.covers(5000)
+}
+
+test "a held-back run that no curve predicts gives no prediction" {
+  expect predicted([100, 200, 400, each(400, 700, 1000, 5000)]) fails Unpredictable { .. }
+  expect predicted([100, 200, 400, each(730, 800, 880)]) succeeds
+}
+
+test "a lower bound can refute a curve, but doesn't pull it down" {
+  line = [100, 200, 400, 800]
+  expect predicted(line, [trial_of(8000, 900, :hit_ceiling)]).range == predicted(line).range
+  expect predicted(line, [trial_of(1600, 9000, :hit_ceiling)]) fails Unpredictable { .. }
+  expect predicted(line, [trial_of(8000, 9500, :hit_ceiling)]).curve.shape is not :linear
+}
+
+fn true_peak(exponent: F64, size: Int) -> F64 { 200.0 + 1000.0 * (F64(size) / 800.0).pow(exponent) }
+
+test "the range nearly always holds the truth, when runs vary by 2%" {
+  exponent = each(0.0, 1.0, 1.2, 1.5, 2.0)
+  var rng = random.new(1), given = 0, right = 0
+  for _ in 0..100 {
+    peaks = sizes.map(size => {
+      (true_peak(exponent, size) * (0.98 + 0.04 * rng.float())).round().to_int_clamped()
+    })
+
+    prediction = predicted(peaks) catch Unpredictable { .. } { continue }
+    given += 1
+    if prediction.covers(true_peak(exponent, full / mib).to_int_clamped()) { right += 1 }
+  }
+
+  expect given >= 90 and right * 10 >= given * 9
+}
