@@ -1,0 +1,113 @@
+import ./amounts { mib }
+import ./made_up { sizes, trial_of, trial_with }
+import ./trials { Ending }
+
+const full = 80_000 * mib
+
+// Each function gives the moments of a trial of size n.
+fn forecast_of(moments_at: fn(Int) -> List<List<(Str, Int)>>, more: [Trial] = []) -> Forecast {
+  make(sizes.map(n => trial_with(n, moments_at(n))) + more, full)
+}
+
+fn Forecast.in_mib(self) -> (Int, Int) {
+  ((@range.low + mib / 2) / mib, (@range.high + mib / 2) / mib)
+}
+
+test "stages that take turns aren't added" {
+  forecast = forecast_of(n => [[("nodes", n)], [("ways", 2 * n)]])
+  expect forecast.in_mib() == (152_000, 168_000) and forecast.together == ["ways"]
+}
+
+test "stages that peak together are added" {
+  expect forecast_of(n => [[("nodes", n), ("ways", 2 * n)]]).in_mib() == (228_000, 252_000)
+}
+
+test "stages that overlap away from their peaks are only partly added at the low end" {
+  forecast = forecast_of(n => [[("nodes", n)], [("nodes", n / 2), ("ways", 2 * n)]])
+  expect forecast.in_mib() == (190_000, 252_000)
+}
+
+test "two stages that each overlap a third aren't added to each other" {
+  forecast = forecast_of(n => [[("nodes", n), ("db", n)], [("db", n), ("ways", 2 * n)]])
+  expect forecast.in_mib() == (228_000, 252_000) and forecast.together == ["db", "ways"]
+}
+
+test "an overlap that only a stopped trial saw raises the top of the range" {
+  stopped = trial_with(1600, [[("nodes", 900), ("ways", 900)]], :hit_ceiling)
+  expect forecast_of(n => [[("nodes", n)], [("ways", 2 * n)]], [stopped]).in_mib()
+    == (152_000, 252_000)
+}
+
+test "the stage that dominates may be small in every trial" {
+  forecast = forecast_of(n => [[("cache", 5000)], [("routes", n * n / 10_000)]])
+  expect forecast.stages.map(each => each.stage) == ["routes", "cache"]
+}
+
+test "a stopped trial is a floor for larger inputs only" {
+  flat = sizes.map(n => trial_of(n, 1000))
+  expect make(flat + [trial_of(80_000, 1090, :hit_ceiling)], full).in_mib() == (1090, 1090)
+  expect make(flat + [trial_of(80_001, 1090, :hit_ceiling)], full).in_mib() == (1000, 1050)
+}
+
+test "a helper that's only sometimes sampled doesn't block the forecast" {
+  forecast = forecast_of(n => [[("ways", 2 * n)], if n == 800 { [("date", 8)] } else { [] }])
+  expect forecast.in_mib() == (152_000, 168_000)
+}
+
+test "there's no forecast unless every stage has one" {
+  expect forecast_of(n => [
+    [("ways", n)],
+    if n == 800 { [("spill", 300)] } else { [] },
+  ]) fails :unpredictable([Unpredictable { stage: "spill", .. }])
+  late = trial_with(1600, [[("late", 900)]], :hit_ceiling)
+  expect forecast_of(n => [[("ways", n)]], [late]) fails :unpredictable(_)
+  expect forecast_of(_ => []) fails :nothing_seen
+  expect make([trial_of(100, 100)], full) fails :too_few_sizes(1)
+}
+
+test verdict {
+  Range { low: 1, high: 60 }, Capacity { free: 60, total: 64 }  => :fits
+  Range { low: 1, high: 61 }, Capacity { free: 60, total: 64 }  => :undecided
+  Range { low: 64, high: 99 }, Capacity { free: 60, total: 64 } => :undecided
+  Range { low: 65, high: 99 }, Capacity { free: 60, total: 64 } => :too_big
+}
+
+type Stage = nodes | ways | tiles
+type Stages = List<Stage> where it.size <= 3
+type Phases = List<Stages> where 1 <= it.size <= 4
+
+test "the top of the range is that of the heaviest phase, in whatever order the trials come" (
+  phases: Phases,
+  rates: [u8; 3],
+  is_reversed: Bool,
+) {
+  var runs = sizes.map(n => {
+    trial_with(n, phases.map(phase => phase.map(stage => (stage.name, n * rates[Int(stage)]))))
+  })
+
+  if is_reversed { runs.reverse() }
+  if phases.all(phase => phase.is_empty()) { return }
+
+  heaviest =
+    phases.map(phase => Set.of(phase).keys().sum(stage => Int(rates[Int(stage)]))).max() else 0
+  expect make(runs, full).in_mib() == (76_000 * heaviest, 84_000 * heaviest)
+}
+
+type Peak = Int where 0 <= it <= off_the_scale / mib
+type Runs = List<(KnownSize, Peak, Peak, Bool, Ending)> where it.size <= 8
+
+test "any trials at all give a range or a refusal" (runs: Runs, full_size: KnownSize) {
+  all = sizes.map(n => trial_of(n, n)) + runs.map(((size, first, second, overlaps, ending)) => {
+    moments: List<List<(Str, Int)>> = if overlaps {
+      [[("import", first), ("db", second)]]
+    } else {
+      [[("import", first)], [("db", second)]]
+    }
+
+    Trial { ..trial_with(1, moments, ending), size }
+  })
+
+  forecast = make(all, full_size) catch _ { return }
+  expect forecast.stages.all(each => each.range.low <= each.likely <= each.range.high)
+  expect forecast.stages.all(each => each.range.high <= forecast.range.high)
+}
