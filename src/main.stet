@@ -2,12 +2,15 @@
 import cli
 import io
 import sockets
+import ./forecast { Verdict }
 import ./measure
+import ./predict
 import ./runner
 
 // Predicts a map import's peak memory from trials on regional extracts.
 type Mapfit =
   | measure(importer: measure.Importer, measure.Options)  // run the importer on each extract
+  | forecast(predict.Options)  // predict the full import's peak from the trials
 
 Mapfit is cli.Cli
 
@@ -28,9 +31,22 @@ fn run_measure(importer: measure.Importer, options: measure.Options) -> u8 {
   exit_code
 }
 
+table exit_code_of(verdict: Verdict?) -> u8 {
+  some(:fits)      => 0
+  some(:too_big)   => 1
+  some(:undecided) => 3
+  none             => 4
+}
+
+fn run_forecast(options: predict.Options) -> u8 {
+  verdict = predict.run(options) catch e { return io.report(trouble, "mapfit: {e}") }
+  exit_code_of(verdict)
+}
+
 fn main() -> u8 {
   command = cli.read<Mapfit>("mapfit") catch e { return cli.report(e) }
   match command {
     :measure(importer, options) => run_measure(importer, options)
+    :forecast(options) => run_forecast(options)
   }
 }

@@ -1,5 +1,9 @@
 // These tests run the real main on a simulated machine. The scripts in test/ use real processes.
-import server/scenarios { CommandResult, run_command }
+import json
+import server/scenarios { CommandResult, run_command, write_file }
+import ./logbook { Logbook }
+import ./made_up { sizes, trial_of, trial_with }
+import ./trials { Trial }
 
 fn with_tool(scene: fn()) {
   files: List<(Str, [u8])> = [("town", "12".bytes), ("county", "1234".bytes), ("empty", "".bytes)]
@@ -22,5 +26,102 @@ test "measure -t t.json refuses a mistake before it starts anything" with scenar
       "a size above zero",
     )
     expect_refusal("measure -t t.json -e town --interval 0s -- import \{extract}", "at least 1ms")
+  })
+}
+
+fn save_trials(all: [Trial]) {
+  write_file("t.json", json.encode(Logbook { importer: ["import", "\{extract}"], trials: all }))
+}
+
+fn forecast_with(options: Str) -> CommandResult { run_command("forecast -t t.json {options}") }
+
+test "a whole report" with scenarios {
+  with_tool(() => {
+    stopped = trial_with(1600, [[("nodes", 1500)]], :hit_ceiling)
+    save_trials(
+      [stopped] + sizes.map(n => trial_with(n, [[("nodes", n)], [("ways", 2 * n), ("db", 300)]]))
+    )
+    report = """
+      Importer: import \{extract}
+
+      Extract       Size  Peak
+      100.pbf    100 MiB  500 MiB
+      200.pbf    200 MiB  700 MiB
+      400.pbf    400 MiB  1.07 GiB
+      800.pbf    800 MiB  1.86 GiB
+      1600.pbf  1.56 GiB  at least 1.46 GiB (stopped at the ceiling)
+
+      Stage  Growth    Peak on the full input
+      ways   linear    152 GiB to 168 GiB
+      nodes  linear    76.0 GiB to 84.0 GiB
+      db     constant  300 MiB to 315 MiB
+
+      Full input:      80.0 GiB, 102.4 times the largest finished trial, which was held back
+      Predicted peak:  152 GiB to 168 GiB
+      Dominant stage:  ways
+      Seen together:   db + ways
+      Memory:          64.0 GiB
+
+      The whole map will NOT fit.
+
+      """
+    expect forecast_with("--full-size 80G --memory 64G")
+      == CommandResult { exit_code: 1, stdout: report }
+  })
+}
+
+fn expect_ending(options: Str, exit_code: u8, text: Str) {
+  result = forecast_with(options)
+  expect result.exit_code == exit_code and result.stdout.contains(text)
+}
+
+test "each verdict has its words and its exit code" with scenarios {
+  with_tool(() => {
+    save_trials(sizes.map(n => trial_with(n, [[("nodes", n)], [("ways", n + 1)]])))
+    expect_ending("--full-size 80G --memory 128G", 0, "The whole map will fit.")
+    expect_ending("--full-size 80G --memory 80G", 3, "Too close to call.")
+    expect_ending("--full-size 80G --memory 80G", 3, "ways, though it could be nodes")
+
+    // The simulated machine has 16 GiB, and half of it is in use.
+    expect_ending("--full-size 4G", 0, "16.0 GiB, of which 8.00 GiB is free now")
+    expect_ending("--full-size 12G", 3, "Too close to call.")
+    expect_ending("--full-size 20G", 1, "will NOT fit")
+  })
+}
+
+test "a refusal says why, and gives neither a range nor a verdict" with scenarios {
+  with_tool(() => {
+    three = [trial_of(100, 100), trial_of(200, 200), trial_of(400, 400)]
+    (last, reason) = each(
+      (trial_of(800, 700, :hit_ceiling), "trials finished at 3 distinct sizes, and 4 are needed"),
+      (
+        trial_of(800, 400),
+        "import: the closest curve (constant) gave 233 MiB for 800.pbf, which took 400 MiB",
+      ),
+    )
+    save_trials(three + [last])
+    expect_ending("--full-size 80G", 4, reason)
+    printed = forecast_with("--full-size 80G").stdout
+    expect not printed.contains("Predicted") and not printed.contains("fit")
+  })
+}
+
+test "a name can't write to the terminal" with scenarios {
+  with_tool(() => {
+    save_trials(sizes.map(n => Trial {
+      ..trial_with(n, [[("a\u{1b}[2J", n)]]),
+      extract: "b\u{1b}",
+    }))
+
+    expect not forecast_with("--full-size 1G").stdout.contains("\u{1b}")
+  })
+}
+
+test "forecast refuses a file that isn't there or makes no sense" with scenarios {
+  with_tool(() => {
+    expect_refusal("forecast -t t.json --full-size 1G", "no such file")
+    trial = `{"extract":"a","size":1,"ending":"finished","peaks":{"a":1},"snapshots":[{"a":2}]}`
+    write_file("t.json", `{"importer":[],"trials":[` + trial + "]}")
+    expect_refusal("forecast -t t.json --full-size 1G", "above its peak")
   })
 }

@@ -2,12 +2,11 @@
 import cli
 import error
 import io
-import printf
 import unix
 import ./amounts { KnownSize, TypedSize, show }
 import ./logbook
+import ./report
 import ./runner { Extract, Plan }
-import ./trials { Trial }
 
 pub data Options {
   trials: cli.File,           // the file that the trials are added to
@@ -39,7 +38,9 @@ pub fn run(importer: Importer, options: Options) {
     Log.line("mapfit: importing {extract.name}")
     trial = runner.run(plan, extract)
     as_cleanup(() => logbook.add(trials_file, importer, [copy trial]))
-    io.write_stdout("{summary(trial)}\n")
+    io.write_stdout(report.lines([
+      "{trial.extract} ({show(trial.size)}): peak {report.peak_of(trial)}",
+    ]))
 
     left = extracts.size - at - 1
     if trial.ending is :hit_ceiling and left > 0 {
@@ -61,15 +62,4 @@ fn default_ceiling() -> KnownSize {
   :ok(memory) =
     Machine.memory() else fail error.other("can't tell how much memory is free; give --ceiling")
   KnownSize.of(memory.available / 10 * 9) else fail error.other("no memory is free")
-}
-
-fn summary(trial: Trial) -> Text {
-  peak = show(trial.peak())
-  outcome = match trial.ending {
-    :finished => "peak {peak}"
-    :hit_ceiling => "at least {peak}, stopped at the ceiling"
-    :missed_peak => "at least {peak}, but sampling missed a higher peak; try a shorter --interval"
-  }
-
-  printf.replace_control_chars("{trial.extract} ({show(trial.size)}): {outcome}")
 }

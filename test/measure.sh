@@ -71,11 +71,11 @@ expect_peak 1
 
 echo "A process that no sample saw makes the trial a lower bound."
 measure 0 --interval 1m -- sh -c "sleep 0.5; $python hold.py 100 0"
-expect_text out 'at least .* sampling missed'
+expect_text out 'at least .*sampling missed'
 
 echo "The ceiling stops even a detached process, and no larger extract is tried."
 measure 0 -e county --ceiling 100M -- sh -c "(setsid $python hold.py 200 60 &)"
-expect_text out '^town .*at least [12].. MiB, stopped at the ceiling'
+expect_text out '^town .*at least [12].. MiB .stopped at the ceiling'
 expect_text trials.json '"ending": "hit_ceiling"'
 expect_text out 'Skipped 1 more extract'
 expect_ended

@@ -1,0 +1,52 @@
+// The command `mapfit forecast`, which reports on the saved trials.
+import cli
+import error
+import io
+import unix
+import ./amounts { Amount, KnownSize, TypedSize }
+import ./forecast { Capacity, Verdict }
+import ./logbook
+import ./report
+
+pub data Options {
+  trials: cli.File,      // the file that measure wrote
+  full_size: TypedSize,  // the size of the full input's file, such as 80G
+  memory: TypedSize?,    // the memory that the import may use (default: this machine's)
+}
+
+pub Options is cli.Cli {
+  trials as "-t --trials FILE", full_size as "--full-size SIZE", memory as "--memory SIZE"
+}
+
+// Returns none if there's no forecast.
+pub fn run(options: Options) -> Verdict? {
+  book = logbook.read(options.trials.path())
+  capacity = if options.memory is some(given) {
+    Capacity { free: given.bytes, total: given.bytes }
+  } else {
+    this_machine()
+  }
+
+  full_size = options.full_size.bytes
+  heading = report.of_trials(book)
+
+  made = forecast.make(book.trials, full_size) catch refusal {
+    io.write_stdout("{heading}\n{report.of_refusal(refusal, book.trials, full_size)}")
+    return none
+  }
+
+  verdict = forecast.verdict(made.range, capacity)
+  io.write_stdout("{heading}\n{report.of_forecast(made, full_size, capacity, verdict)}")
+  verdict
+}
+
+fn this_machine() -> Capacity {
+  if Machine.memory() is :ok(memory)
+      and KnownSize.of(memory.total) is some(total)
+      and Amount.of(memory.available) is some(free)
+      and free <= total {
+    return Capacity { free, total }
+  }
+
+  fail error.other("can't tell how much memory this machine has; give --memory")
+}
