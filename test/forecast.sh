@@ -1,0 +1,32 @@
+#!/bin/sh
+# Forecasts the demo's import of 24 MiB from smaller ones, and then runs it to see if that was right.
+set -eu
+. "$(dirname "$0")/helpers.sh"
+export PYTHON="$python"
+importer="$(dirname "$0")/../demo/import.sh"
+for size in 1 2 4 8 24; do truncate -s ${size}M $size.pbf; done
+
+measure() { expect_exit 0 "$PROGRAM" measure "$@" -- "$importer" '{extract}'; }
+
+measure -t trials.json -e 4.pbf -e 1.pbf -e 2.pbf
+expect_exit 4 "$PROGRAM" forecast -t trials.json --full-size 24M
+expect_text out 'No forecast: trials finished at 3 distinct sizes'
+
+expect_exit 2 "$PROGRAM" measure -t trials.json -e 8.pbf -- cat '{extract}'
+expect_text err 'another importer'
+
+measure -t trials.json -e 8.pbf
+expect_exit 0 "$PROGRAM" forecast -t trials.json --full-size 24M --memory 1G
+expect_exit 1 "$PROGRAM" forecast -t trials.json --full-size 24M --memory 400M
+expect_text out '^nodes.py +linear'
+expect_text out '^ways.py +quadratic'
+expect_text out '^database.py +constant'
+expect_text out '^Dominant stage: +ways.py$'
+expect_text out '^Seen together: +database.py .* ways.py$'
+range=$(sed -n 's/^Predicted peak: *\([0-9]*\) MiB to \([0-9]*\) MiB$/\1 \2/p' out)
+
+measure -t full.json -e 24.pbf
+peak=$(sed -n 's/.*: peak \([0-9]*\) MiB$/\1/p' out)
+echo "predicted $range, and measured $peak"
+test "${range% *}" -le "$peak"
+test "$peak" -le "${range#* }"
