@@ -17,6 +17,8 @@ pub type Curve { pub readonly shape: Shape, exponent: F64 = 0.0, base: F64 = 0.0
 
 // The points have to have more than one size.
 pub fn fit(shape: Shape, points: [Point]) -> Curve {
+  claim result.shape == shape
+
   if shape is not :power { return Curve { shape }.refit(points) }
   steeper = powers(points).filter(curve => curve.exponent >= 1.05)
   steeper.min_by(curve => curve.squared_error(points)) else panic("there are exponents to try")

@@ -64,6 +64,11 @@ pub spec fn has_four_sizes(all: [Trial]) -> Bool {
 // The largest size is the one that's held back, since a forecast also has to reach upward.
 pub fn Evidence.of(all: [Trial]) -> Evidence {
   claim if succeeds { has_four_sizes(all) }
+  claim if succeeds {
+    every trial in all {
+      if trial.ending is not :finished { result.lower_bounds.has(trial) }
+    }
+  }
 
   sizes = distinct_sizes(all)
   if sizes.size < sizes_needed { fail TooFewSizes { found: sizes.size } }

@@ -15,7 +15,42 @@ pub data Forecast {
 
 pub type Refusal = too_few_sizes(Int) | nothing_seen | unpredictable(List<Unpredictable>)
 
+spec fn was_seen_together(group: [Text], all: [Trial]) -> Bool {
+  any trial in all {
+    any snapshot in trial.snapshots { snapshot.keys() == group }
+  }
+}
+
+spec fn covers_every_stage(predictions: [Prediction], all: [Trial]) -> Bool {
+  every trial in all {
+    every stage in trial.peaks.keys() {
+      any each in predictions { each.stage == stage }
+    }
+  }
+}
+
 pub fn make(all: [Trial], full_size: KnownSize) -> Forecast {
+  claim if succeeds {
+    result.together.size == 1 or was_seen_together(result.together, all)
+  }
+
+  claim if succeeds {
+    result.range.high == top_of(result.together, ranges_of(result.stages))
+  }
+
+  claim if succeeds {
+    every trial in all {
+      every snapshot in trial.snapshots {
+        top_of(snapshot.keys(), ranges_of(result.stages)) <= result.range.high
+      }
+    }
+  }
+
+  claim if succeeds { covers_every_stage(result.stages, all) }
+  claim if succeeds {
+    every each in result.stages { stages.has_passed(each.curve, Evidence.of(all), each.stage) }
+  }
+
   claim if succeeds { evidence.has_four_sizes(all) }
   claim if succeeds {
     every trial in all {
@@ -28,7 +63,7 @@ pub fn make(all: [Trial], full_size: KnownSize) -> Forecast {
   }
 
   predictions = predict_stages(all, sorted, full_size)
-  ranges = Map.of(predictions, each => (each.stage, each.range))
+  ranges = ranges_of(predictions)
   together = heaviest_group(all, ranges)
 
   // The range's type checks that the stages' tops add up to no less than what was measured.
@@ -53,26 +88,51 @@ pub fn measured_floor(all: [Trial], full_size: KnownSize) -> Amount {
 }
 
 fn predict_stages(all: [Trial], sorted: Evidence, full_size: KnownSize) -> List<Prediction> {
+  claim if succeeds { covers_every_stage(result, all) }
+  claim if succeeds {
+    every each in result { stages.has_passed(each.curve, sorted, each.stage) }
+  }
+
+  names = stage_names(all)
   var predictions = List<Prediction>(), failures = List<Unpredictable>()
-  for stage in Set.of(all.flat_map(trial => trial.peaks.keys())) {
-    var prediction = stages.predict(sorted, stage, full_size) catch failure {
+  for at, stage in names {
+    invariant if failures.is_empty() {
+      predictions.size == at and every i in 0..at { predictions[i].stage == names[i] }
+    }
+
+    prediction = stages.predict(sorted, stage, full_size) catch failure {
       failures.push(failure)
       continue
     }
 
-    for trial in all {
-      if trial.size <= full_size {
-        prediction.range = prediction.range.at_least(trial.peak_of(stage))
-      }
-    }
-
-    prediction.likely = max(prediction.likely, prediction.range.low)
-    predictions.push(prediction)
+    predictions.push(raised_to_measured(prediction, all, full_size))
   }
 
   if not failures.is_empty() { fail Refusal.unpredictable(failures) }
   if predictions.is_empty() { fail Refusal.nothing_seen }
   predictions.sorted_by(each => -each.likely)
+}
+
+fn stage_names(all: [Trial]) -> List<Text> {
+  claim every trial in all {
+    every stage in trial.peaks.keys() { result.has(stage) }
+  }
+
+  Set.of(all.flat_map(trial => trial.peaks.keys())).keys()
+}
+
+fn raised_to_measured(prediction: Prediction, all: [Trial], full_size: KnownSize) -> Prediction {
+  smaller = all.filter(trial => trial.size <= full_size)
+  floor = smaller.map(trial => trial.peak_of(prediction.stage)).max() else 0
+  Prediction {
+    ..prediction,
+    range: prediction.range.at_least(floor),
+    likely: max(prediction.likely, floor),
+  }
+}
+
+fn ranges_of(predictions: [Prediction]) -> Map<Text, Range> {
+  Map.of(predictions, each => (each.stage, each.range))
 }
 
 fn range_of(stage: Str, ranges: Map<Text, Range>) -> Range {

@@ -27,6 +27,8 @@ fn refutes(trial: Trial, stage: Str, curve: Curve) -> Bool {
 }
 
 fn objection(evidence: Evidence, stage: Str, curve: Curve) -> read Trial? {
+  claim if result is none { has_passed(curve, evidence, stage) }
+
   evidence.held_back.first_where(trial => refutes(trial, stage, curve))
     else evidence.lower_bounds.first_where(trial => refutes(trial, stage, curve))
 }
@@ -36,6 +38,8 @@ fn points_of(runs: [Trial], stage: Str) -> List<Point> {
 }
 
 fn candidate(curve: Curve, points: [Point]) -> Candidate {
+  claim identical(result.curve, curve)
+
   var miss: Amount = 0
   for point in points { miss = max(miss, (curve.at(point.size) - point.peak).abs()) }
   Candidate { curve, miss }
@@ -49,6 +53,10 @@ const jitter = 256 * kib
 // A stage with a large fixed cost lets nearly any curve pass, and the steepest would then make the
 // range useless. So a curve is dropped if another is clearly better.
 fn contenders(passed: [Candidate], points: [Point]) -> List<Candidate> {
+  claim every each in result {
+    any other in passed { identical(each, other) }
+  }
+
   best = best_miss(passed)
   peaks = points.map(point => point.peak)
   growth = (peaks.max() else 0) - (peaks.min() else 0)
@@ -60,18 +68,36 @@ fn contenders(passed: [Candidate], points: [Point]) -> List<Candidate> {
   close.filter(each => not looks_flat or each.curve.shape is :constant | :linear)
 }
 
-pub fn predict(evidence: Evidence, stage: Str, full_size: KnownSize) -> Prediction {
-  training = points_of(evidence.training, stage)
-  points = training + points_of(evidence.held_back, stage)
-  candidates = Shape.all.map(shape => candidate(curves.fit(shape, training), points))
-  passed = candidates.filter(each => objection(evidence, stage, each.curve) is none)
-  kept = contenders(passed, points)
+spec fn is_tolerable(error: Int, trial: Trial, stage: Str) -> Bool {
+  10 * error <= trial.peak_of(stage) or 100 * error <= trial.peak() or error <= 1 << 20
+}
 
-  simplest = kept.first() else {
-    closest = candidates.min_by(each => each.miss) else panic("there are shapes")
-    trial = objection(evidence, stage, closest.curve) else panic("the best that passes is kept")
-    fail Unpredictable { stage, curve: closest.curve, trial }
+// The curve predicted each held-back run, and doesn't fall short of any lower bound.
+pub spec fn has_passed(curve: Curve, evidence: Evidence, stage: Str) -> Bool {
+  (every trial in evidence.held_back {
+    is_tolerable(curve.at(trial.size) - trial.peak_of(stage), trial, stage)
+      and is_tolerable(trial.peak_of(stage) - curve.at(trial.size), trial, stage)
+  })
+    and (every trial in evidence.lower_bounds {
+      is_tolerable(trial.peak_of(stage) - curve.at(trial.size), trial, stage)
+    })
+}
+
+// The test was fair, since the curve had seen only the training runs.
+spec fn is_from_training(curve: Curve, evidence: Evidence, stage: Str) -> Bool {
+  identical(curve, curves.fit(curve.shape, points_of(evidence.training, stage)))
+}
+
+pub fn predict(evidence: Evidence, stage: Str, full_size: KnownSize) -> Prediction {
+  claim if succeeds {
+    result.stage == stage and has_passed(result.curve, evidence, stage)
   }
+
+  claim if succeeds { is_from_training(result.curve, evidence, stage) }
+
+  points = points_of(evidence.training, stage) + points_of(evidence.held_back, stage)
+  kept = contenders(passing_curves(evidence, stage, points), points)
+  simplest = kept.first() else panic("the best curve is always a contender")
 
   // A curve that has passed can now learn from the held-back runs too.
   likely = simplest.curve.refit(points).at(full_size)
@@ -92,4 +118,24 @@ pub fn predict(evidence: Evidence, stage: Str, full_size: KnownSize) -> Predicti
   }
 
   Prediction { stage, curve: simplest.curve, likely, range }
+}
+
+// Fails if there are none.
+fn passing_curves(evidence: Evidence, stage: Str, points: [Point]) -> List<Candidate> {
+  claim if succeeds {
+    every each in result { has_passed(each.curve, evidence, stage) }
+  }
+
+  claim if succeeds {
+    every each in result { is_from_training(each.curve, evidence, stage) }
+  }
+
+  training = points_of(evidence.training, stage)
+  candidates = Shape.all.map(shape => candidate(curves.fit(shape, training), points))
+  passed = candidates.filter(each => objection(evidence, stage, each.curve) is none)
+  if not passed.is_empty() { return passed }
+
+  closest = candidates.min_by(each => each.miss) else panic("there are shapes")
+  trial = objection(evidence, stage, closest.curve) else panic("no curve passed")
+  fail Unpredictable { stage, curve: closest.curve, trial }
 }

@@ -37,5 +37,10 @@ pub fn Trial.peak_of(self, stage: Str) -> Amount { @peaks.get(stage) else 0 }
 
 // The most that the whole import is known to have held at once.
 pub fn Trial.peak(self) -> Amount {
+  claim every peak in @peaks.values() { peak <= result }
+  claim every snapshot in @snapshots {
+    min(snapshot.values().sum(), amounts.off_the_scale) <= result
+  }
+
   max(@peaks.values().max() else 0, @snapshots.map(total_of).max() else 0)
 }
