@@ -20,6 +20,7 @@ test "measure -t t.json refuses a mistake before it starts anything" with scenar
     expect_refusal("measure -t t.json -e town -- import town", "needs \{extract}")
     expect_refusal("measure -t t.json -- import \{extract}", "--extract")
     expect_refusal("measure -t t.json -e town -e absent -- import \{extract}", "no such file")
+    expect_refusal("measure -t t.json -e . -- import \{extract}", "it's a folder")
     expect_refusal("measure -t t.json -e town -e empty -- import \{extract}", "is empty")
     expect_refusal(
       "measure -t t.json -e town --ceiling 0 -- import \{extract}",

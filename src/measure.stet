@@ -52,6 +52,7 @@ pub fn run(importer: Importer, options: Options) {
 
 fn examine(file: cli.File) -> Extract {
   stat = io.stat(file.path()) else fail io.error(file.path(), :missing)
+  if stat.kind is :folder { fail io.error(file.path(), :is_folder) }
   if stat.kind is not :file { fail io.error(file.path(), :not_file) }
   size = KnownSize.of(stat.size) else fail error.other("{file} is empty")
   Extract { path: file.path(), name: file.text(), size }

@@ -48,9 +48,12 @@ pub fn run(plan: Plan, extract: Extract) -> Trial {
   me = Process.pid()
   if not io.exists("/proc/{me}/task/{me}/children") { fail Spoiled.cannot_list_children }
 
+  // A shell can leave this program with children that it didn't start, as in `2> >(tee log)`.
+  others = proc.children_of(me)
   child = start(plan, extract)
+  [keeper] = proc.children_of(me).filter(pid => not others.has(pid)) else fail Spoiled.lost
   var recorder = Recorder.new()
-  ending = watch(child, plan, edit recorder) catch e {
+  ending = watch(child, keeper, plan, edit recorder) catch e {
     _ = exec.stop(child, :term, grace)
     fail e
   }
@@ -78,8 +81,7 @@ fn start(plan: Plan, extract: Extract) -> exec.Child {
   }
 }
 
-fn watch(child: exec.Child, plan: Plan, edit recorder: Recorder) -> Ending {
-  [keeper] = proc.children_of(Process.pid()) else fail Spoiled.lost
+fn watch(child: exec.Child, keeper: Int, plan: Plan, edit recorder: Recorder) -> Ending {
   var sampler = proc.Sampler.new(keeper)
 
   // This keeps the kernel's account of the run until we've read it.

@@ -93,6 +93,12 @@ for signal in TERM KILL; do
   expect_ended
 done
 
+echo "A child that mapfit inherits isn't part of the import."
+rm trials.json
+expect_exit 0 sh -c '"$0" hold.py 300 2 & exec "$@"' "$python" \
+  "$PROGRAM" measure -t trials.json -e town -- "$python" hold.py 100 2 '{extract}'
+expect_peak 1
+
 echo "An importer that fails gives no trial."
 measure 1 -- sh -c 'exit 3'
 expect_text err 'failed with exit code 3'
