@@ -21,8 +21,9 @@ data Stat { name: Text, start_time: Int, is_fork: Bool, has_memory: Bool }
 // `folder` is that of one of its threads, since the first can exit while the others run on.
 data Found { pid: Int, folder: Path, stat: Stat }
 
-// It remembers the pid and start time of each process in its last sample.
-pub type Sampler { root: Int, seen: Set<(Int, Int)> = Set() }
+// It remembers each process of its last sample by pid and start time, with the stage that it was
+// in.
+pub type Sampler { root: Int, seen: Map<(Int, Int), Text> = Map() }
 
 // It samples the processes below `root`, but not that one.
 pub fn Sampler.new(root: Int) -> Sampler { Sampler { root } }
@@ -36,15 +37,19 @@ pub fn Sampler.sample(edit self) -> List<Reading> {
     if find(pid) is some(process) { listed.push(process) }
   }
 
-  seen_before = replace(edit @seen, Set.of(listed.map(each => (each.pid, each.stat.start_time))))
+  seen_before = replace(edit @seen, Map())
   var read = List<(Found, Reading)>()
   for process in listed {
-    // After vfork, and until its exec, a child reports all of its parent's memory as its own.
-    if process.stat.is_fork and not seen_before.has((process.pid, process.stat.start_time)) {
-      continue
-    }
+    key = (process.pid, process.stat.start_time)
 
-    if read_memory(process) is some(reading) { read.push((process, reading)) }
+    // The name is read before the memory, so that an exec can't put the old program's memory under
+    // the new name. It can't be looked up once the first thread has exited.
+    stage = stage_of(process) else seen_before.get(key) else process.stat.name
+    @seen[key] = stage
+
+    // After vfork, and until its exec, a child reports all of its parent's memory as its own.
+    if process.stat.is_fork and not seen_before.has(key) { continue }
+    if read_memory(process, stage) is some(reading) { read.push((process, reading)) }
   }
 
   var sample = List<Reading>()
@@ -84,7 +89,8 @@ fn threads_of(pid: Int) -> List<Path> {
     return []
   }
 
-  names.map(name => thread_folder(pid, name))
+  // The first thread usually lives the longest, so it's the one to read.
+  names.sorted_by(name => name != "{pid}").map(name => thread_folder(pid, name))
 }
 
 fn thread_folder(pid: Int, thread: Str) -> Path { "/proc/{pid}/task/{thread}" }
@@ -127,14 +133,7 @@ fn parse_stat(line: Str) -> Stat? {
   Stat { name, start_time, is_fork, has_memory: address_space != "0" }
 }
 
-fn read_memory(found: Found) -> Reading? {
-  // The name comes first, so that an exec can't put the old program's memory under the new name.
-  process = ProcessId {
-    pid: found.pid,
-    start_time: found.stat.start_time,
-    stage: try stage_of(found),
-  }
-
+fn read_memory(found: Found, stage: Str) -> Reading? {
   // Only root may read the shares of a process that's set-uid or can't be dumped.
   shares = read_if_running("{found.folder}/smaps_rollup") catch io.Error { reason: :denied, .. } {
     ""
@@ -146,9 +145,10 @@ fn read_memory(found: Found) -> Reading? {
   // Where there are no shares, whole pages are counted, which can only be too much. A process that
   // has begun to exit has none of these fields.
   needed = sum_of(try shares, ["Pss_Anon", "Pss_Shmem", "SwapPss", "Private_Hugetlb"])
-    else try sum_of(status, ["RssAnon", "RssShmem", "VmSwap", "HugetlbPages"])
+    else sum_of(status, ["RssAnon", "RssShmem", "VmSwap", "HugetlbPages"])
+    else try sum_of(status, ["RssAnon", "RssShmem", "VmSwap"])  // The kernel has no huge pages.
   Reading {
-    process,
+    process: ProcessId { pid: found.pid, start_time: found.stat.start_time, stage },
     needed,
     resident: try sum_of(status, ["VmRSS"]),
     high_water: try sum_of(status, ["VmHWM"]),
@@ -156,8 +156,7 @@ fn read_memory(found: Found) -> Reading? {
 }
 
 fn stage_of(process: Found) -> Text? {
-  // A process whose first thread has exited can't be looked up, but it still has its short name.
-  :ok(info) = Machine.process(process.pid) else return process.stat.name
+  :ok(info) = Machine.process(process.pid) else return none
   words = (try read_if_running("{process.folder}/cmdline")).split('\0').map(word => copy word)
   programs.name_of(info.name, words[1..].filter(word => not word.is_empty()))
 }

@@ -37,6 +37,10 @@ test "a script is a stage of its own" {
   script.appear()
   io.save("{script.folder()}/cmdline", "python3\0bin/ways.py\0town.pbf\0")
   expect sampler.described() == "ways.py=5"
+
+  // It keeps that name when it can't be looked up any more.
+  Machine.processes.clear()
+  expect sampler.described() == "ways.py=5"
 }
 
 test "swap counts, shared memory counts once, and mapped files don't count" {
@@ -90,7 +94,8 @@ test "a process that ends while it's read is left out" {
   var sampler = sampler_above([20])
   ending = FakeProcess { pid: 20, program: "ways", private: 7 }
   ending.appear()
-  io.remove("{ending.folder()}/{each("stat", "cmdline", "smaps_rollup", "status")}")
+  files = each("stat", "cmdline smaps_rollup status", "smaps_rollup", "status")
+  for file in files.words() { io.remove("{ending.folder()}/{file}") }
   expect sampler.described() == ""
 }
 

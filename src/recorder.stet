@@ -11,8 +11,12 @@ pub data Reading { process: ProcessId, needed: Amount, resident: Amount, high_wa
 // A pid can be reused, and a process can become another program, so it takes all three.
 pub data ProcessId { pid: Int, start_time: Int, stage: Text }
 
-// The most that the samples have shown of one process.
-data Highest { needed: Amount, resident: Amount }
+// The most that the samples have shown of one process, and the number of the last that it was in.
+data Highest { needed: Amount, resident: Amount, last_sample: Int }
+
+// A sample can skip a process that's still running. If we forgot that one at once, a file that it
+// had once mapped would look like a spike.
+const samples_remembered = 50
 
 // The kernel counts resident pages in batches, so a smaller gap than this may not be real.
 const least_spike = mib
@@ -22,6 +26,7 @@ pub type Recorder {
   fullest: Map<List<Text>, Snapshot> = Map(),
   running: Map<ProcessId, Highest> = Map(),
   high_water: Amount = 0,
+  sample_count: Int = 0,
 }
 
 pub fn Recorder.new() -> Recorder { Recorder {} }
@@ -52,10 +57,12 @@ fn Recorder.raise_peak(edit self, stage: Str, used: Amount) {
 // A high-water mark above every sample means that the process rose and fell between two of them.
 // That raises its stage's peak, but no snapshot, since nobody saw what else was running.
 fn Recorder.look_for_spikes(edit self, sample: [Reading]) {
-  before = replace(edit @running, Map())
+  @sample_count += 1
+  now = @sample_count
+  @running.retain((_, highest) => now - highest.last_sample <= samples_remembered)
   for reading in sample {
-    var highest = Highest { needed: reading.needed, resident: reading.resident }
-    if before.get(reading.process) is some(earlier) {
+    var highest = Highest { needed: reading.needed, resident: reading.resident, last_sample: now }
+    if @running.get(reading.process) is some(earlier) {
       highest.needed = max(highest.needed, earlier.needed)
       highest.resident = max(highest.resident, earlier.resident)
     }

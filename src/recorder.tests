@@ -25,9 +25,9 @@ test "a spike between two samples raises its stage's peak" {
   expect trial.peak_of("sort") == 90 * mib and trial.peak() == 90 * mib
 }
 
-test "a file that was mapped and then unmapped isn't a spike" {
+test "a file that was mapped and then unmapped isn't a spike, even after a skipped sample" {
   unmapped = Reading { ..reading(2, "sort", 10 * mib), high_water: 900 * mib }
-  trial = recorded([[Reading { ..unmapped, resident: 900 * mib }], [unmapped], [unmapped]])
+  trial = recorded([[Reading { ..unmapped, resident: 900 * mib }], [unmapped], [], [unmapped]])
   expect trial.peak() == 10 * mib
 }
 
