@@ -21,3 +21,24 @@
 5. Every process that the importer starts is watched, even one that detaches, and none is left
    running after its trial.
 6. A saved trial is never lost, or mixed with those of another importer command.
+
+## Other rules
+- A run whose importer fails, is killed by something else or wants the terminal isn't saved, and no
+  further extract is tried. The importer's input is empty, and its output goes where mapfit's does.
+- A trial lasts until every process that the importer started has ended, however long that takes.
+- Ctrl-C gives the importer 5 seconds to stop. Earlier trials are kept, and that one isn't.
+- A rise and fall between two samples is taken from the kernel's high-water mark. If a process was
+  still over 10% and 8 MiB larger than any sample showed, the trial is only a lower bound.
+- A forked process that hasn't called exec counts from its second sample.
+- A process that hides its share of pages, as a set-uid one does, is charged for them in full.
+- A stage that a finished trial never saw counts as 0 there.
+- All finished runs within a quarter of the largest size are held back, and a curve has to predict
+  each. Once it has, it's fitted again to all the finished runs.
+- A lower bound rules out any curve that falls short of it by more than the tolerance. Overlaps that
+  it saw count too.
+- A larger input is taken to need no less memory than a smaller one.
+- A stage that looks flat gets a range that allows for linear growth within its noise, and no faster.
+- A curve's range is at least 5% each way, until it's raised to what was measured.
+- The dominant stage is the one whose simplest remaining curve is highest at the full size. Any
+  other whose range reaches into its range is named too.
+- Sizes such as 80G are in powers of 1,024.
