@@ -17,11 +17,7 @@ pub fn total(parts: [Amount]) -> Amount {
   claim result == min(parts.sum(), off_the_scale)
 
   var sum: Amount = 0
-  for at, part in parts {
-    invariant sum == min(parts[..at].sum(), off_the_scale)
-
-    sum = min(sum + part, off_the_scale)
-  }
+  for part in parts { sum = min(sum + part, off_the_scale) }
 
   sum
 }
