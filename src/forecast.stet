@@ -29,6 +29,11 @@ spec fn covers_every_stage(predictions: [Prediction], all: [Trial]) -> Bool {
   }
 }
 
+spec fn is_earned(prediction: Prediction, sorted: Evidence) -> Bool {
+  stages.is_from_training(prediction.curve, sorted, prediction.stage)
+    and stages.has_passed(prediction.curve, sorted, prediction.stage)
+}
+
 pub fn make(all: [Trial], full_size: KnownSize) -> Forecast {
   claim if succeeds {
     result.together.size == 1 or was_seen_together(result.together, all)
@@ -48,7 +53,7 @@ pub fn make(all: [Trial], full_size: KnownSize) -> Forecast {
 
   claim if succeeds { covers_every_stage(result.stages, all) }
   claim if succeeds {
-    every each in result.stages { stages.has_passed(each.curve, Evidence.of(all), each.stage) }
+    every each in result.stages { is_earned(each, Evidence.of(all)) }
   }
 
   claim if succeeds { evidence.has_four_sizes(all) }
@@ -90,7 +95,7 @@ pub fn measured_floor(all: [Trial], full_size: KnownSize) -> Amount {
 fn predict_stages(all: [Trial], sorted: Evidence, full_size: KnownSize) -> List<Prediction> {
   claim if succeeds { covers_every_stage(result, all) }
   claim if succeeds {
-    every each in result { stages.has_passed(each.curve, sorted, each.stage) }
+    every each in result { is_earned(each, sorted) }
   }
 
   names = stage_names(all)
@@ -132,6 +137,10 @@ fn raised_to_measured(prediction: Prediction, all: [Trial], full_size: KnownSize
 }
 
 fn ranges_of(predictions: [Prediction]) -> Map<Text, Range> {
+  claim every stage, range in result {
+    any each in predictions { each.stage == stage and each.range == range }
+  }
+
   Map.of(predictions, each => (each.stage, each.range))
 }
 
@@ -141,6 +150,8 @@ fn range_of(stage: Str, ranges: Map<Text, Range>) -> Range {
 
 // At worst, stages that overlap all peak at the same moment.
 fn top_of(group: [Text], ranges: Map<Text, Range>) -> Amount {
+  claim result == min(group.sum(stage => ranges.get(stage)?.high else 0), off_the_scale)
+
   amounts.total(group.map(stage => range_of(stage, ranges).high))
 }
 

@@ -84,7 +84,7 @@ pub spec fn has_passed(curve: Curve, evidence: Evidence, stage: Str) -> Bool {
 }
 
 // The test was fair, since the curve had seen only the training runs.
-spec fn is_from_training(curve: Curve, evidence: Evidence, stage: Str) -> Bool {
+pub spec fn is_from_training(curve: Curve, evidence: Evidence, stage: Str) -> Bool {
   identical(curve, curves.fit(curve.shape, points_of(evidence.training, stage)))
 }
 
