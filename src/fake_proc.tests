@@ -11,6 +11,8 @@ pub data FakeProcess {
   files: Int = 0,
   swapped: Int = 0,
   is_fork: Bool = false,
+  state: Text = "S",
+  cpu_ticks: Int = 0,
   thread: Int? = none,
 }
 
@@ -18,7 +20,8 @@ pub fn FakeProcess.folder(self) -> Path { "/proc/{@pid}/task/{@thread else @pid}
 
 pub fn FakeProcess.stat(self, address_space: Int = 4096) -> Text {
   flags = if @is_fork { 0x400040 } else { 0x400000 }
-  "{@pid} ({@program}) S 1 1 1 0 -1 {flags} 0 0 0 0 0 0 0 0 20 0 1 0 777 {address_space} 0\n"
+  times = "{@cpu_ticks} 0 0 0"
+  "{@pid} ({@program}) {@state} 1 1 1 0 -1 {flags} 0 0 0 0 {times} 20 0 1 0 777 {address_space} 0\n"
 }
 
 pub fn FakeProcess.appear(self) {

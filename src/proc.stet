@@ -16,7 +16,21 @@ pub Garbled is Shown {
 // What we need from /proc/PID/stat.
 // - `is_fork`: it hasn't called exec since it was forked.
 // - `has_memory`: false once it has begun to exit.
-data Stat { name: Text, start_time: Int, is_fork: Bool, has_memory: Bool }
+// - `is_busy`: it's running, waiting for a processor or waiting for the disk.
+// - `cpu_ticks`: its processor time, in hundredths of a second.
+data Stat {
+  name: Text,
+  start_time: Int,
+  is_fork: Bool,
+  has_memory: Bool,
+  is_busy: Bool,
+  cpu_ticks: Int,
+}
+
+// After vfork, and until its exec, a child reports all of its parent's memory as its own. On a
+// loaded machine that can last for many samples. But unlike a forked worker, such a child neither
+// sleeps nor does any real work.
+fn Stat.may_be_vfork(self) -> Bool { @is_fork and @is_busy and @cpu_ticks < 2 }
 
 // `folder` is that of one of its threads, since the first can exit while the others run on.
 data Found { pid: Int, folder: Path, stat: Stat }
@@ -47,8 +61,7 @@ pub fn Sampler.sample(edit self) -> List<Reading> {
     stage = stage_of(process) else seen_before.get(key) else process.stat.name
     @seen[key] = stage
 
-    // After vfork, and until its exec, a child reports all of its parent's memory as its own.
-    if process.stat.is_fork and not seen_before.has(key) { continue }
+    if process.stat.may_be_vfork() { continue }
     if read_memory(process, stage) is some(reading) { read.push((process, reading)) }
   }
 
@@ -129,8 +142,16 @@ fn parse_stat(line: Str) -> Stat? {
   flags = try (try fields.get(9 - 3)).to_int()
   start_time = try (try fields.get(22 - 3)).to_int()
   address_space = try fields.get(23 - 3)
-  is_fork = (flags & forked_without_exec) != 0
-  Stat { name, start_time, is_fork, has_memory: address_space != "0" }
+  user_ticks = try (try fields.get(14 - 3)).to_int()
+  system_ticks = try (try fields.get(15 - 3)).to_int()
+  Stat {
+    name,
+    start_time,
+    is_fork: (flags & forked_without_exec) != 0,
+    has_memory: address_space != "0",
+    is_busy: fields[0] == "R" or fields[0] == "D",
+    cpu_ticks: try user_ticks.checked_add(system_ticks),
+  }
 }
 
 fn read_memory(found: Found, stage: Str) -> Reading? {

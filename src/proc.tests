@@ -72,11 +72,14 @@ test "a process that hides its shares is counted by whole pages" {
   expect sampler.described() == "ways=143"
 }
 
-test "a fork counts from its second sample, when it can't be a passing vfork" {
+test "a fork counts once it sleeps or works, and a vfork never does" {
   var sampler = sampler_above([11])
   FakeProcess { pid: 11, program: "tiles", private: 100, children: [12] }.appear()
-  FakeProcess { pid: 12, program: "tiles", private: 50, is_fork: true }.appear()
-  expect sampler.described() == "tiles=100"
+  fork = FakeProcess { pid: 12, program: "tiles", private: 50, is_fork: true }
+  FakeProcess { ..fork, state: each("R", "D") }.appear()
+  for _ in 0..3 { expect sampler.described() == "tiles=100" }
+
+  each(fork, FakeProcess { ..fork, state: "R", cpu_ticks: 2 }).appear()
   expect sampler.described() == "tiles=100 tiles=50"
 }
 
