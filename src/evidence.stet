@@ -16,6 +16,8 @@ pub type Evidence {
   // A trial that was cut short is never taken for a measurement.
   claim every trial in @training { trial.ending is :finished }
   claim every trial in @held_back { trial.ending is :finished }
+  // Nor is a measurement let off as a mere bound.
+  claim every trial in @lower_bounds { trial.ending is not :finished }
   // No run that tests a curve was used to fit it.
   claim every fitted in @training {
     every held in @held_back { fitted.size < held.size }
@@ -26,15 +28,34 @@ pub data TooFewSizes { found: Int }
 // Nearly equal extracts say nothing about growth, and any curve would pass a test on them.
 fn is_clearly_below(smaller: KnownSize, larger: KnownSize) -> Bool { 5 * smaller <= 4 * larger }
 
+// It's one of the sizes, or not clearly below one.
+spec fn is_covered(size: Int, sizes: [KnownSize]) -> Bool {
+  any kept in sizes { size <= kept and 4 * kept < 5 * size }
+}
+
 // Returns as many sizes as it can that are clearly apart, beginning with the largest.
 fn distinct_sizes(all: [Trial]) -> List<KnownSize> {
   claim every i in 1..result.size { 5 * result[i] <= 4 * result[i - 1] }
+  claim every size in result { size <= result[0] }
   claim every size in result {
     any trial in all { trial.ending is :finished and trial.size == size }
   }
 
+  claim every trial in all {
+    if trial.ending is :finished { is_covered(trial.size, result) }
+  }
+
   var sizes = List<KnownSize>()
-  for trial in reverse all.sorted_by(trial => trial.size) {
+  by_size = all.sorted_by(trial => trial.size)
+  for at, trial in reverse by_size {
+    invariant every i in at..by_size.size {
+      if by_size[i].ending is :finished { is_covered(by_size[i].size, sizes) }
+    }
+
+    invariant every size in sizes {
+      every i in 0..at { by_size[i].size <= size }
+    }
+
     is_distinct = if sizes.last() is some(last) { is_clearly_below(trial.size, last) } else { true }
     if trial.is_exact() and is_distinct { sizes.push(trial.size) }
   }
@@ -61,9 +82,40 @@ pub spec fn has_four_sizes(all: [Trial]) -> Bool {
   }
 }
 
+spec fn has_three_sizes(runs: [Trial]) -> Bool {
+  any a in runs {
+    any b in runs {
+      any c in runs { 5 * a.size <= 4 * b.size and 5 * b.size <= 4 * c.size }
+    }
+  }
+}
+
+// No trial that finished was a quarter larger than this one.
+spec fn is_among_largest(trial: Trial, all: [Trial]) -> Bool {
+  every other in all {
+    if other.ending is :finished { 4 * other.size < 5 * trial.size }
+  }
+}
+
 // The largest size is the one that's held back, since a forecast also has to reach upward.
 pub fn Evidence.of(all: [Trial]) -> Evidence {
-  claim if succeeds { has_four_sizes(all) }
+  claim succeeds == has_four_sizes(all)
+
+  // Each trial is put to exactly one use, and none is made up.
+  claim if succeeds {
+    is_permutation(result.training + result.held_back + result.lower_bounds, all)
+  }
+
+  claim if succeeds {
+    every trial in result.held_back { is_among_largest(trial, all) }
+  }
+
+  claim if succeeds {
+    every trial in result.training { not is_among_largest(trial, all) }
+  }
+
+  // That leaves three distinct sizes to fit a curve to.
+  claim if succeeds { has_three_sizes(result.training) }
   claim if succeeds {
     every trial in all {
       if trial.ending is not :finished { result.lower_bounds.has(trial) }
@@ -74,6 +126,11 @@ pub fn Evidence.of(all: [Trial]) -> Evidence {
   if sizes.size < sizes_needed { fail TooFewSizes { found: sizes.size } }
 
   largest = sizes[0]
+  prove every size in sizes { size <= largest }
+  prove every trial in all {
+    if trial.ending is :finished { trial.size <= largest }
+  }
+
   Evidence {
     training: all.filter(trial => trial.is_exact() and is_clearly_below(trial.size, largest)),
     held_back: all.filter(trial => trial.is_exact() and not is_clearly_below(trial.size, largest)),
