@@ -37,6 +37,8 @@ pub fn powers(points: [Point]) -> List<Curve> {
 // Keeps the shape and the exponent. The slope is never negative, since a downward trend is noise,
 // and would otherwise promise that a large enough map needs no memory.
 pub fn Curve.refit(self, points: [Point]) -> Curve {
+  claim result.shape == @shape and identical(result.exponent, @exponent)
+
   count = F64(points.size)
   mean_growth = points.sum(point => @growth(point.size)) / count
   mean_peak = points.sum(point => F64(point.peak)) / count
@@ -73,6 +75,14 @@ pub data Range { low: Amount, high: Amount } where low <= high
 
 pub fn Range.of(amount: Amount) -> Range { Range { low: amount, high: amount } }
 
+pub spec fn Range.covers(self, other: Range) -> Bool { @low <= other.low and other.high <= @high }
+
+// It reaches 5% below and above the amount, as far as the scale goes.
+pub spec fn Range.is_around(self, amount: Amount) -> Bool {
+  @high >= min(amount + amount / 20, off_the_scale)
+    and (amount == off_the_scale or @low <= amount - amount / 20)
+}
+
 pub fn Range.spanning(self, other: Range) -> Range {
   Range { low: min(@low, other.low), high: max(@high, other.high) }
 }
@@ -81,20 +91,27 @@ pub fn Range.at_least(self, floor: Amount) -> Range {
   Range { low: max(@low, floor), high: max(@high, floor) }
 }
 
-// Even a perfect fit isn't trusted to better than this fraction.
-const least_margin = 0.05
+// Even a perfect fit isn't trusted to better than 5%.
+fn with_least_margin(amount: Amount) -> Range {
+  if amount == off_the_scale { return Range.of(amount) }
+  margin = amount / 20
+  Range { low: amount - margin, high: min(amount + margin, off_the_scale) }
+}
 
 // The range at `size`, if the curve may be off by `miss` at each of the points. At worst it's too
 // high at one end and too low at the other, and that tilt grows with the distance past them.
 pub fn Curve.range_at(self, size: KnownSize, points: [Point], miss: Amount) -> Range {
+  claim result.is_around(@at(size))
+
   growths = points.map(point => @growth(point.size))
   first = growths.min() else panic("a curve has points")
   last = growths.max() else panic("a curve has points")
   reach = if @growth(size) > last { (@growth(size) - last) / (last - first) } else { 0.0 }
 
   height = @height(size)
-  margin = max(F64(miss) * (1.0 + 2.0 * reach), height * least_margin)
-  Range { low: to_amount(height - margin), high: to_amount(height + margin) }
+  margin = F64(miss) * (1.0 + 2.0 * reach)
+  tilted = Range { low: to_amount(height - margin), high: to_amount(height + margin) }
+  tilted.spanning(with_least_margin(@at(size)))
 }
 
 pub fn Curve.describe(self) -> Text {

@@ -27,18 +27,26 @@ fn refutes(trial: Trial, stage: Str, curve: Curve) -> Bool {
 }
 
 fn objection(evidence: Evidence, stage: Str, curve: Curve) -> read Trial? {
-  claim if result is none { has_passed(curve, evidence, stage) }
+  claim (result is none) == has_passed(curve, evidence, stage)
 
   evidence.held_back.first_where(trial => refutes(trial, stage, curve))
     else evidence.lower_bounds.first_where(trial => refutes(trial, stage, curve))
 }
 
 fn points_of(runs: [Trial], stage: Str) -> List<Point> {
+  claim result.size == runs.size
+  claim every i, run in runs {
+    result[i].size == run.size and result[i].peak == (run.peaks.get(stage) else 0)
+  }
+
   runs.map(trial => Point { size: trial.size, peak: trial.peak_of(stage) })
 }
 
 fn candidate(curve: Curve, points: [Point]) -> Candidate {
   claim identical(result.curve, curve)
+  claim every point in points { (curve.at(point.size) - point.peak).abs() <= result.miss }
+  claim result.miss == 0
+    or any point in points { (curve.at(point.size) - point.peak).abs() == result.miss }
 
   var miss: Amount = 0
   for point in points { miss = max(miss, (curve.at(point.size) - point.peak).abs()) }
@@ -50,6 +58,13 @@ fn best_miss(candidates: [Candidate]) -> Amount { candidates.map(each => each.mi
 // A stage's peak varies by about this much from run to run, however small it is.
 const jitter = 256 * kib
 
+// A miss this small doesn't tell one curve from another.
+fn noise_of(points: [Point]) -> Amount {
+  peaks = points.map(point => point.peak)
+  growth = (peaks.max() else 0) - (peaks.min() else 0)
+  jitter + growth / 50
+}
+
 // A stage with a large fixed cost lets nearly any curve pass, and the steepest would then make the
 // range useless. So a curve is dropped if another is clearly better.
 fn contenders(passed: [Candidate], points: [Point]) -> List<Candidate> {
@@ -57,15 +72,32 @@ fn contenders(passed: [Candidate], points: [Point]) -> List<Candidate> {
     any other in passed { identical(each, other) }
   }
 
-  best = best_miss(passed)
-  peaks = points.map(point => point.peak)
-  growth = (peaks.max() else 0) - (peaks.min() else 0)
-  noise = jitter + growth / 50
-  close = passed.filter(each => each.miss <= 3 * best + noise)
+  claim every each in result { is_contender(each, passed, noise_of(points)) }
+  claim every each in passed {
+    if is_contender(each, passed, noise_of(points)) {
+      any other in result { identical(each, other) }
+    }
+  }
+
+  claim result.is_empty() == passed.is_empty()
+
+  limit = 3 * best_miss(passed) + noise_of(points)
+  close = passed.filter(each => each.miss <= limit)
 
   // If the peaks look flat, slow growth may hide in their noise, but nothing suggests a bend.
   looks_flat = close.any(each => each.curve.shape is :constant)
   close.filter(each => not looks_flat or each.curve.shape is :constant | :linear)
+}
+
+spec fn is_near_best(one: Candidate, passed: [Candidate], noise: Int) -> Bool {
+  every other in passed { one.miss <= 3 * other.miss + noise }
+}
+
+spec fn is_contender(one: Candidate, passed: [Candidate], noise: Int) -> Bool {
+  is_near_best(one, passed, noise)
+    and (one.curve.shape is :constant | :linear or every other in passed {
+      if other.curve.shape is :constant { not is_near_best(other, passed, noise) }
+    })
 }
 
 spec fn is_tolerable(error: Int, trial: Trial, stage: Str) -> Bool {
@@ -88,23 +120,103 @@ pub spec fn is_from_training(curve: Curve, evidence: Evidence, stage: Str) -> Bo
   identical(curve, curves.fit(curve.shape, points_of(evidence.training, stage)))
 }
 
+// Some shape passes, when it's fitted to the training runs.
+pub spec fn is_predictable(evidence: Evidence, stage: Str) -> Bool {
+  any shape in Shape.all {
+    has_passed(curves.fit(shape, points_of(evidence.training, stage)), evidence, stage)
+  }
+}
+
+fn finished_points(evidence: Evidence, stage: Str) -> List<Point> {
+  points_of(evidence.training, stage) + points_of(evidence.held_back, stage)
+}
+
+// The curves that passed, and aren't clearly worse than another that did.
+fn remaining_curves(evidence: Evidence, stage: Str) -> List<Candidate> {
+  claim succeeds == is_predictable(evidence, stage)
+  claim if succeeds { result.size > 0 }
+  claim if succeeds {
+    every each in result {
+      has_passed(each.curve, evidence, stage) and is_from_training(each.curve, evidence, stage)
+    }
+  }
+
+  points = finished_points(evidence, stage)
+  contenders(passing_curves(evidence, stage, points), points)
+}
+
+// A curve that has passed can now learn from the held-back runs too.
+fn Candidate.range_at(self, size: KnownSize, points: [Point]) -> Range {
+  @curve.refit(points).range_at(size, points, @miss)
+}
+
+// One of the curves that passed puts the full input's peak, or an end of its margin, at `amount`.
+spec fn is_supported(
+  amount: Amount,
+  kept: [Candidate],
+  evidence: Evidence,
+  stage: Str,
+  full_size: KnownSize,
+) -> Bool {
+  points = finished_points(evidence, stage)
+  (any each in kept {
+    amount == each.range_at(full_size, points).low
+      or amount == each.range_at(full_size, points).high
+  })
+    or (any power in curves.powers(points) {
+      has_passed(power, evidence, stage) and amount == power.at(full_size)
+    })
+}
+
 pub fn predict(evidence: Evidence, stage: Str, full_size: KnownSize) -> Prediction {
+  claim succeeds == is_predictable(evidence, stage)
   claim if succeeds {
     result.stage == stage and has_passed(result.curve, evidence, stage)
   }
 
   claim if succeeds { is_from_training(result.curve, evidence, stage) }
 
-  points = points_of(evidence.training, stage) + points_of(evidence.held_back, stage)
-  kept = contenders(passing_curves(evidence, stage, points), points)
-  simplest = kept.first() else panic("the best curve is always a contender")
-
-  // A curve that has passed can now learn from the held-back runs too.
-  likely = simplest.curve.refit(points).at(full_size)
-  var range = Range.of(likely)
-  for each in kept {
-    range = range.spanning(each.curve.refit(points).range_at(full_size, points, each.miss))
+  // The curve that's named is the simplest that remains.
+  claim if succeeds {
+    any each in remaining_curves(evidence, stage) { identical(each.curve, result.curve) }
   }
+
+  claim if succeeds {
+    every each in remaining_curves(evidence, stage) {
+      Int(result.curve.shape) <= Int(each.curve.shape)
+    }
+  }
+
+  claim if succeeds {
+    result.likely == result.curve.refit(finished_points(evidence, stage)).at(full_size)
+  }
+
+  claim if succeeds { result.range.is_around(result.likely) }
+
+  // The range leaves out no remaining curve, and neither end goes further than some curve does.
+  claim if succeeds {
+    every each in remaining_curves(evidence, stage) {
+      result.range.covers(each.range_at(full_size, finished_points(evidence, stage)))
+    }
+  }
+
+  claim if succeeds {
+    is_supported(result.range.low, remaining_curves(evidence, stage), evidence, stage, full_size)
+      and is_supported(
+        result.range.high,
+        remaining_curves(evidence, stage),
+        evidence,
+        stage,
+        full_size,
+      )
+  }
+
+  points = finished_points(evidence, stage)
+  kept = remaining_curves(evidence, stage)
+  simplest = kept.min_by(each => Int(each.curve.shape)) else panic("the best curve remains")
+  likely = simplest.curve.refit(points).at(full_size)
+  var range = simplest.range_at(full_size, points)
+  for each in kept { range = range.spanning(each.range_at(full_size, points)) }
 
   // A few noisy points don't fix an exponent, and far beyond them it matters more than anything. So
   // the range also covers each power that explains the runs as well. These can't make a stage pass.
@@ -122,6 +234,20 @@ pub fn predict(evidence: Evidence, stage: Str, full_size: KnownSize) -> Predicti
 
 // Fails if there are none.
 fn passing_curves(evidence: Evidence, stage: Str, points: [Point]) -> List<Candidate> {
+  claim succeeds == is_predictable(evidence, stage)
+  claim if succeeds { result.size > 0 }
+  claim if succeeds {
+    every shape in Shape.all {
+      if has_passed(curves.fit(shape, points_of(evidence.training, stage)), evidence, stage) {
+        any each in result { each.curve.shape == shape }
+      }
+    }
+  }
+
+  claim if succeeds {
+    every each in result { each.miss == candidate(each.curve, points).miss }
+  }
+
   claim if succeeds {
     every each in result { has_passed(each.curve, evidence, stage) }
   }

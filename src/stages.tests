@@ -46,6 +46,19 @@ test "a lower bound can refute a curve, but doesn't pull it down" {
   expect predicted(line, [trial_of(8000, 9500, :hit_ceiling)]).curve.shape is not :linear
 }
 
+// The fitting is in floats, so no claim says that a curve follows its points.
+test "peaks that lie on a line or a square give a range around the truth" (
+  base: u16,
+  rate: u8,
+  is_square: Bool,
+) {
+  peaks = [1, 2, 4, 8].map(n => Int(base) + Int(rate) * (if is_square { n * n } else { n }))
+  truth = Int(base) + Int(rate) * (if is_square { 800 * 800 } else { 800 })
+  prediction = predicted(peaks)
+  expect prediction.covers(truth)
+  expect prediction.range.low >= truth * mib / 4 and prediction.range.high <= 4 * truth * mib
+}
+
 fn true_peak(exponent: F64, size: Int) -> F64 { 200.0 + 1000.0 * (F64(size) / 800.0).pow(exponent) }
 
 test "the range nearly always holds the truth, when runs vary by 2%" {
