@@ -60,7 +60,7 @@ fn Curve.growth(self, size: KnownSize) -> F64 {
   }
 }
 
-fn Curve.height(self, size: KnownSize) -> F64 { @base + @slope * @growth(size) }
+pub fn Curve.height(self, size: KnownSize) -> F64 { @base + @slope * @growth(size) }
 
 fn Curve.squared_error(self, points: [Point]) -> F64 {
   points.sum(point => (@height(point.size) - F64(point.peak)).powi(2))

@@ -5,9 +5,11 @@ import ./evidence { Evidence }
 import ./stages { Prediction, Unpredictable }
 import ./trials { Snapshot, Trial }
 
-// `stages` begins with the one that will dominate. `together` are those that set the range's top.
+// `stages` begins with the one that will dominate, and `rivals` are the others that could.
+// `together` are those that set the range's top.
 pub data Forecast {
   stages: List<Prediction>,
+  rivals: List<Text>,
   range: Range,
   together: List<Text>,
   largest_trial: KnownSize,
@@ -34,7 +36,24 @@ spec fn is_earned(prediction: Prediction, sorted: Evidence) -> Bool {
     and stages.has_passed(prediction.curve, sorted, prediction.stage)
 }
 
+// Off the scale, every stage's `likely` is the same, so the curves themselves are compared.
+spec fn outgrows(one: Prediction, other: Prediction) -> Bool {
+  one.likely > other.likely or (one.likely == other.likely and one.height > other.height)
+}
+
+spec fn begins_with_dominant(predictions: [Prediction]) -> Bool {
+  predictions.size > 0 and every each in predictions { not outgrows(each, predictions[0]) }
+}
+
 pub fn make(all: [Trial], full_size: KnownSize) -> Forecast {
+  claim if succeeds { begins_with_dominant(result.stages) }
+  claim if succeeds {
+    result.rivals
+      == result.stages[1..]
+        .filter(each => each.range.high >= result.stages[0].range.low)
+        .map(each => each.stage)
+  }
+
   claim if succeeds {
     result.together.size == 1 or was_seen_together(result.together, all)
   }
@@ -75,7 +94,12 @@ pub fn make(all: [Trial], full_size: KnownSize) -> Forecast {
   low = max(measured_floor(all, full_size), lowest_peak(sorted.held_back, ranges))
   range = Range { low, high: top_of(together, ranges) }
   largest_trial = sorted.held_back.map(trial => trial.size).max() else panic("a run is held back")
-  Forecast { stages: predictions, range, together, largest_trial }
+  Forecast { stages: predictions, rivals: rivals_of(predictions), range, together, largest_trial }
+}
+
+fn rivals_of(predictions: [Prediction]) -> List<Text> {
+  dominant = predictions[0]
+  predictions[1..].filter(each => each.range.high >= dominant.range.low).map(each => each.stage)
 }
 
 // A larger input is taken to need no less than a smaller one did, whether or not that one finished.
@@ -94,6 +118,7 @@ pub fn measured_floor(all: [Trial], full_size: KnownSize) -> Amount {
 
 fn predict_stages(all: [Trial], sorted: Evidence, full_size: KnownSize) -> List<Prediction> {
   claim if succeeds { covers_every_stage(result, all) }
+  claim if succeeds { begins_with_dominant(result) }
   claim if succeeds {
     every each in result { is_earned(each, sorted) }
   }
@@ -115,7 +140,7 @@ fn predict_stages(all: [Trial], sorted: Evidence, full_size: KnownSize) -> List<
 
   if not failures.is_empty() { fail Refusal.unpredictable(failures) }
   if predictions.is_empty() { fail Refusal.nothing_seen }
-  predictions.sorted_by(each => -each.likely)
+  predictions.sorted_by(each => (-each.likely, -each.height))
 }
 
 fn stage_names(all: [Trial]) -> List<Text> {

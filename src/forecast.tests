@@ -43,6 +43,22 @@ test "the stage that dominates may be small in every trial" {
   expect forecast.stages.map(each => each.stage) == ["routes", "cache"]
 }
 
+test "the faster growth dominates, even if both are off the scale" {
+  runs = sizes.map(n => trial_with(n, [[("nodes", 10 * n)], [("ways", n * n / 100)]]))
+  forecast = make(runs, 1000 << 50)
+  expect forecast.stages.all(each => each.likely == off_the_scale)
+  expect forecast.stages.map(each => each.stage) == ["ways", "nodes"]
+}
+
+test "a stage whose range reaches the dominant one's is named too" {
+  forecast = forecast_of(n => [[("db", 17 * n)], [("nodes", 19 * n)], [("ways", 20 * n)]])
+  expect forecast.stages[0].stage == "ways" and forecast.rivals == ["nodes"]
+
+  // A stopped trial leaves these two with the very same range, which is a single amount.
+  stopped = trial_with(1600, [[("nodes", 1090)], [("ways", 1090)]], :hit_ceiling)
+  expect forecast_of(_ => [[("nodes", 1000)], [("ways", 1000)]], [stopped]).rivals == ["ways"]
+}
+
 test "a stopped trial is a floor for larger inputs only" {
   flat = sizes.map(n => trial_of(n, 1000))
   expect make(flat + [trial_of(80_000, 1090, :hit_ceiling)], full).in_mib() == (1090, 1090)

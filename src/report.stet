@@ -69,13 +69,11 @@ fn show_capacity(capacity: Capacity) -> Text {
 }
 
 fn dominant_stage(made: Forecast) -> Text {
-  first = made.stages[0]
-  rivals =
-    made.stages[1..].filter(each => each.range.high > first.range.low).map(each => each.stage)
-  if rivals.is_empty() {
-    first.stage
+  first = made.stages[0].stage
+  if made.rivals.is_empty() {
+    first
   } else {
-    "{first.stage}, though it could be {rivals.join(" or ")}"
+    "{first}, though it could be {made.rivals.join(" or ")}"
   }
 }
 

@@ -5,8 +5,10 @@ import ./evidence { Evidence }
 import ./trials { Trial }
 
 // `curve` is the simplest of those that the range covers, as it was before it saw the held-back
-// runs. `likely` is where that shape puts the peak.
-pub data Prediction { stage: Text, curve: Curve, likely: Amount, range: Range }
+// runs. `likely` is where that shape puts the peak, and `height` is the same before it's cut to the
+// scale.
+pub data Prediction { stage: Text, curve: Curve, likely: Amount, height: F64, range: Range }
+  where not height.is_nan()
 
 // The curve that came closest, and a run that it got wrong.
 pub data Unpredictable { stage: Text, curve: Curve, trial: Trial }
@@ -191,6 +193,10 @@ pub fn predict(evidence: Evidence, stage: Str, full_size: KnownSize) -> Predicti
     result.likely == result.curve.refit(finished_points(evidence, stage)).at(full_size)
   }
 
+  claim if succeeds {
+    identical(result.height, result.curve.refit(finished_points(evidence, stage)).height(full_size))
+  }
+
   claim if succeeds { result.range.is_around(result.likely) }
 
   // The range leaves out no remaining curve, and neither end goes further than some curve does.
@@ -214,7 +220,6 @@ pub fn predict(evidence: Evidence, stage: Str, full_size: KnownSize) -> Predicti
   points = finished_points(evidence, stage)
   kept = remaining_curves(evidence, stage)
   simplest = kept.min_by(each => Int(each.curve.shape)) else panic("the best curve remains")
-  likely = simplest.curve.refit(points).at(full_size)
   var range = simplest.range_at(full_size, points)
   for each in kept { range = range.spanning(each.range_at(full_size, points)) }
 
@@ -229,7 +234,14 @@ pub fn predict(evidence: Evidence, stage: Str, full_size: KnownSize) -> Predicti
     }
   }
 
-  Prediction { stage, curve: simplest.curve, likely, range }
+  final = simplest.curve.refit(points)
+  Prediction {
+    stage,
+    curve: simplest.curve,
+    likely: final.at(full_size),
+    height: final.height(full_size),
+    range,
+  }
 }
 
 // Fails if there are none.
