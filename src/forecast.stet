@@ -36,6 +36,42 @@ spec fn is_earned(prediction: Prediction, sorted: Evidence) -> Bool {
     and stages.has_passed(prediction.curve, sorted, prediction.stage)
 }
 
+// It's what the stage's curves gave, raised to the most that the stage took in a smaller trial.
+spec fn follows_curves(
+  prediction: Prediction,
+  sorted: Evidence,
+  all: [Trial],
+  full_size: KnownSize,
+) -> Bool {
+  floor = stage_floor(prediction.stage, all, full_size)
+  stages.predict(sorted, prediction.stage, full_size) returns unraised
+    and prediction.range.low == max(unraised.range.low, floor)
+    and prediction.range.high == max(unraised.range.high, floor)
+    and prediction.likely == max(unraised.likely, floor)
+    and identical(prediction.height, unraised.height)
+    and identical(prediction.curve, unraised.curve)
+}
+
+spec fn has_a_curve_for_each_stage(sorted: Evidence, all: [Trial]) -> Bool {
+  (any trial in all { trial.peaks.size > 0 })
+    and (every trial in all {
+      every stage in trial.peaks.keys() { stages.is_predictable(sorted, stage) }
+    })
+}
+
+// The amount is no more than the low end of one stage, or of stages that were seen together.
+spec fn adds_only_overlaps(amount: Amount, runs: [Trial], ranges: Map<Text, Range>) -> Bool {
+  amount == 0
+    or (any range in ranges.values() { amount == range.low })
+    or (any trial in runs {
+      any snapshot in trial.snapshots { amount <= bottom_of(snapshot, ranges) }
+    })
+}
+
+spec fn bottom_of(snapshot: Snapshot, ranges: Map<Text, Range>) -> Int {
+  snapshot.entry_list().sum(entry => ranges.get(entry.key)?.low else 0)
+}
+
 // Off the scale, every stage's `likely` is the same, so the curves themselves are compared.
 spec fn outgrows(one: Prediction, other: Prediction) -> Bool {
   one.likely > other.likely or (one.likely == other.likely and one.height > other.height)
@@ -46,6 +82,23 @@ spec fn begins_with_dominant(predictions: [Prediction]) -> Bool {
 }
 
 pub fn make(all: [Trial], full_size: KnownSize) -> Forecast {
+  claim succeeds
+    == (evidence.has_four_sizes(all) and has_a_curve_for_each_stage(Evidence.of(all), all))
+  claim if succeeds {
+    every each in result.stages { follows_curves(each, Evidence.of(all), all, full_size) }
+  }
+
+  claim if succeeds {
+    every _, range in ranges_of(result.stages) {
+      range.low <= result.range.low and range.high <= result.range.high
+    }
+  }
+
+  claim if succeeds {
+    result.range.low == measured_floor(all, full_size)
+      or adds_only_overlaps(result.range.low, all, ranges_of(result.stages))
+  }
+
   claim if succeeds { begins_with_dominant(result.stages) }
   claim if succeeds {
     result.rivals
@@ -75,7 +128,6 @@ pub fn make(all: [Trial], full_size: KnownSize) -> Forecast {
     every each in result.stages { is_earned(each, Evidence.of(all)) }
   }
 
-  claim if succeeds { evidence.has_four_sizes(all) }
   claim if succeeds {
     every trial in all {
       if trial.size <= full_size { trial.peak() <= result.range.low }
@@ -108,6 +160,8 @@ pub fn measured_floor(all: [Trial], full_size: KnownSize) -> Amount {
     if trial.size <= full_size { trial.peak() <= result }
   }
 
+  claim result == 0 or any trial in all { trial.size <= full_size and trial.peak() == result }
+
   var floor: Amount = 0
   for trial in all {
     if trial.size <= full_size { floor = max(floor, trial.peak()) }
@@ -119,6 +173,11 @@ pub fn measured_floor(all: [Trial], full_size: KnownSize) -> Amount {
 fn predict_stages(all: [Trial], sorted: Evidence, full_size: KnownSize) -> List<Prediction> {
   claim if succeeds { covers_every_stage(result, all) }
   claim if succeeds { begins_with_dominant(result) }
+  claim succeeds == has_a_curve_for_each_stage(sorted, all)
+  claim if succeeds {
+    every each in result { follows_curves(each, sorted, all, full_size) }
+  }
+
   claim if succeeds {
     every each in result { is_earned(each, sorted) }
   }
@@ -129,6 +188,8 @@ fn predict_stages(all: [Trial], sorted: Evidence, full_size: KnownSize) -> List<
     invariant if failures.is_empty() {
       predictions.size == at and every i in 0..at { predictions[i].stage == names[i] }
     }
+
+    invariant failures.is_empty() == every i in 0..at { stages.is_predictable(sorted, names[i]) }
 
     prediction = stages.predict(sorted, stage, full_size) catch failure {
       failures.push(failure)
@@ -148,12 +209,27 @@ fn stage_names(all: [Trial]) -> List<Text> {
     every stage in trial.peaks.keys() { result.has(stage) }
   }
 
+  claim every stage in result {
+    any trial in all { trial.peaks.keys().has(stage) }
+  }
+
   Set.of(all.flat_map(trial => trial.peaks.keys())).keys()
 }
 
-fn raised_to_measured(prediction: Prediction, all: [Trial], full_size: KnownSize) -> Prediction {
+fn stage_floor(stage: Str, all: [Trial], full_size: KnownSize) -> Amount {
+  claim every trial in all {
+    if trial.size <= full_size { trial.peak_of(stage) <= result }
+  }
+
+  claim result == 0
+    or any trial in all { trial.size <= full_size and trial.peak_of(stage) == result }
+
   smaller = all.filter(trial => trial.size <= full_size)
-  floor = smaller.map(trial => trial.peak_of(prediction.stage)).max() else 0
+  smaller.map(trial => trial.peak_of(stage)).max() else 0
+}
+
+fn raised_to_measured(prediction: Prediction, all: [Trial], full_size: KnownSize) -> Prediction {
+  floor = stage_floor(prediction.stage, all, full_size)
   Prediction {
     ..prediction,
     range: prediction.range.at_least(floor),
@@ -165,6 +241,8 @@ fn ranges_of(predictions: [Prediction]) -> Map<Text, Range> {
   claim every stage, range in result {
     any each in predictions { each.stage == stage and each.range == range }
   }
+
+  claim every each in predictions { result.has(each.stage) }
 
   Map.of(predictions, each => (each.stage, each.range))
 }
@@ -183,6 +261,12 @@ fn top_of(group: [Text], ranges: Map<Text, Range>) -> Amount {
 // Overlapping isn't transitive, so a group is one stage or else one snapshot's stages. A trial that
 // was stopped still shows what can overlap.
 fn heaviest_group(all: [Trial], ranges: Map<Text, Range>) -> List<Text> {
+  claim result.size == 1 or was_seen_together(result, all)
+  claim every _, range in ranges { range.high <= top_of(result, ranges) }
+  claim every trial in all {
+    every snapshot in trial.snapshots { top_of(snapshot.keys(), ranges) <= top_of(result, ranges) }
+  }
+
   alone: List<List<Text>> = ranges.keys().map(stage => [stage])
   overlapping = all.flat_map(trial => trial.snapshots.map(snapshot => snapshot.keys()))
   groups = alone + overlapping
@@ -192,21 +276,30 @@ fn heaviest_group(all: [Trial], ranges: Map<Text, Range>) -> List<Text> {
 // At best, stages overlap only as much as they did in the largest runs. One that was at a third of
 // its peak in some snapshot adds only a third of its low end there.
 fn lowest_peak(largest: [Trial], ranges: Map<Text, Range>) -> Amount {
+  claim every _, range in ranges { range.low <= result }
+  claim adds_only_overlaps(result, largest, ranges)
+
   var peak: Amount = ranges.values().map(range => range.low).max() else 0
   for trial in largest {
-    for snapshot in trial.snapshots {
-      shares = snapshot.map(
-        (stage, used) => scaled(range_of(stage, ranges).low, used, trial.peak_of(stage))
-      )
-      peak = max(peak, amounts.total(shares))
-    }
+    for snapshot in trial.snapshots { peak = max(peak, scaled_total(snapshot, trial, ranges)) }
   }
 
   peak
 }
 
+fn scaled_total(snapshot: Snapshot, trial: Trial, ranges: Map<Text, Range>) -> Amount {
+  claim result <= bottom_of(snapshot, ranges)
+
+  amounts.total(
+    snapshot.entry_list()
+      .map(entry => scaled(range_of(entry.key, ranges).low, entry.value, trial.peak_of(entry.key)))
+  )
+}
+
 fn scaled(amount: Amount, part: Amount, whole: Amount) -> Amount {
   require part <= whole
+
+  claim result <= amount
 
   if whole == 0 { 0 } else { Int(i128(amount) * part / whole) }
 }

@@ -42,5 +42,10 @@ pub fn Trial.peak(self) -> Amount {
     min(snapshot.values().sum(), amounts.off_the_scale) <= result
   }
 
+  // Stages are only added up within a snapshot.
+  claim result == 0 or @peaks.values().has(result) or any snapshot in @snapshots {
+    result == min(snapshot.values().sum(), amounts.off_the_scale)
+  }
+
   max(@peaks.values().max() else 0, @snapshots.map(total_of).max() else 0)
 }
