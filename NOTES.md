@@ -27,8 +27,8 @@
   further extract is tried. The importer's input is empty, and its output goes where mapfit's does.
 - A trial lasts until every process that the importer started has ended, however long that takes.
 - Ctrl-C gives the importer 5 seconds to stop. Earlier trials are kept, and that one isn't.
-- A rise and fall between two samples is taken from the kernel's high-water mark. If a process was
-  still over 10% and 8 MiB larger than any sample showed, the trial is only a lower bound.
+- A saved peak is only ever what a sample showed. If a stage may have been over 10% and 8 MiB larger
+  than that, by the kernel's records, the trial is only a lower bound.
 - A forked process that hasn't called exec counts while it sleeps, or once it has run for 20 ms.
 - A process that hides its share of pages, as a set-uid one does, is charged for them in full.
 - A stage that a finished trial never saw counts as 0 there.

@@ -4,7 +4,7 @@ import system
 import unix
 import ./amounts { Amount, kib }
 import ./programs
-import ./recorder { ProcessId, Reading }
+import ./samples { ProcessId, Reading }
 
 // A file in /proc isn't in the form that Linux documents.
 pub data Garbled { pid: Int }

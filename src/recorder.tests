@@ -1,12 +1,19 @@
+import ./amounts { mib }
+import ./samples { ProcessId }
+
 fn reading(pid: Int, stage: Str, needed: Amount) -> Reading {
   process = ProcessId { pid, start_time: 1, stage }
   Reading { process, needed, resident: needed, high_water: needed }
 }
 
-fn recorded(samples: [List<Reading>]) -> Trial {
+fn recorder_after(samples: [List<Reading>]) -> Recorder {
   var recorder = Recorder.new()
   for sample in samples { _ = recorder.observe(sample) }
-  recorder.finish("town.pbf", 100, :finished)
+  recorder
+}
+
+fn recorded(samples: [List<Reading>]) -> Trial {
+  recorder_after(samples).finish("town.pbf", 100, :finished)
 }
 
 test "stages that take turns aren't added" {
@@ -19,16 +26,21 @@ test "the workers of one program are one stage" {
   expect trial.peak_of("tiles") == 70
 }
 
-test "a spike between two samples raises its stage's peak" {
+test "a spike between two samples may have been a file, so it only makes a lower bound" {
   quiet = reading(2, "sort", 10 * mib)
-  trial = recorded([[quiet], [Reading { ..quiet, high_water: 90 * mib }]])
-  expect trial.peak_of("sort") == 90 * mib and trial.peak() == 90 * mib
+  samples: List<List<Reading>> = [[quiet], [Reading { ..quiet, high_water: 90 * mib }]]
+  expect recorded(samples).peak() == 10 * mib and recorder_after(samples).has_missed(none)
 }
 
 test "a file that was mapped and then unmapped isn't a spike, even after a skipped sample" {
   unmapped = Reading { ..reading(2, "sort", 10 * mib), high_water: 900 * mib }
-  trial = recorded([[Reading { ..unmapped, resident: 900 * mib }], [unmapped], [], [unmapped]])
-  expect trial.peak() == 10 * mib
+  samples: List<List<Reading>> = [
+    [Reading { ..unmapped, resident: 900 * mib }],
+    [unmapped],
+    [],
+    [unmapped],
+  ]
+  expect recorded(samples).peak() == 10 * mib and not recorder_after(samples).has_missed(900 * mib)
 }
 
 test "a process that was much larger than any sample counts as missed" {

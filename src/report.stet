@@ -23,7 +23,7 @@ pub fn peak_of(trial: Trial) -> Text {
   match trial.ending {
     :finished => peak
     :hit_ceiling => "at least {peak} (stopped at the ceiling)"
-    :missed_peak => "at least {peak} (sampling missed the peak; try a shorter --interval)"
+    :missed_peak => "at least {peak} (sampling may have missed the peak; try a shorter --interval)"
   }
 }
 

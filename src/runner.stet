@@ -111,9 +111,8 @@ fn watch(child: exec.Child, keeper: Int, plan: Plan, edit recorder: Recorder) ->
     }
   }
 
-  has_missed =
-    Exec.resource_usage(child) is :ok(_, _, some(largest)) and recorder.has_missed(largest)
+  largest_process = if Exec.resource_usage(child) is :ok(_, _, largest) { largest } else { none }
   Exec.defer_reaping(child, false)
   _ = exec.wait_for_end(child)
-  if has_missed { :missed_peak } else { :finished }
+  if recorder.has_missed(largest_process) { :missed_peak } else { :finished }
 }

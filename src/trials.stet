@@ -4,7 +4,7 @@ import ./amounts { Amount, KnownSize }
 
 // - `finished`: it ran to its end.
 // - `hit_ceiling`: it was stopped at the memory ceiling.
-// - `missed_peak`: it ran to its end, but the kernel saw a peak that no sample did.
+// - `missed_peak`: it ran to its end, but a peak may have fallen between two samples.
 pub type Ending = finished | hit_ceiling | missed_peak
 
 // The memory of each stage that was running at one moment.

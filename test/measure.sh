@@ -16,6 +16,11 @@ measure() {
 # The interpreter adds a few MiB to the hundreds that are asked for.
 expect_peak() { expect_text out "peak $1[01][0-9] MiB"; }
 
+expect_missed() {
+  expect_text out 'at least .*sampling may have missed'
+  expect_text trials.json '"ending": "missed_peak"'
+}
+
 expect_ended() {
   if kill -0 "$(cat pid)" 2> /dev/null; then echo "process $(cat pid) is still running"; exit 1; fi
 }
@@ -63,15 +68,25 @@ pages.find(b"x"); time.sleep(1)'
 expect_peak 1
 rm big
 
-echo "A spike between two samples is found."
+echo "A spike between two samples makes the trial a lower bound."
 measure 0 --interval 2s -- "$python" -c '
 import time
 time.sleep(0.3); held = b"x" * (100 << 20); del held; time.sleep(3)'
-expect_peak 1
+expect_missed
+
+echo "A file that's mapped only between two samples doesn't raise the peak."
+head -c 100M /dev/zero > cached
+measure 0 --interval 1s -- "$python" -c '
+import mmap, time
+held = b"x" * (50 << 20)
+time.sleep(1.3)
+with open("cached", "rb") as file: pages = mmap.mmap(file.fileno(), 0, prot=mmap.PROT_READ)
+pages[::4096]; pages.close(); time.sleep(1.5)'
+expect_text out 'peak (at least )?[56][0-9]\.[0-9] MiB'
 
 echo "A process that no sample saw makes the trial a lower bound."
 measure 0 --interval 1m -- sh -c "sleep 0.5; $python hold.py 100 0"
-expect_text out 'at least .*sampling missed'
+expect_missed
 
 echo "The ceiling stops even a detached process, and no larger extract is tried."
 measure 0 -e county --ceiling 100M -- sh -c "(setsid $python hold.py 200 60 &)"
