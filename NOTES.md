@@ -28,7 +28,8 @@
 - A trial lasts until every process that the importer started has ended, however long that takes.
 - Ctrl-C gives the importer 5 seconds to stop. Earlier trials are kept, and that one isn't.
 - A saved peak is only ever what a sample showed. If a stage may have been over 10% and 8 MiB larger
-  than that, by the kernel's records, the trial is only a lower bound.
+  than that, by the kernel's records, the trial is only a lower bound. Between two samples, a
+  process may have risen by as much as both its high-water mark and its page faults allow.
 - A forked process that hasn't called exec counts while it sleeps, or once it has run for 20 ms.
 - A process that hides its share of pages, as a set-uid one does, is charged for them in full.
 - A stage that a finished trial never saw counts as 0 there.

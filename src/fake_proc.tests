@@ -13,6 +13,7 @@ pub data FakeProcess {
   is_fork: Bool = false,
   state: Text = "S",
   cpu_ticks: Int = 0,
+  faults: Int = 0,
   thread: Int? = none,
 }
 
@@ -21,13 +22,14 @@ pub fn FakeProcess.folder(self) -> Path { "/proc/{@pid}/task/{@thread else @pid}
 pub fn FakeProcess.stat(self, address_space: Int = 4096) -> Text {
   flags = if @is_fork { 0x400040 } else { 0x400000 }
   times = "{@cpu_ticks} 0 0 0"
-  "{@pid} ({@program}) {@state} 1 1 1 0 -1 {flags} 0 0 0 0 {times} 20 0 1 0 777 {address_space} 0\n"
+  "{@pid} ({@program}) {@state} 1 1 1 0 -1 {flags} {@faults} 0 0 0 {times} 20 0 1 0 777 {address_space} 0\n"
 }
 
 pub fn FakeProcess.appear(self) {
   folder = @folder()
   io.make_folders(folder)
   io.save("{folder}/stat", @stat())
+  if @thread is none { io.save("/proc/{@pid}/stat", @stat()) }
   io.save("{folder}/children", @children.map(pid => "{pid} ").join(""))
   io.save("{folder}/cmdline", "{@program}\0")
 
@@ -41,6 +43,8 @@ pub fn FakeProcess.appear(self) {
       RssAnon:\t {@private + @shared} kB
       RssFile:\t {@files} kB
       RssShmem:\t 0 kB
+      VmExe:\t 1 kB
+      VmLib:\t 2 kB
       VmSwap:\t {@swapped} kB
       HugetlbPages:\t 0 kB
       """,

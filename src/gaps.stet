@@ -1,53 +1,126 @@
 // Works out what may have happened in the gaps between samples. The kernel's records don't tell
 // memory from mapped files, so this can make a trial a lower bound, but it never raises a peak.
 import ./amounts { Amount, mib }
-import ./samples { ProcessId, Reading }
+import ./samples { ProcessId, Reading, Sample, Totals }
+import ./trials { Snapshot }
 
-// The most that the samples have shown of one process, and the number of the last that it was in.
-data Highest { needed: Amount, resident: Amount, last_sample: Int }
+// A process's latest reading, if it has had one, and what the total `stray_huge` was then.
+// `sample` is the number of the last sample that found it, even if that one skipped it.
+data Sighting { reading: Reading?, sample: Int, stray_huge: Int }
 
-// A sample can skip a process that's still running. If we forgot that one at once, a file that it
-// had once mapped would look like a spike.
+// A sample can overlook a process that's still running. If we forgot that one at once, all the
+// faults of its life would seem to have come in one gap.
 const samples_remembered = 50
 
-// The kernel counts resident pages in batches, so a smaller gap than this may not be real.
-const least_spike = mib
+// The kernel counts resident pages in batches, so a smaller rise than this may not be real.
+const least_rise = mib
+
+// When a file is read through a mapping, a fault brings in this many of its pages.
+const file_pages_per_fault = 16
 
 // `suspected` is the most that each stage may have needed while nobody was looking.
+// `stray_huge` is the size of all the huge pages so far that no reading accounts for.
 pub type Gaps {
-  suspected: Map<Text, Amount> = Map(),
-  running: Map<ProcessId, Highest> = Map(),
+  suspected: Map<Text, Int> = Map(),
+  sightings: Map<ProcessId, Sighting> = Map(),
+  last_snapshot: Snapshot = Map(),
+  last_totals: Totals,
+  stray_huge: Int = 0,
   high_water: Amount = 0,
   sample_count: Int = 0,
 }
 
-pub fn Gaps.new() -> Gaps { Gaps {} }
+// `start` is from before the importer began.
+pub fn Gaps.new(start: Totals) -> Gaps { Gaps { last_totals: start } }
 
-// A high-water mark above every sample means that the process rose and fell between two of them.
-pub fn Gaps.observe(edit self, sample: [Reading]) {
-  @sample_count += 1
-  now = @sample_count
-  @running.retain((_, highest) => now - highest.last_sample <= samples_remembered)
-  for reading in sample {
-    var highest = Highest { needed: reading.needed, resident: reading.resident, last_sample: now }
-    if @running.get(reading.process) is some(earlier) {
-      highest.needed = max(highest.needed, earlier.needed)
-      highest.resident = max(highest.resident, earlier.resident)
-    }
+// One process, at the two ends of a gap.
+data Change { before: Reading, after: Reading }
 
-    spike = reading.high_water - highest.resident
-    if spike >= least_spike {
-      @suspect(reading.process.stage, amounts.total([highest.needed, spike]))
-    }
+fn Change.faulted(self) -> Int { @after.faulted - @before.faulted }
 
-    @running[reading.process] = highest
-    @high_water = max(@high_water, reading.high_water)
+fn Change.growth(self) -> Int { max(@after.anonymous - @before.anonymous, 0) }
+
+// What it gained beyond a page for each fault has to have come in huge pages.
+fn Change.huge_growth(self) -> Int { max(@growth() - @faulted(), 0) }
+
+// The most that it may have taken and given back, if any fault may have brought `huge_pages`.
+fn Change.unseen_by_faults(self, huge_pages: Int) -> Int {
+  if @faulted() == 0 { return 0 }
+  for_files = max(@after.files - @before.files, 0) / file_pages_per_fault
+  max(@faulted() - @growth() - for_files, 0) + huge_pages
+}
+
+// The mark never falls, and a file can be unmapped at any time. So once a large one has been
+// mapped, this says very little.
+fn Change.unseen_by_high_water(self) -> Int {
+  @after.high_water - min(@before.code, @after.code) - max(@before.anonymous, @after.anonymous)
+}
+
+fn Gaps.change_of(self, after: Reading) -> Change {
+  earlier = @sightings.get(after.process)?.reading
+  if earlier is some(before) and before.stage == after.stage { return Change { before, after } }
+
+  // It's new, or it has become another program, whose faults are counted with the old one's.
+  start = Reading { ..after, needed: 0, faulted: earlier?.faulted else 0 }
+  Change {
+    before: if after.is_fork {
+      start
+    } else {
+      Reading { ..start, anonymous: 0, files: 0, code: 0 }
+    },
+    after,
   }
 }
 
-fn Gaps.suspect(edit self, stage: Str, amount: Amount) {
+// `snapshot` has what each stage needed in this sample.
+pub fn Gaps.observe(edit self, sample: Sample, snapshot: Snapshot) {
+  changes = sample.readings.map(reading => @change_of(reading))
+  huge_faulted = sample.totals.huge_faulted - @last_totals.huge_faulted
+  stray_huge = @stray_huge + max(huge_faulted - changes.sum(change => change.huge_growth()), 0)
+  @suspect_spikes(changes, stray_huge, snapshot)
+  @remember(sample, stray_huge, snapshot)
+}
+
+// A process can only have risen and fallen by as much as both of the kernel's records allow.
+fn Gaps.suspect_spikes(edit self, changes: [Change], stray_huge: Int, snapshot: Snapshot) {
+  var rises = Map<Text, Int>(), before = Map<Text, Int>()
+  for change in changes {
+    before.get_or_insert(change.after.stage, 0) += change.before.needed
+    huge_pages = stray_huge - (@sightings.get(change.after.process)?.stray_huge else @stray_huge)
+    rise = min(change.unseen_by_faults(huge_pages), change.unseen_by_high_water())
+    if rise >= least_rise { rises.get_or_insert(change.after.stage, 0) += rise }
+  }
+
+  for stage, rise in rises {
+    // The last sample may have skipped a process, and this one lacks any that has ended.
+    earlier = max(before.get(stage) else 0, @last_snapshot.get(stage) else 0)
+    @suspect(stage, max(earlier, snapshot.get(stage) else 0) + rise)
+  }
+}
+
+fn Gaps.suspect(edit self, stage: Str, amount: Int) {
   edit most = @suspected.get_or_insert(stage, 0)
   most = max(most, amount)
+}
+
+fn Gaps.remember(edit self, sample: Sample, stray_huge: Int, snapshot: Snapshot) {
+  @sample_count += 1
+  now = @sample_count
+  @sightings.retain((_, sighting) => now - sighting.sample <= samples_remembered)
+  for reading in sample.readings {
+    @sightings[reading.process] = Sighting { reading, sample: now, stray_huge }
+    @high_water = max(@high_water, reading.high_water)
+  }
+
+  for process in sample.skipped {
+    unread = Sighting { reading: none, sample: now, stray_huge: @stray_huge }
+    edit sighting = @sightings.get_or_insert(process, unread)
+    sighting.sample = now
+  }
+
+  @stray_huge = stray_huge
+  @last_snapshot = snapshot
+  @last_totals = sample.totals
 }
 
 fn is_well_above(amount: Int, seen: Amount) -> Bool {

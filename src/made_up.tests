@@ -1,5 +1,6 @@
 // Makes up trials for the tests. Sizes and peaks are in MiB.
-import ./amounts { mib }
+import ./amounts { Amount, mib }
+import ./samples { ProcessId, Reading }
 import ./trials { Ending, Snapshot, Trial }
 
 // Each inner list has the stages of one moment.
@@ -21,6 +22,21 @@ pub fn trial_with(size: Int, moments: [List<(Str, Int)>], ending: Ending = :fini
 // Its only stage is named "import".
 pub fn trial_of(size: Int, peak: Int, ending: Ending = :finished) -> Trial {
   trial_with(size, [[("import", peak)]], ending)
+}
+
+// A process that has only ever grown, to `needed` bytes.
+pub fn reading(pid: Int, stage: Str, needed: Amount) -> Reading {
+  Reading {
+    process: ProcessId { pid, start_time: 1 },
+    stage,
+    needed,
+    anonymous: needed,
+    files: 0,
+    code: 0,
+    high_water: needed,
+    faulted: needed,
+    is_fork: false,
+  }
 }
 
 // Sizes that a community might try.

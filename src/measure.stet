@@ -5,6 +5,7 @@ import io
 import unix
 import ./amounts { KnownSize, TypedSize, show }
 import ./logbook
+import ./proc { PageSize }
 import ./report
 import ./runner { Extract, Plan }
 
@@ -30,7 +31,7 @@ pub type Importer = List<Text>
 pub fn run(importer: Importer, options: Options) {
   extracts = options.extracts.map(examine).sorted_by(extract => extract.size)
   ceiling = options.ceiling?.bytes else default_ceiling()
-  plan = Plan { importer, ceiling, interval: options.interval }
+  plan = Plan { importer, ceiling, interval: options.interval, page: page_size() }
   trials_file = options.trials.path()
   logbook.add(trials_file, importer, [])
 
@@ -56,6 +57,11 @@ fn examine(file: cli.File) -> Extract {
   if stat.kind is not :file { fail io.error(file.path(), :not_file) }
   size = KnownSize.of(stat.size) else fail error.other("{file} is empty")
   Extract { path: file.path(), name: file.text(), size }
+}
+
+fn page_size() -> PageSize {
+  if Machine.memory() is :ok(memory) and PageSize.of(memory.page) is some(page) { return page }
+  fail error.other("can't tell the size of this machine's pages")
 }
 
 // The tenth that's left over is for what the importer takes between two samples.

@@ -4,7 +4,7 @@ import system
 import unix
 import ./amounts { Amount, kib }
 import ./programs
-import ./samples { ProcessId, Reading }
+import ./samples { ProcessId, Reading, Sample, Totals }
 
 // A file in /proc isn't in the form that Linux documents.
 pub data Garbled { pid: Int }
@@ -18,6 +18,7 @@ pub Garbled is Shown {
 // - `has_memory`: false once it has begun to exit.
 // - `is_busy`: it's running, waiting for a processor or waiting for the disk.
 // - `cpu_ticks`: its processor time, in hundredths of a second.
+// - `faults`: its minor faults. A thread's file has only that thread's.
 data Stat {
   name: Text,
   start_time: Int,
@@ -25,6 +26,7 @@ data Stat {
   has_memory: Bool,
   is_busy: Bool,
   cpu_ticks: Int,
+  faults: Int,
 }
 
 // After vfork, and until its exec, a child reports all of its parent's memory as its own. On a
@@ -35,17 +37,34 @@ fn Stat.may_be_vfork(self) -> Bool { @is_fork and @is_busy and @cpu_ticks < 2 }
 // `folder` is that of one of its threads, since the first can exit while the others run on.
 data Found { pid: Int, folder: Path, stat: Stat }
 
-// It remembers each process of its last sample by pid and start time, with the stage that it was
-// in.
-pub type Sampler { root: Int, seen: Map<(Int, Int), Text> = Map() }
+fn Found.id(self) -> ProcessId { ProcessId { pid: @pid, start_time: @stat.start_time } }
+
+// It remembers each process of its last sample, with the stage that it was in.
+pub type Sampler { root: Int, page: PageSize, seen: Map<ProcessId, Text> = Map() }
 
 // It samples the processes below `root`, but not that one.
-pub fn Sampler.new(root: Int) -> Sampler { Sampler { root } }
+pub fn Sampler.new(root: Int, page: PageSize) -> Sampler { Sampler { root, page } }
+
+pub type PageSize = Int where 4 * kib <= it <= 256 * kib
+
+// A kernel with no huge pages has no such count.
+pub fn machine_totals(page: PageSize) -> Totals {
+  // A huge page stands in for a whole page of 8-byte entries in a page table.
+  huge_page = page / 8 * page
+  Totals { huge_faulted: huge_page * (count_in("/proc/vmstat", "thp_fault_alloc ") else 0) }
+}
+
+fn count_in(path: Path, label: Str) -> Int? {
+  file = try read_if_running(path)
+  (line, _) = (try file.cut_text("\n{label}").1).cut('\n')
+  line.to_int()
+}
 
 // Reading takes time, so this lists the processes, reads them, and then drops any that has ended or
 // called exec meanwhile. So those that it returns really did run at one moment, and a page that
 // passed from one to another isn't counted for both.
-pub fn Sampler.sample(edit self) -> List<Reading> {
+pub fn Sampler.sample(edit self) -> Sample {
+  totals = machine_totals(@page)
   var listed = List<Found>()
   for pid in descendants_of(@root) {
     if find(pid) is some(process) { listed.push(process) }
@@ -54,7 +73,7 @@ pub fn Sampler.sample(edit self) -> List<Reading> {
   seen_before = replace(edit @seen, Map())
   var read = List<(Found, Reading)>()
   for process in listed {
-    key = (process.pid, process.stat.start_time)
+    key = process.id()
 
     // The name is read before the memory, so that an exec can't put the old program's memory under
     // the new name. It can't be looked up once the first thread has exited.
@@ -62,15 +81,16 @@ pub fn Sampler.sample(edit self) -> List<Reading> {
     @seen[key] = stage
 
     if process.stat.may_be_vfork() { continue }
-    if read_memory(process, stage) is some(reading) { read.push((process, reading)) }
+    if read_memory(process, stage, @page) is some(reading) { read.push((process, reading)) }
   }
 
-  var sample = List<Reading>()
+  var readings = List<Reading>()
   for (process, reading) in read {
-    if is_unchanged(process) { sample.push(reading) }
+    if is_unchanged(process) { readings.push(reading) }
   }
 
-  sample
+  was_read = Set.of(readings.map(reading => reading.process))
+  Sample { readings, skipped: @seen.keys().filter(id => not was_read.has(id)), totals }
 }
 
 fn descendants_of(root: Int) -> List<Int> {
@@ -151,10 +171,14 @@ fn parse_stat(line: Str) -> Stat? {
     has_memory: address_space != "0",
     is_busy: fields[0] == "R" or fields[0] == "D",
     cpu_ticks: try user_ticks.checked_add(system_ticks),
+    faults: try (try fields.get(10 - 3)).to_int(),
   }
 }
 
-fn read_memory(found: Found, stage: Str) -> Reading? {
+fn read_memory(found: Found, stage: Str, page: PageSize) -> Reading? {
+  // This has the faults of all its threads.
+  whole = try read_stat(found.pid, "/proc/{found.pid}")
+
   // Only root may read the shares of a process that's set-uid or can't be dumped.
   shares = read_if_running("{found.folder}/smaps_rollup") catch io.Error { reason: :denied, .. } {
     ""
@@ -168,11 +192,17 @@ fn read_memory(found: Found, stage: Str) -> Reading? {
   needed = sum_of(try shares, ["Pss_Anon", "Pss_Shmem", "SwapPss", "Private_Hugetlb"])
     else sum_of(status, ["RssAnon", "RssShmem", "VmSwap", "HugetlbPages"])
     else try sum_of(status, ["RssAnon", "RssShmem", "VmSwap"])  // The kernel has no huge pages.
+  files = try sum_of(status, ["RssFile"])
   Reading {
-    process: ProcessId { pid: found.pid, start_time: found.stat.start_time, stage },
+    process: found.id(),
+    stage,
     needed,
-    resident: try sum_of(status, ["VmRSS"]),
+    anonymous: try sum_of(status, ["RssAnon", "RssShmem"]),
+    files,
+    code: min(files, try sum_of(status, ["VmExe", "VmLib"])),
     high_water: try sum_of(status, ["VmHWM"]),
+    faulted: whole.faults * page,
+    is_fork: found.stat.is_fork,
   }
 }
 

@@ -15,11 +15,11 @@ fn machine() -> FakeMachine {
 
 fn sampler_above(children: [Int]) -> Sampler {
   FakeProcess { pid: 10, program: "root", children, private: 999 }.appear()
-  Sampler.new(10)
+  Sampler.new(10, 4096)
 }
 
 fn Sampler.described(edit self) -> Text {
-  @sample().map(each => "{each.process.stage}={each.needed / kib}").sorted().join(" ")
+  @sample().readings.map(each => "{each.stage}={each.needed / kib}").sorted().join(" ")
 }
 
 test "it finds the children of every thread, at any depth, and no other process" {
@@ -57,6 +57,19 @@ test "swap counts, shared memory counts once, and mapped files don't count" {
   expect sampler.described() == "ways=123"
 }
 
+test "a reading has the faults of every thread, and a sample has the machine's huge pages" {
+  var sampler = sampler_above([11])
+  process = FakeProcess { pid: 11, program: "ways", private: 100, shared: 40, files: 9, faults: 2 }
+  process.appear()
+  io.save("/proc/11/stat", FakeProcess { ..process, faults: 7 }.stat())
+  io.save("/proc/vmstat", "pgfault 9\nthp_fault_alloc 3\nthp_fault_fallback 5\n")
+  sample = sampler.sample()
+  expect sample.totals.huge_faulted == 6 << 20
+  reading = sample.readings[0]
+  expect reading.faulted == 28 * kib and reading.anonymous == 140 * kib
+  expect reading.files == 9 * kib and reading.code == 3 * kib and reading.high_water == 149 * kib
+}
+
 test "a process that hides its shares is counted by whole pages" {
   var sampler = sampler_above([11])
   FakeProcess {
@@ -78,6 +91,7 @@ test "a fork counts once it sleeps or works, and a vfork never does" {
   fork = FakeProcess { pid: 12, program: "tiles", private: 50, is_fork: true }
   FakeProcess { ..fork, state: each("R", "D") }.appear()
   for _ in 0..3 { expect sampler.described() == "tiles=100" }
+  expect sampler.sample().skipped == [ProcessId { pid: 12, start_time: 777 }]
 
   each(fork, FakeProcess { ..fork, state: "R", cpu_ticks: 2 }).appear()
   expect sampler.described() == "tiles=100 tiles=50"

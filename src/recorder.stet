@@ -1,27 +1,28 @@
 // Boils a stream of samples down to a Trial, in memory that doesn't grow with the trial's length.
 import ./amounts { Amount, KnownSize }
 import ./gaps { Gaps }
-import ./samples { Reading }
+import ./samples { Sample, Totals }
 import ./trials { Ending, Snapshot, Trial }
 
 pub type Recorder {
   peaks: Map<Text, Amount> = Map(),
   fullest: Map<List<Text>, Snapshot> = Map(),
-  gaps: Gaps = Gaps.new(),
+  gaps: Gaps,
 }
 
-pub fn Recorder.new() -> Recorder { Recorder {} }
+// `start` is from before the importer began.
+pub fn Recorder.new(start: Totals) -> Recorder { Recorder { gaps: Gaps.new(start) } }
 
 // Takes in the processes that were running at one moment, and returns what they needed in all.
-pub fn Recorder.observe(edit self, sample: [Reading]) -> Amount {
+pub fn Recorder.observe(edit self, sample: Sample) -> Amount {
   var snapshot: Snapshot = Map()
-  for reading in sample {
-    edit used = snapshot.get_or_insert(reading.process.stage, 0)
+  for reading in sample.readings {
+    edit used = snapshot.get_or_insert(reading.stage, 0)
     used = amounts.total([used, reading.needed])
   }
 
   for stage, used in snapshot { @raise_peak(stage, used) }
-  @gaps.observe(sample)
+  @gaps.observe(sample, snapshot)
 
   total = trials.total_of(snapshot)
   stages = snapshot.keys().sorted()

@@ -13,7 +13,7 @@ import ./trials { Ending, Trial }
 pub const placeholder = "\{extract}"
 
 pub data Extract { path: Path, name: Text, size: KnownSize }
-pub data Plan { importer: List<Text>, ceiling: KnownSize, interval: Duration }
+pub data Plan { importer: List<Text>, ceiling: KnownSize, interval: Duration, page: proc.PageSize }
 
 // Why a run says nothing about the importer's needs.
 pub type Spoiled =
@@ -50,9 +50,9 @@ pub fn run(plan: Plan, extract: Extract) -> Trial {
 
   // A shell can leave this program with children that it didn't start, as in `2> >(tee log)`.
   others = proc.children_of(me)
+  var recorder = Recorder.new(proc.machine_totals(plan.page))
   child = start(plan, extract)
   [keeper] = proc.children_of(me).filter(pid => not others.has(pid)) else fail Spoiled.lost
-  var recorder = Recorder.new()
   ending = watch(child, keeper, plan, edit recorder) catch e {
     _ = exec.stop(child, :term, grace)
     fail e
@@ -82,7 +82,7 @@ fn start(plan: Plan, extract: Extract) -> exec.Child {
 }
 
 fn watch(child: exec.Child, keeper: Int, plan: Plan, edit recorder: Recorder) -> Ending {
-  var sampler = proc.Sampler.new(keeper)
+  var sampler = proc.Sampler.new(keeper, plan.page)
 
   // This keeps the kernel's account of the run until we've read it.
   Exec.defer_reaping(child, true)
@@ -94,10 +94,8 @@ fn watch(child: exec.Child, keeper: Int, plan: Plan, edit recorder: Recorder) ->
     if recorder.observe(sample) >= plan.ceiling { return :hit_ceiling }
 
     // If what's left is a server, the wait would otherwise look like a hang.
-    if has_exited and not has_said_why and sample.first() is some(left) {
-      Log.line(
-        "mapfit: the importer has exited; waiting for {left.process.stage}, which it started"
-      )
+    if has_exited and not has_said_why and sample.readings.first() is some(left) {
+      Log.line("mapfit: the importer has exited; waiting for {left.stage}, which it started")
       has_said_why = true
     }
 

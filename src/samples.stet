@@ -3,9 +3,34 @@ import ./amounts { Amount }
 
 // One process in one sample.
 // - `needed`: its share of the memory that the kernel can't simply drop, in RAM or in swap.
-// - `resident`: all of its pages in RAM, including those of files and those that it shares.
-// - `high_water`: the kernel's record of the highest that `resident` has been.
-pub data Reading { process: ProcessId, needed: Amount, resident: Amount, high_water: Amount }
+// - `anonymous`: its pages in RAM that belong to no file, with those that it shares in full.
+// - `files`: the rest of its pages in RAM.
+// - `code`: as much of `files` as may be its program and libraries, which stay mapped.
+// - `high_water`: the kernel's record of the highest that `anonymous + files` has been.
+// - `faulted`: a page for each minor fault that it has taken. It can't gain memory without one.
+// - `is_fork`: it began with its parent's memory, and hasn't called exec since.
+pub data Reading {
+  process: ProcessId,
+  stage: Text,
+  needed: Amount,
+  anonymous: Amount,
+  files: Amount,
+  code: Amount,
+  high_water: Amount,
+  faulted: Int,
+  is_fork: Bool,
+}
 
-// A pid can be reused, and a process can become another program, so it takes all three.
-pub data ProcessId { pid: Int, start_time: Int, stage: Text }
+// A pid can be reused, so it takes both.
+pub data ProcessId { pid: Int, start_time: Int }
+
+// Running totals, which the kernel keeps whether or not we're looking.
+// - `huge_faulted`: the size of the huge pages that faults have brought in, on the whole machine.
+pub data Totals { huge_faulted: Int = 0 }
+
+// `skipped` are the processes that were there, but couldn't be read.
+pub data Sample {
+  readings: List<Reading>,
+  skipped: List<ProcessId> = [],
+  totals: Totals = Totals {},
+}

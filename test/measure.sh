@@ -82,7 +82,19 @@ held = b"x" * (50 << 20)
 time.sleep(1.3)
 with open("cached", "rb") as file: pages = mmap.mmap(file.fileno(), 0, prot=mmap.PROT_READ)
 pages[::4096]; pages.close(); time.sleep(1.5)'
-expect_text out 'peak (at least )?[56][0-9]\.[0-9] MiB'
+expect_text out 'peak [56][0-9]\.[0-9] MiB'
+
+echo "Nor does a file that was mapped hide a spike, even one of huge pages."
+for advice in MADV_NORMAL MADV_HUGEPAGE; do
+  measure 0 --interval 2s -- "$python" -c '
+import mmap, sys, time
+with open("cached", "rb") as file: pages = mmap.mmap(file.fileno(), 0, prot=mmap.PROT_READ)
+pages[::4096]; time.sleep(2.3); pages.close()
+spike = mmap.mmap(-1, 80 << 20, flags=mmap.MAP_PRIVATE)
+if sys.argv[1] == "MADV_HUGEPAGE": spike.madvise(mmap.MADV_HUGEPAGE)
+spike[::4096] = b"x" * (20 << 10); spike.close(); time.sleep(2.2)' $advice
+  expect_missed
+done
 
 echo "A process that no sample saw makes the trial a lower bound."
 measure 0 --interval 1m -- sh -c "sleep 0.5; $python hold.py 100 0"
