@@ -30,6 +30,9 @@
 - A saved peak is only ever what a sample showed. If a stage may have been over 10% and 8 MiB larger
   than that, by the kernel's records, the trial is only a lower bound. Between two samples, a
   process may have risen by as much as both its high-water mark and its page faults allow.
+- Faults that ended processes took after their last sample, or with none, count as such a rise, less
+  1 MiB for each process that started or ended. They're put down to the largest stage that lost a
+  process then, or else to an unknown stage of size 0.
 - A forked process that hasn't called exec counts while it sleeps, or once it has run for 20 ms.
 - A process that hides its share of pages, as a set-uid one does, is charged for them in full.
 - A stage that a finished trial never saw counts as 0 there.

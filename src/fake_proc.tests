@@ -14,6 +14,7 @@ pub data FakeProcess {
   state: Text = "S",
   cpu_ticks: Int = 0,
   faults: Int = 0,
+  child_faults: Int = 0,
   thread: Int? = none,
 }
 
@@ -22,7 +23,7 @@ pub fn FakeProcess.folder(self) -> Path { "/proc/{@pid}/task/{@thread else @pid}
 pub fn FakeProcess.stat(self, address_space: Int = 4096) -> Text {
   flags = if @is_fork { 0x400040 } else { 0x400000 }
   times = "{@cpu_ticks} 0 0 0"
-  "{@pid} ({@program}) {@state} 1 1 1 0 -1 {flags} {@faults} 0 0 0 {times} 20 0 1 0 777 {address_space} 0\n"
+  "{@pid} ({@program}) {@state} 1 1 1 0 -1 {flags} {@faults} {@child_faults} 0 0 {times} 20 0 1 0 777 {address_space} 0\n"
 }
 
 pub fn FakeProcess.appear(self) {

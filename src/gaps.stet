@@ -18,14 +18,29 @@ const least_rise = mib
 // When a file is read through a mapping, a fault brings in this many of its pages.
 const file_pages_per_fault = 16
 
-// `suspected` is the most that each stage may have needed while nobody was looking.
-// `stray_huge` is the size of all the huge pages so far that no reading accounts for.
+// Starting and ending take a small program less than this in faults. Without it, a script's many
+// small commands would add up to a large process that no sample saw.
+const overhead_per_process = mib
+
+// What has happened since the totals last had the faults of every process that had ended. That's
+// usually one gap. `stages` have lost a process, and `processes` counts the starts and ends.
+data Endings { stages: Set<Text> = Set(), processes: Int = 0, huge_pages: Int = 0, gaps: Int = 0 }
+
+// - `suspected`: the most that each stage may have needed while nobody was looking.
+// - `stranger`: the same, for a stage that no sample saw.
+// - `stray_huge`: the size of all the huge pages so far that no reading accounts for.
+// - `seen_faulted`: the sum of `faulted` for every process so far, as of its latest reading.
+// - `unseen_faulted`: what those that have ended are known to have taken beyond that.
 pub type Gaps {
   suspected: Map<Text, Int> = Map(),
+  stranger: Int = 0,
   sightings: Map<ProcessId, Sighting> = Map(),
   last_snapshot: Snapshot = Map(),
   last_totals: Totals,
   stray_huge: Int = 0,
+  seen_faulted: Int = 0,
+  unseen_faulted: Int = 0,
+  endings: Endings = Endings {},
   high_water: Amount = 0,
   sample_count: Int = 0,
 }
@@ -72,12 +87,13 @@ fn Gaps.change_of(self, after: Reading) -> Change {
   }
 }
 
-// `snapshot` has what each stage needed in this sample.
-pub fn Gaps.observe(edit self, sample: Sample, snapshot: Snapshot) {
+// `snapshot` has what each stage needed in this sample, and `peaks` the most so far.
+pub fn Gaps.observe(edit self, sample: Sample, snapshot: Snapshot, peaks: Map<Text, Amount>) {
   changes = sample.readings.map(reading => @change_of(reading))
   huge_faulted = sample.totals.huge_faulted - @last_totals.huge_faulted
   stray_huge = @stray_huge + max(huge_faulted - changes.sum(change => change.huge_growth()), 0)
   @suspect_spikes(changes, stray_huge, snapshot)
+  @suspect_endings(sample, changes, stray_huge - @stray_huge, peaks)
   @remember(sample, stray_huge, snapshot)
 }
 
@@ -96,6 +112,59 @@ fn Gaps.suspect_spikes(edit self, changes: [Change], stray_huge: Int, snapshot: 
     earlier = max(before.get(stage) else 0, @last_snapshot.get(stage) else 0)
     @suspect(stage, max(earlier, snapshot.get(stage) else 0) + rise)
   }
+}
+
+// A program's high-water mark goes with it, so only its faults can show that it grew after its last
+// sample, or lived between two.
+fn Gaps.suspect_endings(
+  edit self,
+  sample: Sample,
+  changes: [Change],
+  huge_pages: Int,
+  peaks: Map<Text, Amount>,
+) {
+  for change in changes {
+    if @sightings.get(change.after.process)?.reading is some(earlier)
+        and earlier.stage != change.after.stage {
+      @suspect(earlier.stage, earlier.needed + change.unseen_by_faults(huge_pages))
+    }
+  }
+
+  @seen_faulted += changes.sum(change => change.faulted())
+  seen_of_ended = @seen_faulted - sample.readings.sum(reading => reading.faulted)
+  faulted = sample.totals.ended_faulted - seen_of_ended - @unseen_faulted
+  ended = @just_ended(sample)
+  @endings.stages.extend(ended)
+  @endings.processes += ended.size + sample.totals.started - @last_totals.started
+  @endings.huge_pages += huge_pages
+  @endings.gaps += 1
+
+  // The totals have left out a process. If its parent doesn't wait for children, they always will.
+  if faulted < 0 and @endings.gaps <= samples_remembered { return }
+
+  @unseen_faulted += faulted
+  endings = replace(edit @endings, Endings {})
+  if faulted <= 0 { return }
+  rise = max(faulted - overhead_per_process * endings.processes, 0) + endings.huge_pages
+
+  // Nothing says whose faults they were, but most likely they were the largest stage's.
+  if endings.stages.keys().max_by(stage => peaks.get(stage) else 0) is some(stage) {
+    @suspect(stage, (peaks.get(stage) else 0) + rise)
+  } else {
+    @stranger = max(@stranger, rise)
+  }
+}
+
+// Gives the stage of each process that has just left the samples.
+fn Gaps.just_ended(self, sample: Sample) -> List<Text> {
+  running = Set.of(sample.readings.map(reading => reading.process))
+  var stages = List<Text>()
+  for process, sighting in @sightings {
+    if running.has(process) or sighting.sample < @sample_count { continue }
+    if sighting.reading is some(last) { stages.push(last.stage) }
+  }
+
+  stages
 }
 
 fn Gaps.suspect(edit self, stage: Str, amount: Int) {
@@ -133,5 +202,6 @@ fn is_well_above(amount: Int, seen: Amount) -> Bool {
 // process may have lived between two samples, or grown after its last.
 pub fn Gaps.may_hide_a_peak(self, peaks: Map<Text, Amount>, largest_process: Int?) -> Bool {
   (largest_process is some(largest) and is_well_above(largest, @high_water))
+    or is_well_above(@stranger, 0)
     or @suspected.any((stage, amount) => is_well_above(amount, peaks.get(stage) else 0))
 }

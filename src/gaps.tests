@@ -157,6 +157,76 @@ test "a new fork's share of its parent's memory isn't counted twice" {
   expect not recorder.has_missed(none)
 }
 
+// `ended` is the MiB of faults of all the processes that have ended, and `started` counts them all.
+fn sample_of(readings: [Reading], ended: Int, started: Int = 0, huge: Int = 0) -> Sample {
+  Sample {
+    readings,
+    totals: Totals { ended_faulted: ended * mib, started, huge_faulted: huge * mib },
+  }
+}
+
+// These follow a stage of 100 MiB that has ended, and that's the largest process of all.
+fn is_missed_after_large_stage(later: [Sample]) -> Bool {
+  var recorder = Recorder.new(Totals {})
+  _ = recorder.observe(sample_of([reading(2, "nodes", 100 * mib)], ended: 0))
+  _ = recorder.observe(sample_of([], ended: 100))
+  for sample in later { _ = recorder.observe(sample) }
+  recorder.has_missed(100 * mib)
+}
+
+test "a stage that grew after its last sample is missed, even if it isn't the largest" {
+  seen = sample_of([reading(3, "ways", 56 * mib)], ended: 100)
+  expect is_missed_after_large_stage([seen, sample_of([], ended: 190)])
+  expect is_missed_after_large_stage([seen, sample_of([], ended: 157, huge: 34)])
+  expect not is_missed_after_large_stage([seen, sample_of([], ended: 165)])
+  expect is_missed_after_large_stage([seen, sample_of([], ended: 166)])
+}
+
+test "so is one that no sample saw, but not many small commands" {
+  expect is_missed_after_large_stage([sample_of([], ended: 190, started: 1)])
+  expect not is_missed_after_large_stage([sample_of([], ended: 190, started: 200)])
+}
+
+test "so is one that grew and then became another program" {
+  seen = sample_of([reading(3, "ways", 56 * mib)], ended: 100)
+  next = reading(3, "gzip", mib)
+  expect is_missed_after_large_stage([
+    seen,
+    sample_of([Reading { ..next, faulted: 91 * mib }], ended: 100),
+  ])
+  expect not is_missed_after_large_stage([
+    seen,
+    sample_of([Reading { ..next, faulted: 57 * mib }], ended: 100),
+  ])
+}
+
+test "a large stage's last faults aren't a small one's, even if they're reported late" {
+  seen = sample_of([reading(3, "gzip", mib), reading(4, "ways", 900 * mib)], ended: 100)
+  late = sample_of([], ended: each(100, 1051))
+  expect not is_missed_after_large_stage([seen, late, sample_of([], ended: 1051)])
+}
+
+test "nor are a small stage's those of a large one that ended just before" {
+  large = sample_of([reading(3, "ways", 900 * mib)], ended: 100)
+  small = sample_of([reading(4, "gzip", 56 * mib)], ended: 1000)
+  expect is_missed_after_large_stage([large, small, sample_of([], ended: 1090)])
+}
+
+test "faults that one sample leaves out aren't new in the next" {
+  expect not is_missed_after_large_stage([sample_of([], ended: 0), sample_of([], ended: 100)])
+
+  // These are of small commands that started before the sample that left them out.
+  late = [sample_of([], ended: 0, started: 90), sample_of([], ended: 130, started: 90)]
+  expect not is_missed_after_large_stage(late)
+}
+
+test "faults that are lost for good don't hide later ones" {
+  var later: List<Sample> = [sample_of([reading(3, "ways", 900 * mib)], ended: 100)]
+  later.grow_by(samples_remembered + 1, sample_of([], ended: 100))
+  expect not is_missed_after_large_stage(later)
+  expect is_missed_after_large_stage(later + [sample_of([], ended: 190)])
+}
+
 test "a process that was much larger than any sample counts as missed" {
   var recorder = Recorder.new(Totals {})
   _ = recorder.observe(Sample { readings: [reading(2, "sort", 200 * mib)] })

@@ -19,6 +19,8 @@ pub Garbled is Shown {
 // - `is_busy`: it's running, waiting for a processor or waiting for the disk.
 // - `cpu_ticks`: its processor time, in hundredths of a second.
 // - `faults`: its minor faults. A thread's file has only that thread's.
+// - `child_faults`: those of the children that it has waited for, and of theirs.
+// - `is_reaped`: it has just been waited for, so its faults are now in its parent's file.
 data Stat {
   name: Text,
   start_time: Int,
@@ -27,6 +29,8 @@ data Stat {
   is_busy: Bool,
   cpu_ticks: Int,
   faults: Int,
+  child_faults: Int,
+  is_reaped: Bool,
 }
 
 // After vfork, and until its exec, a child reports all of its parent's memory as its own. On a
@@ -51,7 +55,10 @@ pub type PageSize = Int where 4 * kib <= it <= 256 * kib
 pub fn machine_totals(page: PageSize) -> Totals {
   // A huge page stands in for a whole page of 8-byte entries in a page table.
   huge_page = page / 8 * page
-  Totals { huge_faulted: huge_page * (count_in("/proc/vmstat", "thp_fault_alloc ") else 0) }
+  Totals {
+    huge_faulted: huge_page * (count_in("/proc/vmstat", "thp_fault_alloc ") else 0),
+    started: count_in("/proc/stat", "processes ") else 0,
+  }
 }
 
 fn count_in(path: Path, label: Str) -> Int? {
@@ -64,12 +71,19 @@ fn count_in(path: Path, label: Str) -> Int? {
 // called exec meanwhile. So those that it returns really did run at one moment, and a page that
 // passed from one to another isn't counted for both.
 pub fn Sampler.sample(edit self) -> Sample {
-  totals = machine_totals(@page)
-  var listed = List<Found>()
+  var listed = List<Found>(), ended_faults = read_stat(@root, "/proc/{@root}")?.child_faults else 0
+
+  // Parents come first, so a child that's waited for meanwhile isn't counted in both places.
   for pid in descendants_of(@root) {
-    if find(pid) is some(process) { listed.push(process) }
+    if find(pid) is some(process) {
+      ended_faults += process.stat.child_faults
+      listed.push(process)
+    } else if read_stat(pid, "/proc/{pid}") is some(ended) and not ended.is_reaped {
+      ended_faults += ended.faults + ended.child_faults
+    }
   }
 
+  totals = Totals { ..machine_totals(@page), ended_faulted: ended_faults * @page }
   seen_before = replace(edit @seen, Map())
   var read = List<(Found, Reading)>()
   for process in listed {
@@ -172,6 +186,8 @@ fn parse_stat(line: Str) -> Stat? {
     is_busy: fields[0] == "R" or fields[0] == "D",
     cpu_ticks: try user_ticks.checked_add(system_ticks),
     faults: try (try fields.get(10 - 3)).to_int(),
+    child_faults: try (try fields.get(11 - 3)).to_int(),
+    is_reaped: fields[0] == "X",
   }
 }
 

@@ -70,6 +70,20 @@ test "a reading has the faults of every thread, and a sample has the machine's h
   expect reading.files == 9 * kib and reading.code == 3 * kib and reading.high_water == 149 * kib
 }
 
+test "the faults of processes that have ended are counted once, wherever they are" {
+  var sampler = sampler_above([])
+  FakeProcess { pid: 10, program: "root", children: [11], faults: 9, child_faults: 1 }.appear()
+  FakeProcess { pid: 11, program: "sh", children: [12, 13], faults: 9, child_faults: 20 }.appear()
+  zombie = FakeProcess { pid: 12, program: "sh", state: "Z", faults: 300, child_faults: 4000 }
+  for ended in [zombie, FakeProcess { ..zombie, pid: 13, state: "X" }] {
+    ended.appear()
+    io.save("{ended.folder()}/stat", ended.stat(address_space: 0))
+  }
+
+  io.save("/proc/stat", "ctxt 5\nprocesses 77\nprocs_running 1\n")
+  expect sampler.sample().totals == Totals { started: 77, ended_faulted: 4321 * 4096 }
+}
+
 test "a process that hides its shares is counted by whole pages" {
   var sampler = sampler_above([11])
   FakeProcess {

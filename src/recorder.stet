@@ -22,7 +22,7 @@ pub fn Recorder.observe(edit self, sample: Sample) -> Amount {
   }
 
   for stage, used in snapshot { @raise_peak(stage, used) }
-  @gaps.observe(sample, snapshot)
+  @gaps.observe(sample, snapshot, @peaks)
 
   total = trials.total_of(snapshot)
   stages = snapshot.keys().sorted()

@@ -109,6 +109,8 @@ fn watch(child: exec.Child, keeper: Int, plan: Plan, edit recorder: Recorder) ->
     }
   }
 
+  // No process is left, but the keeper has the faults that the last ones took.
+  _ = recorder.observe(sampler.sample())
   largest_process = if Exec.resource_usage(child) is :ok(_, _, largest) { largest } else { none }
   Exec.defer_reaping(child, false)
   _ = exec.wait_for_end(child)

@@ -26,7 +26,10 @@ pub data ProcessId { pid: Int, start_time: Int }
 
 // Running totals, which the kernel keeps whether or not we're looking.
 // - `huge_faulted`: the size of the huge pages that faults have brought in, on the whole machine.
-pub data Totals { huge_faulted: Int = 0 }
+// - `started`: how many processes and threads have started, on the whole machine.
+// - `ended_faulted`: the sum of `faulted` for the importer's processes that have ended, sampled or
+//   not. It can leave out one that ends while the sample is taken, but never counts one twice.
+pub data Totals { huge_faulted: Int = 0, started: Int = 0, ended_faulted: Int = 0 }
 
 // `skipped` are the processes that were there, but couldn't be read.
 pub data Sample {

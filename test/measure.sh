@@ -84,21 +84,24 @@ with open("cached", "rb") as file: pages = mmap.mmap(file.fileno(), 0, prot=mmap
 pages[::4096]; pages.close(); time.sleep(1.5)'
 expect_text out 'peak [56][0-9]\.[0-9] MiB'
 
-echo "Nor does a file that was mapped hide a spike, even one of huge pages."
-for advice in MADV_NORMAL MADV_HUGEPAGE; do
-  measure 0 --interval 2s -- "$python" -c '
-import mmap, sys, time
-with open("cached", "rb") as file: pages = mmap.mmap(file.fileno(), 0, prot=mmap.PROT_READ)
-pages[::4096]; time.sleep(2.3); pages.close()
-spike = mmap.mmap(-1, 80 << 20, flags=mmap.MAP_PRIVATE)
-if sys.argv[1] == "MADV_HUGEPAGE": spike.madvise(mmap.MADV_HUGEPAGE)
-spike[::4096] = b"x" * (20 << 10); spike.close(); time.sleep(2.2)' $advice
-  expect_missed
-done
-
 echo "A process that no sample saw makes the trial a lower bound."
 measure 0 --interval 1m -- sh -c "sleep 0.5; $python hold.py 100 0"
 expect_missed
+
+echo "So does a smaller one, and one that grows after its last sample."
+cat > late.py <<'END'
+import sys, time
+time.sleep(float(sys.argv[1]))
+held = b"x" * (90 << 20)
+END
+for wait in 0 2; do
+  measure 0 --interval 2s -- sh -c "$python hold.py 100 2.2; $python late.py $wait"
+  expect_missed
+done
+
+echo "But a script's many small commands don't."
+measure 0 --interval 1s -- sh -c "$python hold.py 100 1.5; for n in \$(seq 500); do expr 1; done"
+expect_peak 1
 
 echo "The ceiling stops even a detached process, and no larger extract is tried."
 measure 0 -e county --ceiling 100M -- sh -c "(setsid $python hold.py 200 60 &)"
@@ -134,3 +137,16 @@ measure 1 -- sh -c 'kill -9 $$'
 expect_text err 'killed by signal 9'
 measure 1 -- ./absent
 expect_text err "didn't start"
+
+# Huge pages are counted for the whole machine, so this comes after the other scripts have ended.
+echo "A file that was mapped doesn't hide a spike, even one of huge pages."
+for advice in MADV_NORMAL MADV_HUGEPAGE; do
+  measure 0 --interval 2s -- "$python" -c '
+import mmap, sys, time
+with open("cached", "rb") as file: pages = mmap.mmap(file.fileno(), 0, prot=mmap.PROT_READ)
+pages[::4096]; time.sleep(2.3); pages.close()
+spike = mmap.mmap(-1, 80 << 20, flags=mmap.MAP_PRIVATE)
+if sys.argv[1] == "MADV_HUGEPAGE": spike.madvise(mmap.MADV_HUGEPAGE)
+spike[::4096] = b"x" * (20 << 10); spike.close(); time.sleep(2.2)' $advice
+  expect_missed
+done
