@@ -29,6 +29,14 @@ pub type Importer = List<Text>
     "needs \{extract} where the extract's path goes"
 
 pub fn run(importer: Importer, options: Options) {
+  // Every trial that's run is saved, under the command that it ran.
+  claim before runner.run(plan, _) { plan.importer == importer }
+  claim after runner.run(_, _) returned trial {
+    fails or any logbook.add(_, command, added) returned _ {
+      command == importer and identical(added, [trial])
+    }
+  }
+
   extracts = options.extracts.map(examine).sorted_by(extract => extract.size)
   ceiling = options.ceiling?.bytes else default_ceiling()
   plan = Plan { importer, ceiling, interval: options.interval, page: page_size() }

@@ -20,6 +20,22 @@ pub Options is cli.Cli {
 
 // Returns none if there's no forecast.
 pub fn run(options: Options) -> Verdict? {
+  // There's no verdict without a forecast, and the one that's printed is that forecast's.
+  claim before report.of_forecast(made, _, capacity, verdict) {
+    verdict == forecast.verdict(made.range, capacity)
+      and any forecast.make(_, size) returned earlier {
+        size == options.full_size.bytes and identical(made, earlier)
+      }
+  }
+
+  claim before forecast.make(all, _) {
+    any logbook.read(_) returned book { identical(all, book.trials) }
+  }
+
+  claim if succeeds and result is some(verdict) {
+    any report.of_forecast(_, _, _, printed) returned _ { printed == verdict }
+  }
+
   book = logbook.read(options.trials.path())
   capacity = if options.memory is some(given) {
     Capacity { free: given.bytes, total: given.bytes }

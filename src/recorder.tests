@@ -1,5 +1,4 @@
 import ./made_up { reading }
-import ./samples { Reading }
 
 fn recorded(samples: [List<Reading>]) -> Trial {
   var recorder = Recorder.new(Totals {})

@@ -45,6 +45,11 @@ pub Spoiled is Shown {
 pub const grace = 5s
 
 pub fn run(plan: Plan, extract: Extract) -> Trial {
+  // The trial is saved with the ending that it had.
+  claim if succeeds {
+    any watch(_, _, _, _) returned ending { result.ending == ending }
+  }
+
   me = Process.pid()
   if not io.exists("/proc/{me}/task/{me}/children") { fail Spoiled.cannot_list_children }
 
@@ -82,6 +87,13 @@ fn start(plan: Plan, extract: Extract) -> exec.Child {
 }
 
 fn watch(child: exec.Child, keeper: Int, plan: Plan, edit recorder: Recorder) -> Ending {
+  // A trial only counts as a measurement if no sample reached the ceiling, and no peak was missed.
+  claim if succeeds and result is not :hit_ceiling {
+    every Recorder.observe(_, _) returned total { total < plan.ceiling }
+  }
+
+  claim if succeeds and result is :finished { last Recorder.has_missed returned false }
+
   var sampler = proc.Sampler.new(keeper, plan.page)
 
   // This keeps the kernel's account of the run until we've read it.
@@ -110,7 +122,7 @@ fn watch(child: exec.Child, keeper: Int, plan: Plan, edit recorder: Recorder) ->
   }
 
   // No process is left, but the keeper has the faults that the last ones took.
-  _ = recorder.observe(sampler.sample())
+  if recorder.observe(sampler.sample()) >= plan.ceiling { return :hit_ceiling }
   largest_process = if Exec.resource_usage(child) is :ok(_, _, largest) { largest } else { none }
   Exec.defer_reaping(child, false)
   _ = exec.wait_for_end(child)
