@@ -138,6 +138,18 @@ expect_text err 'killed by signal 9'
 measure 1 -- ./absent
 expect_text err "didn't start"
 
+echo "An importer that fails or is stopped keeps the earlier trials, and tries no larger extract."
+echo the largest map > state
+for ending in 'exit 3' 'kill -TERM $(cat mapfit_pid); sleep 60'; do
+  rm -f trials.json tried
+  echo "echo \$1 >> tried; case \$1 in *county) $ending ;; esac" > import.sh
+  sh -c 'echo $$ > mapfit_pid; exec "$@"' sh \
+    "$PROGRAM" measure -t trials.json -e state -e county -e town -- sh import.sh '{extract}' \
+    > out 2> err && { echo "a spoiled run succeeded"; exit 1; }
+  test "$(grep '"extract":' trials.json | tr -d ' ')" = '"extract":"town",'
+  test "$(wc -l < tried)" = 2
+done
+
 # Huge pages are counted for the whole machine, so this comes after the other scripts have ended.
 echo "A file that was mapped doesn't hide a spike, even one of huge pages."
 for advice in MADV_NORMAL MADV_HUGEPAGE; do
