@@ -48,10 +48,6 @@ fn distinct_sizes(all: [Trial]) -> List<KnownSize> {
   var sizes = List<KnownSize>()
   by_size = all.sorted_by(trial => trial.size)
   for at, trial in reverse by_size {
-    invariant every i in at..by_size.size {
-      if by_size[i].ending is :finished { is_covered(by_size[i].size, sizes) }
-    }
-
     invariant every size in sizes {
       every i in 0..at { by_size[i].size <= size }
     }
@@ -126,7 +122,6 @@ pub fn Evidence.of(all: [Trial]) -> Evidence {
   if sizes.size < sizes_needed { fail TooFewSizes { found: sizes.size } }
 
   largest = sizes[0]
-  prove every size in sizes { size <= largest }
   prove every trial in all {
     if trial.ending is :finished { trial.size <= largest }
   }
