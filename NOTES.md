@@ -1,6 +1,9 @@
 # Notes
 
 ## Open questions about the spec
+- **Is a spike between two samples a measurement?** No, it makes the trial a lower bound, since the
+  kernel's records can't tell it from a mapped file. That goes for a small helper's spike too, so an
+  importer with brief stages may need a shorter `--interval` before it gets a forecast.
 - **How few sizes are too few?** We ask for four: three to fit a curve and one to hold back. Two
   sizes are distinct only if the larger is at least a quarter larger.
 - **How close is "predicts"?** Within 10% of the stage's peak, or 1% of the whole import's, or
@@ -21,15 +24,16 @@
 5. Every process that the importer starts is watched, even one that detaches, and none is left
    running after its trial.
 6. A saved trial is never lost, or mixed with those of another importer command.
+7. A saved peak is never more than a sample showed, so a mapped file never counts towards it.
 
 ## Other rules
 - A run whose importer fails, is killed by something else or wants the terminal isn't saved, and no
   further extract is tried. The importer's input is empty, and its output goes where mapfit's does.
 - A trial lasts until every process that the importer started has ended, however long that takes.
 - Ctrl-C gives the importer 5 seconds to stop. Earlier trials are kept, and that one isn't.
-- A saved peak is only ever what a sample showed. If a stage may have been over 10% and 8 MiB larger
-  than that, by the kernel's records, the trial is only a lower bound. Between two samples, a
-  process may have risen by as much as both its high-water mark and its page faults allow.
+- If a stage may have been over 10% and 8 MiB larger than any sample showed, the trial is only a
+  lower bound. Between two samples, a process may have risen by as much as both its high-water mark
+  and its page faults allow. A rise under 1 MiB is ignored.
 - Faults that ended processes took after their last sample, or with none, count as such a rise, less
   1 MiB for each process that started or ended. They're put down to the largest stage that lost a
   process then, or else to an unknown stage of size 0.
