@@ -27,6 +27,11 @@ test "stages that overlap away from their peaks are only partly added at the low
   expect forecast.in_mib() == (190_000, 252_000)
 }
 
+test "what a stage keeps while another runs isn't taken to grow with its peak" {
+  forecast = forecast_of(n => [[("driver", 400 + n)], [("driver", 400), ("ways", n)]])
+  expect forecast.in_mib().0 == 76_400
+}
+
 test "two stages that each overlap a third aren't added to each other" {
   forecast = forecast_of(n => [[("nodes", n), ("db", n)], [("db", n), ("ways", 2 * n)]])
   expect forecast.in_mib() == (228_000, 252_000) and forecast.together == ["db", "ways"]
