@@ -114,6 +114,28 @@ test "the top of the range is that of the heaviest phase, in whatever order the 
   expect make(runs, full).in_mib() == (76_000 * heaviest, 84_000 * heaviest)
 }
 
+// So many MiB, and so many more for each 100 MiB of input, or for the square of that.
+data Need { fixed: u16, rate: u8, is_square: Bool }
+
+fn Need.at(self, size: Int) -> Int {
+  Int(@fixed) + Int(@rate) * (size / 100).pow(if @is_square { 2 } else { 1 })
+}
+
+test "the range holds the truth, whatever part of its peak a stage keeps while the next runs" (
+  kept: Need,
+  freed: (u16, u8),
+  next: Need,
+) {
+  working = Need { ..kept, fixed: freed.0, rate: freed.1 }
+  forecast = forecast_of(n => [
+    [("driver", kept.at(n) + working.at(n))],
+    [("driver", kept.at(n)), ("ways", next.at(n))],
+  ])
+
+  truth = (kept.at(full / mib) + max(working.at(full / mib), next.at(full / mib))) * mib
+  expect truth / 4 <= forecast.range.low <= truth <= forecast.range.high
+}
+
 type Peak = Int where 0 <= it <= off_the_scale / mib
 type Runs = List<(KnownSize, Peak, Peak, Bool, Ending)> where it.size <= 8
 
