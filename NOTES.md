@@ -47,6 +47,8 @@
 - A larger input is taken to need no less memory than a smaller one.
 - A stage that looks flat gets a range that allows for linear growth within its noise, and no faster.
 - A curve's range is at least 5% each way, until it's raised to what was measured.
+- In the range's bottom, a stage that overlaps another adds no larger a share of its peak than it
+  did in a held-back run. It adds more than it held then only as far as a curve predicts that amount.
 - The dominant stage is the one whose simplest remaining curve is highest at the full size, even
   above 1 EiB. A curve is first raised to what its stage took in a trial no larger than that. Any
   other stage whose range touches its range is named too.

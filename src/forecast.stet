@@ -2,6 +2,7 @@
 import ./amounts { Amount, KnownSize, off_the_scale }
 import ./curves { Range }
 import ./evidence { Evidence }
+import ./overlaps
 import ./stages { Prediction, Unpredictable }
 import ./trials { Snapshot, Trial }
 
@@ -143,7 +144,7 @@ pub fn make(all: [Trial], full_size: KnownSize) -> Forecast {
   together = heaviest_group(all, ranges)
 
   // The range's type checks that the stages' tops add up to no less than what was measured.
-  low = max(measured_floor(all, full_size), lowest_peak(sorted.held_back, ranges))
+  low = max(measured_floor(all, full_size), lowest_peak(sorted.held_back, all, ranges, full_size))
   range = Range { low, high: top_of(together, ranges) }
   largest_trial = sorted.held_back.map(trial => trial.size).max() else panic("a run is held back")
   Forecast { stages: predictions, rivals: rivals_of(predictions), range, together, largest_trial }
@@ -273,27 +274,42 @@ fn heaviest_group(all: [Trial], ranges: Map<Text, Range>) -> List<Text> {
   groups.max_by(group => top_of(group, ranges)) else panic("there is a stage")
 }
 
-// At best, stages overlap only as much as they did in the largest runs. One that was at a third of
-// its peak in some snapshot adds only a third of its low end there.
-fn lowest_peak(largest: [Trial], ranges: Map<Text, Range>) -> Amount {
+// At best, stages overlap only as much as they did in the largest runs.
+fn lowest_peak(
+  largest: [Trial],
+  all: [Trial],
+  ranges: Map<Text, Range>,
+  full_size: KnownSize,
+) -> Amount {
   claim every _, range in ranges { range.low <= result }
   claim adds_only_overlaps(result, largest, ranges)
 
   var peak: Amount = ranges.values().map(range => range.low).max() else 0
   for trial in largest {
-    for snapshot in trial.snapshots { peak = max(peak, scaled_total(snapshot, trial, ranges)) }
+    for snapshot in trial.snapshots {
+      peak = max(peak, lowest_total(snapshot, trial, all, ranges, full_size))
+    }
   }
 
   peak
 }
 
-fn scaled_total(snapshot: Snapshot, trial: Trial, ranges: Map<Text, Range>) -> Amount {
+// A stage that was at a third of its peak in the snapshot adds at most a third of its low end. It
+// adds more than it held there only as far as the trials show that amount itself to grow.
+fn lowest_total(
+  snapshot: Snapshot,
+  trial: Trial,
+  all: [Trial],
+  ranges: Map<Text, Range>,
+  full_size: KnownSize,
+) -> Amount {
   claim result <= bottom_of(snapshot, ranges)
 
-  amounts.total(
-    snapshot.entry_list()
-      .map(entry => scaled(range_of(entry.key, ranges).low, entry.value, trial.peak_of(entry.key)))
-  )
+  during = overlaps.trials_during(snapshot.keys(), all)
+  amounts.total(snapshot.entry_list().map(entry => {
+    share = scaled(range_of(entry.key, ranges).low, entry.value, trial.peak_of(entry.key))
+    min(share, max(entry.value, overlaps.least_held(entry.key, during, full_size)))
+  }))
 }
 
 fn scaled(amount: Amount, part: Amount, whole: Amount) -> Amount {

@@ -32,6 +32,26 @@ test "what a stage keeps while another runs isn't taken to grow with its peak" {
   expect forecast.in_mib().0 == 76_400
 }
 
+test "an overlap that only the largest trial saw isn't taken to grow at the low end" {
+  forecast = forecast_of(n => {
+    if n == 800 { [[("nodes", n), ("ways", 2 * n)]] } else { [[("nodes", n)], [("ways", 2 * n)]] }
+  })
+
+  expect forecast.in_mib() == (152_000, 252_000)
+}
+
+test "a helper that comes and goes doesn't hide how an overlap grows" {
+  forecast = forecast_of(n => [
+    if n == 200 {
+      [("nodes", n), ("ways", 2 * n), ("date", 0)]
+    } else {
+      [("nodes", n), ("ways", 2 * n)]
+    },
+  ])
+
+  expect forecast.in_mib() == (228_000, 252_000)
+}
+
 test "two stages that each overlap a third aren't added to each other" {
   forecast = forecast_of(n => [[("nodes", n), ("db", n)], [("db", n), ("ways", 2 * n)]])
   expect forecast.in_mib() == (228_000, 252_000) and forecast.together == ["db", "ways"]
