@@ -90,6 +90,13 @@ test "each verdict has its words and its exit code" with scenarios {
   })
 }
 
+test "the map isn't said to fit in little more than a stopped trial reached" with scenarios {
+  with_tool(() => {
+    save_trials(sizes.map(n => trial_of(n, 7000)) + [trial_of(1600, 7400, :hit_ceiling)])
+    expect_ending("--full-size 80G --memory 8G", 3, "Too close to call.")
+  })
+}
+
 test "a refusal says why, and gives neither a range nor a verdict" with scenarios {
   with_tool(() => {
     three = [trial_of(100, 100), trial_of(200, 200), trial_of(400, 400)]
