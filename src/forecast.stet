@@ -53,6 +53,22 @@ spec fn follows_curves(
     and identical(prediction.curve, unraised.curve)
 }
 
+// A stage that had outgrown its curve when it was last seen isn't taken to have stopped there. The
+// top is above that by as much again, for each time that the trial's size goes into the full one.
+spec fn leaves_room_above_bounds(
+  prediction: Prediction,
+  all: [Trial],
+  full_size: KnownSize,
+) -> Bool {
+  every trial in all {
+    reached = trial.peak_of(prediction.stage)
+    excess = reached - prediction.curve.at(trial.size)
+    if trial.ending is not :finished and trial.size <= full_size {
+      prediction.range.high >= min(reached + excess * full_size / trial.size, off_the_scale)
+    }
+  }
+}
+
 spec fn has_a_curve_for_each_stage(sorted: Evidence, all: [Trial]) -> Bool {
   (any trial in all { trial.peaks.size > 0 })
     and (every trial in all {
@@ -133,6 +149,10 @@ pub fn make(all: [Trial], full_size: KnownSize) -> Forecast {
     every trial in all {
       if trial.size <= full_size { trial.peak() <= result.range.low }
     }
+  }
+
+  claim if succeeds {
+    every each in result.stages { leaves_room_above_bounds(each, all, full_size) }
   }
 
   sorted = Evidence.of(all) catch evidence.TooFewSizes(few) {

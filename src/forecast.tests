@@ -90,6 +90,22 @@ test "a stopped trial is a floor for larger inputs only" {
   expect make(flat + [trial_of(80_001, 1090, :hit_ceiling)], full).in_mib() == (1000, 1050)
 }
 
+type Larger = Int where 800 < it <= 80_000
+
+test "the range allows for steady growth that only a lower bound has seen" (
+  need: Need,
+  size: Larger,
+  excess: u8,
+) {
+  stopped = trial_of(size, need.at(size) + excess, each(:hit_ceiling, :missed_peak))
+  forecast = forecast_of(n => [[("import", need.at(n))]], [stopped]) catch :unpredictable(_) {
+    expect excess > need.at(size) / 10
+    return
+  }
+
+  expect forecast.range.high / mib >= need.at(full / mib) + Int(excess) * (full / mib) / size
+}
+
 test "a helper that's only sometimes sampled doesn't block the forecast" {
   forecast = forecast_of(n => [[("ways", 2 * n)], if n == 800 { [("date", 8)] } else { [] }])
   expect forecast.in_mib() == (152_000, 168_000)
