@@ -14,7 +14,8 @@
 
 ## Rules that must always hold
 1. A trial that was stopped at the ceiling is only a lower bound. No curve is fitted to it or passes
-   by matching it, and the forecast is never below what it reached.
+   by matching it, the forecast is never below what it reached, and it isn't taken to have stopped
+   growing there.
 2. Stages are added together only if they were seen running at the same moment, and stages that
    were seen together are never left out of the top of the range.
 3. There's no forecast from too few distinct sizes, or if some stage has no curve that predicts a
@@ -43,7 +44,8 @@
 - All finished runs within a quarter of the largest size are held back, and a curve has to predict
   each. Once it has, it's fitted again to all the finished runs.
 - A lower bound rules out any curve that falls short of it by more than the tolerance. Overlaps that
-  it saw count too.
+  it saw count too. If a stage's simplest curve falls short by less, that excess is taken to grow in
+  proportion to the input, and is added to the top of the stage's range.
 - A larger input is taken to need no less memory than a smaller one.
 - A stage that looks flat gets a range that allows for linear growth within its noise, and no faster.
 - A curve's range is at least 5% each way, until it's raised to what was measured.

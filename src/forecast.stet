@@ -37,7 +37,8 @@ spec fn is_earned(prediction: Prediction, sorted: Evidence) -> Bool {
     and stages.has_passed(prediction.curve, sorted, prediction.stage)
 }
 
-// It's what the stage's curves gave, raised to the most that the stage took in a smaller trial.
+// It's what the stage's curves gave, raised to the most that the stage took in a smaller trial, and
+// with room for what a lower bound saw it gain.
 spec fn follows_curves(
   prediction: Prediction,
   sorted: Evidence,
@@ -47,7 +48,8 @@ spec fn follows_curves(
   floor = stage_floor(prediction.stage, all, full_size)
   stages.predict(sorted, prediction.stage, full_size) returns unraised
     and prediction.range.low == max(unraised.range.low, floor)
-    and prediction.range.high == max(unraised.range.high, floor)
+    and prediction.range.high
+      == min(max(unraised.range.high, floor) + extra_room(unraised, all, full_size), off_the_scale)
     and prediction.likely == max(unraised.likely, floor)
     and identical(prediction.height, unraised.height)
     and identical(prediction.curve, unraised.curve)
@@ -203,6 +205,10 @@ fn predict_stages(all: [Trial], sorted: Evidence, full_size: KnownSize) -> List<
     every each in result { is_earned(each, sorted) }
   }
 
+  claim if succeeds {
+    every each in result { leaves_room_above_bounds(each, all, full_size) }
+  }
+
   names = stage_names(all)
   var predictions = List<Prediction>(), failures = List<Unpredictable>()
   for at, stage in names {
@@ -249,11 +255,30 @@ fn stage_floor(stage: Str, all: [Trial], full_size: KnownSize) -> Amount {
   smaller.map(trial => trial.peak_of(stage)).max() else 0
 }
 
+// A lower bound can be a little above a curve without refuting it. Nobody saw where that growth
+// ended, so it's taken to go on in proportion to the input.
+fn extra_room(prediction: Prediction, all: [Trial], full_size: KnownSize) -> Amount {
+  var room: Amount = 0
+  for trial in all {
+    if trial.is_exact() or trial.size > full_size { continue }
+    excess = trial.peak_of(prediction.stage) - prediction.curve.at(trial.size)
+    if excess > 0 {
+      room = max(room, Int(min(i128(excess) * full_size / trial.size, off_the_scale)))
+    }
+  }
+
+  room
+}
+
 fn raised_to_measured(prediction: Prediction, all: [Trial], full_size: KnownSize) -> Prediction {
+  claim leaves_room_above_bounds(result, all, full_size)
+
   floor = stage_floor(prediction.stage, all, full_size)
+  raised = prediction.range.at_least(floor)
+  room = extra_room(prediction, all, full_size)
   Prediction {
     ..prediction,
-    range: prediction.range.at_least(floor),
+    range: Range { ..raised, high: min(raised.high + room, off_the_scale) },
     likely: max(prediction.likely, floor),
   }
 }

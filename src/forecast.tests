@@ -73,20 +73,24 @@ test "the faster growth dominates, even if both are off the scale" {
   forecast = make(runs, 1000 << 50)
   expect forecast.stages.all(each => each.likely == off_the_scale)
   expect forecast.stages.map(each => each.stage) == ["ways", "nodes"]
+
+  // Their ranges only touch, since each is a single amount.
+  expect forecast.stages.all(each => each.range.low == off_the_scale)
+    and forecast.rivals == ["nodes"]
 }
 
 test "a stage whose range reaches the dominant one's is named too" {
   forecast = forecast_of(n => [[("db", 17 * n)], [("nodes", 19 * n)], [("ways", 20 * n)]])
   expect forecast.stages[0].stage == "ways" and forecast.rivals == ["nodes"]
 
-  // A stopped trial leaves these two with the very same range, which is a single amount.
+  // A stopped trial leaves these two with the very same range.
   stopped = trial_with(1600, [[("nodes", 1090)], [("ways", 1090)]], :hit_ceiling)
   expect forecast_of(_ => [[("nodes", 1000)], [("ways", 1000)]], [stopped]).rivals == ["ways"]
 }
 
 test "a stopped trial is a floor for larger inputs only" {
   flat = sizes.map(n => trial_of(n, 1000))
-  expect make(flat + [trial_of(80_000, 1090, :hit_ceiling)], full).in_mib() == (1090, 1090)
+  expect make(flat + [trial_of(80_000, 1090, :hit_ceiling)], full).in_mib() == (1090, 1180)
   expect make(flat + [trial_of(80_001, 1090, :hit_ceiling)], full).in_mib() == (1000, 1050)
 }
 
