@@ -1,43 +1,77 @@
 // Names the program that a process runs, which is the stage that its memory is counted under.
 
 // The stages of an importer are often scripts. Under their interpreter's name they'd all be one.
-const interpreters: List<Text> = [
-  "sh", "ash", "dash", "bash", "zsh", "python", "pypy", "perl", "ruby", "node", "lua", "luajit",
-  "php", "java",
-]
+// The script is the first word that's neither an option nor an option's value. These options are
+// letters, which can be run together as in -euo:
+// - `inline`: the code is on the command line or the standard input, so there's no script.
+// - `valued`: its value is the rest of the word, or else the next word.
+// - `joined`: any value is the rest of the word.
+table Interpreter | programs: Str          | inline: Str | valued: Str | joined: Str {
+  shell           | "sh ash dash bash zsh" | "cs"        | "oO"        | ""
+  python          | "python pypy"          | "c"         | "WX"        | ""
+  perl            | "perl"                 | "eE"        | "I"         | "CDFMVdimx"
+  ruby            | "ruby"                 | "e"         | "CEIr"      | "FKWix"
+  node            | "node nodejs"          | "ep"        | "Cr"        | ""
+  lua             | "lua luajit"           | ""          | "ejl"       | "O"
+  php             | "php"                  | "BERr"      | "cdz"       | ""
+  java            | "java"                 | ""          | ""          | ""
+}
 
-const script_endings: List<Text> = [
-  ".sh", ".py", ".pl", ".rb", ".js", ".mjs", ".lua", ".php", ".jar",
+// These options are whole words.
+const inline_options: List<Text> = ["-", "--eval", "--print"]
+
+const valued_options: List<Text> = [
+  "--rcfile", "--init-file", "--check-hash-based-pycs", "--enable", "--disable", "--encoding",
+  "--require", "--import", "--loader", "--experimental-loader", "--conditions", "--env-file",
+  "--title", "--define", "--php-ini", "-cp", "-classpath", "--class-path", "-p", "--module-path",
+  "--add-modules", "--add-opens", "--add-exports", "--add-reads", "--enable-native-access",
+  "--patch-module", "--source",
 ]
 
 // `program` is the name of its file, and `arguments` leaves out the program's own name.
 pub fn name_of(program: Str, arguments: [Text]) -> Text {
-  if not is_interpreter(program) { return program }
-  file_name(script_in(arguments) else program)
+  interpreter = Interpreter.all.first_where(each => each.is_named(program)) else return program
+  file_name(interpreter.script_in(arguments) else program)
 }
 
 fn file_name(path: Str) -> Str { path.cut_last('/').1 else path }
 
 // The name may end with a version, as in python3.11.
-fn is_interpreter(program: Str) -> Bool {
-  interpreters.any(name => {
+fn Interpreter.is_named(self, program: Str) -> Bool {
+  @programs.words().any(name => {
     program.strip_prefix(name) is some(version) and version.bytes.all(c => c is '0'..='9' | '.')
   })
 }
 
-// After an option, only a script's ending tells it from that option's value, from inline code or
-// from the extract, whose name would make a different stage in every trial.
-fn script_in(arguments: [Text]) -> Str? {
-  first = try arguments.first()
-  if not first.starts_with("-") { return first }
-
-  for at, argument in arguments {
-    if argument == "-m" and at + 1 < arguments.size { return arguments[at + 1] }
-    if argument == "-c" { return none }
-    if not argument.starts_with("-") and script_endings.any(ending => argument.ends_with(ending)) {
-      return argument
+fn Interpreter.script_in(self, arguments: [Text]) -> Str? {
+  var at = 0
+  loop {
+    word = try arguments.get(at)
+    if not word.starts_with("-") and not word.starts_with("+") { return word }
+    match @meaning_of(word) {
+      :flag => at += 1
+      :takes_value => at += 2
+      :inline_code => return none
+      :module_named(name) => return name
     }
   }
+}
 
-  none
+type Meaning = flag | takes_value | inline_code | module_named(Str)
+
+fn Interpreter.meaning_of(self, option: Str) -> Meaning {
+  if inline_options.has(option) { return :inline_code }
+  if option.starts_with("--") or self is :java {
+    return if valued_options.has(option) { :takes_value } else { :flag }
+  }
+
+  for at, letter in option.bytes {
+    is_last = at + 1 == option.size
+    if @inline.has(letter) { return :inline_code }
+    if @valued.has(letter) and is_last { return :takes_value }
+    if @valued.has(letter) or @joined.has(letter) { break }
+    if self is :python and letter == 'm' and not is_last { return :module_named(option[at + 1..]) }
+  }
+
+  :flag
 }

@@ -14,6 +14,7 @@ test name_of {
   "dash", ["-e", "./import", "-m", "town.pbf"]      => "import"
   "bash", ["-ec", "cd town && ./import.sh"]         => "bash"
   "java", ["-cp", "maps.jar", "maps.Ways", "town.pbf"] => "maps.Ways"
+  "python3.11", ["-ummaps.ways", "town.pbf"]        => "maps.ways"
   "bash", []                                        => "bash"
 }
 
