@@ -30,3 +30,12 @@ peak=$(sed -n 's/.*: peak \([0-9]*\) MiB$/\1/p' out)
 echo "predicted $range, and measured $peak"
 test "${range% *}" -le "$peak"
 test "$peak" -le "${range#* }"
+
+echo "A script's growth isn't hidden behind a larger one that has the same name."
+mkdir flat steep
+echo 'import time; held = b"x" * (100 << 20); time.sleep(0.3)' > flat/main.py
+cp "$(dirname "$importer")/ways.py" steep/main.py
+expect_exit 0 "$PROGRAM" measure -t twins.json -e 1.pbf -e 2.pbf -e 4.pbf -e 8.pbf -- \
+  sh -c "cd flat; $python main.py; cd ../steep; $python main.py ../{extract}"
+expect_exit 1 "$PROGRAM" forecast -t twins.json --full-size 500M --memory 1G
+expect_text out '^Dominant stage: +/.*/steep/main.py$'
