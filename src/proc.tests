@@ -1,3 +1,4 @@
+import file_details
 import system { FakeDisk }
 import unix { FakeMachine, ProcessInfo }
 import ./fake_proc { FakeProcess }
@@ -41,6 +42,41 @@ test "a script is a stage of its own" {
   // It keeps that name when it can't be looked up any more.
   Machine.processes.clear()
   expect sampler.described() == "ways.py=5"
+}
+
+type Folder = nodes | ways
+type File = main | index
+type Spelling = absolute | from_above | from_inside | from_beside | compiled
+type Runs = List<(Folder, File, Spelling)> where it.size <= 4
+
+test "two processes are one stage exactly if they run the same file" (runs: Runs) {
+  var sampler = sampler_above(List.filled_by(runs.size, at => 30 + at))
+  for at, (folder, file, spelling) in runs {
+    path = "{folder.name}/{file.name}"
+    (started_in, executable, script) = match spelling {
+      :absolute => ("/", "/bin/node", "/maps/{path}")
+      :from_above => ("/maps", "/bin/node", path)
+      :from_inside => ("/maps/{folder.name}", "/bin/node", "./{file.name}")
+      :from_beside => ("/maps/job{at}", "/bin/node", "../{path}")
+      :compiled => ("/maps", "/maps/{path}", "town.pbf")
+    }
+
+    process = FakeProcess { pid: 30 + at, program: "any", private: 1 }
+    process.appear()
+    io.save("{process.folder()}/cmdline", "any\0{script}\0")
+    io.save("{process.folder()}/environ", "OLDPWD=/old\0PWD={started_in}\0")
+    file_details.make_symlink(system.any_path(executable), "{process.folder()}/exe")
+    name = executable.cut_last('/').1 else executable
+    Machine.processes[process.pid] = ProcessInfo { name, parent: 10, memory: none }
+  }
+
+  readings = sampler.sample().readings
+  expect readings.size == runs.size
+  for i, one in runs {
+    for j, other in runs {
+      expect (readings[i].stage == readings[j].stage) == (one.0 == other.0 and one.1 == other.1)
+    }
+  }
 }
 
 test "swap counts, shared memory counts once, and mapped files don't count" {
