@@ -40,6 +40,11 @@
   process then, or else to an unknown stage of size 0.
 - A forked process that hasn't called exec counts while it sleeps, or once it has run for 20 ms.
 - A process that hides its share of pages, as a set-uid one does, is charged for them in full.
+- A stage is saved under the path of its executable or script, or the name of its Python module or
+  Java class. A script's path begins at the `PWD` that it was started with. Inline code, and a script
+  that overwrites its command line, count as their interpreter.
+- The forecast knows a stage by its file's name alone, so its folder may change between trials. But
+  if some trial ran two files of that name, each goes by its path, which then has to stay the same.
 - A stage that a finished trial never saw counts as 0 there.
 - All finished runs within a quarter of the largest size are held back, and a curve has to predict
   each. Once it has, it's fitted again to all the finished runs.

@@ -5,6 +5,7 @@ import io
 import unix
 import ./amounts { Amount, KnownSize, TypedSize }
 import ./forecast { Capacity, Verdict }
+import ./labels
 import ./logbook
 import ./report
 
@@ -29,7 +30,7 @@ pub fn run(options: Options) -> Verdict? {
   }
 
   claim before forecast.make(all, _) {
-    any logbook.read(_) returned book { identical(all, book.trials) }
+    any logbook.read(_) returned book { identical(all, labels.shortened(book.trials)) }
   }
 
   claim if succeeds and result is some(verdict) {
@@ -46,7 +47,7 @@ pub fn run(options: Options) -> Verdict? {
   full_size = options.full_size.bytes
   heading = report.of_trials(book)
 
-  made = forecast.make(book.trials, full_size) catch refusal {
+  made = forecast.make(labels.shortened(book.trials), full_size) catch refusal {
     io.write_stdout("{heading}\n{report.of_refusal(refusal, book.trials, full_size)}")
     return none
   }

@@ -1,4 +1,5 @@
 // Samples a tree of processes through Linux's /proc.
+import file_details
 import io
 import system
 import unix
@@ -90,7 +91,7 @@ pub fn Sampler.sample(edit self) -> Sample {
     key = process.id()
 
     // The name is read before the memory, so that an exec can't put the old program's memory under
-    // the new name. It can't be looked up once the first thread has exited.
+    // the new name.
     stage = stage_of(process) else seen_before.get(key) else process.stat.name
     @seen[key] = stage
 
@@ -195,17 +196,12 @@ fn read_memory(found: Found, stage: Str, page: PageSize) -> Reading? {
   // This has the faults of all its threads.
   whole = try read_stat(found.pid, "/proc/{found.pid}")
 
-  // Only root may read the shares of a process that's set-uid or can't be dumped.
-  shares = read_if_running("{found.folder}/smaps_rollup") catch io.Error { reason: :denied, .. } {
-    ""
-  }
-
-  if shares is none { return none }
+  shares = try read_if_allowed("{found.folder}/smaps_rollup")
   status = try read_if_running("{found.folder}/status")
 
   // Where there are no shares, whole pages are counted, which can only be too much. A process that
   // has begun to exit has none of these fields.
-  needed = sum_of(try shares, ["Pss_Anon", "Pss_Shmem", "SwapPss", "Private_Hugetlb"])
+  needed = sum_of(shares, ["Pss_Anon", "Pss_Shmem", "SwapPss", "Private_Hugetlb"])
     else sum_of(status, ["RssAnon", "RssShmem", "VmSwap", "HugetlbPages"])
     else try sum_of(status, ["RssAnon", "RssShmem", "VmSwap"])  // The kernel has no huge pages.
   files = try sum_of(status, ["RssFile"])
@@ -223,9 +219,24 @@ fn read_memory(found: Found, stage: Str, page: PageSize) -> Reading? {
 }
 
 fn stage_of(process: Found) -> Text? {
-  :ok(info) = Machine.process(process.pid) else return none
+  executable = try executable_of(process)
   words = (try read_if_running("{process.folder}/cmdline")).split('\0').map(word => copy word)
-  programs.name_of(info.name, words[1..].filter(word => not word.is_empty()))
+
+  // It may have changed its folder since it was given the script's path, but this still has the
+  // variables that it began with.
+  variables = read_if_allowed("{process.folder}/environ") else ""
+  folder = variables.split('\0').filter_map(variable => variable.strip_prefix("PWD=")).first()
+  programs.name_of(executable, words[1..].filter(word => not word.is_empty()), folder)
+}
+
+fn executable_of(process: Found) -> Text? {
+  target = file_details.link_target("{process.folder}/exe") catch e {
+    if e.reason is :denied { return process.stat.name }
+    if not is_gone(e) { fail e }
+    return none
+  }
+
+  target.utf8_lossy().trim_suffix(" (deleted)")
 }
 
 // Adds up lines such as "VmRSS:   12 kB". Returns none unless they're all there.
@@ -248,6 +259,12 @@ fn read_if_running(path: Path) -> Text? {
   }
 
   contents.utf8_lossy()
+}
+
+// Only root may read some files of a process that's set-uid or can't be dumped. They count as
+// empty.
+fn read_if_allowed(path: Path) -> Text? {
+  read_if_running(path) catch io.Error { reason: :denied, .. } { "" }
 }
 
 // The error ESRCH, which a process's files give while it exits.

@@ -1,18 +1,8 @@
 import file_details
 import system { FakeDisk }
-import unix { FakeMachine, ProcessInfo }
 import ./fake_proc { FakeProcess }
 
-with Fs, Disk, FileInfo, FileControl = FakeDisk.new(),
-  Process = unix.FakeProcess.new(),
-  Machine = machine()
-
-// Only process 20 can be looked up, so the others go by their short names.
-fn machine() -> FakeMachine {
-  var fake = FakeMachine.new()
-  fake.processes[20] = ProcessInfo { name: "python3.11", parent: 10, memory: none }
-  fake
-}
+with Fs, Disk, FileInfo, FileControl = FakeDisk.new(), Process = unix.FakeProcess.new()
 
 fn sampler_above(children: [Int]) -> Sampler {
   FakeProcess { pid: 10, program: "root", children, private: 999 }.appear()
@@ -37,10 +27,23 @@ test "a script is a stage of its own" {
   script = FakeProcess { pid: 20, program: "python3", private: 5 }
   script.appear()
   io.save("{script.folder()}/cmdline", "python3\0bin/ways.py\0town.pbf\0")
-  expect sampler.described() == "ways.py=5"
+  file_details.make_symlink(
+    each("/bin/python3.11", "/bin/python3.11 (deleted)"),
+    "{script.folder()}/exe",
+  )
+  expect sampler.described() == "bin/ways.py=5"
 
   // It keeps that name when it can't be looked up any more.
-  Machine.processes.clear()
+  io.remove("{script.folder()}/exe")
+  expect sampler.described() == "bin/ways.py=5"
+}
+
+test "a process that hides its executable and its variables still has a stage" {
+  var sampler = sampler_above([20])
+  script = FakeProcess { pid: 20, program: "python3", private: 5 }
+  script.appear()
+  io.save("{script.folder()}/cmdline", "python3\0ways.py\0")
+  Fs.denied = ["/proc/20/task/20/exe", "/proc/20/task/20/environ"]
   expect sampler.described() == "ways.py=5"
 }
 
@@ -66,8 +69,6 @@ test "two processes are one stage exactly if they run the same file" (runs: Runs
     io.save("{process.folder()}/cmdline", "any\0{script}\0")
     io.save("{process.folder()}/environ", "OLDPWD=/old\0PWD={started_in}\0")
     file_details.make_symlink(system.any_path(executable), "{process.folder()}/exe")
-    name = executable.cut_last('/').1 else executable
-    Machine.processes[process.pid] = ProcessInfo { name, parent: 10, memory: none }
   }
 
   readings = sampler.sample().readings

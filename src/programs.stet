@@ -28,13 +28,34 @@ const valued_options: List<Text> = [
   "--patch-module", "--source",
 ]
 
-// `program` is the name of its file, and `arguments` leaves out the program's own name.
-pub fn name_of(program: Str, arguments: [Text]) -> Text {
-  interpreter = Interpreter.all.first_where(each => each.is_named(program)) else return program
-  file_name(interpreter.script_in(arguments) else program)
+// Returns the path of its script or executable, or the name of its module or class. `arguments`
+// leaves out the program's own name, and `folder` is the one that it was started in, if that's
+// known.
+pub fn name_of(executable: Str, arguments: [Text], folder: Str? = none) -> Text {
+  program = file_name(executable)
+  interpreter = Interpreter.all.first_where(each => each.is_named(program)) else return executable
+  match interpreter.script_in(arguments) else return executable {
+    :module(name) => name
+    :file(path) if not path.starts_with("/") and folder is some(start) => tidied("{start}/{path}")
+    :file(path) => tidied(path)
+  }
 }
 
-fn file_name(path: Str) -> Str { path.cut_last('/').1 else path }
+pub fn file_name(path: Str) -> Str { path.cut_last('/').1 else path }
+
+// Takes out each . and .. that it can, so that a script has one name wherever it's run from.
+fn tidied(path: Str) -> Text {
+  var names = List<Str>()
+  for name in path.split('/') {
+    if name == ".." and names.last() is some(last) and last != ".." {
+      _ = names.pop()
+    } else if name != "." and name != "" {
+      names.push(name)
+    }
+  }
+
+  "{if path.starts_with("/") { "/" } else { "" }}{names.join("/")}"
+}
 
 // The name may end with a version, as in python3.11.
 fn Interpreter.is_named(self, program: Str) -> Bool {
@@ -43,16 +64,23 @@ fn Interpreter.is_named(self, program: Str) -> Bool {
   })
 }
 
-fn Interpreter.script_in(self, arguments: [Text]) -> Str? {
+type Script = file(Str) | module(Str)
+
+fn Interpreter.script_in(self, arguments: [Text]) -> Script? {
   var at = 0
   loop {
     word = try arguments.get(at)
-    if not word.starts_with("-") and not word.starts_with("+") { return word }
+    if not word.starts_with("-") and not word.starts_with("+") {
+      is_class = self is :java and not word.ends_with(".jar") and not word.ends_with(".java")
+      return if is_class { :module(word) } else { :file(word) }
+    }
+
     match @meaning_of(word) {
       :flag => at += 1
       :takes_value => at += 2
       :inline_code => return none
-      :module_named(name) => return name
+      :module_named("") => return :module(try arguments.get(at + 1))
+      :module_named(name) => return :module(name)
     }
   }
 }
@@ -70,7 +98,7 @@ fn Interpreter.meaning_of(self, option: Str) -> Meaning {
     if @inline.has(letter) { return :inline_code }
     if @valued.has(letter) and is_last { return :takes_value }
     if @valued.has(letter) or @joined.has(letter) { break }
-    if self is :python and letter == 'm' and not is_last { return :module_named(option[at + 1..]) }
+    if self is :python and letter == 'm' { return :module_named(option[at + 1..]) }
   }
 
   :flag

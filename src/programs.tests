@@ -3,7 +3,7 @@ test name_of {
   "nodes", ["town.pbf"]                             => "nodes"
   "dash", ["./import", "town.pbf"]                  => "import"
   "dash", ["-c", "cd maps && ./import.sh"]          => "dash"
-  "python3.11", ["-u", "bin/ways.py", "town.pbf"]   => "ways.py"
+  "python3.11", ["-u", "bin/ways.py", "town.pbf"]   => "bin/ways.py"
   "python3.11", ["-m", "maps.ways", "town.pbf"]     => "maps.ways"
   "python3.11", ["-", "town.pbf"]                   => "python3.11"
   "perl", ["-ne", "print", "town.osm"]              => "perl"
@@ -50,4 +50,12 @@ test "a script is named after itself, whatever options come before it and argume
     if inline.is_empty() { continue }
     expect name_of(manual.program, options + [inline, "run ./import.sh"] + rest) == manual.program
   }
+}
+
+test "a script's path begins at the folder that it was started in, and a module has none" {
+  expect name_of("/bin/python3", ["../steps/./ways/"], "/maps/job") == "/maps/steps/ways"
+  expect name_of("/bin/java", ["-jar", "ways.jar"], "/maps") == "/maps/ways.jar"
+  expect name_of("/bin/python3", ["-m", "ways"], "/maps") == "ways"
+  expect name_of("/bin/java", ["Ways"], "/maps") == "Ways"
+  expect name_of("/bin/sh", ["../../import"]) == "../../import"
 }

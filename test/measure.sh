@@ -37,7 +37,7 @@ measure 0 -- sh -c "$python hold.py 200 1; $python hold.py 100 1"
 expect_peak 2
 measure 0 -- sh -c "$python hold.py 200 2 & $python hold.py 100 2; wait"
 expect_peak 3
-expect_text trials.json '"hold.py": 3[1-3][0-9]{7}'
+expect_text trials.json '/hold.py": 3[1-3][0-9]{7}'
 
 echo "A process that detaches is still measured, and waited for."
 measure 0 -- sh -c "(setsid $python hold.py 100 1 &)"
