@@ -51,7 +51,18 @@ held = b"x" * (100 << 20)
 os.fork(); os.fork(); time.sleep(1); os._exit(0)'
 expect_peak 1
 
-echo "Nor is it doubled by vfork, and processes that come and go don't upset the sampling."
+echo "Shared memory still counts once the workers that filled it have ended."
+measure 0 -- "$python" -c '
+import mmap, os, time
+shared = mmap.mmap(-1, 400 << 20)
+for part in range(4):
+    if os.fork() == 0:
+        shared[part * 50 << 20:(part + 1) * 50 << 20:4096] = b"x" * (50 << 8)
+        time.sleep(0.2); os._exit(0)
+    os.wait()'
+expect_peak 2
+
+echo "Memory isn't doubled by vfork, and processes that come and go don't upset the sampling."
 measure 0 --interval 1ms -- "$python" -c '
 import subprocess
 held = b"x" * (100 << 20)
