@@ -1,13 +1,15 @@
 // Writes the files that Linux would have in /proc, on a test's fake disk.
 import io
 
-// The amounts are in KiB. `shared` is anonymous memory that it shares with one other process.
+// The amounts are in KiB. `shared` is anonymous memory that it shares with one other process, and
+// `shmem` is what it has touched of regions that are mapped as shared.
 pub data FakeProcess {
   pid: Int,
   program: Text,
   children: List<Int> = [],
   private: Int = 0,
   shared: Int = 0,
+  shmem: Int = 0,
   files: Int = 0,
   swapped: Int = 0,
   is_fork: Bool = false,
@@ -34,7 +36,7 @@ pub fn FakeProcess.appear(self) {
   io.save("{folder}/children", @children.map(pid => "{pid} ").join(""))
   io.save("{folder}/cmdline", "{@program}\0")
 
-  resident = @private + @shared + @files
+  resident = @private + @shared + @shmem + @files
   io.save(
     "{folder}/status",
     """
@@ -43,7 +45,7 @@ pub fn FakeProcess.appear(self) {
       VmRSS:\t {resident} kB
       RssAnon:\t {@private + @shared} kB
       RssFile:\t {@files} kB
-      RssShmem:\t 0 kB
+      RssShmem:\t {@shmem} kB
       VmExe:\t 1 kB
       VmLib:\t 2 kB
       VmSwap:\t {@swapped} kB
@@ -57,7 +59,7 @@ pub fn FakeProcess.appear(self) {
       Rss:        {resident} kB
       Pss_Anon:   {@private + @shared / 2} kB
       Pss_File:   {@files} kB
-      Pss_Shmem:  0 kB
+      Pss_Shmem:  {@shmem} kB
       Private_Hugetlb: 0 kB
       SwapPss:    {@swapped} kB
       """,

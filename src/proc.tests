@@ -94,6 +94,55 @@ test "swap counts, shared memory counts once, and mapped files don't count" {
   expect sampler.described() == "ways=123"
 }
 
+// These amounts are in MiB. Its process has touched `seen`, and workers that have ended `unseen`.
+data Region { kind: Kind, seen: u8, unseen: u8, untouched: u8 }
+type Regions = List<Region> where it.size <= 3
+
+table Kind  | path: Str {
+  anonymous | "/dev/zero (deleted)"
+  named     | "[anon_shmem:nodes]"
+  system_v  | "/SYSV0052e2c1 (deleted)"
+  memfd     | "/memfd:node cache (deleted)"
+  posix     | "/dev/shm/psm_1"
+}
+
+fn set_machine_shared(amount: Int) {
+  io.make_folders("/proc")
+  io.save("/proc/meminfo", "MemTotal: 9 kB\nShmem:   {amount << 10} kB\nShmemHugePages: 0 kB\n")
+}
+
+test "shared memory counts once, whoever touched it, and others' only where it could be ours" (
+  regions: Regions,
+  earlier: u8,
+  others: u8,
+) {
+  set_machine_shared(earlier)
+  var sampler = sampler_above([11, 12])
+  var maps = "0-40000000 rw-s 00000000 08:01 7     /maps/flat nodes\n", seen = 0, held = 0, room = 0
+  for at, region in regions {
+    size = Int(region.seen) + region.unseen + region.untouched
+    maps.add("100000-{((1 + size) << 20).hex(1)} rw-s 00000000 00:01 {at}     {region.kind.path}\n")
+    seen += region.seen
+    held += Int(region.seen) + region.unseen
+    room += size
+  }
+
+  for (pid, shmem) in [(11, seen), (12, 0)] {
+    process = FakeProcess { pid, program: "db", shmem: shmem << 10 }
+    process.appear()
+    io.save("{process.folder()}/maps", maps)
+  }
+
+  set_machine_shared(Int(earlier) + held)
+  expect sampler.sample().readings.sum(each => each.needed) == held << 20
+
+  set_machine_shared(Int(earlier) + held + others)
+  expect held << 20 <= sampler.sample().readings.sum(each => each.needed) <= room << 20
+
+  set_machine_shared(0)
+  expect sampler.sample().readings.sum(each => each.needed) == seen << 20
+}
+
 test "a reading has the faults of every thread, and a sample has the machine's huge pages" {
   var sampler = sampler_above([11])
   process = FakeProcess { pid: 11, program: "ways", private: 100, shared: 40, files: 9, faults: 2 }
