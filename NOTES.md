@@ -40,6 +40,9 @@
   process then, or else to an unknown stage of size 0.
 - A forked process that hasn't called exec counts while it sleeps, or once it has run for 20 ms.
 - A process that hides its share of pages, as a set-uid one does, is charged for them in full.
+- Shared memory that the machine has gained during a trial, and that no running process has touched,
+  counts as far as the importer's mapped regions of shared memory have room for it. It's charged to
+  the first process that has mapped the largest.
 - A stage is saved under the path of its executable or script, or the name of its Python module or
   Java class. A script's path begins at the `PWD` that it was started with. Inline code, and a script
   that overwrites its command line, count as their interpreter.

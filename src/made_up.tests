@@ -30,6 +30,7 @@ pub fn reading(pid: Int, stage: Str, needed: Amount) -> Reading {
     process: ProcessId { pid, start_time: 1 },
     stage,
     needed,
+    shared: 0,
     anonymous: needed,
     files: 0,
     code: 0,

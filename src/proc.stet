@@ -5,6 +5,7 @@ import system
 import unix
 import ./amounts { Amount, kib }
 import ./programs
+import ./regions { Region }
 import ./samples { ProcessId, Reading, Sample, Totals }
 
 // A file in /proc isn't in the form that Linux documents.
@@ -45,10 +46,18 @@ data Found { pid: Int, folder: Path, stat: Stat }
 fn Found.id(self) -> ProcessId { ProcessId { pid: @pid, start_time: @stat.start_time } }
 
 // It remembers each process of its last sample, with the stage that it was in.
-pub type Sampler { root: Int, page: PageSize, seen: Map<ProcessId, Text> = Map() }
+pub type Sampler {
+  root: Int,
+  page: PageSize,
+  shared_before: Amount,
+  seen: Map<ProcessId, Text> = Map(),
+}
 
-// It samples the processes below `root`, but not that one.
-pub fn Sampler.new(root: Int, page: PageSize) -> Sampler { Sampler { root, page } }
+// It samples the processes below `root`, but not that one. `shared_before` is the machine's shared
+// memory from before they began.
+pub fn Sampler.new(root: Int, page: PageSize, shared_before: Amount) -> Sampler {
+  Sampler { root, page, shared_before }
+}
 
 pub type PageSize = Int where 4 * kib <= it <= 256 * kib
 
@@ -60,6 +69,10 @@ pub fn machine_totals(page: PageSize) -> Totals {
     huge_faulted: huge_page * (count_in("/proc/vmstat", "thp_fault_alloc ") else 0),
     started: count_in("/proc/stat", "processes ") else 0,
   }
+}
+
+pub fn machine_shared() -> Amount {
+  sum_of(read_if_running("/proc/meminfo") else "", ["Shmem"]) else 0
 }
 
 fn count_in(path: Path, label: Str) -> Int? {
@@ -85,6 +98,7 @@ pub fn Sampler.sample(edit self) -> Sample {
   }
 
   totals = Totals { ..machine_totals(@page), ended_faulted: ended_faults * @page }
+  shared_gained = machine_shared() - @shared_before
   seen_before = replace(edit @seen, Map())
   var read = List<(Found, Reading)>()
   for process in listed {
@@ -99,13 +113,26 @@ pub fn Sampler.sample(edit self) -> Sample {
     if read_memory(process, stage, @page) is some(reading) { read.push((process, reading)) }
   }
 
-  var readings = List<Reading>()
-  for (process, reading) in read {
-    if is_unchanged(process) { readings.push(reading) }
-  }
-
+  read.retain(((process, _)) => is_unchanged(process))
+  add_unseen_shared(edit read, shared_gained)
+  readings = read.map(((_, reading)) => reading)
   was_read = Set.of(readings.map(reading => reading.process))
   Sample { readings, skipped: @seen.keys().filter(id => not was_read.has(id)), totals }
+}
+
+// It's charged to the first process that has mapped the largest region, which is usually its maker.
+fn add_unseen_shared(edit read: List<(Found, Reading)>, gained: Int) {
+  seen = amounts.total(read.map(((_, reading)) => reading.shared))
+  if gained <= seen { return }
+
+  mapped = read.map(((process, _)) => regions_of(process))
+  owner = mapped.find_max_by(each => each.map(region => region.size).max() else 0) else return
+  edit needed = read[owner].1.needed
+  needed = amounts.total([needed, regions.unseen(mapped.flat_map(each => each), gained, seen)])
+}
+
+fn regions_of(process: Found) -> List<Region> {
+  (read_if_allowed("{process.folder}/maps") else "").lines().filter_map(regions.parse)
 }
 
 fn descendants_of(root: Int) -> List<Int> {
@@ -209,6 +236,7 @@ fn read_memory(found: Found, stage: Str, page: PageSize) -> Reading? {
     process: found.id(),
     stage,
     needed,
+    shared: sum_of(shares, ["Pss_Shmem"]) else try sum_of(status, ["RssShmem"]),
     anonymous: try sum_of(status, ["RssAnon", "RssShmem"]),
     files,
     code: min(files, try sum_of(status, ["VmExe", "VmLib"])),

@@ -6,7 +6,7 @@ with Fs, Disk, FileInfo, FileControl = FakeDisk.new(), Process = unix.FakeProces
 
 fn sampler_above(children: [Int]) -> Sampler {
   FakeProcess { pid: 10, program: "root", children, private: 999 }.appear()
-  Sampler.new(10, 4096)
+  Sampler.new(10, 4096, machine_shared())
 }
 
 fn Sampler.described(edit self) -> Text {
@@ -95,8 +95,8 @@ test "swap counts, shared memory counts once, and mapped files don't count" {
 }
 
 // These amounts are in MiB. Its process has touched `seen`, and workers that have ended `unseen`.
-data Region { kind: Kind, seen: u8, unseen: u8, untouched: u8 }
-type Regions = List<Region> where it.size <= 3
+data Mapping { kind: Kind, seen: u8, unseen: u8, untouched: u8 }
+type Mappings = List<Mapping> where it.size <= 3
 
 table Kind  | path: Str {
   anonymous | "/dev/zero (deleted)"
@@ -112,14 +112,14 @@ fn set_machine_shared(amount: Int) {
 }
 
 test "shared memory counts once, whoever touched it, and others' only where it could be ours" (
-  regions: Regions,
+  mappings: Mappings,
   earlier: u8,
   others: u8,
 ) {
   set_machine_shared(earlier)
   var sampler = sampler_above([11, 12])
   var maps = "0-40000000 rw-s 00000000 08:01 7     /maps/flat nodes\n", seen = 0, held = 0, room = 0
-  for at, region in regions {
+  for at, region in mappings {
     size = Int(region.seen) + region.unseen + region.untouched
     maps.add("100000-{((1 + size) << 20).hex(1)} rw-s 00000000 00:01 {at}     {region.kind.path}\n")
     seen += region.seen
@@ -134,7 +134,7 @@ test "shared memory counts once, whoever touched it, and others' only where it c
   }
 
   set_machine_shared(Int(earlier) + held)
-  expect sampler.sample().readings.sum(each => each.needed) == held << 20
+  expect sampler.sample().readings.map(each => each.needed) == [held << 20, 0]
 
   set_machine_shared(Int(earlier) + held + others)
   expect held << 20 <= sampler.sample().readings.sum(each => each.needed) <= room << 20

@@ -56,9 +56,11 @@ pub fn run(plan: Plan, extract: Extract) -> Trial {
   // A shell can leave this program with children that it didn't start, as in `2> >(tee log)`.
   others = proc.children_of(me)
   var recorder = Recorder.new(proc.machine_totals(plan.page))
+  shared_before = proc.machine_shared()
   child = start(plan, extract)
   [keeper] = proc.children_of(me).filter(pid => not others.has(pid)) else fail Spoiled.lost
-  ending = watch(child, keeper, plan, edit recorder) catch e {
+  var sampler = proc.Sampler.new(keeper, plan.page, shared_before)
+  ending = watch(child, edit sampler, plan, edit recorder) catch e {
     _ = exec.stop(child, :term, grace)
     fail e
   }
@@ -86,15 +88,18 @@ fn start(plan: Plan, extract: Extract) -> exec.Child {
   }
 }
 
-fn watch(child: exec.Child, keeper: Int, plan: Plan, edit recorder: Recorder) -> Ending {
+fn watch(
+  child: exec.Child,
+  edit sampler: proc.Sampler,
+  plan: Plan,
+  edit recorder: Recorder,
+) -> Ending {
   // A trial only counts as a measurement if no sample reached the ceiling, and no peak was missed.
   claim if succeeds and result is not :hit_ceiling {
     every Recorder.observe(_, _) returned total { total < plan.ceiling }
   }
 
   claim if succeeds and result is :finished { last Recorder.has_missed returned false }
-
-  var sampler = proc.Sampler.new(keeper, plan.page)
 
   // This keeps the kernel's account of the run until we've read it.
   Exec.defer_reaping(child, true)
