@@ -39,6 +39,13 @@ measure 0 -- sh -c "$python hold.py 200 2 & $python hold.py 100 2; wait"
 expect_peak 3
 expect_text trials.json '/hold.py": 3[1-3][0-9]{7}'
 
+echo "A program goes by its file, however long its name."
+mkdir nodes ways
+for folder in nodes ways; do cp "$(command -v sleep)" $folder/a-very-long-program-name; done
+measure 0 -- sh -c 'nodes/a-very-long-program-name 0.3; cd ways; ./a-very-long-program-name 0.3'
+expect_text trials.json '/nodes/a-very-long-program-name": '
+expect_text trials.json '/ways/a-very-long-program-name": '
+
 echo "A process that detaches is still measured, and waited for."
 measure 0 -- sh -c "(setsid $python hold.py 100 1 &)"
 expect_peak 1
