@@ -44,8 +44,9 @@
   counts as far as the importer's mapped regions of shared memory have room for it. It's charged to
   the first process that has mapped the largest.
 - A stage is saved under the path of its executable or script, or the name of its Python module or
-  Java class. A script's path begins at the `PWD` that it was started with. Inline code, and a script
-  that overwrites its command line, count as their interpreter.
+  Java class. A relative path begins at the `PWD` that it was started with, and an executable that
+  was found through `PATH` has just its name. Inline code, and a script that overwrites its command
+  line, count as their interpreter.
 - The forecast knows a stage by its file's name alone, so its folder may change between trials. But
   if some trial ran two files of that name, each goes by its path, which then has to stay the same.
 - A stage that a finished trial never saw counts as 0 there.

@@ -1,5 +1,4 @@
 // Samples a tree of processes through Linux's /proc.
-import file_details
 import io
 import system
 import unix
@@ -100,14 +99,15 @@ pub fn Sampler.sample(edit self) -> Sample {
   totals = Totals { ..machine_totals(@page), ended_faulted: ended_faults * @page }
   shared_gained = machine_shared() - @shared_before
   seen_before = replace(edit @seen, Map())
-  var read = List<(Found, Reading)>()
+  var read = List<(Found, Reading)>(), stages = Map<Int, Text>()
   for process in listed {
     key = process.id()
 
     // The name is read before the memory, so that an exec can't put the old program's memory under
-    // the new name.
-    stage = stage_of(process) else seen_before.get(key) else process.stat.name
+    // the new name. It can't be looked up once the first thread has exited.
+    stage = stage_of(process, stages) else seen_before.get(key) else process.stat.name
     @seen[key] = stage
+    stages[process.pid] = stage
 
     if process.stat.may_be_vfork() { continue }
     if read_memory(process, stage, @page) is some(reading) { read.push((process, reading)) }
@@ -246,25 +246,26 @@ fn read_memory(found: Found, stage: Str, page: PageSize) -> Reading? {
   }
 }
 
-fn stage_of(process: Found) -> Text? {
-  executable = try executable_of(process)
+// `stages` has that of its parent, by pid.
+fn stage_of(process: Found, stages: Map<Int, Text>) -> Text? {
+  :ok(info) = Machine.process(process.pid) else return none
   words = (try read_if_running("{process.folder}/cmdline")).split('\0').map(word => copy word)
+  executable = if words[0].ends_with("/{info.name}") { words[0] } else { info.name }
 
-  // It may have changed its folder since it was given the script's path, but this still has the
+  // It may have changed its folder since it was given a relative path, but this still has the
   // variables that it began with.
   variables = read_if_allowed("{process.folder}/environ") else ""
   folder = variables.split('\0').filter_map(variable => variable.strip_prefix("PWD=")).first()
-  programs.name_of(executable, words[1..].filter(word => not word.is_empty()), folder)
-}
+  name = programs.name_of(executable, words[1..].filter(word => not word.is_empty()), folder)
 
-fn executable_of(process: Found) -> Text? {
-  target = file_details.link_target("{process.folder}/exe") catch e {
-    if e.reason is :denied { return process.stat.name }
-    if not is_gone(e) { fail e }
-    return none
+  // A forked worker may have written a title over its path, as PostgreSQL's do.
+  if process.stat.is_fork
+      and stages.get(info.parent) is some(parent)
+      and programs.file_name(parent) == name {
+    return parent
   }
 
-  target.utf8_lossy().trim_suffix(" (deleted)")
+  name
 }
 
 // Adds up lines such as "VmRSS:   12 kB". Returns none unless they're all there.

@@ -1,8 +1,17 @@
-import file_details
 import system { FakeDisk }
+import unix { FakeMachine, ProcessInfo }
 import ./fake_proc { FakeProcess }
 
-with Fs, Disk, FileInfo, FileControl = FakeDisk.new(), Process = unix.FakeProcess.new()
+with Fs, Disk, FileInfo, FileControl = FakeDisk.new(),
+  Process = unix.FakeProcess.new(),
+  Machine = machine()
+
+// Only process 20 can be looked up, so the others go by their short names.
+fn machine() -> FakeMachine {
+  var fake = FakeMachine.new()
+  fake.processes[20] = ProcessInfo { name: "python3.11", parent: 10, memory: none }
+  fake
+}
 
 fn sampler_above(children: [Int]) -> Sampler {
   FakeProcess { pid: 10, program: "root", children, private: 999 }.appear()
@@ -27,24 +36,32 @@ test "a script is a stage of its own" {
   script = FakeProcess { pid: 20, program: "python3", private: 5 }
   script.appear()
   io.save("{script.folder()}/cmdline", "python3\0bin/ways.py\0town.pbf\0")
-  file_details.make_symlink(
-    each("/bin/python3.11", "/bin/python3.11 (deleted)"),
-    "{script.folder()}/exe",
-  )
   expect sampler.described() == "bin/ways.py=5"
 
   // It keeps that name when it can't be looked up any more.
-  io.remove("{script.folder()}/exe")
+  Machine.processes.clear()
   expect sampler.described() == "bin/ways.py=5"
 }
 
-test "a process that hides its executable and its variables still has a stage" {
+test "a process that hides its variables still has a stage" {
   var sampler = sampler_above([20])
   script = FakeProcess { pid: 20, program: "python3", private: 5 }
   script.appear()
   io.save("{script.folder()}/cmdline", "python3\0ways.py\0")
-  Fs.denied = ["/proc/20/task/20/exe", "/proc/20/task/20/environ"]
+  Fs.denied = ["/proc/20/task/20/environ"]
   expect sampler.described() == "ways.py=5"
+}
+
+test "a forked worker that gives itself a title stays in its parent's stage" {
+  var sampler = sampler_above([11])
+  server = FakeProcess { pid: 11, program: "/bin/postgres", private: 1, children: [12] }
+  server.appear()
+  FakeProcess { pid: 12, program: "postgres: writer", private: 2, is_fork: true }.appear()
+  for pid in [11, 12] {
+    Machine.processes[pid] = ProcessInfo { name: "postgres", parent: pid - 1, memory: none }
+  }
+
+  expect sampler.described() == "/bin/postgres=1 /bin/postgres=2"
 }
 
 type Folder = nodes | ways
@@ -61,14 +78,15 @@ test "two processes are one stage exactly if they run the same file" (runs: Runs
       :from_above => ("/maps", "/bin/node", path)
       :from_inside => ("/maps/{folder.name}", "/bin/node", "./{file.name}")
       :from_beside => ("/maps/job{at}", "/bin/node", "../{path}")
-      :compiled => ("/maps", "/maps/{path}", "town.pbf")
+      :compiled => ("/maps", path, "town.pbf")
     }
 
     process = FakeProcess { pid: 30 + at, program: "any", private: 1 }
     process.appear()
-    io.save("{process.folder()}/cmdline", "any\0{script}\0")
+    io.save("{process.folder()}/cmdline", "{executable}\0{script}\0")
     io.save("{process.folder()}/environ", "OLDPWD=/old\0PWD={started_in}\0")
-    file_details.make_symlink(system.any_path(executable), "{process.folder()}/exe")
+    name = executable.cut_last('/').1 else executable
+    Machine.processes[process.pid] = ProcessInfo { name, parent: 10, memory: none }
   }
 
   readings = sampler.sample().readings

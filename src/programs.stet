@@ -28,22 +28,32 @@ const valued_options: List<Text> = [
   "--patch-module", "--source",
 ]
 
-// Returns the path of its script or executable, or the name of its module or class. `arguments`
-// leaves out the program's own name, and `folder` is the one that it was started in, if that's
-// known.
+// Returns the path of its script or executable, or the name of its module or class. `executable` is
+// a path, or else just its file's name. `arguments` leaves that out, and `folder` is the one that
+// it was started in, if that's known.
 pub fn name_of(executable: Str, arguments: [Text], folder: Str? = none) -> Text {
   program = file_name(executable)
-  interpreter = Interpreter.all.first_where(each => each.is_named(program)) else return executable
-  match interpreter.script_in(arguments) else return executable {
+  interpreter = Interpreter.all.first_where(each => each.is_named(program)) else {
+    return if executable == program { program } else { located(executable, folder) }
+  }
+
+  match interpreter.script_in(arguments) else return program {
     :module(name) => name
-    :file(path) if not path.starts_with("/") and folder is some(start) => tidied("{start}/{path}")
-    :file(path) => tidied(path)
+    :file(path) => located(path, folder)
+  }
+}
+
+fn located(path: Str, folder: Str?) -> Text {
+  if not path.starts_with("/") and folder is some(start) {
+    tidied("{start}/{path}")
+  } else {
+    tidied(path)
   }
 }
 
 pub fn file_name(path: Str) -> Str { path.cut_last('/').1 else path }
 
-// Takes out each . and .. that it can, so that a script has one name wherever it's run from.
+// Takes out each . and .. that it can, so that a file has one name wherever it's run from.
 fn tidied(path: Str) -> Text {
   var names = List<Str>()
   for name in path.split('/') {
