@@ -103,7 +103,7 @@ test "the range allows for steady growth that only a lower bound has seen" (
 ) {
   stopped = trial_of(size, need.at(size) + excess, each(:hit_ceiling, :missed_peak))
   forecast = forecast_of(n => [[("import", need.at(n))]], [stopped]) catch :unpredictable(_) {
-    expect excess > need.at(size) / 10
+    expect excess >= need.at(size) / 10  // Rounding up has added as much as 1 MiB more.
     return
   }
 
@@ -154,11 +154,13 @@ test "the top of the range is that of the heaviest phase, in whatever order the 
   expect make(runs, full).in_mib() == (76_000 * heaviest, 84_000 * heaviest)
 }
 
-// So many MiB, and so many more for each 100 MiB of input, or for the square of that.
+// So many MiB, and so many more for each 100 MiB of input, or for the square of that. It's
+// rounded up to a whole MiB.
 data Need { fixed: u16, rate: u8, is_square: Bool }
 
 fn Need.at(self, size: Int) -> Int {
-  Int(@fixed) + Int(@rate) * (size / 100).pow(if @is_square { 2 } else { 1 })
+  power = if @is_square { 2 } else { 1 }
+  Int(@fixed) + (Int(@rate) * size.pow(power)).ceil_div(100.pow(power))
 }
 
 test "the range holds the truth, whatever part of its peak a stage keeps while the next runs" (
