@@ -4,6 +4,20 @@
 - **Is a spike between two samples a measurement?** No, it makes the trial a lower bound, since the
   kernel's records can't tell it from a mapped file. That goes for a small helper's spike too, so an
   importer with brief stages may need a shorter `--interval` before it gets a forecast.
+- **Should "fits" need more evidence, far beyond the trials?** We trust the curves that pass. But a
+  line plus a small square passes as a low power, and growth within a large stage's noise passes as
+  flat or linear. A limit on the distance, or a wider top, would give fewer forecasts and safer ones.
+- **Is a program that's run for several steps one stage?** Yes, as the spec says "for each program".
+  So a flat step can hide a smaller one's growth, as with `osmium cat` and `osmium sort`, or two
+  pieces of inline code. The alternative is to let the user name the steps.
+- **Has a run finished if one of its stages was killed?** Yes, if the importer exits with 0, as
+  `a | b` does without pipefail. We could also spoil a run whenever the kernel kills for memory.
+- **Does a file in a tmpfs or a memfd count?** Only while it's mapped. Otherwise it shows in just the
+  machine's total, which we could count at the risk of charging for other programs.
+- **Does memory count once it's given back with MADV_FREE?** Yes, though the kernel could drop it.
+  Using it again takes no fault, so leaving it out would hide spikes.
+- **May the full size be below a trial's?** Yes, so `--full-size 80` forecasts for 80 bytes. We could
+  refuse it as a slip for 80G.
 - **How few sizes are too few?** We ask for four: three to fit a curve and one to hold back. Two
   sizes are distinct only if the larger is at least a quarter larger.
 - **How close is "predicts"?** Within 10% of the stage's peak, or 1% of the whole import's, or
@@ -25,7 +39,8 @@
 5. Every process that the importer starts is watched, even one that detaches, and none is left
    running after its trial.
 6. A saved trial is never lost, or mixed with those of another importer command.
-7. A saved peak is never more than a sample showed, so a mapped file never counts towards it.
+7. A saved peak is never more than a sample showed, so a mapped file on disk never counts
+   towards it.
 
 ## Other rules
 - A run whose importer fails, is killed by something else or wants the terminal isn't saved, and no
@@ -38,6 +53,7 @@
 - Faults that ended processes took after their last sample, or with none, count as such a rise, less
   1 MiB for each process that started or ended. They're put down to the largest stage that lost a
   process then, or else to an unknown stage of size 0.
+- Ctrl-Z pauses mapfit and not the importer, which then runs with no ceiling.
 - A forked process that hasn't called exec counts while it sleeps, or once it has run for 20 ms.
 - A process that hides its share of pages, as a set-uid one does, is charged for them in full.
 - Shared memory that the machine has gained during a trial, and that no running process has touched,
