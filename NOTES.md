@@ -1,30 +1,13 @@
 # Notes
 
 ## Open questions about the spec
-- **Is a spike between two samples a measurement?** No, it makes the trial a lower bound, since the
-  kernel's records can't tell it from a mapped file. That goes for a small helper's spike too, so an
-  importer with brief stages may need a shorter `--interval` before it gets a forecast.
 - **Should "fits" need more evidence, far beyond the trials?** We trust the curves that pass. But a
   line plus a small square passes as a low power, and growth within a large stage's noise passes as
   flat or linear. A limit on the distance, or a wider top, would give fewer forecasts and safer ones.
-- **Is a program that's run for several steps one stage?** Yes, as the spec says "for each program".
-  So a flat step can hide a smaller one's growth, as with `osmium cat` and `osmium sort`, or two
-  pieces of inline code. The alternative is to let the user name the steps.
 - **Has a run finished if one of its stages was killed?** Yes, if the importer exits with 0, as
   `a | b` does without pipefail. We could also spoil a run whenever the kernel kills for memory.
-- **Does a file in a tmpfs or a memfd count?** Only while it's mapped. Otherwise it shows in just the
-  machine's total, which we could count at the risk of charging for other programs.
-- **Does memory count once it's given back with MADV_FREE?** Yes, though the kernel could drop it.
-  Using it again takes no fault, so leaving it out would hide spikes.
 - **May the full size be below a trial's?** Yes, so `--full-size 80` forecasts for 80 bytes. We could
   refuse it as a slip for 80G.
-- **How few sizes are too few?** We ask for four: three to fit a curve and one to hold back. Two
-  sizes are distinct only if the larger is at least a quarter larger.
-- **How close is "predicts"?** Within 10% of the stage's peak, or 1% of the whole import's, or
-  1 MiB, whichever is most. The last two keep a tiny helper from blocking the forecast.
-- **Does a database server count?** Only if the importer starts it. The spec says "every process it
-  starts", so room for a PostgreSQL that is already running has to be left by hand.
-- **What is an extract's size?** The bytes in its file.
 
 ## Rules that must always hold
 1. A trial that was stopped at the ceiling is only a lower bound. No curve is fitted to it or passes
@@ -49,11 +32,15 @@
 - Ctrl-C gives the importer 5 seconds to stop. Earlier trials are kept, and that one isn't.
 - If a stage may have been over 10% and 8 MiB larger than any sample showed, the trial is only a
   lower bound. Between two samples, a process may have risen by as much as both its high-water mark
-  and its page faults allow. A rise under 1 MiB is ignored.
+  and its page faults allow. A rise under 1 MiB is ignored. That goes for a small helper's spike too,
+  so an importer with brief stages may need a shorter `--interval` before it gets a forecast.
 - Faults that ended processes took after their last sample, or with none, count as such a rise, less
   1 MiB for each process that started or ended. They're put down to the largest stage that lost a
   process then, or else to an unknown stage of size 0.
 - Ctrl-Z pauses mapfit and not the importer, which then runs with no ceiling.
+- A database server counts only if the importer starts it.
+- A file in a tmpfs or a memfd counts only while it's mapped.
+- Memory that's given back with MADV_FREE still counts, since using it again takes no fault.
 - A forked process that hasn't called exec counts while it sleeps, or once it has run for 20 ms.
 - A process that hides its share of pages, as a set-uid one does, is charged for them in full.
 - Shared memory that the machine has gained during a trial, and that no running process has touched,
@@ -63,9 +50,15 @@
   Java class. A relative path begins at the `PWD` that it was started with, and an executable that
   was found through `PATH` has just its name. Inline code, and a script that overwrites its command
   line, count as their interpreter.
+- A program that's run for several steps is one stage, as with `osmium cat` and `osmium sort`.
 - The forecast knows a stage by its file's name alone, so its folder may change between trials. But
   if some trial ran two files of that name, each goes by its path, which then has to stay the same.
 - A stage that a finished trial never saw counts as 0 there.
+- An extract's size is the bytes in its file.
+- A forecast needs four sizes: three to fit a curve and one to hold back. Two sizes are distinct only
+  if the larger is at least a quarter larger.
+- A curve predicts a run if it's within the tolerance: 10% of the stage's peak, or 1% of the whole
+  import's, or 1 MiB, whichever is most.
 - All finished runs within a quarter of the largest size are held back, and a curve has to predict
   each. Once it has, it's fitted again to all the finished runs.
 - A lower bound rules out any curve that falls short of it by more than the tolerance. Overlaps that
