@@ -24,6 +24,13 @@ pub fn trial_of(size: Int, peak: Int, ending: Ending = :finished) -> Trial {
   trial_with(size, [[("import", peak)]], ending)
 }
 
+// The same, for a size or a peak that isn't a whole number of MiB.
+pub fn trial_in_bytes(size: Int, peak: Int) -> Trial {
+  var peaks: Snapshot = Map()
+  peaks["import"] = peak
+  Trial { extract: "{size}.pbf", size, ending: :finished, peaks, snapshots: [peaks] }
+}
+
 // A process that has only ever grown, to `needed` bytes.
 pub fn reading(pid: Int, stage: Str, needed: Amount) -> Reading {
   Reading {

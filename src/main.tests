@@ -2,7 +2,7 @@
 import json
 import server/scenarios { CommandResult, run_command, write_file }
 import ./logbook { Logbook }
-import ./made_up { sizes, trial_of, trial_with }
+import ./made_up { sizes, trial_in_bytes, trial_of, trial_with }
 import ./trials { Trial }
 
 fn with_tool(scene: fn()) {
@@ -94,6 +94,43 @@ test "the map isn't said to fit in little more than a stopped trial reached" wit
   with_tool(() => {
     save_trials(sizes.map(n => trial_of(n, 7000)) + [trial_of(1600, 7400, :hit_ceiling)])
     expect_ending("--full-size 80G --memory 8G", 3, "Too close to call.")
+  })
+}
+
+fn bent_peak(size: Int) -> Int { 100 + size + size * size / 5000 }
+
+test "the map isn't said to fit below where a bend in the trials leads" with scenarios {
+  with_tool(() => {
+    save_trials(sizes.map(n => trial_with(n, [[("ways", bent_peak(n))]])))
+    expect_ending("--full-size 80G --memory 512G", 3, "ways   linear  73.4 GiB to 1.43 TiB\n")
+    expect_ending("--full-size 80G --memory 2T", 0, "Predicted peak:  73.4 GiB to 1.43 TiB\n")
+
+    save_trials(sizes.map(n => trial_with(n, [[("ways", bent_peak(n)), ("db", 300)]])))
+    ending = """
+      Stage  Growth    Peak on the full input
+      ways   linear    8.35 GiB to 22.3 GiB
+      db     constant  300 MiB to 315 MiB
+
+      Full input:      8.00 GiB, 10.2 times the largest finished trial, which was held back
+      Predicted peak:  8.64 GiB to 22.6 GiB
+      Dominant stage:  ways
+      Seen together:   db + ways
+      Memory:          22.0 GiB
+
+      Too close to call.
+      """
+    expect_ending("--full-size 8G --memory 22G", 3, ending)
+  })
+}
+
+test "neither a line nor n log n is taken for the start of a square" with scenarios {
+  with_tool(() => {
+    save_trials(sizes.map(n => trial_of(n, 100 + n)))
+    expect_ending("--full-size 80G --memory 128G", 0, "linear  76.1 GiB to 84.1 GiB\n")
+
+    sorting = [(100, 233_959_072), (200, 372_751_445), (400, 660_027_090), (800, 1_253_960_180)]
+    save_trials(sorting.map(((n, peak)) => trial_in_bytes(n << 20, peak)))
+    expect_ending("--full-size 80G --memory 256G", 0, "n log n  128 GiB to 145 GiB\n")
   })
 }
 
