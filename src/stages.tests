@@ -1,5 +1,5 @@
 import random
-import ./made_up { sizes, trial_of }
+import ./made_up { sizes, trial_in_bytes, trial_of }
 
 const full = 80_000 * mib
 
@@ -57,6 +57,39 @@ test "peaks that lie on a line or a square give a range around the truth" (
   prediction = predicted(peaks)
   expect prediction.covers(truth)
   expect prediction.range.low >= truth * mib / 4 and prediction.range.high <= 4 * truth * mib
+}
+
+// Each size is so many quarters of the one before.
+type Step = Int where 5 <= it <= 80
+type Distance = Int where 1 <= it <= 1_000_000
+
+test "peaks that lie on a line plus a square never give a top below that curve" (
+  smallest: u16,
+  steps: [Step; 3],
+  parts: [u16; 3],
+  distance: Distance,
+) {
+  var extracts: List<Int> = [(Int(smallest) + 1) * kib]
+  for at, step in steps { extracts.push(extracts[at] / 4 * step) }
+
+  // The parts are in MiB, as they are in the largest trial.
+  points = (extracts + [extracts[3] * distance]).map(size => {
+    n = F64(size) / F64(extracts[3])
+    bytes = F64(mib) * (F64(parts[0]) + F64(parts[1]) * n + F64(parts[2]) * n * n)
+    Point { size, peak: bytes.round().to_int_clamped(0, amounts.off_the_scale) }
+  })
+
+  // A rise that's small beside the peak is only clear if the last two trials aren't far apart.
+  rise = points[3].peak - points[0].peak
+  if rise < 8 * mib or (rise < points[0].peak / 2 and steps[2] > 12) { return }
+
+  runs = points[..4].map(point => trial_in_bytes(point.size, point.peak))
+  truth = points[4]
+  prediction = predict(Evidence.of(runs), "import", truth.size) catch Unpredictable { .. } {
+    return
+  }
+
+  expect prediction.range.high >= truth.peak
 }
 
 fn true_peak(exponent: F64, size: Int) -> F64 { 200.0 + 1000.0 * (F64(size) / 800.0).pow(exponent) }
