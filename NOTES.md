@@ -1,9 +1,10 @@
 # Notes
 
 ## Open questions about the spec
-- **Should "fits" need more evidence, far beyond the trials?** We trust the curves that pass. But a
-  line plus a small square passes as a low power, and growth within a large stage's noise passes as
-  flat or linear. A limit on the distance, or a wider top, would give fewer forecasts and safer ones.
+- **When are a stage's peaks "clearly" not flat?** With sizes far apart, and beside a far larger
+  stage, even peaks that grow several times over can be named constant. To keep rule 8, a line plus a
+  square raises such a stage's top too, if its peaks lie within 256 KiB of that curve and differ by
+  over 10% and 8 MiB. A smaller or noisier rise that's named constant is still taken as flat.
 - **Has a run finished if one of its stages was killed?** Yes, if the importer exits with 0, as
   `a | b` does without pipefail. We could also spoil a run whenever the kernel kills for memory.
 - **May the full size be below a trial's?** Yes, so `--full-size 80` forecasts for 80 bytes. We could
@@ -24,6 +25,8 @@
 6. A saved trial is never lost, or mixed with those of another importer command.
 7. A saved peak is never more than a sample showed, so a mapped file on disk never counts
    towards it.
+8. When a stage's peaks lie exactly on a line plus a square, and clearly aren't flat, its top is never
+   below that curve.
 
 ## Other rules
 - A run whose importer fails, is killed by something else or wants the terminal isn't saved, and no
@@ -65,7 +68,12 @@
   it saw count too. If a stage's simplest curve falls short by less, that excess is taken to grow in
   proportion to the input, and is added to the top of the stage's range.
 - A larger input is taken to need no less memory than a smaller one.
-- A stage that looks flat gets a range that allows for linear growth within its noise, and no faster.
+- A stage that looks flat gets a range that allows for linear growth within its noise, and no faster,
+  except as rule 8 needs.
+- Any other stage's range also covers each power whose worst miss is within 256 KiB of the best
+  remaining curve's, unless a trial rules it out. A line plus a square that meets the same test raises
+  just the top, to 5% above it, however far away the full size is. A lower bound's excess is added
+  after that.
 - A curve's range is at least 5% each way, until it's raised to what was measured.
 - In the range's bottom, a stage that overlaps another adds no larger a share of its peak than it
   did in a held-back run. It adds more than it held then only as far as a curve predicts that amount.

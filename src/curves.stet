@@ -12,8 +12,15 @@ pub table Shape | label: Str {
 
 pub data Point { size: KnownSize, peak: Amount }
 
-// peak = base + slope * growth(size). Only a power has an exponent.
-pub type Curve { pub readonly shape: Shape, exponent: F64 = 0.0, base: F64 = 0.0, slope: F64 = 0.0 }
+// peak = base + slope * growth(size) + bend * size². Only a power has an exponent, and only a line
+// from `bent_line` has a bend.
+pub type Curve {
+  pub readonly shape: Shape,
+  exponent: F64 = 0.0,
+  base: F64 = 0.0,
+  slope: F64 = 0.0,
+  bend: F64 = 0.0,
+}
 
 // The points have to have more than one size.
 pub fn fit(shape: Shape, points: [Point]) -> Curve {
@@ -34,6 +41,40 @@ pub fn powers(points: [Point]) -> List<Curve> {
   fitted
 }
 
+// Fits a fixed amount plus a line plus a square, with neither slope negative.
+pub fn bent_line(points: [Point]) -> Curve {
+  (mean_size, sizes) = centered(points.map(point => F64(point.size)))
+  (mean_square, squares) = centered(points.map(point => F64(point.size).powi(2)))
+  (mean_peak, peaks) = centered(points.map(point => F64(point.peak)))
+
+  // The bend is fitted to what a line leaves of the peaks, and of the squares.
+  (peaks_slope, peaks_left) = regress(peaks, sizes)
+  (squares_slope, squares_left) = regress(squares, sizes)
+  (bend, _) = regress(peaks_left, squares_left)
+  slope = peaks_slope - bend * squares_slope
+  if slope >= 0.0 and bend >= 0.0 {
+    base = mean_peak - slope * mean_size - bend * mean_square
+    return Curve { shape: :linear, base, slope, bend }
+  }
+
+  // The best fit that's allowed then has a slope of zero.
+  line = fit(:linear, points)
+  square = fit(:quadratic, points)
+  if line.squared_error(points) <= square.squared_error(points) { line } else { square }
+}
+
+// Returns their mean, and how far each is above it.
+fn centered(values: [F64]) -> (F64, List<F64>) {
+  mean = values.sum() / F64(values.size)
+  (mean, values.map(value => value - mean))
+}
+
+// Returns the multiple of `xs` that comes closest to `ys`, and what it leaves of each.
+fn regress(ys: [F64], xs: [F64]) -> (F64, List<F64>) {
+  slope = List.filled_by(xs.size, at => xs[at] * ys[at]).sum() / xs.sum(x => x * x)
+  (slope, List.filled_by(xs.size, at => ys[at] - slope * xs[at]))
+}
+
 // Keeps the shape and the exponent. The slope is never negative, since a downward trend is noise,
 // and would otherwise promise that a large enough map needs no memory.
 pub fn Curve.refit(self, points: [Point]) -> Curve {
@@ -46,7 +87,7 @@ pub fn Curve.refit(self, points: [Point]) -> Curve {
   covariance =
     points.sum(point => (@growth(point.size) - mean_growth) * (F64(point.peak) - mean_peak))
   slope = if @shape is :constant or covariance <= 0.0 { 0.0 } else { covariance / variance }
-  Curve { ..self, base: mean_peak - slope * mean_growth, slope }
+  Curve { shape: @shape, exponent: @exponent, base: mean_peak - slope * mean_growth, slope }
 }
 
 fn Curve.growth(self, size: KnownSize) -> F64 {
@@ -60,7 +101,9 @@ fn Curve.growth(self, size: KnownSize) -> F64 {
   }
 }
 
-pub fn Curve.height(self, size: KnownSize) -> F64 { @base + @slope * @growth(size) }
+pub fn Curve.height(self, size: KnownSize) -> F64 {
+  @base + @slope * @growth(size) + @bend * F64(size).powi(2)
+}
 
 fn Curve.squared_error(self, points: [Point]) -> F64 {
   points.sum(point => (@height(point.size) - F64(point.peak)).powi(2))
@@ -92,7 +135,7 @@ pub fn Range.at_least(self, floor: Amount) -> Range {
 }
 
 // Even a perfect fit isn't trusted to better than 5%.
-fn with_least_margin(amount: Amount) -> Range {
+pub fn with_least_margin(amount: Amount) -> Range {
   if amount == off_the_scale { return Range.of(amount) }
   margin = amount / 20
   Range { low: amount - margin, high: min(amount + margin, off_the_scale) }

@@ -18,6 +18,35 @@ test "each shape is recovered from points that lie on it" {
   expect fit(:power, points_on(n => n.pow(1.37))).describe() == "n^1.37"
 }
 
+test "a line plus a square is recovered too" {
+  bent = bent_line(points_on(n => 5e8 + 3.0 * n + n * n / F64(gib)))
+  expect (bent.at(80 * gib) - (500_000_000 + 240 * gib + 6400 * gib)).abs() < mib
+}
+
+test "no line plus a square with rising slopes fits better than the bent line" (
+  peaks: [u16; 4],
+  nudges: [i8; 3],
+) {
+  points = List.filled_by(4, at => Point { size: 1 << at, peak: peaks[at] })
+  fitted = bent_line(points)
+  expect fitted.slope >= 0.0 and fitted.bend >= 0.0
+
+  (slope, bend) = if fitted.shape is :quadratic {
+    (0.0, fitted.slope)
+  } else {
+    (fitted.slope, fitted.bend)
+  }
+
+  other = Curve {
+    shape: :linear,
+    base: fitted.base + F64(nudges[0]) / 10.0,
+    slope: (slope + F64(nudges[1]) / 10.0).abs(),
+    bend: (bend + F64(nudges[2]) / 100.0).abs(),
+  }
+
+  expect fitted.squared_error(points) <= other.squared_error(points) + 1e-3
+}
+
 test "a downward trend is taken as flat" {
   points = points_on(n => 1e9 - n)
   expect fit(each(Shape.all), points).at(80 * gib) == fit(:constant, points).at(mib)

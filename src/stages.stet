@@ -61,10 +61,19 @@ fn best_miss(candidates: [Candidate]) -> Amount { candidates.map(each => each.mi
 const jitter = 256 * kib
 
 // A miss this small doesn't tell one curve from another.
-fn noise_of(points: [Point]) -> Amount {
+fn noise_of(points: [Point]) -> Amount { jitter + spread_of(points) / 50 }
+
+fn spread_of(points: [Point]) -> Amount {
   peaks = points.map(point => point.peak)
-  growth = (peaks.max() else 0) - (peaks.min() else 0)
-  jitter + growth / 50
+  (peaks.max() else 0) - (peaks.min() else 0)
+}
+
+// The peaks lie on the curve, and differ by over 10% and 8 MiB. A constant can pass even then, if
+// the sizes are far apart.
+fn clearly_follow(points: [Point], curve: Curve) -> Bool {
+  spread = spread_of(points)
+  candidate(curve, points).miss <= jitter
+    and points.all(point => spread > max(point.peak / 10, 8 * mib))
 }
 
 // A stage with a large fixed cost lets nearly any curve pass, and the steepest would then make the
@@ -170,6 +179,41 @@ spec fn is_supported(
     })
 }
 
+// The stage isn't flat, and a line plus a square explains its runs as well as any curve that
+// remains. No trial rules that out.
+spec fn may_bend(kept: [Candidate], evidence: Evidence, stage: Str) -> Bool {
+  points = finished_points(evidence, stage)
+  bent = curves.bent_line(points)
+  has_passed(bent, evidence, stage) and every each in kept {
+    (each.curve.shape is not :constant or clearly_follow(points, bent))
+      and candidate(bent, points).miss <= each.miss + jitter
+  }
+}
+
+// It's 5% above the line plus a square, as far as the scale goes.
+spec fn top_of_bend(evidence: Evidence, stage: Str, full_size: KnownSize) -> Int {
+  value = curves.bent_line(finished_points(evidence, stage)).at(full_size)
+  min(105 * value / 100, amounts.off_the_scale)
+}
+
+// It explains the runs as well as the best of `kept`, and no trial rules it out.
+fn is_as_good(
+  curve: Curve,
+  kept: [Candidate],
+  points: [Point],
+  evidence: Evidence,
+  stage: Str,
+) -> Bool {
+  require kept.size > 0
+
+  claim result
+    == (has_passed(curve, evidence, stage)
+      and every each in kept { candidate(curve, points).miss <= each.miss + jitter })
+
+  candidate(curve, points).miss <= best_miss(kept) + jitter
+    and objection(evidence, stage, curve) is none
+}
+
 pub fn predict(evidence: Evidence, stage: Str, full_size: KnownSize) -> Prediction {
   claim succeeds == is_predictable(evidence, stage)
   claim if succeeds {
@@ -208,13 +252,16 @@ pub fn predict(evidence: Evidence, stage: Str, full_size: KnownSize) -> Predicti
 
   claim if succeeds {
     is_supported(result.range.low, remaining_curves(evidence, stage), evidence, stage, full_size)
-      and is_supported(
-        result.range.high,
-        remaining_curves(evidence, stage),
-        evidence,
-        stage,
-        full_size,
-      )
+  }
+
+  claim if succeeds {
+    is_supported(result.range.high, remaining_curves(evidence, stage), evidence, stage, full_size)
+      or (may_bend(remaining_curves(evidence, stage), evidence, stage)
+        and result.range.high == top_of_bend(evidence, stage, full_size))
+  }
+
+  claim if succeeds and may_bend(remaining_curves(evidence, stage), evidence, stage) {
+    result.range.high >= top_of_bend(evidence, stage, full_size)
   }
 
   points = finished_points(evidence, stage)
@@ -225,13 +272,21 @@ pub fn predict(evidence: Evidence, stage: Str, full_size: KnownSize) -> Predicti
 
   // A few noisy points don't fix an exponent, and far beyond them it matters more than anything. So
   // the range also covers each power that explains the runs as well. These can't make a stage pass.
-  if simplest.curve.shape is not :constant {
+  is_growing = simplest.curve.shape is not :constant
+  if is_growing {
     for power in curves.powers(points) {
-      is_as_good = candidate(power, points).miss <= best_miss(kept) + jitter
-      if is_as_good and objection(evidence, stage, power) is none {
+      if is_as_good(power, kept, points, evidence, stage) {
         range = range.spanning(Range.of(power.at(full_size)))
       }
     }
+  }
+
+  // A square that's still small beside a line passes for a low power, and then far outgrows it.
+  bent = curves.bent_line(points)
+  if (is_growing or clearly_follow(points, bent))
+      and is_as_good(bent, kept, points, evidence, stage) {
+    top = curves.with_least_margin(bent.at(full_size)).high
+    range = Range { ..range, high: max(range.high, top) }
   }
 
   final = simplest.curve.refit(points)

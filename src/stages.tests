@@ -1,5 +1,5 @@
 import random
-import ./made_up { sizes, trial_in_bytes, trial_of }
+import ./made_up { sizes, trial_in_bytes, trial_of, trial_with }
 
 const full = 80_000 * mib
 
@@ -59,6 +59,30 @@ test "peaks that lie on a line or a square give a range around the truth" (
   expect prediction.range.low >= truth * mib / 4 and prediction.range.high <= 4 * truth * mib
 }
 
+test "a lower bound can rule out a bend" {
+  bent = [202, 308, 532, 1028]
+  expect predicted(bent, [trial_of(10, 110, :missed_peak)]).covers(1_360_100)
+  expect not predicted(bent, [trial_of(10, 124, :missed_peak)]).covers(1_360_100)
+}
+
+test "a clear bend raises the top, even if a far larger stage lets it pass for a constant" {
+  // The peaks are 10 + n + n² / 100.
+  runs = [(10, 21), (20, 34), (40, 66), (1000, 11_010)].map(((size, peak)) => {
+    trial_with(size, [[("ways", peak)], [("db", 1_200_000)]])
+  })
+
+  prediction = predict(Evidence.of(runs), "ways", full)
+  expect prediction.curve.shape is :constant and prediction.covers(64_080_010)
+}
+
+test "a bend on a stage that looks flat counts only if it rises by over a tenth" {
+  (fixed, counts) = each((76, true), (100, false))
+  rises = [(1024, 23_783), (3584, 93_529), (30_464, 1_514_610), (91_392, 9 * mib)]
+  runs = rises.map(((size, rise)) => trial_in_bytes(size, fixed * mib + rise))
+  prediction = predict(Evidence.of(runs), "import", 913_920)
+  expect prediction.curve.shape is :constant and prediction.covers(fixed + 720) == counts
+}
+
 // Each size is so many quarters of the one before.
 type Step = Int where 5 <= it <= 80
 type Distance = Int where 1 <= it <= 1_000_000
@@ -81,7 +105,7 @@ test "peaks that lie on a line plus a square never give a top below that curve" 
 
   // A rise that's small beside the peak is only clear if the last two trials aren't far apart.
   rise = points[3].peak - points[0].peak
-  if rise < 8 * mib or (rise < points[0].peak / 2 and steps[2] > 12) { return }
+  if rise <= 8 * mib or (rise <= points[3].peak / 10 and steps[2] > 8) { return }
 
   runs = points[..4].map(point => trial_in_bytes(point.size, point.peak))
   truth = points[4]
