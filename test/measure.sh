@@ -69,6 +69,25 @@ for part in range(4):
     os.wait()'
 expect_peak 2
 
+echo "Shared memory counts once while workers are taking it up, or letting it go."
+cat > workers.py <<'END'
+import mmap, os, sys, time
+deed = sys.argv[1]
+pages = mmap.mmap(-1, 1000 << 20, flags=mmap.MAP_PRIVATE if deed == "free" else mmap.MAP_SHARED)
+pages[::4096] = b"x" * (1000 << 8)
+for _ in range(4):
+    if os.fork() == 0:
+        if deed == "read": pages[::4096]
+        if deed == "write": pages[::4096] = b"y" * (1000 << 8)
+        if deed == "free": time.sleep(0.2); pages.close()
+        time.sleep(0.5); os._exit(0)
+for _ in range(4): os.wait()
+END
+for deed in read write free; do
+  measure 0 -- "$python" workers.py $deed
+  expect_peak 10
+done
+
 echo "Memory isn't doubled by vfork, and processes that come and go don't upset the sampling."
 measure 0 --interval 1ms -- "$python" -c '
 import subprocess
