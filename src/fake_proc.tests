@@ -35,33 +35,36 @@ pub fn FakeProcess.appear(self) {
   if @thread is none { io.save("/proc/{@pid}/stat", @stat()) }
   io.save("{folder}/children", @children.map(pid => "{pid} ").join(""))
   io.save("{folder}/cmdline", "{@program}\0")
+  io.save("{folder}/status", @status())
+  io.save("{folder}/smaps_rollup", @rollup(@shared / 2, @shmem))
+}
 
-  resident = @private + @shared + @shmem + @files
-  io.save(
-    "{folder}/status",
+fn FakeProcess.resident(self) -> Int { @private + @shared + @shmem + @files }
+
+pub fn FakeProcess.status(self) -> Text {
+  """
+    Name:\t{@program}
+    VmHWM:\t {@resident()} kB
+    VmRSS:\t {@resident()} kB
+    RssAnon:\t {@private + @shared} kB
+    RssFile:\t {@files} kB
+    RssShmem:\t {@shmem} kB
+    VmExe:\t 1 kB
+    VmLib:\t 2 kB
+    VmSwap:\t {@swapped} kB
+    HugetlbPages:\t 0 kB
     """
-      Name:\t{@program}
-      VmHWM:\t {resident} kB
-      VmRSS:\t {resident} kB
-      RssAnon:\t {@private + @shared} kB
-      RssFile:\t {@files} kB
-      RssShmem:\t {@shmem} kB
-      VmExe:\t 1 kB
-      VmLib:\t 2 kB
-      VmSwap:\t {@swapped} kB
-      HugetlbPages:\t 0 kB
-      """,
-  )
-  io.save(
-    "{folder}/smaps_rollup",
+}
+
+pub fn FakeProcess.rollup(self, part_of_shared: Int, part_of_shmem: Int) -> Text {
+  """
+    563de6e22000-7fff4a428000 ---p 00000000 00:00 0    [rollup]
+    Rss:        {@resident()} kB
+    Pss_Anon:   {@private + part_of_shared} kB
+    Pss_File:   {@files} kB
+    Pss_Shmem:  {part_of_shmem} kB
+    Anonymous:  {@private + @shared} kB
+    Private_Hugetlb: 0 kB
+    SwapPss:    {@swapped} kB
     """
-      563de6e22000-7fff4a428000 ---p 00000000 00:00 0    [rollup]
-      Rss:        {resident} kB
-      Pss_Anon:   {@private + @shared / 2} kB
-      Pss_File:   {@files} kB
-      Pss_Shmem:  {@shmem} kB
-      Private_Hugetlb: 0 kB
-      SwapPss:    {@swapped} kB
-      """,
-  )
 }

@@ -161,6 +161,118 @@ test "shared memory counts once, whoever touched it, and others' only where it c
   expect sampler.sample().readings.sum(each => each.needed) == seen << 20
 }
 
+// Three workers and four blocks of 6 MiB, which are either shared memory or inherited from a fork.
+type Worker = Int where 0 <= it < 3
+type Block = Int where 0 <= it < 4
+const block_kib = 6 << 10
+
+// A /proc that changes while it's read. After each look at a process's memory, the next list of
+// `moves` is made. A worker that `is_taking` touches the block, and any other lets it go.
+type BusyProc {
+  is_inherited: Bool,
+  holds: [[Bool; 4]; 3],
+  is_taking: [Bool; 3],
+  moves: List<List<(Worker, Block)>>,
+}
+
+BusyProc is Fs {
+  forward begin,
+    write,
+    list,
+    list_with_stat,
+    stat_path,
+    prefetch,
+    mkdir,
+    mkdir_above,
+    rename,
+    remove
+
+  fn read(edit self, at: system.At, max_bytes: Int) -> Fs.read {
+    :path(path) = at else return Fs.read(at, max_bytes)
+    text = @memory_file("{path}") else return Fs.read(at, max_bytes)
+    for (worker, block) in @moves.pop() else [] { @holds[worker][block] = @is_taking[worker] }
+    :ok(text.into_bytes())
+  }
+}
+
+fn BusyProc.memory_file(self, path: Str) -> Text? {
+  for worker, blocks in @holds {
+    var whole = 0, share = 0
+    for block, is_held in blocks {
+      if not is_held { continue }
+      whole += block_kib
+      share += block_kib / @holds.count(other => other[block])
+    }
+
+    (shared, shmem) = if @is_inherited { (whole, 0) } else { (0, whole) }
+    process = FakeProcess { pid: 11 + worker, program: "db", shared, shmem }
+    if path == "{process.folder()}/status" { return process.status() }
+    if path == "{process.folder()}/smaps_rollup" {
+      return process.rollup(min(share, shared), min(share, shmem))
+    }
+  }
+
+  none
+}
+
+// They've all mapped one region of `size` MiB, and touched the four blocks in it.
+fn start_workers(size: Int) -> Sampler {
+  for pid in 11..=13 {
+    process = FakeProcess { pid, program: "db", shmem: 4 * block_kib }
+    process.appear()
+    io.save("{process.folder()}/smaps_rollup", process.rollup(0, process.shmem / 3))
+    io.save("{process.folder()}/maps", "0-{(size << 20).hex(1)} rw-s 0 00:01 7  /dev/shm/db\n")
+  }
+
+  sampler_above([11, 12, 13])
+}
+
+// What the machine's total shows: just the importer's gain, other programs' too, or none at all,
+// since the region is older than the trial or they've freed as much.
+type Memory = ours_alone | among_others | no_gain | inherited
+
+test "a page counts once, however workers take it up or let it go during a sample" (
+  memory: Memory,
+  holds: [[Bool; 4]; 3],
+  is_taking: [Bool; 3],
+  moves: List<List<(Worker, Block)>>,
+) {
+  set_machine_shared(100)
+  var sampler = start_workers(if memory is :among_others { 24 } else { 1000 })
+  set_machine_shared(match memory {
+    :ours_alone => 124
+    :among_others => 500
+    else => 100
+  })
+
+  is_inherited = memory is :inherited
+  var kernel = BusyProc {
+    is_inherited,
+    holds,
+    is_taking: if is_inherited { [false; 3] } else { is_taking },
+    moves,
+  }
+
+  total = with Fs = edit kernel { sampler.sample().readings.sum(each => each.needed) }
+  expect total <= 24 << 20
+  if memory is :ours_alone | :among_others { expect total == 24 << 20 }
+
+  // Even where the machine's total is no help, what's left out is in proportion to what moved.
+  held = [0, 1, 2, 3].count(block => holds.any(blocks => blocks[block]))
+  expect total >= (held - Set.of(moves.flat_map(each => each)).size * 2) * block_kib * kib
+}
+
+test "shared memory counts once among processes that hide their shares" {
+  set_machine_shared(100)
+  var sampler = start_workers(1000)
+  set_machine_shared(each(100, 124))
+  for pid in each(11, 12, 13)..=13 {
+    for file in ["smaps_rollup", "maps"] { Fs.denied.push("/proc/{pid}/task/{pid}/{file}") }
+  }
+
+  expect sampler.sample().readings.sum(each => each.needed) == 24 << 20
+}
+
 test "a reading has the faults of every thread, and a sample has the machine's huge pages" {
   var sampler = sampler_above([11])
   process = FakeProcess { pid: 11, program: "ways", private: 100, shared: 40, files: 9, faults: 2 }
