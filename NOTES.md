@@ -5,6 +5,8 @@
   stage, even peaks that grow several times over can be named constant. To keep rule 8, a line plus a
   square raises such a stage's top too, if its peaks lie within 256 KiB of that curve and differ by
   over 10% and 8 MiB. A smaller or noisier rise that's named constant is still taken as flat.
+- **Can rule 9 hold for forks that hide their shares?** Only for their shared memory. Nothing shows
+  which of their private pages they still share since the fork, so each is charged for those in full.
 - **Has a run finished if one of its stages was killed?** Yes, if the importer exits with 0, as
   `a | b` does without pipefail. We could also spoil a run whenever the kernel kills for memory.
 - **May the full size be below a trial's?** Yes, so `--full-size 80` forecasts for 80 bytes. We could
@@ -27,6 +29,7 @@
    towards it.
 8. When a stage's peaks lie exactly on a line plus a square, and clearly aren't flat, its top is never
    below that curve.
+9. A shared page counts once, however many processes are touching it.
 
 ## Other rules
 - A run whose importer fails, is killed by something else or wants the terminal isn't saved, and no
@@ -45,7 +48,9 @@
 - A file in a tmpfs or a memfd counts only while it's mapped.
 - Memory that's given back with MADV_FREE still counts, since using it again takes no fault.
 - A forked process that hasn't called exec counts while it sleeps, or once it has run for 20 ms.
-- A process that hides its share of pages, as a set-uid one does, is charged for them in full.
+- Shared pages that a process takes up or lets go during a sample count only as far as the machine's
+  gain since the trial began bears them out, or as one process's share does by itself. So does the
+  shared memory of a process that hides its share, as a set-uid one does.
 - Shared memory that the machine has gained during a trial, and that no running process has touched,
   counts as far as the importer's mapped regions of shared memory have room for it. It's charged to
   the first process that has mapped the largest.

@@ -37,7 +37,6 @@ pub fn reading(pid: Int, stage: Str, needed: Amount) -> Reading {
     process: ProcessId { pid, start_time: 1 },
     stage,
     needed,
-    shared: 0,
     anonymous: needed,
     files: 0,
     code: 0,

@@ -6,6 +6,7 @@ import ./amounts { Amount, kib }
 import ./programs
 import ./regions { Region }
 import ./samples { ProcessId, Reading, Sample, Totals }
+import ./shares { Share, Trend }
 
 // A file in /proc isn't in the form that Linux documents.
 pub data Garbled { pid: Int }
@@ -43,6 +44,20 @@ fn Stat.may_be_vfork(self) -> Bool { @is_fork and @is_busy and @cpu_ticks < 2 }
 data Found { pid: Int, folder: Path, stat: Stat }
 
 fn Found.id(self) -> ProcessId { ProcessId { pid: @pid, start_time: @stat.start_time } }
+
+// What a process has in RAM, counting shared pages in full. `private` includes those that it still
+// shares since a fork.
+data Resident { private: Amount, shared: Amount }
+
+// One process's memory, before its shares are squared with the others'.
+// - `reading`: its `needed` leaves out shared memory.
+// - `shared`: its share of that, unless it hides it.
+// - `inherited`: the most of `needed` that may be its share of pages from a fork.
+data Look { reading: Reading, resident: Resident, shared: Amount?, inherited: Amount }
+
+// A process that lasted through the sample, with what it had before any was read and after all
+// were.
+data Sampled { process: Found, before: Resident, look: Look, after: Resident }
 
 // It remembers each process of its last sample, with the stage that it was in.
 pub type Sampler {
@@ -99,8 +114,9 @@ pub fn Sampler.sample(edit self) -> Sample {
   totals = Totals { ..machine_totals(@page), ended_faulted: ended_faults * @page }
   shared_gained = machine_shared() - @shared_before
   seen_before = replace(edit @seen, Map())
-  var read = List<(Found, Reading)>(), stages = Map<Int, Text>()
-  for process in listed {
+  at_start = listed.map(read_resident)
+  var looks = List<(Found, Resident, Look)>(), stages = Map<Int, Text>()
+  for at, process in listed {
     key = process.id()
 
     // The name is read before the memory, so that an exec can't put the old program's memory under
@@ -110,29 +126,58 @@ pub fn Sampler.sample(edit self) -> Sample {
     stages[process.pid] = stage
 
     if process.stat.may_be_vfork() { continue }
-    if read_memory(process, stage, @page) is some(reading) { read.push((process, reading)) }
+    if at_start[at] is some(before) and read_memory(process, stage, @page) is some(look) {
+      looks.push((process, before, look))
+    }
   }
 
-  read.retain(((process, _)) => is_unchanged(process))
-  add_unseen_shared(edit read, shared_gained)
-  readings = read.map(((_, reading)) => reading)
+  lasted = looks.filter_map(((process, before, look)) => {
+    after = try read_resident(process)
+    if is_unchanged(process) { Sampled { process, before, look, after } } else { none }
+  })
+
+  charges = shared_charges(lasted, shared_gained)
+  readings = List.filled_by(lasted.size, at => lasted[at].reading(charges[at]))
   was_read = Set.of(readings.map(reading => reading.process))
   Sample { readings, skipped: @seen.keys().filter(id => not was_read.has(id)), totals }
 }
 
-// It's charged to the first process that has mapped the largest region, which is usually its maker.
-fn add_unseen_shared(edit read: List<(Found, Reading)>, gained: Int) {
-  seen = amounts.total(read.map(((_, reading)) => reading.shared))
-  if gained <= seen { return }
+// Inherited pages that it let go may have been counted for the processes that still have them.
+fn Sampled.reading(self, shared: Amount) -> Reading {
+  trend = Trend { before: @before.private, during: @look.resident.private, after: @after.private }
+  passed_on = min(trend.let_go(), @look.inherited)
+  Reading {
+    ..@look.reading,
+    needed: amounts.total([@look.reading.needed - passed_on, shared]),
 
-  mapped = read.map(((process, _)) => regions_of(process))
-  owner = mapped.find_max_by(each => each.map(region => region.size).max() else 0) else return
-  edit needed = read[owner].1.needed
-  needed = amounts.total([needed, regions.unseen(mapped.flat_map(each => each), gained, seen)])
+    // They may have been a spike of its own, which mustn't then pass for one that was seen.
+    anonymous: @look.reading.anonymous - min(passed_on, max(trend.during - trend.after, 0)),
+  }
 }
 
-fn regions_of(process: Found) -> List<Region> {
-  (read_if_allowed("{process.folder}/maps") else "").lines().filter_map(regions.parse)
+fn Sampled.share(self) -> Share {
+  amount = @look.shared else return Share { amount: @look.resident.shared, sure: 0 }
+  trend = Trend { before: @before.shared, during: @look.resident.shared, after: @after.shared }
+  Share { amount, sure: max(amount - trend.taken_up() - trend.let_go(), 0) }
+}
+
+// Where the shares leave doubt, the machine's gain decides. What nobody's share has is charged to
+// the first process that has mapped the largest region, which is usually its maker.
+fn shared_charges(lasted: [Sampled], gained: Int) -> List<Amount> {
+  all = lasted.map(each => each.share())
+  seen = shares.least_total(all)
+  mapped = lasted.map(each => if gained > seen { each.regions() } else { [] })
+  owner = mapped.find_max_by(each => each.map(region => region.size).max() else 0) else return []
+  shares.divide(seen + regions.unseen(mapped.flat_map(each => each), gained, seen), all, owner)
+}
+
+// One that hides its share hides its regions too, and may be alone in all that it has touched.
+fn Sampled.regions(self) -> List<Region> {
+  if @look.shared is none {
+    return [Region { id: "{@process.pid}", size: @look.resident.shared }]
+  }
+
+  (read_if_allowed("{@process.folder}/maps") else "").lines().filter_map(regions.parse)
 }
 
 fn descendants_of(root: Int) -> List<Int> {
@@ -219,31 +264,52 @@ fn parse_stat(line: Str) -> Stat? {
   }
 }
 
-fn read_memory(found: Found, stage: Str, page: PageSize) -> Reading? {
+fn read_resident(process: Found) -> Resident? {
+  resident_in(try read_if_running("{process.folder}/status"))
+}
+
+fn resident_in(status: Str) -> Resident? {
+  Resident { private: try sum_of(status, ["RssAnon"]), shared: try sum_of(status, ["RssShmem"]) }
+}
+
+fn read_memory(found: Found, stage: Str, page: PageSize) -> Look? {
   // This has the faults of all its threads.
   whole = try read_stat(found.pid, "/proc/{found.pid}")
 
-  shares = try read_if_allowed("{found.folder}/smaps_rollup")
+  rollup = try read_if_allowed("{found.folder}/smaps_rollup")
   status = try read_if_running("{found.folder}/status")
 
   // Where there are no shares, whole pages are counted, which can only be too much. A process that
   // has begun to exit has none of these fields.
-  needed = sum_of(shares, ["Pss_Anon", "Pss_Shmem", "SwapPss", "Private_Hugetlb"])
-    else sum_of(status, ["RssAnon", "RssShmem", "VmSwap", "HugetlbPages"])
-    else try sum_of(status, ["RssAnon", "RssShmem", "VmSwap"])  // The kernel has no huge pages.
+  needed = sum_of(rollup, ["Pss_Anon", "SwapPss", "Private_Hugetlb"])
+    else sum_of(status, ["RssAnon", "VmSwap", "HugetlbPages"])
+    else try sum_of(status, ["RssAnon", "VmSwap"])  // The kernel has no huge pages.
   files = try sum_of(status, ["RssFile"])
-  Reading {
+  resident = try resident_in(status)
+  reading = Reading {
     process: found.id(),
     stage,
     needed,
-    shared: sum_of(shares, ["Pss_Shmem"]) else try sum_of(status, ["RssShmem"]),
-    anonymous: try sum_of(status, ["RssAnon", "RssShmem"]),
+    anonymous: amounts.total([resident.private, resident.shared]),
     files,
     code: min(files, try sum_of(status, ["VmExe", "VmLib"])),
     high_water: try sum_of(status, ["VmHWM"]),
     faulted: whole.faults * page,
     is_fork: found.stat.is_fork,
   }
+
+  Look {
+    reading,
+    resident,
+    shared: sum_of(rollup, ["Pss_Shmem"]),
+    inherited: inherited_in(rollup) else 0,
+  }
+}
+
+// Its share of a page that others have too is no more than theirs.
+fn inherited_in(rollup: Str) -> Amount? {
+  own = try sum_of(rollup, ["Pss_Anon"])
+  Amount.of(min(own, (try sum_of(rollup, ["Anonymous"])) - own))
 }
 
 // `stages` has that of its parent, by pid.

@@ -19,7 +19,7 @@ pub fn parse(line: Str) -> Region? {
 }
 
 // `gained` is the shared memory that the machine has gained since the trial began, and `seen` is
-// what the processes' own figures have. The rest may be another program's, so it only counts as far
+// what the processes are sure to have. The rest may be another program's, so it only counts as far
 // as the regions have room for it. Several processes may have mapped one region.
 pub fn unseen(mapped: [Region], gained: Int, seen: Amount) -> Amount {
   claim result == 0 or seen + result <= gained

@@ -3,7 +3,6 @@ import ./amounts { Amount }
 
 // One process in one sample.
 // - `needed`: its share of the memory that the kernel can't simply drop, in RAM or in swap.
-// - `shared`: its share of the shared memory that it has touched, which is part of `needed`.
 // - `anonymous`: its pages in RAM that belong to no file, with those that it shares in full.
 // - `files`: the rest of its pages in RAM.
 // - `code`: as much of `files` as may be its program and libraries, which stay mapped.
@@ -14,7 +13,6 @@ pub data Reading {
   process: ProcessId,
   stage: Text,
   needed: Amount,
-  shared: Amount,
   anonymous: Amount,
   files: Amount,
   code: Amount,
