@@ -1,4 +1,5 @@
 // Samples a tree of processes through Linux's /proc.
+import error
 import io
 import system
 import unix
@@ -80,9 +81,13 @@ pub fn machine_totals(page: PageSize) -> Totals {
   // A huge page stands in for a whole page of 8-byte entries in a page table.
   huge_page = page / 8 * page
   Totals {
-    huge_faulted: huge_page * (count_in("/proc/vmstat", "thp_fault_alloc ") else 0),
+    huge_faulted: bytes_in(count_in("/proc/vmstat", "thp_fault_alloc ") else 0, huge_page),
     started: count_in("/proc/stat", "processes ") else 0,
   }
+}
+
+fn bytes_in(faults: Int, page: Int) -> Int {
+  faults.checked_mul(page) else fail error.other("/proc has an impossible count of page faults")
 }
 
 pub fn machine_shared() -> Amount {
@@ -111,7 +116,7 @@ pub fn Sampler.sample(edit self) -> Sample {
     }
   }
 
-  totals = Totals { ..machine_totals(@page), ended_faulted: ended_faults * @page }
+  totals = Totals { ..machine_totals(@page), ended_faulted: bytes_in(ended_faults, @page) }
   shared_gained = machine_shared() - @shared_before
   seen_before = replace(edit @seen, Map())
   at_start = listed.map(read_resident)
@@ -294,7 +299,7 @@ fn read_memory(found: Found, stage: Str, page: PageSize) -> Look? {
     files,
     code: min(files, try sum_of(status, ["VmExe", "VmLib"])),
     high_water: try sum_of(status, ["VmHWM"]),
-    faulted: whole.faults * page,
+    faulted: bytes_in(whole.faults, page),
     is_fork: found.stat.is_fork,
   }
 

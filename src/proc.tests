@@ -352,3 +352,11 @@ test "a file that makes no sense isn't taken for an ended process" {
   io.save("/proc/11/task/11/stat", "11 (ways) S")
   expect sampler.sample() fails Garbled { pid: 11 }
 }
+
+test "an impossible count of faults is an error" {
+  var sampler = sampler_above([11])
+  (faults, child_faults, huge) = each((1 << 53, 0, 0), (0, 1 << 53, 0), (0, 0, 1 << 43))
+  FakeProcess { pid: 11, program: "ways", faults, child_faults }.appear()
+  io.save("/proc/vmstat", "pgfault 9\nthp_fault_alloc {huge}\n")
+  expect sampler.sample() fails error.Error { .. }
+}
