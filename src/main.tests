@@ -1,9 +1,13 @@
 // These tests run the real main on a simulated machine. The scripts in test/ use real processes.
+import exec { FakeExec, FakeStreams, Script, Scripts }
 import json
+import system { FakeDisk, FakeEnv, FakeLog, FakeStdout }
+import unix
 import server/scenarios { CommandResult, run_command, write_file }
+import ./fake_kernel { FakeKernel }
 import ./logbook { Logbook }
 import ./made_up { sizes, trial_in_bytes, trial_of, trial_with }
-import ./trials { Trial }
+import ./trials { Ending, Trial }
 
 fn with_tool(scene: fn()) {
   files: List<(Str, [u8])> = [("town", "12".bytes), ("county", "1234".bytes), ("empty", "".bytes)]
@@ -169,4 +173,37 @@ test "forecast refuses a file that isn't there or makes no sense" with scenarios
     write_file("t.json", `{"importer":[],"trials":[` + trial + "]}")
     expect_refusal("forecast -t t.json --full-size 1G", "above its peak")
   })
+}
+
+// `started` counts the importer's runs, and `saved` has the endings of the trials in the file.
+data Measured { exit_code: u8, started: Int, saved: List<Ending>, log: Text }
+
+const one_second = Script { steps: [:sleep(1s)] }
+
+// Measures three extracts. The kernel kills for memory at each of `kills`, counted from now.
+fn measure_with(importer: Script, kills: [Duration], ceiling: Str = "1G") -> Measured {
+  command = "measure -t t.json -e a -e b -e c --ceiling {ceiling} -- import \{extract}"
+  var kernel = FakeKernel { kills: kills.map(time => Clock.now() + time) }
+  with Fs, Disk, FileInfo, FileControl = FakeDisk.new(),
+      Exec, Scripts = FakeExec.new(),
+      Net = FakeStreams.new(),
+      Process = unix.FakeProcess.new(),
+      Machine = unix.FakeMachine.new(),
+      Signals = sockets.FakeSignals.new(),
+      Env = FakeEnv { arguments: command.words().map(word => copy word) },
+      Stdout, Console = FakeStdout {},
+      Log = FakeLog.new() {
+    fake_kernel.boot()
+    for extract in ["a", "b", "c"] { io.save("./{extract}", "map") }
+    Exec.register("import", importer)
+    exit_code = with Fs = edit kernel { main() }
+    saved = logbook.read("t.json").trials.map(trial => trial.ending)
+    Measured { exit_code, started: Exec.calls.size, saved, log: Log.lines.join("\n") }
+  }
+}
+
+test "a run isn't saved if the kernel killed a stage for memory, though the importer succeeded" {
+  measured = measure_with(one_second, [1500ms])
+  expect measured.saved == [:finished] and measured.started == 2
+  expect measured.exit_code == 1 and measured.log.contains("lack of memory")
 }

@@ -1,0 +1,40 @@
+// The parts of /proc that change while `measure` runs an importer of FakeExec's.
+import system
+import ./fake_proc { FakeProcess }
+
+// `kills` has each moment when it kills some process for lack of memory.
+pub data FakeKernel { kills: List<Moment> = [], listings: Int = 0 }
+
+// unix.FakeProcess gives mapfit this pid.
+const mapfit = 4242
+const keeper = 10
+
+// Every trial has one process, of 100 MiB.
+pub fn boot() {
+  FakeProcess { pid: mapfit, program: "mapfit" }.appear()
+  FakeProcess { pid: keeper, program: "keeper", children: [11] }.appear()
+  FakeProcess { pid: 11, program: "import", private: 100 << 10 }.appear()
+}
+
+pub FakeKernel is Fs {
+  forward begin, write, list, list_with_stat, stat_path, prefetch
+  forward mkdir, mkdir_above, rename, remove
+
+  fn read(edit self, at: system.At, max_bytes: Int) -> Fs.read {
+    :path(path) = at else return Fs.read(at, max_bytes)
+    text = @file("{path}") else return Fs.read(at, max_bytes)
+    :ok(text.into_bytes())
+  }
+}
+
+fn FakeKernel.file(edit self, path: Str) -> Text? {
+  if path == "/proc/vmstat" {
+    return "pgfault 9\noom_kill {@kills.count(moment => moment <= Clock.now())}\n"
+  }
+
+  if path != "/proc/{mapfit}/task/{mapfit}/children" { return none }
+
+  // It's listed just before each trial starts, and just after.
+  @listings += 1
+  if @listings % 2 == 0 { "{keeper}" } else { "" }
+}
