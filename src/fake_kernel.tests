@@ -2,14 +2,15 @@
 import system
 import ./fake_proc { FakeProcess }
 
-// `kills` has each moment when it kills some process for lack of memory.
-pub data FakeKernel { kills: List<Moment> = [], listings: Int = 0 }
+// `kills` has each moment when it kills some process for lack of memory. The importer's process
+// shows from `first_seen` on, so that a kill can come before the ceiling is reached.
+pub data FakeKernel { kills: List<Moment>, first_seen: Moment, listings: Int = 0 }
 
 // unix.FakeProcess gives mapfit this pid.
 const mapfit = 4242
 const keeper = 10
 
-// Every trial has one process, of 100 MiB.
+// The importer has one process, of 100 MiB.
 pub fn boot() {
   FakeProcess { pid: mapfit, program: "mapfit" }.appear()
   FakeProcess { pid: keeper, program: "keeper", children: [11] }.appear()
@@ -32,6 +33,7 @@ fn FakeKernel.file(edit self, path: Str) -> Text? {
     return "pgfault 9\noom_kill {@kills.count(moment => moment <= Clock.now())}\n"
   }
 
+  if path == "/proc/{keeper}/task/{keeper}/children" and Clock.now() < @first_seen { return "" }
   if path != "/proc/{mapfit}/task/{mapfit}/children" { return none }
 
   // It's listed just before each trial starts, and just after.

@@ -183,7 +183,11 @@ const one_second = Script { steps: [:sleep(1s)] }
 // Measures three extracts. The kernel kills for memory at each of `kills`, counted from now.
 fn measure_with(importer: Script, kills: [Duration], ceiling: Str = "1G") -> Measured {
   command = "measure -t t.json -e a -e b -e c --ceiling {ceiling} -- import \{extract}"
-  var kernel = FakeKernel { kills: kills.map(time => Clock.now() + time) }
+  var kernel = FakeKernel {
+    kills: kills.map(time => Clock.now() + time),
+    first_seen: Clock.now() + 900ms,
+  }
+
   with Fs, Disk, FileInfo, FileControl = FakeDisk.new(),
       Exec, Scripts = FakeExec.new(),
       Net = FakeStreams.new(),
@@ -205,5 +209,31 @@ fn measure_with(importer: Script, kills: [Duration], ceiling: Str = "1G") -> Mea
 test "a run isn't saved if the kernel killed a stage for memory, though the importer succeeded" {
   measured = measure_with(one_second, [1500ms])
   expect measured.saved == [:finished] and measured.started == 2
+  expect measured.exit_code == 1 and measured.log.contains("lack of memory")
+}
+
+// Each run takes a second, so those up to 0 come before the first.
+type Milliseconds = Int where -1000 <= it <= 4000
+
+test "just the runs before a kill for memory are saved, or one that's stopped at the ceiling" (
+  kills: List<Milliseconds>,
+  ending: Ending,
+) {
+  largest_process = (if ending is :missed_peak { 900 } else { 100 }) << 20
+  measured = measure_with(
+    Script { ..one_second, resource_usage: (0, 0, largest_process) },
+    kills.map(time => Duration.from_ms(time)),
+    if ending is :hit_ceiling { "50M" } else { "1G" },
+  )
+
+  spared = [1000, 2000, 3000].count(end => not kills.any(time => 0 < time <= end))
+  saved = if ending is :hit_ceiling { 1 } else { spared }
+  spoiled = if ending is :hit_ceiling or spared == 3 { 0 } else { 1 }
+  expect measured.saved == List.filled(saved, ending) and measured.started == saved + spoiled
+  expect measured.exit_code == spoiled and measured.log.count("lack of memory") == spoiled
+}
+
+test "an importer that fails after a kill for memory is said to have run out" {
+  measured = measure_with(Script { ..one_second, code: 137 }, [500ms])
   expect measured.exit_code == 1 and measured.log.contains("lack of memory")
 }
