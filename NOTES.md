@@ -7,8 +7,8 @@
   over 10% and 8 MiB. A smaller or noisier rise that's named constant is still taken as flat.
 - **Can rule 9 hold for forks that hide their shares?** Only for their shared memory. Nothing shows
   which of their private pages they still share since the fork, so each is charged for those in full.
-- **Has a run finished if one of its stages was killed?** Yes, if the importer exits with 0, as
-  `a | b` does without pipefail. We could also spoil a run whenever the kernel kills for memory.
+- **What if the kernel doesn't count its kills for memory?** `measure` refuses to run, since it
+  couldn't keep rule 10. That takes an unusual kernel, with no `oom_kill` in /proc/vmstat.
 - **May the full size be below a trial's?** Yes, so `--full-size 80` forecasts for 80 bytes. We could
   refuse it as a slip for 80G.
 
@@ -30,10 +30,13 @@
 8. When a stage's peaks lie exactly on a line plus a square, and clearly aren't flat, its top is never
    below that curve.
 9. A shared page counts once, however many processes are touching it.
+10. A run during which the kernel killed for memory is never saved as finished.
 
 ## Other rules
 - A run whose importer fails, is killed by something else or wants the terminal isn't saved, and no
   further extract is tried. The importer's input is empty, and its output goes where mapfit's does.
+- A run that the kernel's kill for memory has spoiled isn't cut short. If the importer then fails, the
+  kill is given as the reason.
 - A trial lasts until every process that the importer started has ended, however long that takes.
 - Ctrl-C gives the importer 5 seconds to stop. Earlier trials are kept, and that one isn't.
 - If a stage may have been over 10% and 8 MiB larger than any sample showed, the trial is only a

@@ -2,9 +2,9 @@
 import system
 import ./fake_proc { FakeProcess }
 
-// `kills` has each moment when it kills some process for lack of memory. The importer's process
-// shows from `first_seen` on, so that a kill can come before the ceiling is reached.
-pub data FakeKernel { kills: List<Moment>, first_seen: Moment, listings: Int = 0 }
+// `kills` has each moment when it kills some process for lack of memory, if it counts them. The
+// importer's process shows from `first_seen` on, so that a kill can come before the ceiling.
+pub data FakeKernel { kills: List<Moment>?, first_seen: Moment, listings: Int = 0 }
 
 // unix.FakeProcess gives mapfit this pid.
 const mapfit = 4242
@@ -30,7 +30,7 @@ pub FakeKernel is Fs {
 
 fn FakeKernel.file(edit self, path: Str) -> Text? {
   if path == "/proc/vmstat" {
-    return "pgfault 9\noom_kill {@kills.count(moment => moment <= Clock.now())}\n"
+    return "pgfault 9\noom_kill {(try @kills).count(moment => moment <= Clock.now())}\n"
   }
 
   if path == "/proc/{keeper}/task/{keeper}/children" and Clock.now() < @first_seen { return "" }

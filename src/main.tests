@@ -1,6 +1,7 @@
 // These tests run the real main on a simulated machine. The scripts in test/ use real processes.
 import exec { FakeExec, FakeStreams, Script, Scripts }
 import json
+import sim
 import system { FakeDisk, FakeEnv, FakeLog, FakeStdout }
 import unix
 import server/scenarios { CommandResult, run_command, write_file }
@@ -181,10 +182,11 @@ data Measured { exit_code: u8, started: Int, saved: List<Ending>, log: Text }
 const one_second = Script { steps: [:sleep(1s)] }
 
 // Measures three extracts. The kernel kills for memory at each of `kills`, counted from now.
-fn measure_with(importer: Script, kills: [Duration], ceiling: Str = "1G") -> Measured {
+fn measure_with(importer: Script, kills: List<Duration>?, ceiling: Str = "1G") -> Measured {
+  sim.set_max_delay(0ms)  // So that each run begins just as the last one ends.
   command = "measure -t t.json -e a -e b -e c --ceiling {ceiling} -- import \{extract}"
   var kernel = FakeKernel {
-    kills: kills.map(time => Clock.now() + time),
+    kills: kills.map(times => times.map(time => Clock.now() + time)),
     first_seen: Clock.now() + 900ms,
   }
 
@@ -236,4 +238,9 @@ test "just the runs before a kill for memory are saved, or one that's stopped at
 test "an importer that fails after a kill for memory is said to have run out" {
   measured = measure_with(Script { ..one_second, code: 137 }, [500ms])
   expect measured.exit_code == 1 and measured.log.contains("lack of memory")
+}
+
+test "nothing is run on a kernel that doesn't count its kills" {
+  measured = measure_with(one_second, none)
+  expect measured.exit_code == 1 and measured.started == 0 and measured.log.contains("doesn't say")
 }

@@ -94,6 +94,9 @@ pub fn machine_shared() -> Amount {
   sum_of(read_if_running("/proc/meminfo") else "", ["Shmem"]) else 0
 }
 
+// How many processes the kernel has killed for lack of memory, the machine's or a container's.
+pub fn machine_memory_kills() -> Int? { count_in("/proc/vmstat", "oom_kill ") }
+
 fn count_in(path: Path, label: Str) -> Int? {
   file = try read_if_running(path)
   (line, _) = (try file.cut_text("\n{label}").1).cut('\n')

@@ -21,8 +21,10 @@ pub type Spoiled =
   | not_started(system.FsError)
   | exited(Int)
   | killed(Int)
+  | out_of_memory
   | needs_terminal
   | cannot_list_children
+  | cannot_count_kills
   | lost
   | interrupted
 
@@ -33,8 +35,10 @@ pub Spoiled is Shown {
       :not_started(reason) => "the importer didn't start: {reason}"
       :exited(code) => "the importer failed with exit code {code}"
       :killed(signal) => "the importer was killed by signal {signal}"
+      :out_of_memory => "the kernel killed a process for lack of memory, so this run isn't saved"
       :needs_terminal => "the importer wanted the terminal, perhaps to ask for a password"
       :cannot_list_children => "this kernel's /proc doesn't list a process's children"
+      :cannot_count_kills => "this kernel's /proc doesn't say when it kills a process for memory"
       :lost => "lost track of the importer"
       :interrupted => "interrupted"
     }
@@ -50,6 +54,15 @@ pub fn run(plan: Plan, extract: Extract) -> Trial {
     any watch(_, _, _, _) returned ending { result.ending == ending }
   }
 
+  // Unless we stopped it, the kernel's count of kills was the same before it and after it.
+  claim before start(_, _) { memory_kills returned _ }
+  claim after watch(_, _, _, _) returned ending { ending is :hit_ceiling or memory_kills called }
+  claim if succeeds {
+    every memory_kills() returned one {
+      every memory_kills() returned other { one == other }
+    }
+  }
+
   me = Process.pid()
   if not io.exists("/proc/{me}/task/{me}/children") { fail Spoiled.cannot_list_children }
 
@@ -57,13 +70,18 @@ pub fn run(plan: Plan, extract: Extract) -> Trial {
   others = proc.children_of(me)
   var recorder = Recorder.new(proc.machine_totals(plan.page))
   shared_before = proc.machine_shared()
+  kills_before = memory_kills()
   child = start(plan, extract)
   [keeper] = proc.children_of(me).filter(pid => not others.has(pid)) else fail Spoiled.lost
   var sampler = proc.Sampler.new(keeper, plan.page, shared_before)
   ending = watch(child, edit sampler, plan, edit recorder) catch e {
     _ = exec.stop(child, :term, grace)
+    if not tasks.is_canceled() and memory_kills() != kills_before { fail Spoiled.out_of_memory }
     fail e
   }
+
+  // The importer may not have noticed, as the shell doesn't if it's the first stage of `a | b`.
+  if ending is not :hit_ceiling and memory_kills() != kills_before { fail Spoiled.out_of_memory }
 
   // There's no grace here, since it could go on growing until the machine ran out.
   if ending is :hit_ceiling and exec.stop(child, :kill, 0s) is :timed_out {
@@ -72,6 +90,10 @@ pub fn run(plan: Plan, extract: Extract) -> Trial {
   }
 
   recorder.finish(extract.name, extract.size, ending)
+}
+
+fn memory_kills() -> Int {
+  proc.machine_memory_kills() else fail Spoiled.cannot_count_kills
 }
 
 fn start(plan: Plan, extract: Extract) -> exec.Child {
