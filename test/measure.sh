@@ -147,6 +147,28 @@ expect_text trials.json '"ending": "hit_ceiling"'
 expect_text out 'Skipped 1 more extract'
 expect_ended
 
+echo "Ctrl-Z doesn't take the ceiling away."
+cat > grow.py <<'END'
+import os, time
+open("pid", "w").write(str(os.getpid()))
+held = []
+for _ in range(100): held.append(b"x" * (10 << 20)); time.sleep(0.03)
+END
+# Like a shell, it gives the job a group of its own, and signals all of that.
+cat > pause.py <<'END'
+import os, signal, subprocess, sys, time
+job = subprocess.Popen(sys.argv[1:], preexec_fn=os.setpgrp)
+while not os.path.exists("pid") and job.poll() is None: time.sleep(0.01)
+os.killpg(job.pid, signal.SIGTSTP); time.sleep(2); os.killpg(job.pid, signal.SIGCONT)
+sys.exit(job.wait())
+END
+rm pid trials.json
+expect_exit 0 "$python" pause.py \
+  "$PROGRAM" measure -t trials.json -e town --ceiling 200M -- "$python" grow.py '{extract}'
+expect_text out 'at least 2.. MiB .stopped at the ceiling'
+expect_text err "a trial can't be paused"
+expect_ended
+
 echo "A signal stops everything that the importer started."
 for signal in TERM KILL; do
   rm -f pid trials.json
