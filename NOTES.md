@@ -46,7 +46,7 @@
 - Faults that ended processes took after their last sample, or with none, count as such a rise, less
   1 MiB for each process that started or ended. They're put down to the largest stage that lost a
   process then, or else to an unknown stage of size 0.
-- Ctrl-Z pauses mapfit and not the importer, which then runs with no ceiling.
+- Between two trials, Ctrl-Z pauses mapfit as usual.
 - A database server counts only if the importer starts it.
 - A file in a tmpfs or a memfd counts only while it's mapped.
 - Memory that's given back with MADV_FREE still counts, since using it again takes no fault.

@@ -182,7 +182,12 @@ data Measured { exit_code: u8, started: Int, saved: List<Ending>, log: Text }
 const one_second = Script { steps: [:sleep(1s)] }
 
 // Measures three extracts. The kernel kills for memory at each of `kills`, counted from now.
-fn measure_with(importer: Script, kills: List<Duration>?, ceiling: Str = "1G") -> Measured {
+fn measure_with(
+  importer: Script,
+  kills: List<Duration>?,
+  ceiling: Str = "1G",
+  signals: [(Duration, unix.SignalKind)] = [],
+) -> Measured {
   sim.set_max_delay(0ms)  // So that each run begins just as the last one ends.
   command = "measure -t t.json -e a -e b -e c --ceiling {ceiling} -- import \{extract}"
   var kernel = FakeKernel {
@@ -201,6 +206,7 @@ fn measure_with(importer: Script, kills: List<Duration>?, ceiling: Str = "1G") -
       Log = FakeLog.new() {
     fake_kernel.boot()
     for extract in ["a", "b", "c"] { io.save("./{extract}", "map") }
+    for (time, signal) in signals { Signals.after(time, signal) }
     Exec.register("import", importer)
     exit_code = with Fs = edit kernel { main() }
     saved = logbook.read("t.json").trials.map(trial => trial.ending)
@@ -243,4 +249,17 @@ test "an importer that fails after a kill for memory is said to have run out" {
 test "nothing is run on a kernel that doesn't count its kills" {
   measured = measure_with(one_second, none)
   expect measured.exit_code == 1 and measured.started == 0 and measured.log.contains("doesn't say")
+}
+
+test "each Ctrl-Z is answered and spoils nothing, and Ctrl-C still stops the run" {
+  signals: List<(Duration, unix.SignalKind)> = [
+    (300ms, :tstp),
+    (600ms, :tstp),
+    (1500ms, :tstp),
+    (2300ms, :tstp),
+    (2600ms, :int),
+  ]
+  measured = measure_with(one_second, [], signals: signals)
+  expect measured.saved == [:finished, :finished] and measured.log.ends_with("interrupted")
+  expect measured.log.count("a trial can't be paused") == 4
 }

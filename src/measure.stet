@@ -2,12 +2,15 @@
 import cli
 import error
 import io
+import sockets
+import tasks
 import unix
 import ./amounts { KnownSize, TypedSize, show }
 import ./logbook
 import ./proc { PageSize }
 import ./report
 import ./runner { Extract, Plan }
+import ./trials { Trial }
 
 pub data Options {
   trials: cli.File,           // the file that the trials are added to
@@ -45,7 +48,7 @@ pub fn run(importer: Importer, options: Options) {
 
   for at, extract in extracts {
     Log.line("mapfit: importing {extract.name}")
-    trial = runner.run(plan, extract)
+    trial = without_pauses(() => runner.run(plan, extract))
     as_cleanup(() => logbook.add(trials_file, importer, [copy trial]))
     io.write_stdout(report.lines([
       "{trial.extract} ({show(trial.size)}): peak {report.peak_of(trial)}",
@@ -57,6 +60,15 @@ pub fn run(importer: Importer, options: Options) {
       return
     }
   }
+}
+
+// Ctrl-Z would pause only this program, and leave the importer to grow with no ceiling.
+fn without_pauses<E>(trial: fn() -> Trial fails E) -> Trial {
+  sockets.receive_signals([:tstp], presses => tasks.cancel_when(trial, () => {
+    while presses.next() is not none {
+      Log.line("mapfit: a trial can't be paused; press Ctrl-C to stop it")
+    }
+  }))
 }
 
 fn examine(file: cli.File) -> Extract {
