@@ -156,6 +156,26 @@ test "a refusal says why, and gives neither a range nor a verdict" with scenario
   })
 }
 
+test "a full size that's smaller than every extract is refused" with scenarios {
+  with_tool(() => {
+    line = sizes.map(n => trial_of(n, 100 + n))
+    save_trials(line)
+    expect_refusal("forecast -t t.json --full-size 80 --memory 128G", "smaller than every extract")
+    expect_refusal("forecast -t t.json --full-size {(100 << 20) - 1}", "smaller than every extract")
+    expect_ending("--full-size 100M --memory 1G", 0, "Predicted peak:  200 MiB to 210 MiB\n")
+
+    // An extract counts however its trial ended.
+    bound = trial_of(50, 120, each(:hit_ceiling, :missed_peak))
+    save_trials(line + [bound])
+    expect_ending("--full-size 50M --memory 1G", 0, "The whole map will fit.")
+    save_trials([bound])
+    expect_refusal("forecast -t t.json --full-size 49M", "smaller than every extract")
+
+    save_trials([])
+    expect_ending("--full-size 80", 4, "trials finished at 0 distinct sizes")
+  })
+}
+
 test "a name can't write to the terminal" with scenarios {
   with_tool(() => {
     save_trials(sizes.map(n => Trial {
