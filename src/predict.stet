@@ -37,6 +37,13 @@ pub fn run(options: Options) -> Verdict? {
     any report.of_forecast(_, _, _, printed) returned _ { printed == verdict }
   }
 
+  // Nothing is reported of a whole map that's smaller than every extract of it.
+  claim before io.write_stdout(_) {
+    any logbook.read(_) returned book {
+      book.trials.is_empty() or any trial in book.trials { trial.size <= options.full_size.bytes }
+    }
+  }
+
   book = logbook.read(options.trials.path())
   capacity = if options.memory is some(given) {
     Capacity { free: given.bytes, total: given.bytes }
