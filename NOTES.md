@@ -9,8 +9,6 @@
   which of their private pages they still share since the fork, so each is charged for those in full.
 - **What if the kernel doesn't count its kills for memory?** `measure` refuses to run, since it
   couldn't keep rule 10. That takes an unusual kernel, with no `oom_kill` in /proc/vmstat.
-- **May the full size be below a trial's?** Yes, so `--full-size 80` forecasts for 80 bytes. We could
-  refuse it as a slip for 80G.
 
 ## Rules that must always hold
 1. A trial that was stopped at the ceiling is only a lower bound. No curve is fitted to it or passes

@@ -52,6 +52,10 @@ pub fn run(options: Options) -> Verdict? {
   }
 
   full_size = options.full_size.bytes
+  if book.trials.map(trial => trial.size).min() is some(smallest) and full_size < smallest {
+    fail error.other("--full-size is smaller than every extract; does it need a unit, as in 80G?")
+  }
+
   heading = report.of_trials(book)
 
   made = forecast.make(labels.shortened(book.trials), full_size) catch refusal {
