@@ -1,40 +1,46 @@
 # Notes
 
 ## Open questions about the spec
-- **When are a stage's peaks "clearly" not flat?** With sizes far apart, and beside a far larger
-  stage, even peaks that grow several times over can be named constant. To keep rule 8, a line plus a
-  square raises such a stage's top too, if its peaks lie within 256 KiB of that curve and differ by
-  over 10% and 8 MiB. A smaller or noisier rise that's named constant is still taken as flat.
-- **Can rule 9 hold for forks that hide their shares?** Only for their shared memory. Nothing shows
-  which of their private pages they still share since the fork, so each is charged for those in full.
-- **What if the kernel doesn't count its kills for memory?** `measure` refuses to run, since it
-  couldn't keep rule 10. That takes an unusual kernel, with no `oom_kill` in /proc/vmstat.
+- **Can a server's spike from before a trial always be told from one during it?** No. The kernel's
+  high-water mark never falls, so below an old mark only page faults show a spike, and taking and
+  freeing a little memory many times between two samples looks the same. That makes a lower bound,
+  since the other answer could hide a real spike. An old spike alone never does.
+- **What if some curve passes as it is, and another only when it's cut off at the cap?** The second
+  could raise the top to the cap, against rule 13. So the stage keeps its row, unless that row's top is
+  above the cap.
 
 ## Rules that must always hold
 1. A trial that was stopped at the ceiling is only a lower bound. No curve is fitted to it or passes
    by matching it, the forecast is never below what it reached, and it isn't taken to have stopped
-   growing there.
+   growing there, unless a cap says so.
 2. Stages are added together only if they were seen running at the same moment, and stages that
    were seen together are never left out of the top of the range.
 3. There's no forecast from too few distinct sizes, or if some stage has no curve that predicts a
-   run that the curve wasn't fitted to.
+   run that the curve wasn't fitted to. A curve is first cut off at its stage's cap.
 4. We're told that the map fits only if the whole range fits, and that it doesn't only if none of
    the range does.
 5. Every process that the importer starts is watched, even one that detaches, and none is left
    running after its trial.
-6. A saved trial is never lost, or mixed with those of another importer command.
+6. A saved trial is never lost, or mixed with those of another importer command or other servers.
 7. A saved peak is never more than a sample showed, so a mapped file on disk never counts
    towards it.
 8. When a stage's peaks lie exactly on a line plus a square, and clearly aren't flat, its top is never
-   below that curve.
-9. A shared page counts once, however many processes are touching it.
+   below that curve, unless its cap is.
+9. Each process and shared page counts once, however many processes are touching it, and even if it's
+   watched twice or the importer shares it with a server. But a fork that hides its shares is charged
+   in full for its private pages, since nothing shows which of them it still shares.
 10. A run during which the kernel killed for memory is never saved as finished.
+11. Nor is one during which a process that was given to `--watch` ended, even if its number is reused.
+12. A watched server is never signalled or waited for, however a trial ends.
+13. A cap never raises a range, or contradicts a trial.
 
 ## Other rules
 - A run whose importer fails, is killed by something else or wants the terminal isn't saved, and no
   further extract is tried. The importer's input is empty, and its output goes where mapfit's does.
 - A run that the kernel's kill for memory has spoiled isn't cut short. If the importer then fails, the
-  kill is given as the reason.
+  kill is given as the reason. The same goes for a watched process's end, though a kill is named first.
+- `measure` refuses to run on a kernel with no `oom_kill` in /proc/vmstat, since it couldn't keep
+  rule 10.
 - A trial lasts until every process that the importer started has ended, however long that takes.
 - Ctrl-C gives the importer 5 seconds to stop. Earlier trials are kept, and that one isn't.
 - If a stage may have been over 10% and 8 MiB larger than any sample showed, the trial is only a
@@ -43,9 +49,14 @@
   so an importer with brief stages may need a shorter `--interval` before it gets a forecast.
 - Faults that ended processes took after their last sample, or with none, count as such a rise, less
   1 MiB for each process that started or ended. They're put down to the largest stage that lost a
-  process then, or else to an unknown stage of size 0.
+  process then, or else to an unknown stage of size 0. The importer's and the servers' are kept apart.
 - Between two trials, Ctrl-Z pauses mapfit as usual.
-- A database server counts only if the importer starts it.
+- A database server counts only if the importer starts it, or it's watched.
+- `--watch` takes a running process's number. A zombie's, or a thread's own, is "no process".
+- A server's descendant that has been seen once is watched until it ends, even if it loses its parent.
+- No trial is started once a watched process has ended.
+- The warning about a server that hides its shares comes once for each `measure`, however many do.
+- A file with no trials takes any command and any servers.
 - A file in a tmpfs or a memfd counts only while it's mapped.
 - Memory that's given back with MADV_FREE still counts, since using it again takes no fault.
 - A forked process that hasn't called exec counts while it sleeps, or once it has run for 20 ms.
@@ -55,6 +66,10 @@
 - Shared memory that the machine has gained during a trial, and that no running process has touched,
   counts as far as the importer's mapped regions of shared memory have room for it. It's charged to
   the first process that has mapped the largest.
+- The rest of the machine's shared memory, earlier or gained, counts as far as the servers' regions have
+  room for it. It's charged to their stages in turn, each as far as its own regions have room, beginning
+  with the largest region. A server that hides its regions has no such room, so of its earlier shared
+  memory, only what one of its processes has touched is sure to count.
 - A stage is saved under the path of its executable or script, or the name of its Python module or
   Java class. A relative path begins at the `PWD` that it was started with, and an executable that
   was found through `PATH` has just its name. Inline code, and a script that overwrites its command
@@ -75,15 +90,20 @@
   proportion to the input, and is added to the top of the stage's range.
 - A larger input is taken to need no less memory than a smaller one.
 - A stage that looks flat gets a range that allows for linear growth within its noise, and no faster,
-  except as rule 8 needs.
+  except as rule 8 needs. So a line plus a square raises its top too, if its peaks lie within 256 KiB
+  of that curve and differ by over 10% and 8 MiB. A smaller or noisier rise is taken as flat.
 - Any other stage's range also covers each power whose worst miss is within 256 KiB of the best
   remaining curve's, unless a trial rules it out. A line plus a square that meets the same test raises
   just the top, to 5% above it, however far away the full size is. A lower bound's excess is added
   after that.
 - A curve's range is at least 5% each way, until it's raised to what was measured.
+- A stage is `capped` if its top would be above its cap, or if no curve passes until it's cut off there.
+  Its range then runs from the most that it took in a trial no larger than the full input, up to the
+  cap, whatever a line plus a square or a lower bound would add.
+- In `--cap STAGE=SIZE`, the name ends at the last `=`.
 - In the range's bottom, a stage that overlaps another adds no larger a share of its peak than it
   did in a held-back run. It adds more than it held then only as far as a curve predicts that amount.
 - The dominant stage is the one whose simplest remaining curve is highest at the full size, even
-  above 1 EiB. A curve is first raised to what its stage took in a trial no larger than that. Any
-  other stage whose range touches its range is named too.
+  above 1 EiB. A curve is first cut off at its cap, and raised to what its stage took in a trial no
+  larger than that. Any other stage whose range touches its range is named too.
 - Sizes such as 80G are in powers of 1,024.
