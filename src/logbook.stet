@@ -3,17 +3,19 @@ import io
 import json { Json }
 import ./trials { Trial }
 
-pub data Logbook { importer: List<Text>, trials: List<Trial> }
+// `servers` has the sorted names of those that were watched in every trial.
+pub data Logbook { importer: List<Text>, servers: List<Text> = [], trials: List<Trial> }
 
 pub Logbook is Json { is_saved = true }
 
-pub type Problem = unreadable(json.Error) | other_importer
+pub type Problem = unreadable(json.Error) | other_importer | other_servers
 
 pub Problem is Shown {
   fn text(self) -> LogLine {
     match self {
       :unreadable(e) => "the file of trials is damaged, or isn't one: {e}"
       :other_importer => "that file has the trials of another importer command; use a new file"
+      :other_servers => "that file's trials watched other servers; use a new file"
     }
   }
 }
@@ -25,21 +27,24 @@ fn decode(contents: [u8]) -> Logbook {
 }
 
 // Adding no trials shows that the file can take some, before hours are spent on one.
-pub fn add(path: Path, importer: [Text], new_trials: [Trial]) {
+pub fn add(path: Path, importer: [Text], servers: [Text], new_trials: [Trial]) {
   io.update(path, contents => {
     before = if contents is some(saved) { decode(saved) } else { Logbook { importer, trials: [] } }
-    text = json.pretty(json.encode(extended(before, importer, new_trials)))
+    text = json.pretty(json.encode(extended(before, importer, servers, new_trials)))
     concat([text, "\n"])
   })
 }
 
-// A file with no trials takes any command, so that a mistyped one can be put right.
-fn extended(book: Logbook, importer: [Text], new_trials: [Trial]) -> Logbook {
-  claim fails == (book.trials.size > 0 and book.importer != importer)
+// A file with no trials takes any command and servers, so that a mistyped one can be put right.
+fn extended(book: Logbook, importer: [Text], servers: [Text], new_trials: [Trial]) -> Logbook {
+  claim fails == (book.trials.size > 0 and (book.importer != importer or book.servers != servers))
   claim if succeeds {
-    result.importer == importer and identical(result.trials, book.trials + new_trials)
+    result.importer == importer
+      and result.servers == servers
+      and identical(result.trials, book.trials + new_trials)
   }
 
   if not book.trials.is_empty() and book.importer != importer { fail Problem.other_importer }
-  Logbook { importer, trials: book.trials + new_trials }
+  if not book.trials.is_empty() and book.servers != servers { fail Problem.other_servers }
+  Logbook { importer, servers, trials: book.trials + new_trials }
 }

@@ -7,11 +7,12 @@ fn trial_of(extract: Str) -> Trial {
   Trial { extract, size: 100, ending: :finished, peaks, snapshots: [peaks] }
 }
 
-// `IMPORTER EXTRACT` adds a trial. With no arguments, it lists them.
+// `IMPORTER EXTRACT SERVER...` adds a trial. With no arguments, it lists them.
 fn tool() -> u8 {
   {
-    if Env.args() is [importer, extract] {
-      add("trials.json", ["{importer}"], [trial_of(extract)])
+    if Env.args() is [importer, extract, ..] {
+      servers = Env.args()[2..].map(server => "{server}")
+      add("trials.json", ["{importer}"], servers, [trial_of(extract)])
     } else {
       Console.print(read("trials.json").trials.map(trial => trial.extract).join(" "))
     }
@@ -37,8 +38,23 @@ test "trials are added in order, and another importer's are refused" with scenar
   })
 }
 
+test "trials that watched other servers are refused" with scenarios {
+  scenarios.run(tool, autostart: false, () => {
+    (first, second) = (each("", " db", " db redis"), each("", " db", " db redis"))
+    expect run_command("osm town{first}").exit_code == 0
+    expect run_command("osm county{second}").stderr.contains("watched other") == (first != second)
+    expect run_command("").stdout == if first == second { "town county\n" } else { "town\n" }
+  })
+}
+
+test "a file from before there were servers has none" {
+  expect decode(`{"importer":["osm"],"trials":[]}`).servers == []
+}
+
 test "two runs at once act as if one came after the other" with scenarios {
-  with_one_trial(() => check_concurrent("osm county", each("osm state", "imposm state", "")))
+  with_one_trial(
+    () => check_concurrent("osm county", each("osm state", "imposm state", "osm state db", ""))
+  )
 }
 
 test "no trial is lost in a crash, a power cut or a disk failure" with scenarios {

@@ -35,8 +35,9 @@ test "measure -t t.json refuses a mistake before it starts anything" with scenar
   })
 }
 
-fn save_trials(all: [Trial]) {
-  write_file("t.json", json.encode(Logbook { importer: ["import", "\{extract}"], trials: all }))
+fn save_trials(all: [Trial], servers: List<Text> = []) {
+  book = Logbook { importer: ["import", "\{extract}"], servers, trials: all }
+  write_file("t.json", json.encode(book))
 }
 
 fn forecast_with(options: Str) -> CommandResult { run_command("forecast -t t.json {options}") }
@@ -79,6 +80,14 @@ test "a whole report" with scenarios {
 fn expect_ending(options: Str, exit_code: u8, text: Str) {
   result = forecast_with(options)
   expect result.exit_code == exit_code and result.stdout.contains(text)
+}
+
+test "a report names the servers, and their trials can't be added to without them" with scenarios {
+  with_tool(() => {
+    save_trials([trial_of(100, 100)], ["postgres", "redis"])
+    expect_ending("--full-size 80G", 4, "import \{extract}\nWatching: postgres, redis\n\nExtract")
+    expect_refusal("measure -t t.json -e town -- import \{extract}", "watched other servers")
+  })
 }
 
 test "each verdict has its words and its exit code" with scenarios {

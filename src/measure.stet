@@ -35,7 +35,7 @@ pub fn run(importer: Importer, options: Options) {
   // Every trial that's run is saved, under the command that it ran.
   claim before runner.run(plan, _) { plan.importer == importer }
   claim after runner.run(_, _) returned trial {
-    fails or any logbook.add(_, command, added) returned _ {
+    fails or any logbook.add(_, command, _, added) returned _ {
       command == importer and identical(added, [trial])
     }
   }
@@ -44,12 +44,12 @@ pub fn run(importer: Importer, options: Options) {
   ceiling = options.ceiling?.bytes else default_ceiling()
   plan = Plan { importer, ceiling, interval: options.interval, page: page_size() }
   trials_file = options.trials.path()
-  logbook.add(trials_file, importer, [])
+  logbook.add(trials_file, importer, [], [])
 
   for at, extract in extracts {
     Log.line("mapfit: importing {extract.name}")
     trial = without_pauses(() => runner.run(plan, extract))
-    as_cleanup(() => logbook.add(trials_file, importer, [copy trial]))
+    as_cleanup(() => logbook.add(trials_file, importer, [], [copy trial]))
     io.write_stdout(report.lines([
       "{trial.extract} ({show(trial.size)}): peak {report.peak_of(trial)}",
     ]))

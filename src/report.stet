@@ -15,7 +15,10 @@ pub fn of_trials(book: Logbook) -> Text {
     rows.push([trial.extract, show(trial.size), peak_of(trial)])
   }
 
-  lines(["Importer: {book.importer.join(" ")}", ""]) + unicode.format_table(rows, [:left, :right])
+  var heading: List<Text> = ["Importer: {book.importer.join(" ")}"]
+  if not book.servers.is_empty() { heading.push("Watching: {book.servers.join(", ")}") }
+  heading.push("")
+  lines(heading) + unicode.format_table(rows, [:left, :right])
 }
 
 pub fn peak_of(trial: Trial) -> Text {
