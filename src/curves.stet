@@ -13,13 +13,14 @@ pub table Shape | label: Str {
 pub data Point { size: KnownSize, peak: Amount }
 
 // peak = base + slope * growth(size) + bend * size². Only a power has an exponent, and only a line
-// from `bent_line` has a bend.
+// from `bent_line` has a bend. `at` goes no higher than `cap`, though `height` does.
 pub type Curve {
   pub readonly shape: Shape,
   exponent: F64 = 0.0,
   base: F64 = 0.0,
   slope: F64 = 0.0,
   bend: F64 = 0.0,
+  cap: Amount = off_the_scale,
 }
 
 // The points have to have more than one size.
@@ -75,10 +76,10 @@ fn regress(ys: [F64], xs: [F64]) -> (F64, List<F64>) {
   (slope, List.filled_by(xs.size, at => ys[at] - slope * xs[at]))
 }
 
-// Keeps the shape and the exponent. The slope is never negative, since a downward trend is noise,
-// and would otherwise promise that a large enough map needs no memory.
+// Keeps the shape, the exponent and the cap. The slope is never negative, since a downward trend is
+// noise, and would otherwise promise that a large enough map needs no memory.
 pub fn Curve.refit(self, points: [Point]) -> Curve {
-  claim result.shape == @shape and identical(result.exponent, @exponent)
+  claim result.shape == @shape and identical(result.exponent, @exponent) and result.cap == @cap
 
   count = F64(points.size)
   mean_growth = points.sum(point => @growth(point.size)) / count
@@ -87,7 +88,7 @@ pub fn Curve.refit(self, points: [Point]) -> Curve {
   covariance =
     points.sum(point => (@growth(point.size) - mean_growth) * (F64(point.peak) - mean_peak))
   slope = if @shape is :constant or covariance <= 0.0 { 0.0 } else { covariance / variance }
-  Curve { shape: @shape, exponent: @exponent, base: mean_peak - slope * mean_growth, slope }
+  Curve { ..self, base: mean_peak - slope * mean_growth, slope, bend: 0.0 }
 }
 
 fn Curve.growth(self, size: KnownSize) -> F64 {
@@ -112,7 +113,9 @@ fn Curve.squared_error(self, points: [Point]) -> F64 {
 // A curve can pass below zero or off the scale, and an amount of memory can't.
 fn to_amount(bytes: F64) -> Amount { bytes.round().to_int_clamped(0, off_the_scale) }
 
-pub fn Curve.at(self, size: KnownSize) -> Amount { to_amount(@height(size)) }
+pub fn Curve.at(self, size: KnownSize) -> Amount { min(to_amount(@height(size)), @cap) }
+
+pub fn Curve.cut_off(self, cap: Amount) -> Curve { Curve { ..self, cap } }
 
 pub data Range { low: Amount, high: Amount } where low <= high
 

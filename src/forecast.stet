@@ -1,5 +1,6 @@
 // Puts the stages' predictions together into a range for the whole import.
 import ./amounts { Amount, KnownSize, off_the_scale }
+import ./caps { Cap, cap_of }
 import ./curves { Range }
 import ./evidence { Evidence }
 import ./overlaps
@@ -32,8 +33,9 @@ spec fn covers_every_stage(predictions: [Prediction], all: [Trial]) -> Bool {
   }
 }
 
-spec fn is_earned(prediction: Prediction, sorted: Evidence) -> Bool {
-  stages.is_from_training(prediction.curve, sorted, prediction.stage)
+spec fn is_earned(prediction: Prediction, sorted: Evidence, assumed: [Cap]) -> Bool {
+  cap = if prediction.is_capped { cap_of(prediction.stage, assumed) } else { off_the_scale }
+  stages.is_from_training(prediction.curve, sorted, prediction.stage, cap)
     and stages.has_passed(prediction.curve, sorted, prediction.stage)
 }
 
@@ -55,6 +57,57 @@ spec fn follows_curves(
     and identical(prediction.curve, unraised.curve)
 }
 
+// With no cap, the stage would have a range that's within this one.
+spec fn stays_below(
+  cap: Amount,
+  stage: Str,
+  sorted: Evidence,
+  all: [Trial],
+  full_size: KnownSize,
+) -> Bool {
+  stages.predict(sorted, stage, full_size) returns unraised
+    and min(
+      max(unraised.range.high, stage_floor(stage, all, full_size))
+        + extra_room(unraised, all, full_size),
+      off_the_scale,
+    ) <= cap
+}
+
+// It runs from the most that the stage took in a smaller trial up to the cap, and is ranked by a
+// curve that's cut off there.
+spec fn follows_cap(
+  prediction: Prediction,
+  cap: Amount,
+  sorted: Evidence,
+  all: [Trial],
+  full_size: KnownSize,
+) -> Bool {
+  floor = stage_floor(prediction.stage, all, full_size)
+  stages.predict_capped(sorted, prediction.stage, full_size, cap) returns unraised
+    and prediction.range.low == floor
+    and prediction.range.high == cap
+    and prediction.likely == max(unraised.likely, floor)
+    and identical(prediction.height, unraised.height)
+    and identical(prediction.curve, unraised.curve)
+}
+
+// A cap changes a stage's row exactly if the stage would otherwise be above it, or have no range.
+spec fn follows_curves_or_cap(
+  prediction: Prediction,
+  sorted: Evidence,
+  all: [Trial],
+  full_size: KnownSize,
+  assumed: [Cap],
+) -> Bool {
+  cap = cap_of(prediction.stage, assumed)
+  if prediction.is_capped {
+    not stays_below(cap, prediction.stage, sorted, all, full_size)
+      and follows_cap(prediction, cap, sorted, all, full_size)
+  } else {
+    prediction.range.high <= cap and follows_curves(prediction, sorted, all, full_size)
+  }
+}
+
 // A stage that had outgrown its curve when it was last seen isn't taken to have stopped there. The
 // top is above that by as much again, for each time that the trial's size goes into the full one.
 spec fn leaves_room_above_bounds(
@@ -71,10 +124,12 @@ spec fn leaves_room_above_bounds(
   }
 }
 
-spec fn has_a_curve_for_each_stage(sorted: Evidence, all: [Trial]) -> Bool {
+spec fn has_a_curve_for_each_stage(sorted: Evidence, all: [Trial], assumed: [Cap]) -> Bool {
   (any trial in all { trial.peaks.size > 0 })
     and (every trial in all {
-      every stage in trial.peaks.keys() { stages.is_predictable(sorted, stage) }
+      every stage in trial.peaks.keys() {
+        stages.is_predictable(sorted, stage, cap_of(stage, assumed))
+      }
     })
 }
 
@@ -100,11 +155,15 @@ spec fn begins_with_dominant(predictions: [Prediction]) -> Bool {
   predictions.size > 0 and every each in predictions { not outgrows(each, predictions[0]) }
 }
 
-pub fn make(all: [Trial], full_size: KnownSize) -> Forecast {
+pub fn make(all: [Trial], full_size: KnownSize, assumed: [Cap] = []) -> Forecast {
+  proved require caps.contradict_no_trial(assumed, all)
+
   claim succeeds
-    == (evidence.has_four_sizes(all) and has_a_curve_for_each_stage(Evidence.of(all), all))
+    == (evidence.has_four_sizes(all) and has_a_curve_for_each_stage(Evidence.of(all), all, assumed))
   claim if succeeds {
-    every each in result.stages { follows_curves(each, Evidence.of(all), all, full_size) }
+    every each in result.stages {
+      follows_curves_or_cap(each, Evidence.of(all), all, full_size, assumed)
+    }
   }
 
   claim if succeeds {
@@ -144,7 +203,7 @@ pub fn make(all: [Trial], full_size: KnownSize) -> Forecast {
 
   claim if succeeds { covers_every_stage(result.stages, all) }
   claim if succeeds {
-    every each in result.stages { is_earned(each, Evidence.of(all)) }
+    every each in result.stages { is_earned(each, Evidence.of(all), assumed) }
   }
 
   claim if succeeds {
@@ -154,14 +213,16 @@ pub fn make(all: [Trial], full_size: KnownSize) -> Forecast {
   }
 
   claim if succeeds {
-    every each in result.stages { leaves_room_above_bounds(each, all, full_size) }
+    every each in result.stages {
+      each.is_capped or leaves_room_above_bounds(each, all, full_size)
+    }
   }
 
   sorted = Evidence.of(all) catch evidence.TooFewSizes(few) {
     fail Refusal.too_few_sizes(few.found)
   }
 
-  predictions = predict_stages(all, sorted, full_size)
+  predictions = predict_stages(all, sorted, full_size, assumed)
   ranges = ranges_of(predictions)
   together = heaviest_group(all, ranges)
 
@@ -193,20 +254,29 @@ pub fn measured_floor(all: [Trial], full_size: KnownSize) -> Amount {
   floor
 }
 
-fn predict_stages(all: [Trial], sorted: Evidence, full_size: KnownSize) -> List<Prediction> {
+fn predict_stages(
+  all: [Trial],
+  sorted: Evidence,
+  full_size: KnownSize,
+  assumed: [Cap],
+) -> List<Prediction> {
+  proved require caps.contradict_no_trial(assumed, all)
+
   claim if succeeds { covers_every_stage(result, all) }
   claim if succeeds { begins_with_dominant(result) }
-  claim succeeds == has_a_curve_for_each_stage(sorted, all)
+  claim succeeds == has_a_curve_for_each_stage(sorted, all, assumed)
   claim if succeeds {
-    every each in result { follows_curves(each, sorted, all, full_size) }
+    every each in result { follows_curves_or_cap(each, sorted, all, full_size, assumed) }
   }
 
   claim if succeeds {
-    every each in result { is_earned(each, sorted) }
+    every each in result { is_earned(each, sorted, assumed) }
   }
 
   claim if succeeds {
-    every each in result { leaves_room_above_bounds(each, all, full_size) }
+    every each in result {
+      each.is_capped or leaves_room_above_bounds(each, all, full_size)
+    }
   }
 
   names = stage_names(all)
@@ -216,19 +286,45 @@ fn predict_stages(all: [Trial], sorted: Evidence, full_size: KnownSize) -> List<
       predictions.size == at and every i in 0..at { predictions[i].stage == names[i] }
     }
 
-    invariant failures.is_empty() == every i in 0..at { stages.is_predictable(sorted, names[i]) }
+    invariant failures.is_empty() == every i in 0..at {
+      stages.is_predictable(sorted, names[i], cap_of(names[i], assumed))
+    }
 
-    prediction = stages.predict(sorted, stage, full_size) catch failure {
+    prediction = predict_stage(
+      stage,
+      cap_of(stage, assumed),
+      all,
+      sorted,
+      full_size,
+    ) catch failure {
       failures.push(failure)
       continue
     }
 
-    predictions.push(raised_to_measured(prediction, all, full_size))
+    predictions.push(prediction)
   }
 
   if not failures.is_empty() { fail Refusal.unpredictable(failures) }
   if predictions.is_empty() { fail Refusal.nothing_seen }
   predictions.sorted_by(each => (-each.likely, -each.height))
+}
+
+// The cap is tried last, since a curve that passes only when it's cut off could raise a range.
+fn predict_stage(
+  stage: Str,
+  cap: Amount,
+  all: [Trial],
+  sorted: Evidence,
+  full_size: KnownSize,
+) -> Prediction {
+  _ = {
+    uncapped = raised_to_measured(stages.predict(sorted, stage, full_size), all, full_size)
+    if uncapped.range.high <= cap { return uncapped }
+  } catch Unpredictable { .. } {}
+
+  capped = stages.predict_capped(sorted, stage, full_size, cap)
+  floor = stage_floor(stage, all, full_size)
+  Prediction { ..capped, range: Range { low: floor, high: cap }, likely: max(capped.likely, floor) }
 }
 
 fn stage_names(all: [Trial]) -> List<Text> {

@@ -196,3 +196,90 @@ test "any trials at all give a range or a refusal" (runs: Runs, full_size: Known
   expect forecast.stages.all(each => each.range.low <= each.likely <= each.range.high)
   expect forecast.stages.all(each => each.range.high <= forecast.range.high)
 }
+
+// The cap is in MiB.
+fn capped_import(runs: [Trial], cap: Int, full_size: KnownSize = full) -> Forecast {
+  make(runs, full_size, [Cap { stage: "import", most: cap * mib }])
+}
+
+test "a stage is capped only if its top would be above the cap" {
+  line = sizes.map(n => trial_of(n, n))
+  at_top = capped_import(line, 84_000)
+  expect at_top.in_mib() == (76_000, 84_000) and not at_top.stages[0].is_capped
+  below = capped_import(line, 83_999)
+  expect below.in_mib() == (800, 83_999) and below.stages[0].is_capped
+}
+
+test "a stage that levels off passes only if its cap is near that level" {
+  level = [trial_of(100, 300), trial_of(200, 500), trial_of(400, 900), trial_of(800, 1000)]
+  expect capped_import(level, 1100).in_mib() == (1000, 1100)
+  expect capped_import(level, 1101) fails :unpredictable(_)
+
+  // A larger trial says nothing of how much a smaller input needs.
+  expect capped_import(level, 1100, 200 * mib).in_mib() == (500, 1100)
+}
+
+test "a cap overrides the room for a bend or for a lower bound" {
+  bent = sizes.map(n => trial_of(n, 100 + n + n * n / 5000))
+  expect capped_import(bent, 200_000).in_mib() == (1028, 200_000)
+  stopped = sizes.map(n => trial_of(n, 7000)) + [trial_of(1600, 7400, :hit_ceiling)]
+  expect capped_import(stopped, 8000).in_mib() == (7400, 8000)
+}
+
+test "a curve that passes only when it's cut off doesn't raise a range that's below the cap" {
+  runs = [trial_of(100, 850), trial_of(200, 900), trial_of(400, 1000), trial_of(800, 1000)]
+  forecast = capped_import(runs, 1090)
+  expect forecast.range == make(runs, full).range and not forecast.stages[0].is_capped
+}
+
+test "the dominant stage is chosen by the curves as they're cut off" {
+  runs = sizes.map(n => trial_with(n, [[("import", 10 * n)], [("ways", n)]]))
+  under = capped_import(runs, 79_000)
+  expect under.stages[0].stage == "ways" and under.rivals == ["import"]
+  expect capped_import(runs, 75_000).rivals == []
+  over = capped_import(runs, 81_000)
+  expect over.stages[0].stage == "import" and over.rivals == ["ways"]
+
+  // Only its top is above this cap, so it isn't ranked by the cap.
+  bent = sizes.map(n => trial_with(n, [[("import", 100 + n + n * n / 5000)], [("ways", 2 * n)]]))
+  expect capped_import(bent, 500_000).stages.map(each => each.stage) == ["ways", "import"]
+}
+
+// The stage follows `need` until it levels off, and the last trial's peak is off by `noise`.
+test "a cap never raises a range, or contradicts a trial" (
+  need: Need,
+  level: u16,
+  noise: u8,
+  other: Need,
+  last: (Larger, Ending),
+  slack: (u8, Bool),
+  full_size: Larger,
+) {
+  runs = (sizes + [last.0]).map(n => {
+    peak = min(need.at(n), Int(need.fixed) + level) + if n == last.0 { Int(noise) } else { 0 }
+    ending = if n == last.0 { last.1 } else { :finished }
+    trial_with(n, [[("import", peak + 1)], [("import", peak / 2), ("ways", other.at(n))]], ending)
+  })
+
+  most = runs.map(trial => trial.peak_of("import") / mib).max() else panic("there are trials")
+  cap = most + Int(slack.0) * if slack.1 { most } else { 1 }
+  uncapped: Forecast? = make(runs, full_size * mib) catch _ { none }
+  capped = capped_import(runs, cap, full_size * mib) catch _ {
+    expect uncapped is none
+    return
+  }
+
+  row = ranges_of(capped.stages)["import"]
+  expect row.high <= cap * mib
+  for trial in runs.filter(trial => trial.size <= full_size * mib) {
+    expect trial.peak_of("import") <= row.low and trial.peak() <= capped.range.low
+  }
+
+  before = uncapped else return
+  expect capped.range.low <= before.range.low and capped.range.high <= before.range.high
+  for each in capped.stages {
+    range = ranges_of(before.stages)[each.stage]
+    expect each.range.low <= range.low and each.range.high <= range.high
+    expect each.is_capped or each.range == range
+  }
+}

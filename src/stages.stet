@@ -1,14 +1,20 @@
 // Tests the curves of one stage, and predicts its peak from those that pass.
-import ./amounts { Amount, KnownSize, kib, mib }
+import ./amounts { Amount, KnownSize, kib, mib, off_the_scale }
 import ./curves { Curve, Point, Range, Shape }
 import ./evidence { Evidence }
 import ./trials { Trial }
 
 // `curve` is the simplest of those that the range covers, as it was before it saw the held-back
 // runs. `likely` is where that shape puts the peak, and `height` is the same before it's cut to the
-// scale.
-pub data Prediction { stage: Text, curve: Curve, likely: Amount, height: F64, range: Range }
-  where not height.is_nan()
+// scale. If it `is_capped`, its range comes from its cap and not from its curves.
+pub data Prediction {
+  stage: Text,
+  curve: Curve,
+  likely: Amount,
+  height: F64,
+  range: Range,
+  is_capped: Bool = false,
+} where not height.is_nan()
 
 // The curve that came closest, and a run that it got wrong.
 pub data Unpredictable { stage: Text, curve: Curve, trial: Trial }
@@ -127,14 +133,14 @@ pub spec fn has_passed(curve: Curve, evidence: Evidence, stage: Str) -> Bool {
 }
 
 // The test was fair, since the curve had seen only the training runs.
-pub spec fn is_from_training(curve: Curve, evidence: Evidence, stage: Str) -> Bool {
-  identical(curve, curves.fit(curve.shape, points_of(evidence.training, stage)))
+pub spec fn is_from_training(curve: Curve, evidence: Evidence, stage: Str, cap: Amount) -> Bool {
+  identical(curve, curves.fit(curve.shape, points_of(evidence.training, stage)).cut_off(cap))
 }
 
-// Some shape passes, when it's fitted to the training runs.
-pub spec fn is_predictable(evidence: Evidence, stage: Str) -> Bool {
+// Some shape passes, when it's fitted to the training runs and cut off at the cap.
+pub spec fn is_predictable(evidence: Evidence, stage: Str, cap: Amount) -> Bool {
   any shape in Shape.all {
-    has_passed(curves.fit(shape, points_of(evidence.training, stage)), evidence, stage)
+    has_passed(curves.fit(shape, points_of(evidence.training, stage)).cut_off(cap), evidence, stage)
   }
 }
 
@@ -143,17 +149,21 @@ fn finished_points(evidence: Evidence, stage: Str) -> List<Point> {
 }
 
 // The curves that passed, and aren't clearly worse than another that did.
-fn remaining_curves(evidence: Evidence, stage: Str) -> List<Candidate> {
-  claim succeeds == is_predictable(evidence, stage)
+fn remaining_curves(
+  evidence: Evidence,
+  stage: Str,
+  cap: Amount = off_the_scale,
+) -> List<Candidate> {
+  claim succeeds == is_predictable(evidence, stage, cap)
   claim if succeeds { result.size > 0 }
   claim if succeeds {
     every each in result {
-      has_passed(each.curve, evidence, stage) and is_from_training(each.curve, evidence, stage)
+      has_passed(each.curve, evidence, stage) and is_from_training(each.curve, evidence, stage, cap)
     }
   }
 
   points = finished_points(evidence, stage)
-  contenders(passing_curves(evidence, stage, points), points)
+  contenders(passing_curves(evidence, stage, cap, points), points)
 }
 
 // A curve that has passed can now learn from the held-back runs too.
@@ -193,7 +203,7 @@ spec fn may_bend(kept: [Candidate], evidence: Evidence, stage: Str) -> Bool {
 // It's 5% above the line plus a square, as far as the scale goes.
 spec fn top_of_bend(evidence: Evidence, stage: Str, full_size: KnownSize) -> Int {
   value = curves.bent_line(finished_points(evidence, stage)).at(full_size)
-  min(105 * value / 100, amounts.off_the_scale)
+  min(105 * value / 100, off_the_scale)
 }
 
 // It explains the runs as well as the best of `kept`, and no trial rules it out.
@@ -215,12 +225,14 @@ fn is_as_good(
 }
 
 pub fn predict(evidence: Evidence, stage: Str, full_size: KnownSize) -> Prediction {
-  claim succeeds == is_predictable(evidence, stage)
+  claim succeeds == is_predictable(evidence, stage, off_the_scale)
   claim if succeeds {
-    result.stage == stage and has_passed(result.curve, evidence, stage)
+    result.stage == stage and not result.is_capped and has_passed(result.curve, evidence, stage)
   }
 
-  claim if succeeds { is_from_training(result.curve, evidence, stage) }
+  claim if succeeds {
+    is_from_training(result.curve, evidence, stage, off_the_scale)
+  }
 
   // The curve that's named is the simplest that remains.
   claim if succeeds {
@@ -266,7 +278,7 @@ pub fn predict(evidence: Evidence, stage: Str, full_size: KnownSize) -> Predicti
 
   points = finished_points(evidence, stage)
   kept = remaining_curves(evidence, stage)
-  simplest = kept.min_by(each => Int(each.curve.shape)) else panic("the best curve remains")
+  simplest = simplest_of(kept)
   var range = simplest.range_at(full_size, points)
   for each in kept { range = range.spanning(each.range_at(full_size, points)) }
 
@@ -299,13 +311,67 @@ pub fn predict(evidence: Evidence, stage: Str, full_size: KnownSize) -> Predicti
   }
 }
 
+// The curves are cut off at the cap before they're tested. They don't say where a stage levels off
+// below it, so the range is all that the cap allows.
+pub fn predict_capped(
+  evidence: Evidence,
+  stage: Str,
+  full_size: KnownSize,
+  cap: Amount,
+) -> Prediction {
+  claim succeeds == is_predictable(evidence, stage, cap)
+  claim if succeeds {
+    result.stage == stage and result.is_capped and result.range == Range { low: 0, high: cap }
+  }
+
+  claim if succeeds {
+    has_passed(result.curve, evidence, stage)
+      and is_from_training(result.curve, evidence, stage, cap)
+  }
+
+  // It's ranked by the simplest curve that remains, as that's cut off.
+  claim if succeeds {
+    any each in remaining_curves(evidence, stage, cap) { identical(each.curve, result.curve) }
+  }
+
+  claim if succeeds {
+    every each in remaining_curves(evidence, stage, cap) {
+      Int(result.curve.shape) <= Int(each.curve.shape)
+    }
+  }
+
+  claim if succeeds {
+    result.likely == result.curve.refit(finished_points(evidence, stage)).at(full_size)
+      and result.likely <= cap
+  }
+
+  simplest = simplest_of(remaining_curves(evidence, stage, cap))
+  final = simplest.curve.refit(finished_points(evidence, stage))
+  Prediction {
+    stage,
+    curve: simplest.curve,
+    likely: final.at(full_size),
+    height: min(final.height(full_size), F64(cap)),
+    range: Range { low: 0, high: cap },
+    is_capped: true,
+  }
+}
+
+fn simplest_of(kept: [Candidate]) -> Candidate {
+  kept.min_by(each => Int(each.curve.shape)) else panic("the best curve remains")
+}
+
 // Fails if there are none.
-fn passing_curves(evidence: Evidence, stage: Str, points: [Point]) -> List<Candidate> {
-  claim succeeds == is_predictable(evidence, stage)
+fn passing_curves(evidence: Evidence, stage: Str, cap: Amount, points: [Point]) -> List<Candidate> {
+  claim succeeds == is_predictable(evidence, stage, cap)
   claim if succeeds { result.size > 0 }
   claim if succeeds {
     every shape in Shape.all {
-      if has_passed(curves.fit(shape, points_of(evidence.training, stage)), evidence, stage) {
+      if has_passed(
+        curves.fit(shape, points_of(evidence.training, stage)).cut_off(cap),
+        evidence,
+        stage,
+      ) {
         any each in result { each.curve.shape == shape }
       }
     }
@@ -320,11 +386,11 @@ fn passing_curves(evidence: Evidence, stage: Str, points: [Point]) -> List<Candi
   }
 
   claim if succeeds {
-    every each in result { is_from_training(each.curve, evidence, stage) }
+    every each in result { is_from_training(each.curve, evidence, stage, cap) }
   }
 
   training = points_of(evidence.training, stage)
-  candidates = Shape.all.map(shape => candidate(curves.fit(shape, training), points))
+  candidates = Shape.all.map(shape => candidate(curves.fit(shape, training).cut_off(cap), points))
   passed = candidates.filter(each => objection(evidence, stage, each.curve) is none)
   if not passed.is_empty() { return passed }
 
