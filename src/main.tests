@@ -185,6 +185,161 @@ test "a full size that's smaller than every extract is refused" with scenarios {
   })
 }
 
+// A loader that grows in a line, and runs beside a stage that has these peaks.
+fn loads_beside(stage: Str, peaks: [Int]) -> List<Trial> {
+  List.filled_by(4, at => trial_with(sizes[at], [[("load", 100 + sizes[at]), (stage, peaks[at])]]))
+}
+
+test "a database that's still growing is forecast up to its cap" with scenarios {
+  with_tool(() => {
+    save_trials(loads_beside("postgres", [300, 500, 900, 1700]), ["postgres"])
+    report = """
+      Importer: import \{extract}
+      Watching: postgres
+
+      Extract     Size  Peak
+      100.pbf  100 MiB  500 MiB
+      200.pbf  200 MiB  800 MiB
+      400.pbf  400 MiB  1.37 GiB
+      800.pbf  800 MiB  2.54 GiB
+
+      Stage     Growth  Peak on the full input
+      load      linear  76.1 GiB to 84.1 GiB
+      postgres  capped  1.66 GiB to 4.00 GiB
+
+      Full input:      80.0 GiB, 102.4 times the largest finished trial, which was held back
+      Predicted peak:  77.8 GiB to 88.1 GiB
+      Dominant stage:  load
+      Seen together:   load + postgres
+      Assumed caps:    postgres 4.00 GiB
+      Memory:          96.0 GiB
+
+      The whole map will fit.
+
+      """
+    expect forecast_with("--full-size 80G --memory 96G --cap postgres=4G")
+      == CommandResult { exit_code: 0, stdout: report }
+  })
+}
+
+test "one that has leveled off has a forecast only if its cap is near that level" with scenarios {
+  with_tool(() => {
+    save_trials(loads_beside("postgres", [300, 500, 900, 1000]), ["postgres"])
+    report = """
+      Importer: import \{extract}
+      Watching: postgres
+
+      Extract     Size  Peak
+      100.pbf  100 MiB  500 MiB
+      200.pbf  200 MiB  800 MiB
+      400.pbf  400 MiB  1.37 GiB
+      800.pbf  800 MiB  1.86 GiB
+
+      Stage     Growth  Peak on the full input
+      load      linear  76.1 GiB to 84.1 GiB
+      postgres  capped  1000 MiB to 1.00 GiB
+
+      Full input:      80.0 GiB, 102.4 times the largest finished trial, which was held back
+      Predicted peak:  77.1 GiB to 85.1 GiB
+      Dominant stage:  load
+      Seen together:   load + postgres
+      Assumed caps:    postgres 1.00 GiB
+      Memory:          80.0 GiB
+
+      Too close to call. A trial on a larger extract may narrow the range.
+
+      """
+    expect forecast_with("--full-size 80G --memory 80G --cap postgres=1G")
+      == CommandResult { exit_code: 3, stdout: report }
+
+    refusal = """
+      Importer: import \{extract}
+      Watching: postgres
+
+      Extract     Size  Peak
+      100.pbf  100 MiB  500 MiB
+      200.pbf  200 MiB  800 MiB
+      400.pbf  400 MiB  1.37 GiB
+      800.pbf  800 MiB  1.86 GiB
+
+      No forecast: no curve predicts every stage.
+        postgres: the closest curve (constant) gave 567 MiB for 800.pbf, which took 1000 MiB.
+      All that's known is that a trial no larger than the full input took 1.86 GiB.
+
+      """
+    expect forecast_with("--full-size 80G --memory 96G --cap postgres=2G")
+      == CommandResult { exit_code: 4, stdout: refusal }
+    expect_ending("--full-size 80G --cap postgres=1200M", 4, "(linear) gave 1.17 GiB for 800.pbf")
+  })
+}
+
+test "every cap is listed, even one that changes nothing" with scenarios {
+  with_tool(() => {
+    save_trials(loads_beside("cache", [300, 300, 300, 300]))
+    report = """
+      Importer: import \{extract}
+
+      Extract     Size  Peak
+      100.pbf  100 MiB  500 MiB
+      200.pbf  200 MiB  600 MiB
+      400.pbf  400 MiB  800 MiB
+      800.pbf  800 MiB  1.17 GiB
+
+      Stage  Growth  Peak on the full input
+      load   linear  76.1 GiB to 84.1 GiB
+      cache  capped  300 MiB
+
+      Full input:      80.0 GiB, 102.4 times the largest finished trial, which was held back
+      Predicted peak:  76.4 GiB to 84.4 GiB
+      Dominant stage:  load
+      Seen together:   cache + load
+      Assumed caps:    cache 300 MiB, load 100 GiB
+      Memory:          64.0 GiB
+
+      The whole map will NOT fit.
+
+      """
+    expect forecast_with("--full-size 80G --memory 64G --cap load=100G --cap cache=300M")
+      == CommandResult { exit_code: 1, stdout: report }
+  })
+}
+
+test "a cap is refused if it names no stage, comes twice or is below a trial" with scenarios {
+  with_tool(() => {
+    growing = loads_beside("postgres", [300, 500, 900, 1700])
+    save_trials(growing, ["postgres"])
+    command = "forecast -t t.json --full-size {each("80G", "100M")} --memory 96G --cap"
+    expect_refusal("{command} postgresql=4G", "no stage")
+    expect_refusal("{command} postgres=4G --cap load=1T --cap postgres=4G", "capped twice")
+    expect_refusal("{command} postgres={(1700 << 20) - 1}", "already took more")
+    for cap in ["postgres", "postgres=", "postgres=0"] {
+      expect_refusal("{command} {cap}", "such as postgres=4G")
+    }
+
+    // It doesn't matter how the trial ended, or whether there would be a forecast.
+    last = trial_with(1600, [[("load", 1000), ("postgres", 2500)]], each(Ending.all))
+    for all in [growing + [last], [growing[0], last]] {
+      save_trials(all, ["postgres"])
+      expect_refusal(
+        "{command} postgres=2G",
+        "already took more than its cap: 2.44 GiB for 1600.pbf",
+      )
+    }
+  })
+}
+
+test "a stage is capped under its name in the report" with scenarios {
+  with_tool(() => {
+    save_trials(sizes.map(n => trial_with(n, [[("/bin/a=b", n), ("/a/main", 1), ("/b/main", 1)]])))
+    listed = "Assumed caps:    /a/main 1.00 MiB, a=b 1.00 GiB\n"
+    expect_ending("--full-size 80G --cap a=b=1G --cap /a/main=1M", 0, listed)
+    expect_refusal(
+      "forecast -t t.json --full-size 80G --cap {each("main", "/bin/a=b")}=1G",
+      "no stage",
+    )
+  })
+}
+
 test "a name can't write to the terminal" with scenarios {
   with_tool(() => {
     save_trials(sizes.map(n => Trial {

@@ -4,6 +4,7 @@ import error
 import io
 import unix
 import ./amounts { Amount, KnownSize, TypedSize }
+import ./caps { Cap }
 import ./forecast { Capacity, Verdict }
 import ./labels
 import ./logbook
@@ -13,28 +14,31 @@ pub data Options {
   trials: cli.File,      // the file that measure wrote
   full_size: TypedSize,  // the size of the full input's file, such as 80G
   memory: TypedSize?,    // the memory that the import may use (default: this machine's)
+  caps: List<Cap>,       // your word that a stage never takes more, such as postgres=4G
 }
 
 pub Options is cli.Cli {
   trials as "-t --trials FILE", full_size as "--full-size SIZE", memory as "--memory SIZE"
+  caps as "--cap STAGE=SIZE"
 }
 
 // Returns none if there's no forecast.
 pub fn run(options: Options) -> Verdict? {
   // There's no verdict without a forecast, and the one that's printed is that forecast's.
-  claim before report.of_forecast(made, _, capacity, verdict) {
-    verdict == forecast.verdict(made.range, capacity)
-      and any forecast.make(_, size) returned earlier {
-        size == options.full_size.bytes and identical(made, earlier)
+  claim before report.of_forecast(made, _, listed, capacity, verdict) {
+    listed == options.caps
+      and verdict == forecast.verdict(made.range, capacity)
+      and any forecast.make(_, size, assumed) returned earlier {
+        size == options.full_size.bytes and assumed == options.caps and identical(made, earlier)
       }
   }
 
-  claim before forecast.make(all, _) {
+  claim before forecast.make(all, _, _) {
     any logbook.read(_) returned book { identical(all, labels.shortened(book.trials)) }
   }
 
   claim if succeeds and result is some(verdict) {
-    any report.of_forecast(_, _, _, printed) returned _ { printed == verdict }
+    any report.of_forecast(_, _, _, _, printed) returned _ { printed == verdict }
   }
 
   // Nothing is reported of a whole map that's smaller than every extract of it.
@@ -42,6 +46,11 @@ pub fn run(options: Options) -> Verdict? {
     any logbook.read(_) returned book {
       book.trials.is_empty() or any trial in book.trials { trial.size <= options.full_size.bytes }
     }
+  }
+
+  // Nor is anything reported with a cap that was refused.
+  claim before io.write_stdout(_) {
+    any caps.check(checked, _) returned _ { checked == options.caps }
   }
 
   book = logbook.read(options.trials.path())
@@ -56,15 +65,19 @@ pub fn run(options: Options) -> Verdict? {
     fail error.other("--full-size is smaller than every extract; does it need a unit, as in 80G?")
   }
 
+  labeled = labels.shortened(book.trials)
+  caps.check(options.caps, labeled)
   heading = report.of_trials(book)
 
-  made = forecast.make(labels.shortened(book.trials), full_size) catch refusal {
+  made = forecast.make(labeled, full_size, options.caps) catch refusal {
     io.write_stdout("{heading}\n{report.of_refusal(refusal, book.trials, full_size)}")
     return none
   }
 
   verdict = forecast.verdict(made.range, capacity)
-  io.write_stdout("{heading}\n{report.of_forecast(made, full_size, capacity, verdict)}")
+  io.write_stdout(
+    "{heading}\n{report.of_forecast(made, full_size, options.caps, capacity, verdict)}"
+  )
   verdict
 }
 

@@ -2,6 +2,7 @@
 import printf
 import unicode
 import ./amounts { KnownSize, show }
+import ./caps { Cap }
 import ./curves { Range }
 import ./evidence
 import ./forecast { Capacity, Forecast, Refusal, Verdict }
@@ -33,12 +34,14 @@ pub fn peak_of(trial: Trial) -> Text {
 pub fn of_forecast(
   made: Forecast,
   full_size: KnownSize,
+  assumed: [Cap],
   capacity: Capacity,
   verdict: Verdict,
 ) -> Text {
   var rows: List<List<Text>> = [["Stage", "Growth", "Peak on the full input"]]
   for each in made.stages {
-    rows.push([each.stage, each.curve.describe(), show_range(each.range)])
+    growth = if each.is_capped { "capped" } else { each.curve.describe() }
+    rows.push([each.stage, growth, show_range(each.range)])
   }
 
   times = (F64(full_size) / F64(made.largest_trial)).to_fixed(1)
@@ -50,6 +53,11 @@ pub fn of_forecast(
   ]
   if made.together.size > 1 {
     summary.push("Seen together:   {made.together.sorted().join(" + ")}")
+  }
+
+  if not assumed.is_empty() {
+    listed = assumed.sorted_by(cap => cap.stage[..]).map(cap => "{cap.stage} {show(cap.most)}")
+    summary.push("Assumed caps:    {listed.join(", ")}")
   }
 
   summary.append(["Memory:          {show_capacity(capacity)}", "", conclusion(verdict)])
