@@ -6,6 +6,8 @@ import io
 pub data FakeProcess {
   pid: Int,
   program: Text,
+  parent: Int = 1,
+  start_time: Int = 777,
   children: List<Int> = [],
   private: Int = 0,
   shared: Int = 0,
@@ -25,14 +27,18 @@ pub fn FakeProcess.folder(self) -> Path { "/proc/{@pid}/task/{@thread else @pid}
 pub fn FakeProcess.stat(self, address_space: Int = 4096) -> Text {
   flags = if @is_fork { 0x400040 } else { 0x400000 }
   times = "{@cpu_ticks} 0 0 0"
-  "{@pid} ({@program}) {@state} 1 1 1 0 -1 {flags} {@faults} {@child_faults} 0 0 {times} 20 0 1 0 777 {address_space} 0\n"
+  "{@pid} ({@program}) {@state} {@parent} 1 1 0 -1 {flags} {@faults} {@child_faults} 0 0 {times} 20 0 1 0 {@start_time} {address_space} 0\n"
 }
 
 pub fn FakeProcess.appear(self) {
   folder = @folder()
   io.make_folders(folder)
   io.save("{folder}/stat", @stat())
-  if @thread is none { io.save("/proc/{@pid}/stat", @stat()) }
+  if @thread is none {
+    io.save("/proc/{@pid}/stat", @stat())
+    io.save("/proc/{@pid}/status", @status())
+  }
+
   io.save("{folder}/children", @children.map(pid => "{pid} ").join(""))
   io.save("{folder}/cmdline", "{@program}\0")
   io.save("{folder}/status", @status())
@@ -44,6 +50,7 @@ fn FakeProcess.resident(self) -> Int { @private + @shared + @shmem + @files }
 pub fn FakeProcess.status(self) -> Text {
   """
     Name:\t{@program}
+    Tgid:\t{@pid}
     VmHWM:\t {@resident()} kB
     VmRSS:\t {@resident()} kB
     RssAnon:\t {@private + @shared} kB

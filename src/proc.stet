@@ -26,6 +26,7 @@ pub Garbled is Shown {
 // - `is_reaped`: it has just been waited for, so its faults are now in its parent's file.
 data Stat {
   name: Text,
+  parent: Int,
   start_time: Int,
   is_fork: Bool,
   has_memory: Bool,
@@ -225,6 +226,28 @@ fn thread_folder(pid: Int, thread: Str) -> Path { "/proc/{pid}/task/{thread}" }
 
 pub fn is_running(pid: Int) -> Bool { find(pid) is not none }
 
+// This goes by its first thread, whose file stays even if that thread exits.
+pub fn identify(pid: Int) -> ProcessId? {
+  ProcessId { pid, start_time: (try read_stat(pid, "/proc/{pid}")).start_time }
+}
+
+// A later thread's number has a folder in /proc too, which shows the whole of its process.
+pub fn is_thread(pid: Int) -> Bool {
+  count_in("/proc/{pid}/status", "Tgid:\t") is some(process) and process != pid
+}
+
+// The process, its parent and so on.
+pub fn lineage_of(pid: Int) -> List<Int> {
+  var lineage = Set<Int>(), next = pid
+  while next > 0 and lineage.add(next) { next = read_stat(next, "/proc/{next}")?.parent else 0 }
+  lineage.keys()
+}
+
+pub fn stage_if_running(pid: Int) -> Text? {
+  process = try find(pid)
+  stage_of(process, Map()) else process.stat.name
+}
+
 fn find(pid: Int) -> Found? {
   for folder in threads_of(pid) {
     if read_stat(pid, folder) is some(stat) and stat.has_memory {
@@ -261,6 +284,7 @@ fn parse_stat(line: Str) -> Stat? {
   system_ticks = try (try fields.get(15 - 3)).to_int()
   Stat {
     name,
+    parent: try (try fields.get(4 - 3)).to_int(),
     start_time,
     is_fork: (flags & forked_without_exec) != 0,
     has_memory: address_space != "0",
