@@ -1,4 +1,4 @@
-// Samples a tree of processes through Linux's /proc.
+// Samples the importer's tree of processes, and any servers', through Linux's /proc.
 import error
 import io
 import system
@@ -43,7 +43,7 @@ data Stat {
 fn Stat.may_be_vfork(self) -> Bool { @is_fork and @is_busy and @cpu_ticks < 2 }
 
 // `folder` is that of one of its threads, since the first can exit while the others run on.
-data Found { pid: Int, folder: Path, stat: Stat }
+data Found { pid: Int, folder: Path, stat: Stat, is_server: Bool = false }
 
 fn Found.id(self) -> ProcessId { ProcessId { pid: @pid, start_time: @stat.start_time } }
 
@@ -61,19 +61,31 @@ data Look { reading: Reading, resident: Resident, shared: Amount?, inherited: Am
 // were.
 data Sampled { process: Found, before: Resident, look: Look, after: Resident }
 
-// It remembers each process of its last sample, with the stage that it was in.
+// - `root`: the importer's processes are those below this one. It's none until the importer starts.
+// - `watched`: the servers' processes, with parents first. It keeps each one that it has found,
+//   since one that loses its parent can't be found again.
+// - `shared_before`: the machine's shared memory from before the importer started.
+// - `seen`: each process of its last sample, with the stage that it was in.
 pub type Sampler {
-  root: Int,
   page: PageSize,
-  shared_before: Amount,
+  root: Int? = none,
+  watched: List<ProcessId>,
+  shared_before: Amount = 0,
   seen: Map<ProcessId, Text> = Map(),
 }
 
-// It samples the processes below `root`, but not that one. `shared_before` is the machine's shared
-// memory from before they began.
-pub fn Sampler.new(root: Int, page: PageSize, shared_before: Amount) -> Sampler {
-  Sampler { root, page, shared_before }
+// No server may come before one that's its ancestor.
+pub fn Sampler.new(page: PageSize, servers: [ProcessId]) -> Sampler {
+  Sampler { page, watched: servers }
 }
+
+// Call this just before the importer starts.
+pub fn Sampler.begin_trial(edit self) {
+  @root = none
+  @shared_before = machine_shared()
+}
+
+pub fn Sampler.follow(edit self, root: Int) { @root = root }
 
 pub type PageSize = Int where 4 * kib <= it <= 256 * kib
 
@@ -91,7 +103,7 @@ fn bytes_in(faults: Int, page: Int) -> Int {
   faults.checked_mul(page) else fail error.other("/proc has an impossible count of page faults")
 }
 
-pub fn machine_shared() -> Amount {
+fn machine_shared() -> Amount {
   sum_of(read_if_running("/proc/meminfo") else "", ["Shmem"]) else 0
 }
 
@@ -108,19 +120,22 @@ fn count_in(path: Path, label: Str) -> Int? {
 // called exec meanwhile. So those that it returns really did run at one moment, and a page that
 // passed from one to another isn't counted for both.
 pub fn Sampler.sample(edit self) -> Sample {
-  var listed = List<Found>(), ended_faults = read_stat(@root, "/proc/{@root}")?.child_faults else 0
-
-  // Parents come first, so a child that's waited for meanwhile isn't counted in both places.
-  for pid in descendants_of(@root) {
-    if find(pid) is some(process) {
-      ended_faults += process.stat.child_faults
-      listed.push(process)
-    } else if read_stat(pid, "/proc/{pid}") is some(ended) and not ended.is_reaped {
-      ended_faults += ended.faults + ended.child_faults
-    }
+  var ended_faults = if @root is some(root) {
+    read_stat(root, "/proc/{root}")?.child_faults else 0
+  } else {
+    0
   }
 
-  totals = Totals { ..machine_totals(@page), ended_faulted: bytes_in(ended_faults, @page) }
+  (importers, servers) = @list_processes()
+  var listed = List<Found>()
+  ended_faults += find_each(importers, is_server: false, edit listed)
+  servers_ended_faults = find_each(servers, is_server: true, edit listed)
+  totals = Totals {
+    ..machine_totals(@page),
+    ended_faulted: bytes_in(ended_faults, @page),
+    servers_ended_faulted: bytes_in(servers_ended_faults, @page),
+  }
+
   shared_gained = machine_shared() - @shared_before
   seen_before = replace(edit @seen, Map())
   at_start = listed.map(read_resident)
@@ -149,6 +164,39 @@ pub fn Sampler.sample(edit self) -> Sample {
   readings = List.filled_by(lasted.size, at => lasted[at].reading(charges[at]))
   was_read = Set.of(readings.map(reading => reading.process))
   Sample { readings, skipped: @seen.keys().filter(id => not was_read.has(id)), totals }
+}
+
+// Returns the importer's processes and then the servers', each once, and after its parent.
+fn Sampler.list_processes(edit self) -> (List<Int>, List<Int>) {
+  // If a server adopts this program as an orphan, what's below it still isn't the server's.
+  var found = Set.of([Process.pid()])
+  if @root is some(root) { add_descendants(root, edit found) }
+  first_server = found.size
+  for process in @watched {
+    if found.has(process.pid) or identify(process.pid) != process { continue }
+    found.add(process.pid)
+    add_descendants(process.pid, edit found)
+  }
+
+  pids = found.keys()
+  @watched = pids[first_server..].filter_map(identify)
+  (pids[1..first_server], pids[first_server..])
+}
+
+// Adds those that are running to `listed`, and returns the faults of all that have ended. Parents
+// come first, so a child that's waited for meanwhile isn't counted in both places.
+fn find_each(pids: [Int], is_server: Bool, edit listed: List<Found>) -> Int {
+  var ended_faults = 0
+  for pid in pids {
+    if find(pid) is some(process) {
+      ended_faults += process.stat.child_faults
+      listed.push(Found { ..process, is_server })
+    } else if read_stat(pid, "/proc/{pid}") is some(ended) and not ended.is_reaped {
+      ended_faults += ended.faults + ended.child_faults
+    }
+  }
+
+  ended_faults
 }
 
 // Inherited pages that it let go may have been counted for the processes that still have them.
@@ -189,8 +237,8 @@ fn Sampled.regions(self) -> List<Region> {
   (read_if_allowed("{@process.folder}/maps") else "").lines().filter_map(regions.parse)
 }
 
-fn descendants_of(root: Int) -> List<Int> {
-  var found = Set<Int>(), waiting: List<Int> = [root]
+fn add_descendants(root: Int, edit found: Set<Int>) {
+  var waiting: List<Int> = [root]
   while waiting.pop() is some(pid) {
     for child in children_of(pid) {
       // A child can be listed twice, if the thread that started it exits while we read.
@@ -198,8 +246,6 @@ fn descendants_of(root: Int) -> List<Int> {
       found.add(child)
     }
   }
-
-  found.keys()
 }
 
 pub fn children_of(pid: Int) -> List<Int> {
@@ -328,6 +374,7 @@ fn read_memory(found: Found, stage: Str, page: PageSize) -> Look? {
     high_water: try sum_of(status, ["VmHWM"]),
     faulted: bytes_in(whole.faults, page),
     is_fork: found.stat.is_fork,
+    is_server: found.is_server,
   }
 
   Look {

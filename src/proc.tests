@@ -13,9 +13,12 @@ fn machine() -> FakeMachine {
   fake
 }
 
-fn sampler_above(children: [Int]) -> Sampler {
+fn sampler_above(children: [Int], servers: [Int] = []) -> Sampler {
   FakeProcess { pid: 10, program: "root", children, private: 999 }.appear()
-  Sampler.new(10, 4096, machine_shared())
+  var sampler = Sampler.new(4096, servers.map(pid => ProcessId { pid, start_time: 777 }))
+  sampler.begin_trial()
+  sampler.follow(10)
+  sampler
 }
 
 fn Sampler.described(edit self) -> Text {
@@ -359,4 +362,56 @@ test "an impossible count of faults is an error" {
   FakeProcess { pid: 11, program: "ways", faults, child_faults }.appear()
   io.save("/proc/vmstat", "pgfault 9\nthp_fault_alloc {huge}\n")
   expect sampler.sample() fails error.Error { .. }
+}
+
+const database = FakeProcess { pid: 50, program: "db", private: 100, children: [51] }
+const backend = FakeProcess { pid: 51, program: "worker", private: 20 }
+
+test "a server's processes are sampled with the importer's, once however they're watched" {
+  for process in [database, backend, FakeProcess { pid: 11, program: "load", private: 1 }] {
+    process.appear()
+  }
+
+  servers: List<Int> = each([50], [50, 50], [50, 51])
+  var sampler = sampler_above([11], servers)
+  expect sampler.described() == "db=100 load=1 worker=20"
+  expect sampler.sample().readings.map(each => each.is_server) == [false, true, true]
+}
+
+test "a server's later descendants are watched too, even once they've lost their parent" {
+  database.appear()
+  var sampler = sampler_above([], [50])
+  expect sampler.described() == "db=100"
+  backend.appear()
+  expect sampler.described() == "db=100 worker=20"
+
+  FakeProcess { ..database, children: [] }.appear()
+  FakeProcess { ..backend, children: [52] }.appear()
+  FakeProcess { pid: 52, program: "helper", private: 3 }.appear()
+  sampler.begin_trial()
+  expect sampler.described() == "db=100 helper=3 worker=20"
+}
+
+test "a process that takes a server's number isn't watched" {
+  database.appear()
+  var sampler = sampler_above([], [50])
+  expect sampler.described() == "db=100"
+  for process in [FakeProcess { ..database, start_time: 778 }, backend] { process.appear() }
+  expect sampler.described() == ""
+}
+
+test "a server that adopts mapfit isn't charged for it, or for the importer" {
+  FakeProcess { ..database, children: [4242] }.appear()
+  FakeProcess { pid: 4242, program: "mapfit", private: 9, children: [10] }.appear()
+  FakeProcess { pid: 11, program: "load", private: 1 }.appear()
+  var sampler = sampler_above([11], [50])
+  expect sampler.described() == "db=100 load=1"
+}
+
+test "the faults of a server's ended workers are kept apart from the importer's" {
+  FakeProcess { ..database, faults: 9, child_faults: 300 }.appear()
+  FakeProcess { pid: 11, program: "load", child_faults: 20 }.appear()
+  var sampler = sampler_above([11], [50])
+  expect sampler.sample().totals
+    == Totals { ended_faulted: 20 * 4096, servers_ended_faulted: 300 * 4096 }
 }

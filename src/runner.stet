@@ -69,11 +69,12 @@ pub fn run(plan: Plan, extract: Extract) -> Trial {
   // A shell can leave this program with children that it didn't start, as in `2> >(tee log)`.
   others = proc.children_of(me)
   var recorder = Recorder.new(proc.machine_totals(plan.page))
-  shared_before = proc.machine_shared()
+  var sampler = proc.Sampler.new(plan.page, [])
+  sampler.begin_trial()
   kills_before = memory_kills()
   child = start(plan, extract)
   [keeper] = proc.children_of(me).filter(pid => not others.has(pid)) else fail Spoiled.lost
-  var sampler = proc.Sampler.new(keeper, plan.page, shared_before)
+  sampler.follow(keeper)
   ending = watch(child, edit sampler, plan, edit recorder) catch e {
     _ = exec.stop(child, :term, grace)
     if not tasks.is_canceled() and memory_kills() != kills_before { fail Spoiled.out_of_memory }

@@ -1,4 +1,4 @@
-// What one look at the importer's processes found.
+// What one look at the importer's and the servers' processes found.
 import ./amounts { Amount }
 
 // One process in one sample.
@@ -9,6 +9,7 @@ import ./amounts { Amount }
 // - `high_water`: the kernel's record of the highest that `anonymous + files` has been.
 // - `faulted`: a page for each minor fault that it has taken. It can't gain memory without one.
 // - `is_fork`: it began with its parent's memory, and hasn't called exec since.
+// - `is_server`: it's a watched server's, and not the importer's.
 pub data Reading {
   process: ProcessId,
   stage: Text,
@@ -19,6 +20,7 @@ pub data Reading {
   high_water: Amount,
   faulted: Int,
   is_fork: Bool,
+  is_server: Bool = false,
 }
 
 // A pid can be reused, so it takes both.
@@ -29,7 +31,14 @@ pub data ProcessId { pid: Int, start_time: Int }
 // - `started`: how many processes and threads have started, on the whole machine.
 // - `ended_faulted`: the sum of `faulted` for the importer's processes that have ended, sampled or
 //   not. It can leave out one that ends while the sample is taken, but never counts one twice.
-pub data Totals { huge_faulted: Int = 0, started: Int = 0, ended_faulted: Int = 0 }
+// - `servers_ended_faulted`: the same for the servers', including those that ended before the
+//   trial.
+pub data Totals {
+  huge_faulted: Int = 0,
+  started: Int = 0,
+  ended_faulted: Int = 0,
+  servers_ended_faulted: Int = 0,
+}
 
 // `skipped` are the processes that were there, but couldn't be read.
 pub data Sample {
