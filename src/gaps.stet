@@ -26,27 +26,36 @@ const overhead_per_process = mib
 // usually one gap. `stages` have lost a process, and `processes` counts the starts and ends.
 data Endings { stages: Set<Text> = Set(), processes: Int = 0, huge_pages: Int = 0, gaps: Int = 0 }
 
+// The faults of the importer's processes, or of the servers'. They're kept apart, so that those
+// that one side loses can't hide the other's.
+// - `seen_faulted`: the sum of `faulted` for every process so far, as of its latest reading.
+// - `unseen_faulted`: what those that have ended are known to have taken beyond that.
+data Ledger { seen_faulted: Int = 0, unseen_faulted: Int = 0, endings: Endings = Endings {} }
+
 // - `suspected`: the most that each stage may have needed while nobody was looking.
 // - `stranger`: the same, for a stage that no sample saw.
 // - `stray_huge`: the size of all the huge pages so far that no reading accounts for.
-// - `seen_faulted`: the sum of `faulted` for every process so far, as of its latest reading.
-// - `unseen_faulted`: what those that have ended are known to have taken beyond that.
+// - `high_water`: the highest mark that any of the importer's processes has shown.
 pub type Gaps {
   suspected: Map<Text, Int> = Map(),
   stranger: Int = 0,
   sightings: Map<ProcessId, Sighting> = Map(),
   last_snapshot: Snapshot = Map(),
-  last_totals: Totals,
+  last_totals: Totals = Totals {},
   stray_huge: Int = 0,
-  seen_faulted: Int = 0,
-  unseen_faulted: Int = 0,
-  endings: Endings = Endings {},
+  importer: Ledger = Ledger {},
+  servers: Ledger = Ledger {},
   high_water: Amount = 0,
   sample_count: Int = 0,
 }
 
-// `start` is from before the importer began.
-pub fn Gaps.new(start: Totals) -> Gaps { Gaps { last_totals: start } }
+// The samples are from before the importer began. What the servers did until then is no part of the
+// trial.
+pub fn Gaps.new(earlier: [Sample]) -> Gaps {
+  var gaps = Gaps {}
+  for sample in earlier { gaps.observe(sample, Map(), Map()) }
+  Gaps { ..gaps, suspected: Map(), stranger: 0 }
+}
 
 // One process, at the two ends of a gap.
 data Change { before: Reading, after: Reading }
@@ -130,20 +139,41 @@ fn Gaps.suspect_endings(
     }
   }
 
-  @seen_faulted += changes.sum(change => change.faulted())
-  seen_of_ended = @seen_faulted - sample.readings.sum(reading => reading.faulted)
-  faulted = sample.totals.ended_faulted - seen_of_ended - @unseen_faulted
-  ended = @just_ended(sample)
-  @endings.stages.extend(ended)
-  @endings.processes += ended.size + sample.totals.started - @last_totals.started
-  @endings.huge_pages += huge_pages
-  @endings.gaps += 1
+  for is_server in [false, true] { @balance(is_server, sample, changes, huge_pages, peaks) }
+}
+
+// Brings one side's ledger up to date, and suspects the faults that it didn't have.
+fn Gaps.balance(
+  edit self,
+  is_server: Bool,
+  sample: Sample,
+  all_changes: [Change],
+  huge_pages: Int,
+  peaks: Map<Text, Amount>,
+) {
+  changes = all_changes.filter(change => change.after.is_server == is_server)
+  ended = @just_ended(sample, is_server)
+  started = sample.totals.started - @last_totals.started
+  ended_faulted = if is_server {
+    sample.totals.servers_ended_faulted
+  } else {
+    sample.totals.ended_faulted
+  }
+
+  edit ledger = if is_server { @servers } else { @importer }
+  ledger.seen_faulted += changes.sum(change => change.faulted())
+  seen_of_ended = ledger.seen_faulted - changes.sum(change => change.after.faulted)
+  faulted = ended_faulted - seen_of_ended - ledger.unseen_faulted
+  ledger.endings.stages.extend(ended)
+  ledger.endings.processes += ended.size + started
+  ledger.endings.huge_pages += huge_pages
+  ledger.endings.gaps += 1
 
   // The totals have left out a process. If its parent doesn't wait for children, they always will.
-  if faulted < 0 and @endings.gaps <= samples_remembered { return }
+  if faulted < 0 and ledger.endings.gaps <= samples_remembered { return }
 
-  @unseen_faulted += faulted
-  endings = replace(edit @endings, Endings {})
+  ledger.unseen_faulted += faulted
+  endings = replace(edit ledger.endings, Endings {})
   if faulted <= 0 { return }
   rise = max(faulted - overhead_per_process * endings.processes, 0) + endings.huge_pages
 
@@ -155,13 +185,13 @@ fn Gaps.suspect_endings(
   }
 }
 
-// Gives the stage of each process that has just left the samples.
-fn Gaps.just_ended(self, sample: Sample) -> List<Text> {
+// Gives the stage of each of one side's processes that has just left the samples.
+fn Gaps.just_ended(self, sample: Sample, is_server: Bool) -> List<Text> {
   running = Set.of(sample.readings.map(reading => reading.process))
   var stages = List<Text>()
   for process, sighting in @sightings {
     if running.has(process) or sighting.sample < @sample_count { continue }
-    if sighting.reading is some(last) { stages.push(last.stage) }
+    if sighting.reading is some(last) and last.is_server == is_server { stages.push(last.stage) }
   }
 
   stages
@@ -178,7 +208,7 @@ fn Gaps.remember(edit self, sample: Sample, stray_huge: Int, snapshot: Snapshot)
   @sightings.retain((_, sighting) => now - sighting.sample <= samples_remembered)
   for reading in sample.readings {
     @sightings[reading.process] = Sighting { reading, sample: now, stray_huge }
-    @high_water = max(@high_water, reading.high_water)
+    if not reading.is_server { @high_water = max(@high_water, reading.high_water) }
   }
 
   for process in sample.skipped {
@@ -198,8 +228,8 @@ fn is_well_above(amount: Int, seen: Amount) -> Bool {
   amount > seen + max(seen / 10, 8 * mib)
 }
 
-// `largest_process` is the highest high-water mark, as the kernel reports it after the run. That
-// process may have lived between two samples, or grown after its last.
+// `largest_process` is the importer's highest high-water mark, as the kernel reports it after the
+// run. That process may have lived between two samples, or grown after its last.
 pub fn Gaps.may_hide_a_peak(self, peaks: Map<Text, Amount>, largest_process: Int?) -> Bool {
   (largest_process is some(largest) and is_well_above(largest, @high_water))
     or is_well_above(@stranger, 0)

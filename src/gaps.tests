@@ -42,26 +42,40 @@ fn Recorder.look_at(edit self, model: Model, is_seen: Bool = true) {
   _ = @observe(sample)
 }
 
-// The process is sampled once more after its last step.
-fn outcome_of(steps: [Step]) -> Outcome {
-  var model = Model.new(2, "sort"), recorder = Recorder.new(Totals {}), true_peak: Amount = 0
-  for step in steps {
-    match step {
-      :allocate(amount) => model.allocate(amount)
-      :allocate_huge(amount) => model.allocate_huge(amount)
-      :free(amount) => model.free(amount)
-      :map_file(amount) => model.map_file(amount)
-      :unmap_files => model.unmap_files()
-      :sample => recorder.look_at(model)
-      :skip => recorder.look_at(model, is_seen: false)
-    }
+fn Model.follow(edit self, step: Step) {
+  match step {
+    :allocate(amount) => @allocate(amount)
+    :allocate_huge(amount) => @allocate_huge(amount)
+    :free(amount) => @free(amount)
+    :map_file(amount) => @map_file(amount)
+    :unmap_files => @unmap_files()
+    :sample | :skip => {}
+  }
+}
 
+// The process is sampled once more after its last step. If it has a `past`, it's a server that took
+// those steps before the trial.
+fn outcome_of(steps: [Step], past: [Step] = []) -> Outcome {
+  var model = Model.new(2, "sort"), recorder = Recorder.new([]), true_peak: Amount = 0
+  if not past.is_empty() {
+    model.now.is_server = true
+    for step in past { model.follow(step) }
+    totals = Totals { huge_faulted: model.huge_faulted }
+    recorder = Recorder.new([Sample { readings: [model.now], totals }])
+    recorder.look_at(model)
+    true_peak = model.now.needed
+  }
+
+  for step in steps {
+    model.follow(step)
+    if step is :sample | :skip { recorder.look_at(model, is_seen: step is :sample) }
     true_peak = max(true_peak, model.now.needed)
   }
 
   recorder.look_at(model)
   peak = recorder.finish("town.pbf", 100, :finished).peak()
-  Outcome { peak, is_lower_bound: recorder.has_missed(model.now.high_water), true_peak }
+  largest_process = if model.now.is_server { 0 } else { model.now.high_water }
+  Outcome { peak, is_lower_bound: recorder.has_missed(largest_process), true_peak }
 }
 
 fn expect_exact(steps: [Step], peak: Int) {
@@ -112,7 +126,7 @@ test "a mapped file doesn't hide a spike, before it or after it" {
 }
 
 test "memory that's used over and over isn't a spike, however large the program's code" {
-  var recorder = Recorder.new(Totals {})
+  var recorder = Recorder.new([])
   busy = Reading {
     ..reading(2, "sort", 100 * mib),
     files: 50 * mib,
@@ -126,7 +140,7 @@ test "memory that's used over and over isn't a spike, however large the program'
 }
 
 test "workers that spike together are added" {
-  var recorder = Recorder.new(Totals {})
+  var recorder = Recorder.new([])
   workers = [2, 3, 4].map(pid => reading(pid, "tiles", 20 * mib))
   _ = recorder.observe(Sample { readings: workers })
   after = workers.map(worker => Reading { ..worker, high_water: 25 * mib, faulted: 25 * mib })
@@ -135,14 +149,14 @@ test "workers that spike together are added" {
 }
 
 test "the memory that a fork began with doesn't explain its faults" {
-  var recorder = Recorder.new(Totals {})
+  var recorder = Recorder.new([])
   fork = Reading { ..reading(3, "tiles", 100 * mib), is_fork: true, faulted: 50 * mib }
   _ = recorder.observe(Sample { readings: [Reading { ..fork, high_water: 150 * mib }] })
   expect recorder.has_missed(none)
 }
 
 test "a new fork's share of its parent's memory isn't counted twice" {
-  var recorder = Recorder.new(Totals {})
+  var recorder = Recorder.new([])
   parent = reading(2, "tiles", 100 * mib)
   _ = recorder.observe(Sample { readings: [parent] })
   half = Reading { ..parent, needed: 50 * mib, high_water: 105 * mib }
@@ -167,7 +181,7 @@ fn sample_of(readings: [Reading], ended: Int, started: Int = 0, huge: Int = 0) -
 
 // These follow a stage of 100 MiB that has ended, and that's the largest process of all.
 fn is_missed_after_large_stage(later: [Sample]) -> Bool {
-  var recorder = Recorder.new(Totals {})
+  var recorder = Recorder.new([])
   _ = recorder.observe(sample_of([reading(2, "nodes", 100 * mib)], ended: 0))
   _ = recorder.observe(sample_of([], ended: 100))
   for sample in later { _ = recorder.observe(sample) }
@@ -228,16 +242,67 @@ test "faults that are lost for good don't hide later ones" {
 }
 
 test "a process that was much larger than any sample counts as missed" {
-  var recorder = Recorder.new(Totals {})
+  var recorder = Recorder.new([])
   _ = recorder.observe(Sample { readings: [reading(2, "sort", 200 * mib)] })
   expect not recorder.has_missed(220 * mib) and recorder.has_missed(221 * mib)
 }
 
 test "whatever a process does, its peak isn't overstated, and is close unless it's a lower bound" (
   steps: List<Step>,
+  past: List<Step>,
 ) {
-  outcome = outcome_of(steps)
+  outcome = outcome_of(steps, each([], past))
   expect outcome.peak <= outcome.true_peak
   expect outcome.is_lower_bound
     or outcome.true_peak <= outcome.peak + max(outcome.peak / 10, 8 * mib)
+}
+
+test "nothing that a server did before the trial makes a lower bound" (past: List<Step>, more: u8) {
+  outcome = outcome_of([:sample, :allocate(more)], past)
+  expect not outcome.is_lower_bound and outcome.peak == outcome.true_peak
+}
+
+test "but a spike during it does, even below the server's old mark" {
+  past: List<Step> = [:allocate(250), :free(200)]
+  expect outcome_of([each(:allocate(20), :allocate_huge(20)), :free(20)], past).is_lower_bound
+}
+
+fn serving(pid: Int, stage: Str, needed: Int) -> Reading {
+  Reading { ..reading(pid, stage, needed * mib), is_server: true }
+}
+
+// The faults of the importer's ended processes, and of the server's, are in MiB.
+fn beside_server(readings: [Reading], ended: Int, servers_ended: Int) -> Sample {
+  Sample {
+    readings: [serving(7, "db", 100)] + readings,
+    totals: Totals { ended_faulted: ended * mib, servers_ended_faulted: servers_ended * mib },
+  }
+}
+
+// Before the trial, the server has a worker of 300 MiB, and ended ones took 5000 MiB of faults.
+fn is_missed_beside_server(later: [Sample], largest_process: Int = 0) -> Bool {
+  start = beside_server([serving(8, "worker", 300)], 0, 5000)
+  var recorder = Recorder.new([start])
+  for sample in [start] + later { _ = recorder.observe(sample) }
+  recorder.has_missed(largest_process * mib)
+}
+
+test "a server's worker that ends is missed only if it grew after its last sample" {
+  expect not is_missed_beside_server([beside_server([], 0, 5300)])
+  expect is_missed_beside_server([beside_server([], 0, 5340)])
+  expect is_missed_beside_server([beside_server([], 0, 5300), beside_server([], 0, 5320)])
+}
+
+test "a worker that ends as the trial is about to begin isn't missed" {
+  left_out = beside_server([], 0, 5000)
+  counted = beside_server([], 0, 5300)
+  running = beside_server([serving(8, "worker", 300)], 0, 5000)
+  var recorder = Recorder.new(each([left_out, counted], [running, left_out]))
+  _ = recorder.observe(counted)
+  expect not recorder.has_missed(none)
+}
+
+test "a server's size, or the faults that it loses, don't hide the importer's spike" {
+  expect is_missed_beside_server([], largest_process: 90)
+  expect is_missed_beside_server([beside_server([], 20, each(5000, 5300))])
 }

@@ -79,10 +79,12 @@ pub fn Sampler.new(page: PageSize, servers: [ProcessId]) -> Sampler {
   Sampler { page, watched: servers }
 }
 
-// Call this just before the importer starts.
-pub fn Sampler.begin_trial(edit self) {
+// Returns how things stand just before the importer starts. That takes two samples, since one can
+// leave out the faults of a server's worker that ends meanwhile.
+pub fn Sampler.begin_trial(edit self) -> List<Sample> {
   @root = none
   @shared_before = machine_shared()
+  [@sample(), @sample()]
 }
 
 pub fn Sampler.follow(edit self, root: Int) { @root = root }
@@ -90,7 +92,7 @@ pub fn Sampler.follow(edit self, root: Int) { @root = root }
 pub type PageSize = Int where 4 * kib <= it <= 256 * kib
 
 // A kernel with no huge pages has no such count.
-pub fn machine_totals(page: PageSize) -> Totals {
+fn machine_totals(page: PageSize) -> Totals {
   // A huge page stands in for a whole page of 8-byte entries in a page table.
   huge_page = page / 8 * page
   Totals {

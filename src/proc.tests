@@ -16,7 +16,7 @@ fn machine() -> FakeMachine {
 fn sampler_above(children: [Int], servers: [Int] = []) -> Sampler {
   FakeProcess { pid: 10, program: "root", children, private: 999 }.appear()
   var sampler = Sampler.new(4096, servers.map(pid => ProcessId { pid, start_time: 777 }))
-  sampler.begin_trial()
+  _ = sampler.begin_trial()
   sampler.follow(10)
   sampler
 }
@@ -388,7 +388,7 @@ test "a server's later descendants are watched too, even once they've lost their
   FakeProcess { ..database, children: [] }.appear()
   FakeProcess { ..backend, children: [52] }.appear()
   FakeProcess { pid: 52, program: "helper", private: 3 }.appear()
-  sampler.begin_trial()
+  _ = sampler.begin_trial()
   expect sampler.described() == "db=100 helper=3 worker=20"
 }
 

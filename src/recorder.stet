@@ -1,7 +1,7 @@
 // Boils a stream of samples down to a Trial, in memory that doesn't grow with the trial's length.
 import ./amounts { Amount, KnownSize, off_the_scale }
 import ./gaps { Gaps }
-import ./samples { Reading, Sample, Totals }
+import ./samples { Reading, Sample }
 import ./trials { Ending, Snapshot, Trial }
 
 pub type Recorder {
@@ -11,8 +11,8 @@ pub type Recorder {
 }
   claim every stages, kept in @fullest { kept.keys().sorted() == stages }
 
-// `start` is from before the importer began.
-pub fn Recorder.new(start: Totals) -> Recorder { Recorder { gaps: Gaps.new(start) } }
+// The samples are from before the importer began, and raise no peak.
+pub fn Recorder.new(earlier: [Sample]) -> Recorder { Recorder { gaps: Gaps.new(earlier) } }
 
 spec fn use_of(stage: Str, readings: [Reading]) -> Int {
   readings.sum(reading => if reading.stage == stage { reading.needed } else { 0 })

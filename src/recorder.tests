@@ -1,7 +1,7 @@
 import ./made_up { reading }
 
 fn recorded(samples: [List<Reading>]) -> Trial {
-  var recorder = Recorder.new(Totals {})
+  var recorder = Recorder.new([])
   for readings in samples { _ = recorder.observe(Sample { readings }) }
   recorder.finish("town.pbf", 100, :finished)
 }

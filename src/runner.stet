@@ -68,9 +68,8 @@ pub fn run(plan: Plan, extract: Extract) -> Trial {
 
   // A shell can leave this program with children that it didn't start, as in `2> >(tee log)`.
   others = proc.children_of(me)
-  var recorder = Recorder.new(proc.machine_totals(plan.page))
   var sampler = proc.Sampler.new(plan.page, [])
-  sampler.begin_trial()
+  var recorder = Recorder.new(sampler.begin_trial())
   kills_before = memory_kills()
   child = start(plan, extract)
   [keeper] = proc.children_of(me).filter(pid => not others.has(pid)) else fail Spoiled.lost
