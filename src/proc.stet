@@ -4,6 +4,7 @@ import io
 import system
 import unix
 import ./amounts { Amount, kib }
+import ./holders { Holder, Stock }
 import ./programs
 import ./regions { Region }
 import ./samples { ProcessId, Reading, Sample, Totals }
@@ -64,13 +65,13 @@ data Sampled { process: Found, before: Resident, look: Look, after: Resident }
 // - `root`: the importer's processes are those below this one. It's none until the importer starts.
 // - `watched`: the servers' processes, with parents first. It keeps each one that it has found,
 //   since one that loses its parent can't be found again.
-// - `shared_before`: the machine's shared memory from before the importer started.
+// - `stock`: the machine's shared memory, as of its last sample.
 // - `seen`: each process of its last sample, with the stage that it was in.
 pub type Sampler {
   page: PageSize,
   root: Int? = none,
   watched: List<ProcessId>,
-  shared_before: Amount = 0,
+  stock: Stock = Stock {},
   seen: Map<ProcessId, Text> = Map(),
 }
 
@@ -83,7 +84,6 @@ pub fn Sampler.new(page: PageSize, servers: [ProcessId]) -> Sampler {
 // leave out the faults of a server's worker that ends meanwhile.
 pub fn Sampler.begin_trial(edit self) -> List<Sample> {
   @root = none
-  @shared_before = machine_shared()
   [@sample(), @sample()]
 }
 
@@ -138,7 +138,7 @@ pub fn Sampler.sample(edit self) -> Sample {
     servers_ended_faulted: bytes_in(servers_ended_faults, @page),
   }
 
-  shared_gained = machine_shared() - @shared_before
+  @stock.now = machine_shared()
   seen_before = replace(edit @seen, Map())
   at_start = listed.map(read_resident)
   var looks = List<(Found, Resident, Look)>(), stages = Map<Int, Text>()
@@ -162,7 +162,12 @@ pub fn Sampler.sample(edit self) -> Sample {
     if is_unchanged(process) { Sampled { process, before, look, after } } else { none }
   })
 
-  charges = shared_charges(lasted, shared_gained)
+  if @root is none {
+    @stock.before = @stock.now
+    @stock.servers_before = shares.least_total(lasted.map(each => each.share()))
+  }
+
+  charges = shared_charges(lasted, @stock)
   readings = List.filled_by(lasted.size, at => lasted[at].reading(charges[at]))
   was_read = Set.of(readings.map(reading => reading.process))
   Sample { readings, skipped: @seen.keys().filter(id => not was_read.has(id)), totals }
@@ -220,14 +225,19 @@ fn Sampled.share(self) -> Share {
   Share { amount, sure: max(amount - trend.taken_up() - trend.let_go(), 0) }
 }
 
-// Where the shares leave doubt, the machine's gain decides. What nobody's share has is charged to
-// the first process that has mapped the largest region, which is usually its maker.
-fn shared_charges(lasted: [Sampled], gained: Int) -> List<Amount> {
-  all = lasted.map(each => each.share())
-  seen = shares.least_total(all)
-  mapped = lasted.map(each => if gained > seen { each.regions() } else { [] })
-  owner = mapped.find_max_by(each => each.map(region => region.size).max() else 0) else return []
-  shares.divide(seen + regions.unseen(mapped.flat_map(each => each), gained, seen), all, owner)
+// The regions are only read if the machine has more that could count than the shares show.
+fn shared_charges(lasted: [Sampled], stock: Stock) -> List<Amount> {
+  most = if lasted.any(each => each.process.is_server) { stock.now } else { stock.gained() }
+  has_unseen = most > shares.least_total(lasted.map(each => each.share()))
+  all = lasted.map(each => Holder {
+    stage: each.look.reading.stage,
+    is_server: each.process.is_server,
+    share: each.share(),
+    mapped: if has_unseen { each.regions() } else { [] },
+    hides: each.look.shared is none,
+  })
+
+  holders.charges(all, stock)
 }
 
 // One that hides its share hides its regions too, and may be alone in all that it has touched.

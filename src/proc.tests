@@ -415,3 +415,79 @@ test "the faults of a server's ended workers are kept apart from the importer's"
   expect sampler.sample().totals
     == Totals { ended_faulted: 20 * 4096, servers_ended_faulted: 300 * 4096 }
 }
+
+// The amounts are in MiB. It has mapped each of `mapped`, which is a region's number and its size.
+fn appear_with(process: FakeProcess, mapped: [(Int, Int)], touched: Int = 0, share: Int? = none) {
+  sharer = FakeProcess { ..process, shmem: touched << 10 }
+  sharer.appear()
+  io.save("{sharer.folder()}/smaps_rollup", sharer.rollup(0, (share else touched) << 10))
+  lines = mapped.map(((id, size)) => "0-{(size << 20).hex(1)} rw-s 0 00:01 {id}  /dev/zero\n")
+  io.save("{sharer.folder()}/maps", lines.join(""))
+}
+
+fn Sampler.charged(edit self) -> List<Int> { @sample().readings.map(each => each.needed >> 20) }
+
+const loader = FakeProcess { pid: 11, program: "load" }
+const bare_database = FakeProcess { pid: 50, program: "db" }
+
+// The server's region was filled before the trial, and the importer's during it.
+test "earlier shared memory counts only as far as the server's regions have room" (
+  served: Mapping,
+  own: Mapping,
+  others: u8,
+) {
+  (filled, own_filled) = (Int(served.seen) + served.unseen, Int(own.seen) + own.unseen)
+  set_machine_shared(filled + others)
+  appear_with(bare_database, [(1, filled + served.untouched)], served.seen)
+  var sampler = sampler_above([11], [50])
+
+  appear_with(loader, [(2, own_filled + own.untouched)], own.seen)
+  set_machine_shared(filled + others + own_filled)
+  expect sampler.charged() == [own_filled, filled + min(others, served.untouched)]
+}
+
+test "a server's shared memory counts once, though the importer shares it" {
+  set_machine_shared(each(300, 5000))
+  appear_with(bare_database, [(1, 300)], 200)
+  var sampler = sampler_above([11], [50])
+  appear_with(bare_database, [(1, 300)], 200, share: 100)
+  appear_with(loader, [(1, 300)], 200, share: 100)
+  expect sampler.charged() == [100, 200]
+}
+
+test "a server's shared memory still counts when other programs free theirs" {
+  set_machine_shared(5000)
+  appear_with(bare_database, [(1, 300)])
+  var sampler = sampler_above([11], [50])
+  appear_with(loader, [(2, 900)], 40)
+  set_machine_shared(each(340, 1000))
+  expect sampler.charged() == [40, 300]
+}
+
+test "each server is charged only as far as its own regions have room" {
+  set_machine_shared(5000)
+  appear_with(bare_database, [(1, 300)], 20)
+  appear_with(FakeProcess { pid: 60, program: "cache" }, [(2, 400), (3, 50)])
+  var sampler = sampler_above([], [50, 60])
+  expect sampler.charged() == [300, 450]
+  set_machine_shared(600)
+  expect sampler.charged() == [150, 450]
+}
+
+test "the shared memory of a server that hides its shares counts once, beside the importer's" {
+  others = each(0, 5000)
+  set_machine_shared(others + 300)
+  appear_with(FakeProcess { ..bare_database, children: [51] }, [], 300)
+  appear_with(FakeProcess { ..bare_database, pid: 51 }, [], 300)
+  for pid in [50, 51] {
+    for file in ["smaps_rollup", "maps"] { Fs.denied.push("/proc/{pid}/task/{pid}/{file}") }
+  }
+
+  var sampler = sampler_above([11], [50])
+  appear_with(loader, [(1, 300)], 300, share: 100)
+  expect sampler.charged() == [100, 200, 0]
+
+  appear_with(loader, [(2, 900)], 40)
+  set_machine_shared(others + 340)
+  expect sampler.charged() == [40, 300, 0]
+}

@@ -1,9 +1,12 @@
-// Finds the shared memory that the importer holds, but that no running process has touched. Workers
-// that have ended leave it behind, and the kernel then lists it only in the whole machine's total.
+// Finds the shared memory that the importer or a server holds, but that no running process has
+// touched. Workers that have ended leave it behind, and the kernel then lists it only in the whole
+// machine's total.
 import ./amounts { Amount }
 
 // A region of shared memory. `size` is as far as it's mapped, whether or not it's in use.
 pub data Region { id: Text, size: Amount }
+
+pub fn Region.is_among(self, others: [Region]) -> Bool { others.any(other => other.id == @id) }
 
 // These are what the kernel calls anonymous, System V, memfd and POSIX shared memory.
 const names: List<Text> = ["/dev/zero", "[anon_shmem:", "/SYSV", "/memfd:", "/dev/shm/"]
@@ -20,14 +23,19 @@ pub fn parse(line: Str) -> Region? {
 
 // `gained` is the shared memory that the machine has gained since the trial began, and `seen` is
 // what the processes are sure to have. The rest may be another program's, so it only counts as far
-// as the regions have room for it. Several processes may have mapped one region.
+// as the regions have room for it.
 pub fn unseen(mapped: [Region], gained: Int, seen: Amount) -> Amount {
   claim result == 0 or seen + result <= gained
 
+  max(min(gained, room(mapped)) - seen, 0)
+}
+
+// Several processes may have mapped one region.
+pub fn room(mapped: [Region]) -> Amount {
   var sizes = Map<Text, Amount>()
   for region in mapped {
     sizes[region.id] = max(sizes.get(region.id) else 0, region.size)
   }
 
-  max(min(gained, amounts.total(sizes.values())) - seen, 0)
+  amounts.total(sizes.values())
 }

@@ -1,0 +1,71 @@
+// Works out how much shared memory the processes hold among them, and whom to charge for it.
+import ./amounts { Amount }
+import ./regions { Region }
+import ./shares { Share }
+
+// One process. If it `hides` its regions, `mapped` is a stand-in, which may overlap any other's.
+pub data Holder { stage: Text, is_server: Bool, share: Share, mapped: List<Region>, hides: Bool }
+
+// The machine's shared memory: all that it has `now`, what it had `before` the importer started,
+// and how much of that the servers were sure to have.
+pub data Stock { now: Amount = 0, before: Amount = 0, servers_before: Amount = 0 }
+
+pub fn Stock.gained(self) -> Int { @now - @before }
+
+// The process `at` may hold so much more than anyone's share shows.
+data Spare { at: Int, room: Amount }
+
+// Where the shares leave doubt, the machine's total decides. Its gain counts as far as anyone's
+// regions have room, and the rest of it as far as the servers' do.
+pub fn charges(all: [Holder], stock: Stock) -> List<Amount> {
+  owner = all.find_max_by(each => largest(each.mapped)) else return []
+  parts = all.map(each => each.share)
+  seen = shares.least_total(parts)
+  unseen = regions.unseen(mapped_by(all), stock.gained() + stock.servers_before, seen)
+
+  // The importer's own is what it holds outside the servers' regions.
+  served = mapped_by(all.filter(each => each.is_server and not each.hides))
+  importers = all.filter(each => not each.is_server and not each.hides)
+  in_common = regions.room(mapped_by(importers).filter(region => region.is_among(served)))
+  own_room = regions.room(mapped_by(importers).filter(region => not region.is_among(served)))
+  own_seen = max(amounts.total(importers.map(each => each.share.sure)) - in_common, 0)
+  own = max(own_seen, min(stock.gained(), own_room))
+
+  total = max(seen + unseen, min(stock.now, regions.room(served) + own))
+  spares = importers_spare(all, served, own - own_seen) + servers_spares(all)
+  var charged =
+    shares.divide(total, parts + spares.map(spare => Share { amount: spare.room, sure: 0 }), owner)
+  for i, spare in spares { charged[spare.at] += charged[all.size + i] }
+  charged.truncate(all.size)
+  charged
+}
+
+fn mapped_by(group: [Holder]) -> List<Region> { group.flat_map(each => each.mapped) }
+
+fn largest(mapped: [Region]) -> Amount { mapped.map(region => region.size).max() else 0 }
+
+// It goes to the first process that has mapped the largest region, which is usually its maker.
+fn importers_spare(all: [Holder], served: [Region], room: Amount) -> List<Spare> {
+  at = all.find_max_by(each => {
+    if each.is_server {
+      -1
+    } else {
+      largest(each.mapped.filter(region => not region.is_among(served)))
+    }
+  }) else return []
+
+  [Spare { at, room }]
+}
+
+// Each stage has the room that its shares leave in its regions. The largest region's comes first.
+fn servers_spares(all: [Holder]) -> List<Spare> {
+  places = List.filled_by(all.size, at => at).filter(at => all[at].is_server and not all[at].hides)
+  places
+    .sorted_by(at => -largest(all[at].mapped))
+    .group_by(at => all[at].stage[..])
+    .map((_, stage) => {
+      group = stage.map(at => all[at])
+      in_shares = amounts.total(group.map(each => each.share.amount))
+      Spare { at: stage[0], room: max(regions.room(mapped_by(group)) - in_shares, 0) }
+    })
+}
