@@ -4,14 +4,33 @@ import ./fake_proc { FakeProcess }
 
 // `kills` has each moment when it kills some process for lack of memory, if it counts them. The
 // importer's process shows from `first_seen` on, so that a kill can come before the ceiling.
-pub data FakeKernel { kills: List<Moment>?, first_seen: Moment, listings: Int = 0 }
+pub data FakeKernel {
+  kills: List<Moment>?,
+  first_seen: Moment,
+  server: FakeServer = FakeServer {},
+  listings: Int = 0,
+}
+
+// It's the process 50, and holds so many MiB. If it ends, a new process takes its number.
+pub data FakeServer { held: Int = 300, ends: Moment? = none, hides: Bool = false }
+
+fn FakeServer.process(self) -> FakeProcess {
+  has_ended = @ends is some(moment) and moment <= Clock.now()
+  FakeProcess {
+    pid: 50,
+    program: "db",
+    private: @held << 10,
+    start_time: if has_ended { 900 } else { 777 },
+  }
+}
 
 // unix.FakeProcess gives mapfit this pid.
 const mapfit = 4242
 const keeper = 10
 
 // The importer has one process, of 100 MiB.
-pub fn boot() {
+pub fn FakeKernel.boot(self) {
+  @server.process().appear()
   FakeProcess { pid: mapfit, program: "mapfit" }.appear()
   FakeProcess { pid: keeper, program: "keeper", children: [11] }.appear()
   FakeProcess { pid: 11, program: "import", private: 100 << 10 }.appear()
@@ -33,6 +52,8 @@ fn FakeKernel.file(edit self, path: Str) -> Text? {
     return "pgfault 9\noom_kill {(try @kills).count(moment => moment <= Clock.now())}\n"
   }
 
+  if path == "/proc/50/stat" or path == "/proc/50/task/50/stat" { return @server.process().stat() }
+  if path == "/proc/50/task/50/smaps_rollup" and @server.hides { return "" }
   if path == "/proc/{keeper}/task/{keeper}/children" and Clock.now() < @first_seen { return "" }
   if path != "/proc/{mapfit}/task/{mapfit}/children" { return none }
 

@@ -5,7 +5,7 @@ import sim
 import system { FakeDisk, FakeEnv, FakeLog, FakeStdout }
 import unix
 import server/scenarios { CommandResult, run_command, write_file }
-import ./fake_kernel { FakeKernel }
+import ./fake_kernel { FakeKernel, FakeServer }
 import ./logbook { Logbook }
 import ./made_up { sizes, trial_in_bytes, trial_of, trial_with }
 import ./trials { Ending, Trial }
@@ -31,6 +31,7 @@ test "measure -t t.json refuses a mistake before it starts anything" with scenar
       "measure -t t.json -e town --ceiling 0 -- import \{extract}",
       "a size above zero",
     )
+    expect_refusal("measure -t t.json --watch 99999999 -e town -- true \{extract}", "no process")
     expect_refusal("measure -t t.json -e town --interval 0s -- import \{extract}", "at least 1ms")
   })
 }
@@ -361,22 +362,27 @@ test "forecast refuses a file that isn't there or makes no sense" with scenarios
 }
 
 // `started` counts the importer's runs, and `saved` has the endings of the trials in the file.
-data Measured { exit_code: u8, started: Int, saved: List<Ending>, log: Text }
+data Measured { exit_code: u8, started: Int, saved: List<Ending>, book: Logbook, log: Text }
 
 const one_second = Script { steps: [:sleep(1s)] }
 
-// Measures three extracts. The kernel kills for memory at each of `kills`, counted from now.
+// Measures three extracts. The kernel kills for memory at each of `kills`, counted from now. The
+// server is watched if there is one.
 fn measure_with(
   importer: Script,
   kills: List<Duration>?,
-  ceiling: Str = "1G",
+  ceiling: Str? = "1G",
   signals: [(Duration, unix.SignalKind)] = [],
+  server: FakeServer? = none,
 ) -> Measured {
   sim.set_max_delay(0ms)  // So that each run begins just as the last one ends.
-  command = "measure -t t.json -e a -e b -e c --ceiling {ceiling} -- import \{extract}"
+  limit = if ceiling is some(size) { "--ceiling {size}" } else { "" }
+  watch = if server is none { "" } else { "--watch 50 --watch 50" }
+  command = "measure -t t.json -e a -e b -e c {limit} {watch} -- import \{extract}"
   var kernel = FakeKernel {
     kills: kills.map(times => times.map(time => Clock.now() + time)),
     first_seen: Clock.now() + 900ms,
+    server: server else FakeServer {},
   }
 
   with Fs, Disk, FileInfo, FileControl = FakeDisk.new(),
@@ -388,13 +394,14 @@ fn measure_with(
       Env = FakeEnv { arguments: command.words().map(word => copy word) },
       Stdout, Console = FakeStdout {},
       Log = FakeLog.new() {
-    fake_kernel.boot()
+    kernel.boot()
     for extract in ["a", "b", "c"] { io.save("./{extract}", "map") }
     for (time, signal) in signals { Signals.after(time, signal) }
     Exec.register("import", importer)
     exit_code = with Fs = edit kernel { main() }
-    saved = logbook.read("t.json").trials.map(trial => trial.ending)
-    Measured { exit_code, started: Exec.calls.size, saved, log: Log.lines.join("\n") }
+    book = logbook.read("t.json")
+    saved = book.trials.map(trial => trial.ending)
+    Measured { exit_code, started: Exec.calls.size, saved, book, log: Log.lines.join("\n") }
   }
 }
 
@@ -446,4 +453,63 @@ test "each Ctrl-Z is answered and spoils nothing, and Ctrl-C still stops the run
   measured = measure_with(one_second, [], signals: signals)
   expect measured.saved == [:finished, :finished] and measured.log.ends_with("interrupted")
   expect measured.log.count("a trial can't be paused") == 4
+}
+
+test "a watched server is saved with the importer, and never waited for" {
+  start = Clock.now()
+  measured = measure_with(one_second, [], server: FakeServer {})
+  expect measured.saved == [:finished, :finished, :finished] and Clock.now() - start < 3100ms
+  expect measured.book.servers == ["db"] and not measured.log.contains("waiting for db")
+  expect not measured.log.contains("undercounted") and not measured.log.contains("busy")
+  for trial in measured.book.trials {
+    expect trial.peak() == 400 << 20 and trial.peak_of("db") == 300 << 20
+  }
+}
+
+test "a server counts towards the ceiling, and may still be busy after it" {
+  stopped = measure_with(one_second, [], "400M", server: FakeServer {})
+  expect stopped.saved == [:hit_ceiling] and stopped.log.count("may still be busy") == 1
+  expect not measure_with(one_second, [], "50M").log.contains("busy")
+}
+
+// The simulated machine has 8 GiB free, and the importer takes 100 MiB.
+test "the default ceiling rises by what the server holds" {
+  measured = measure_with(one_second, [], none, server: FakeServer { held: 7500 })
+  expect measured.saved == [:finished, :finished, :finished]
+}
+
+test "there's one warning about a server that hides its shares, and it's still measured" {
+  measured =
+    measure_with(one_second, [], each(some("1G"), none), server: FakeServer { hides: true })
+  expect measured.log.count("may be undercounted") == 1
+  expect measured.book.trials.map(trial => trial.peak() >> 20) == [400, 400, 400]
+}
+
+type DuringRuns = Int where 0 < it <= 4000
+
+test "just the runs before a server's end are saved, or one that's stopped at the ceiling" (
+  end: DuringRuns,
+  ending: Ending,
+) {
+  largest_process = (if ending is :missed_peak { 900 } else { 100 }) << 20
+  measured = measure_with(
+    Script { ..one_second, resource_usage: (0, 0, largest_process) },
+    [],
+    if ending is :hit_ceiling { "50M" } else { "1G" },
+    server: FakeServer { held: 1, ends: Clock.now() + Duration.from_ms(end) },
+  )
+
+  spared = [1000, 2000, 3000].count(run_end => run_end < end)
+  saved = if ending is :hit_ceiling { 1 } else { spared }
+  spoiled = if ending is :hit_ceiling or spared == 3 { 0 } else { 1 }
+  expect measured.saved == List.filled(saved, ending) and measured.started == saved + spoiled
+  expect measured.exit_code == spoiled and measured.log.count("50 (db) has ended") == spoiled
+}
+
+test "an importer that fails after its server has ended is given that reason, or else a kill's" {
+  (kills, reason) = each((0, "has ended"), (1, "lack of memory"))
+  server = FakeServer { ends: Clock.now() + 500ms }
+  measured =
+    measure_with(Script { ..one_second, code: 3 }, List.filled(kills, 500ms), server: server)
+  expect measured.exit_code == 1 and measured.saved == [] and measured.log.contains(reason)
 }

@@ -5,23 +5,27 @@ import io
 import sockets
 import tasks
 import unix
-import ./amounts { KnownSize, TypedSize, show }
+import ./amounts { Amount, KnownSize, TypedSize, show }
 import ./logbook
 import ./proc { PageSize }
 import ./report
 import ./runner { Extract, Plan }
+import ./servers
 import ./trials { Trial }
 
 pub data Options {
-  trials: cli.File,           // the file that the trials are added to
-  extracts: Extracts,         // a regional extract; give at least four, of different sizes
-  ceiling: TypedSize?,        // stop a trial at this much memory (default: 90% of what's free)
+  trials: cli.File,    // the file that the trials are added to
+  extracts: Extracts,  // a regional extract; give at least four, of different sizes
+  watched: List<Int>,  // a running server to measure too, with all its descendants
+  // stop a trial at this much memory (default: 90% of what's free, plus the servers')
+  ceiling: TypedSize?,
   interval: Interval = 20ms,  // the pause between samples
 }
 
 pub Options is cli.Cli {
   trials as "-t --trials FILE"
-  extracts as "-e --extract FILE", ceiling as "--ceiling SIZE", interval as "--interval TIME"
+  extracts as "-e --extract FILE", watched as "--watch PID"
+  ceiling as "--ceiling SIZE", interval as "--interval TIME"
 }
 
 type Extracts = List<cli.File> where it.size > 0, "is needed"
@@ -32,24 +36,28 @@ pub type Importer = List<Text>
     "needs \{extract} where the extract's path goes"
 
 pub fn run(importer: Importer, options: Options) {
-  // Every trial that's run is saved, under the command that it ran.
-  claim before runner.run(plan, _) { plan.importer == importer }
-  claim after runner.run(_, _) returned trial {
-    fails or any logbook.add(_, command, _, added) returned _ {
-      command == importer and identical(added, [trial])
+  // Every trial that's run is saved, under the command that it ran and the servers that it watched.
+  claim before runner.run(plan, _, _) { plan.importer == importer }
+  claim after runner.run(plan, _, _) returned trial {
+    fails or any logbook.add(_, command, names, added) returned _ {
+      command == importer and names == servers.names_of(plan.servers) and identical(added, [trial])
     }
   }
 
   extracts = options.extracts.map(examine).sorted_by(extract => extract.size)
-  ceiling = options.ceiling?.bytes else default_ceiling()
-  plan = Plan { importer, ceiling, interval: options.interval, page: page_size() }
+  watched = servers.find(options.watched)
+  server_names = servers.names_of(watched)
+  var sampler = proc.Sampler.new(page_size(), watched.map(server => server.process))
+  ceiling = options.ceiling?.bytes
+    else default_ceiling(amounts.total(sampler.sample().readings.map(reading => reading.needed)))
+  plan = Plan { importer, servers: watched, ceiling, interval: options.interval }
   trials_file = options.trials.path()
-  logbook.add(trials_file, importer, [], [])
+  logbook.add(trials_file, importer, server_names, [])
 
   for at, extract in extracts {
     Log.line("mapfit: importing {extract.name}")
-    trial = without_pauses(() => runner.run(plan, extract))
-    as_cleanup(() => logbook.add(trials_file, importer, [], [copy trial]))
+    trial = without_pauses(() => runner.run(plan, extract, edit sampler))
+    as_cleanup(() => logbook.add(trials_file, importer, server_names, [copy trial]))
     io.write_stdout(report.lines([
       "{trial.extract} ({show(trial.size)}): peak {report.peak_of(trial)}",
     ]))
@@ -84,9 +92,11 @@ fn page_size() -> PageSize {
   fail error.other("can't tell the size of this machine's pages")
 }
 
-// The tenth that's left over is for what the importer takes between two samples.
-fn default_ceiling() -> KnownSize {
+// The tenth that's left over is for what the importer takes between two samples. What the servers
+// already hold isn't free, but counts towards the ceiling.
+fn default_ceiling(held_by_servers: Amount) -> KnownSize {
   :ok(memory) =
     Machine.memory() else fail error.other("can't tell how much memory is free; give --ceiling")
-  KnownSize.of(memory.available / 10 * 9) else fail error.other("no memory is free")
+  KnownSize.of(memory.available / 10 * 9 + held_by_servers)
+    else fail error.other("no memory is free")
 }

@@ -67,12 +67,14 @@ data Sampled { process: Found, before: Resident, look: Look, after: Resident }
 //   since one that loses its parent can't be found again.
 // - `stock`: the machine's shared memory, as of its last sample.
 // - `seen`: each process of its last sample, with the stage that it was in.
+// - `has_warned`: it has said that a server hides its shares.
 pub type Sampler {
   page: PageSize,
   root: Int? = none,
   watched: List<ProcessId>,
   stock: Stock = Stock {},
   seen: Map<ProcessId, Text> = Map(),
+  has_warned: Bool = false,
 }
 
 // No server may come before one that's its ancestor.
@@ -161,6 +163,11 @@ pub fn Sampler.sample(edit self) -> Sample {
     after = try read_resident(process)
     if is_unchanged(process) { Sampled { process, before, look, after } } else { none }
   })
+
+  if not @has_warned and lasted.any(each => each.process.is_server and each.look.shared is none) {
+    Log.line("mapfit: a server hides its shares, so its shared memory may be undercounted")
+    @has_warned = true
+  }
 
   if @root is none {
     @stock.before = @stock.now

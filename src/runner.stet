@@ -7,13 +7,20 @@ import unix
 import ./amounts { KnownSize }
 import ./proc
 import ./recorder { Recorder }
+import ./servers { Server }
 import ./trials { Ending, Trial }
 
 // In the importer's command, this stands for the extract's path.
 pub const placeholder = "\{extract}"
 
 pub data Extract { path: Path, name: Text, size: KnownSize }
-pub data Plan { importer: List<Text>, ceiling: KnownSize, interval: Duration, page: proc.PageSize }
+
+pub data Plan {
+  importer: List<Text>,
+  servers: List<Server>,
+  ceiling: KnownSize,
+  interval: Duration,
+}
 
 // Why a run says nothing about the importer's needs.
 pub type Spoiled =
@@ -22,6 +29,7 @@ pub type Spoiled =
   | exited(Int)
   | killed(Int)
   | out_of_memory
+  | server_ended(Server)
   | needs_terminal
   | cannot_list_children
   | cannot_count_kills
@@ -36,6 +44,7 @@ pub Spoiled is Shown {
       :exited(code) => "the importer failed with exit code {code}"
       :killed(signal) => "the importer was killed by signal {signal}"
       :out_of_memory => "the kernel killed a process for lack of memory, so this run isn't saved"
+      :server_ended(server) => "the watched process {server.process.pid} ({server.name}) has ended, so this run isn't saved"
       :needs_terminal => "the importer wanted the terminal, perhaps to ask for a password"
       :cannot_list_children => "this kernel's /proc doesn't list a process's children"
       :cannot_count_kills => "this kernel's /proc doesn't say when it kills a process for memory"
@@ -48,7 +57,7 @@ pub Spoiled is Shown {
 // How long the importer has to clean up after Ctrl-C.
 pub const grace = 5s
 
-pub fn run(plan: Plan, extract: Extract) -> Trial {
+pub fn run(plan: Plan, extract: Extract, edit sampler: proc.Sampler) -> Trial {
   // The trial is saved with the ending that it had.
   claim if succeeds {
     any watch(_, _, _, _) returned ending { result.ending == ending }
@@ -63,12 +72,23 @@ pub fn run(plan: Plan, extract: Extract) -> Trial {
     }
   }
 
+  // Likewise, every server was still running after it.
+  claim after watch(_, _, _, _) returned ending {
+    fails
+      or ending is :hit_ceiling
+      or any check_servers(checked) returned _ { checked == plan.servers }
+  }
+
+  // The only process that's stopped or waited for is the one that was started.
+  claim before exec.stop(stopped, _, _) { start(_, _) returned stopped }
+  claim before exec.wait_for_end(awaited) { start(_, _) returned awaited }
+
+  check_servers(plan.servers)
   me = Process.pid()
   if not io.exists("/proc/{me}/task/{me}/children") { fail Spoiled.cannot_list_children }
 
   // A shell can leave this program with children that it didn't start, as in `2> >(tee log)`.
   others = proc.children_of(me)
-  var sampler = proc.Sampler.new(plan.page, [])
   var recorder = Recorder.new(sampler.begin_trial())
   kills_before = memory_kills()
   child = start(plan, extract)
@@ -76,12 +96,19 @@ pub fn run(plan: Plan, extract: Extract) -> Trial {
   sampler.follow(keeper)
   ending = watch(child, edit sampler, plan, edit recorder) catch e {
     _ = exec.stop(child, :term, grace)
-    if not tasks.is_canceled() and memory_kills() != kills_before { fail Spoiled.out_of_memory }
+    if not tasks.is_canceled() {
+      if memory_kills() != kills_before { fail Spoiled.out_of_memory }
+      check_servers(plan.servers)
+    }
+
     fail e
   }
 
   // The importer may not have noticed, as the shell doesn't if it's the first stage of `a | b`.
-  if ending is not :hit_ceiling and memory_kills() != kills_before { fail Spoiled.out_of_memory }
+  if ending is not :hit_ceiling {
+    if memory_kills() != kills_before { fail Spoiled.out_of_memory }
+    check_servers(plan.servers)
+  }
 
   // There's no grace here, since it could go on growing until the machine ran out.
   if ending is :hit_ceiling and exec.stop(child, :kill, 0s) is :timed_out {
@@ -89,7 +116,17 @@ pub fn run(plan: Plan, extract: Extract) -> Trial {
     if exec.wait_for_end(child) is :timed_out { fail Spoiled.interrupted }
   }
 
+  if ending is :hit_ceiling and not plan.servers.is_empty() {
+    Log.line("mapfit: only the importer was stopped; the server may still be busy")
+  }
+
   recorder.finish(extract.name, extract.size, ending)
+}
+
+fn check_servers(all: [Server]) {
+  if all.first_where(server => server.has_ended()) is some(ended) {
+    fail Spoiled.server_ended(ended)
+  }
 }
 
 fn memory_kills() -> Int {
@@ -132,8 +169,10 @@ fn watch(
     sample = sampler.sample()
     if recorder.observe(sample) >= plan.ceiling { return :hit_ceiling }
 
-    // If what's left is a server, the wait would otherwise look like a hang.
-    if has_exited and not has_said_why and sample.readings.first() is some(left) {
+    // If what's left is a daemon, the wait would otherwise look like a hang.
+    if has_exited
+        and not has_said_why
+        and sample.readings.first_where(each => not each.is_server) is some(left) {
       Log.line("mapfit: the importer has exited; waiting for {left.stage}, which it started")
       has_said_why = true
     }
@@ -148,8 +187,15 @@ fn watch(
     }
   }
 
-  // No process is left, but the keeper has the faults that the last ones took.
+  // None of the importer's processes is left, but the keeper has the faults that the last ones
+  // took.
   if recorder.observe(sampler.sample()) >= plan.ceiling { return :hit_ceiling }
+
+  // A server's worker often ends just after its client, and then that sample may lack its faults.
+  if not plan.servers.is_empty() and recorder.observe(sampler.sample()) >= plan.ceiling {
+    return :hit_ceiling
+  }
+
   largest_process = if Exec.resource_usage(child) is :ok(_, _, largest) { largest } else { none }
   Exec.defer_reaping(child, false)
   _ = exec.wait_for_end(child)
