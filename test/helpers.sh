@@ -19,3 +19,21 @@ expect_exit() {
 expect_text() {
   grep -qE -- "$2" "$1" || { echo "expected '$2' in $1, but got: $(cat "$1")"; exit 1; }
 }
+
+# Starts server.py, whose number is then in $server. It ends by itself within two minutes.
+start_server() {
+  rm -f requests
+  mkfifo requests
+  "$python" "$(dirname "$0")/server.py" &
+  server=$!
+  trap 'kill -KILL $server 2> /dev/null || true' EXIT
+}
+
+# Has the server run a line of Python, and waits until it has.
+ask() {
+  rm -f answered
+  echo "$1; open('answered', 'w').close()" > requests
+  for _ in $(seq 100); do if [ -e answered ]; then return; else sleep 0.1; fi; done
+  echo "the server didn't answer: $1"
+  exit 1
+}

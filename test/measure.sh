@@ -88,6 +88,22 @@ for deed in read write free; do
   expect_peak 10
 done
 
+echo "A server's shared memory counts once, though an ended worker filled it before the trial."
+start_server
+ask 'file = os.memfd_create("cache"); os.truncate(file, 200 << 20); cache = mmap.mmap(file, 0)'
+ask 'in_worker(lambda: cache.write(b"x" * (200 << 20))); os.wait(); os.dup2(file, 99)'
+measure 0 --watch $server -- sh -c 'sleep 0.2'
+expect_text trials.json 'server.py": 2[12][0-9]{7}'
+ask 'cache[::4096]'
+measure 0 --watch $server -- "$python" -c "
+import mmap, time
+with open('/proc/$server/fd/99', 'r+b') as file: cache = mmap.mmap(file.fileno(), 0)
+cache[::4096]; time.sleep(0.5)"
+expect_peak 2
+kill -KILL $server
+wait $server || true
+trap - EXIT
+
 echo "Memory isn't doubled by vfork, and processes that come and go don't upset the sampling."
 measure 0 --interval 1ms -- "$python" -c '
 import subprocess
