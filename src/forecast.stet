@@ -33,9 +33,9 @@ spec fn covers_every_stage(predictions: [Prediction], all: [Trial]) -> Bool {
   }
 }
 
-spec fn is_earned(prediction: Prediction, sorted: Evidence, assumed: [Cap]) -> Bool {
-  cap = if prediction.is_capped { cap_of(prediction.stage, assumed) } else { off_the_scale }
-  stages.is_from_training(prediction.curve, sorted, prediction.stage, cap)
+spec fn is_earned(prediction: Prediction, sorted: Evidence, cap: Amount) -> Bool {
+  cut = if prediction.is_capped { cap } else { off_the_scale }
+  stages.is_from_training(prediction.curve, sorted, prediction.stage, cut)
     and stages.has_passed(prediction.curve, sorted, prediction.stage)
 }
 
@@ -94,17 +94,31 @@ spec fn follows_cap(
 // A cap changes a stage's row exactly if the stage would otherwise be above it, or have no range.
 spec fn follows_curves_or_cap(
   prediction: Prediction,
+  cap: Amount,
   sorted: Evidence,
   all: [Trial],
   full_size: KnownSize,
-  assumed: [Cap],
 ) -> Bool {
-  cap = cap_of(prediction.stage, assumed)
   if prediction.is_capped {
     not stays_below(cap, prediction.stage, sorted, all, full_size)
       and follows_cap(prediction, cap, sorted, all, full_size)
   } else {
     prediction.range.high <= cap and follows_curves(prediction, sorted, all, full_size)
+  }
+}
+
+// Neither end is above where the stage's curves and trials alone would put it.
+spec fn is_not_raised(
+  prediction: Prediction,
+  sorted: Evidence,
+  all: [Trial],
+  full_size: KnownSize,
+) -> Bool {
+  if stages.predict(sorted, prediction.stage, full_size) returns unraised {
+    floor = stage_floor(prediction.stage, all, full_size)
+    prediction.range.low <= max(unraised.range.low, floor)
+      and prediction.range.high
+        <= max(unraised.range.high, floor) + extra_room(unraised, all, full_size)
   }
 }
 
@@ -162,7 +176,7 @@ pub fn make(all: [Trial], full_size: KnownSize, assumed: [Cap] = []) -> Forecast
     == (evidence.has_four_sizes(all) and has_a_curve_for_each_stage(Evidence.of(all), all, assumed))
   claim if succeeds {
     every each in result.stages {
-      follows_curves_or_cap(each, Evidence.of(all), all, full_size, assumed)
+      follows_curves_or_cap(each, cap_of(each.stage, assumed), Evidence.of(all), all, full_size)
     }
   }
 
@@ -203,7 +217,9 @@ pub fn make(all: [Trial], full_size: KnownSize, assumed: [Cap] = []) -> Forecast
 
   claim if succeeds { covers_every_stage(result.stages, all) }
   claim if succeeds {
-    every each in result.stages { is_earned(each, Evidence.of(all), assumed) }
+    every each in result.stages {
+      is_earned(each, Evidence.of(all), cap_of(each.stage, assumed))
+    }
   }
 
   claim if succeeds {
@@ -215,6 +231,19 @@ pub fn make(all: [Trial], full_size: KnownSize, assumed: [Cap] = []) -> Forecast
   claim if succeeds {
     every each in result.stages {
       each.is_capped or leaves_room_above_bounds(each, all, full_size)
+    }
+  }
+
+  // A cap never raises a stage's range, or takes it below what a smaller trial saw.
+  claim if succeeds {
+    every each in result.stages { is_not_raised(each, Evidence.of(all), all, full_size) }
+  }
+
+  claim if succeeds {
+    every each in result.stages {
+      every trial in all {
+        if trial.size <= full_size { trial.peak_of(each.stage) <= each.range.low }
+      }
     }
   }
 
@@ -260,17 +289,20 @@ fn predict_stages(
   full_size: KnownSize,
   assumed: [Cap],
 ) -> List<Prediction> {
-  proved require caps.contradict_no_trial(assumed, all)
+  proved require caps.contradict_no_trial(assumed, sorted.held_back)
+  proved require caps.contradict_no_trial(assumed, sorted.lower_bounds)
 
   claim if succeeds { covers_every_stage(result, all) }
   claim if succeeds { begins_with_dominant(result) }
   claim succeeds == has_a_curve_for_each_stage(sorted, all, assumed)
   claim if succeeds {
-    every each in result { follows_curves_or_cap(each, sorted, all, full_size, assumed) }
+    every each in result {
+      follows_curves_or_cap(each, cap_of(each.stage, assumed), sorted, all, full_size)
+    }
   }
 
   claim if succeeds {
-    every each in result { is_earned(each, sorted, assumed) }
+    every each in result { is_earned(each, sorted, cap_of(each.stage, assumed)) }
   }
 
   claim if succeeds {
@@ -317,6 +349,16 @@ fn predict_stage(
   sorted: Evidence,
   full_size: KnownSize,
 ) -> Prediction {
+  proved require stages.is_within(cap, sorted, stage)
+
+  claim succeeds == stages.is_predictable(sorted, stage, cap)
+  claim if succeeds { result.stage == stage and is_earned(result, sorted, cap) }
+  claim if succeeds { follows_curves_or_cap(result, cap, sorted, all, full_size) }
+  claim if succeeds {
+    result.is_capped or leaves_room_above_bounds(result, all, full_size)
+  }
+
+  proof stages.cap_rules_out_no_stage(sorted, stage, cap)
   _ = {
     uncapped = raised_to_measured(stages.predict(sorted, stage, full_size), all, full_size)
     if uncapped.range.high <= cap { return uncapped }

@@ -144,6 +144,19 @@ pub spec fn is_predictable(evidence: Evidence, stage: Str, cap: Amount) -> Bool 
   }
 }
 
+// No trial that tests a curve is above the cap.
+pub spec fn is_within(cap: Amount, evidence: Evidence, stage: Str) -> Bool {
+  (every trial in evidence.held_back { trial.peak_of(stage) <= cap })
+    and (every trial in evidence.lower_bounds { trial.peak_of(stage) <= cap })
+}
+
+// Cutting a curve off there only brings it closer to them.
+pub proof fn cap_rules_out_no_stage(evidence: Evidence, stage: Str, cap: Amount) {
+  require is_within(cap, evidence, stage)
+
+  claim if is_predictable(evidence, stage, off_the_scale) { is_predictable(evidence, stage, cap) }
+}
+
 fn finished_points(evidence: Evidence, stage: Str) -> List<Point> {
   points_of(evidence.training, stage) + points_of(evidence.held_back, stage)
 }
