@@ -2,6 +2,7 @@
 import cli
 import io
 import sockets
+import unix
 import ./forecast { Verdict }
 import ./measure
 import ./predict
@@ -13,6 +14,9 @@ type Mapfit =
   | forecast(predict.Options)  // predict the full import's peak from the trials
 
 Mapfit is cli.Cli
+
+// No process is ever signalled or waited for by its number, which is all that we have of a server.
+claim never uses ProcessControl
 
 const importer_failed: u8 = 1
 const trouble: u8 = 2

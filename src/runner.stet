@@ -82,6 +82,7 @@ pub fn run(plan: Plan, extract: Extract, edit sampler: proc.Sampler) -> Trial {
   // The only process that's stopped or waited for is the one that was started.
   claim before exec.stop(stopped, _, _) { start(_, _) returned stopped }
   claim before exec.wait_for_end(awaited) { start(_, _) returned awaited }
+  claim before Exec.wait(awaited) { start(_, _) returned awaited }
 
   check_servers(plan.servers)
   me = Process.pid()
@@ -124,8 +125,12 @@ pub fn run(plan: Plan, extract: Extract, edit sampler: proc.Sampler) -> Trial {
 }
 
 fn check_servers(all: [Server]) {
-  if all.first_where(server => server.has_ended()) is some(ended) {
-    fail Spoiled.server_ended(ended)
+  claim if succeeds {
+    every server in all { Server.has_ended(server) returned false }
+  }
+
+  for server in all {
+    if server.has_ended() { fail Spoiled.server_ended(server) }
   }
 }
 
