@@ -8,6 +8,9 @@
 - **What if some curve passes as it is, and another only when it's cut off at the cap?** The second
   could raise the top to the cap, against rule 13. So the stage keeps its row, unless that row's top is
   above the cap.
+- **Should a running server's memory count as free for the forecast?** The ticket leaves that as it
+  was, so without `--memory`, what a server holds is in the forecast and also isn't free. That can turn
+  "will fit" into "too close to call", and README.md advises giving `--memory`.
 
 ## Rules that must always hold
 1. A trial that was stopped at the ceiling is only a lower bound. No curve is fitted to it or passes
