@@ -21,6 +21,12 @@ pub Cap is FromText {
 
 // For a stage with no cap, it's the top of the scale, which cuts nothing off.
 pub fn cap_of(stage: Str, all: [Cap]) -> Amount {
+  claim if all.any(cap => cap.stage == stage) {
+    any cap in all { cap.stage == stage and cap.most == result }
+  } else {
+    result == off_the_scale
+  }
+
   all.first_where(cap => cap.stage == stage)?.most else off_the_scale
 }
 

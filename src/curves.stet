@@ -115,7 +115,11 @@ fn to_amount(bytes: F64) -> Amount { bytes.round().to_int_clamped(0, off_the_sca
 
 pub fn Curve.at(self, size: KnownSize) -> Amount { min(to_amount(@height(size)), @cap) }
 
-pub fn Curve.cut_off(self, cap: Amount) -> Curve { Curve { ..self, cap } }
+pub fn Curve.cut_off(self, cap: Amount) -> Curve {
+  claim every size: KnownSize { result.at(size) == min(to_amount(@height(size)), cap) }
+
+  Curve { ..self, cap }
+}
 
 pub data Range { low: Amount, high: Amount } where low <= high
 

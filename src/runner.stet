@@ -72,7 +72,11 @@ pub fn run(plan: Plan, extract: Extract, edit sampler: proc.Sampler) -> Trial {
     }
   }
 
-  // Likewise, every server was still running after it.
+  // Likewise, every server was running before it and after it.
+  claim before start(_, _) {
+    any check_servers(checked) returned _ { checked == plan.servers }
+  }
+
   claim after watch(_, _, _, _) returned ending {
     fails
       or ending is :hit_ceiling
