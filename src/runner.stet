@@ -86,7 +86,7 @@ pub fn run(plan: Plan, extract: Extract, edit sampler: proc.Sampler) -> Trial {
   // The only process that's stopped or waited for is the one that was started.
   claim before exec.stop(stopped, _, _) { start(_, _) returned stopped }
   claim before exec.wait_for_end(awaited) { start(_, _) returned awaited }
-  claim before Exec.wait(awaited) { start(_, _) returned awaited }
+  claim before watch(watched, _, _, _) { start(_, _) returned watched }
 
   check_servers(plan.servers)
   me = Process.pid()
@@ -168,6 +168,10 @@ fn watch(
   }
 
   claim if succeeds and result is :finished { last Recorder.has_missed returned false }
+
+  // Nothing else is waited for, so a server can't hold up a trial.
+  claim before Exec.wait(awaited) { awaited == child }
+  claim before exec.wait_for_end(awaited) { awaited == child }
 
   // This keeps the kernel's account of the run until we've read it.
   Exec.defer_reaping(child, true)
