@@ -1,16 +1,13 @@
 # Notes
 
 ## Open questions about the spec
-- **Can a server's spike from before a trial always be told from one during it?** No. The kernel's
-  high-water mark never falls, so below an old mark only page faults show a spike, and taking and
-  freeing a little memory many times between two samples looks the same. That makes a lower bound,
-  since the other answer could hide a real spike. An old spike alone never does.
-- **What if some curve passes as it is, and another only when it's cut off at the cap?** The second
-  could raise the top to the cap, against rule 13. So the stage keeps its row, unless that row's top is
-  above the cap.
-- **Should a running server's memory count as free for the forecast?** The ticket leaves that as it
-  was, so without `--memory`, what a server holds is in the forecast and also isn't free. That can turn
-  "will fit" into "too close to call", and README.md advises giving `--memory`.
+- **Does what a trial saw still count once it's set aside?** Yes. The ticket takes it out of the sizes
+  and the curves, and rules 1, 2 and 13 need the rest. So the range is never below what it took, however
+  it ended, its overlaps count towards the top, and a cap below it is refused. `--from-size` can
+  therefore give a higher range than deleting those trials would.
+- **What if a lower bound that's set aside is above a stage's curve?** It no longer rules the curve out.
+  But by rule 1, its excess is still taken to grow in proportion to the input. From a small extract,
+  that can raise the top a long way, and turn "will fit" into "too close to call".
 
 ## Rules that must always hold
 1. A trial that was stopped at the ceiling is only a lower bound. No curve is fitted to it or passes
@@ -36,6 +33,8 @@
 11. Nor is one during which a process that was given to `--watch` ended, even if its number is reused.
 12. A watched server is never signalled or waited for, however a trial ends.
 13. A cap never raises a range, or contradicts a trial.
+14. The file of trials is never changed by a forecast.
+15. A report always says how many trials were set aside, if any were.
 
 ## Other rules
 - A run whose importer fails, is killed by something else or wants the terminal isn't saved, and no
@@ -58,6 +57,8 @@
 - `--watch` takes a running process's number. A zombie's, or a thread's own, is "no process".
 - A server's descendant that has been seen once is watched until it ends, even if it loses its parent.
 - No trial is started once a watched process has ended.
+- A server's spike from before a trial never makes a lower bound by itself. But below its old high-water
+  mark, taking and freeing memory many times between two samples does, since it could be a real spike.
 - The warning about a server that hides its shares comes once for each `measure`, however many do.
 - A file with no trials takes any command and any servers.
 - A file in a tmpfs or a memfd counts only while it's mapped.
@@ -103,10 +104,15 @@
 - A stage is `capped` if its top would be above its cap, or if no curve passes until it's cut off there.
   Its range then runs from the most that it took in a trial no larger than the full input, up to the
   cap, whatever a line plus a square or a lower bound would add.
+- If one curve passes as it is, and another only when it's cut off at the cap, the stage keeps its row,
+  unless that row's top is above the cap.
 - In `--cap STAGE=SIZE`, the name ends at the last `=`.
 - In the range's bottom, a stage that overlaps another adds no larger a share of its peak than it
   did in a held-back run. It adds more than it held then only as far as a curve predicts that amount.
 - The dominant stage is the one whose simplest remaining curve is highest at the full size, even
   above 1 EiB. A curve is first cut off at its cap, and raised to what its stage took in a trial no
   larger than that. Any other stage whose range touches its range is named too.
+- A stage that was seen only in trials that are set aside keeps its row, at what it took there, and can
+  be capped. But there's no forecast if the other trials saw no stage at all.
+- Without `--memory`, what a running server holds isn't free, even if it's in the forecast too.
 - Sizes such as 80G are in powers of 1,024.
