@@ -5,12 +5,16 @@ import ./trials { Trial }
 // A curve has up to three parameters, and one more size is held back to test it.
 pub const sizes_needed = 4
 
+// No extract is smaller, so a forecast from this size sets nothing aside.
+pub const least_size = 1
+
 // Curves are fitted to `training` and tested on `held_back`. They only have to reach
-// `lower_bounds`.
+// `lower_bounds`, and may be anywhere at `set_aside`.
 pub type Evidence {
   pub readonly training: List<Trial>,
   pub readonly held_back: List<Trial>,
   pub readonly lower_bounds: List<Trial>,
+  pub readonly set_aside: List<Trial>,
 }
   claim @training.size > 0 and @held_back.size > 0
   // A trial that was cut short is never taken for a measurement.
@@ -24,6 +28,13 @@ pub type Evidence {
   }
 
 pub data TooFewSizes { found: Int }
+
+// The trials that aren't set aside.
+pub fn kept_from(from_size: KnownSize, all: [Trial]) -> List<Trial> {
+  claim identical(result, all.filter(trial => trial.size >= from_size))
+
+  all.filter(trial => not trial.is_set_aside(from_size))
+}
 
 // Nearly equal extracts say nothing about growth, and any curve would pass a test on them.
 fn is_clearly_below(smaller: KnownSize, larger: KnownSize) -> Bool { 5 * smaller <= 4 * larger }
@@ -94,41 +105,57 @@ spec fn is_among_largest(trial: Trial, all: [Trial]) -> Bool {
 }
 
 // The largest size is the one that's held back, since a forecast also has to reach upward.
-pub fn Evidence.of(all: [Trial]) -> Evidence {
-  claim succeeds == has_four_sizes(all)
+pub fn Evidence.of(all: [Trial], from_size: KnownSize = least_size) -> Evidence {
+  claim succeeds == has_four_sizes(kept_from(from_size, all))
 
   // Each trial is put to exactly one use, and none is made up.
   claim if succeeds {
-    is_permutation(result.training + result.held_back + result.lower_bounds, all)
+    is_permutation(
+      result.training + result.held_back + result.lower_bounds,
+      kept_from(from_size, all),
+    )
   }
 
   claim if succeeds {
-    every trial in result.held_back { is_among_largest(trial, all) }
+    identical(result.set_aside, all.filter(trial => trial.size < from_size))
+  }
+
+  // No curve is fitted to a trial that's set aside, or tested on one.
+  claim if succeeds {
+    every trial in result.training + result.held_back + result.lower_bounds {
+      trial.size >= from_size
+    }
   }
 
   claim if succeeds {
-    every trial in result.training { not is_among_largest(trial, all) }
+    every trial in result.held_back { is_among_largest(trial, kept_from(from_size, all)) }
+  }
+
+  claim if succeeds {
+    every trial in result.training { not is_among_largest(trial, kept_from(from_size, all)) }
   }
 
   // That leaves three distinct sizes to fit a curve to.
   claim if succeeds { has_three_sizes(result.training) }
   claim if succeeds {
-    every trial in all {
+    every trial in kept_from(from_size, all) {
       if trial.ending is not :finished { result.lower_bounds.has(trial) }
     }
   }
 
-  sizes = distinct_sizes(all)
+  kept = kept_from(from_size, all)
+  sizes = distinct_sizes(kept)
   if sizes.size < sizes_needed { fail TooFewSizes { found: sizes.size } }
 
   largest = sizes[0]
-  prove every trial in all {
+  prove every trial in kept {
     if trial.ending is :finished { trial.size <= largest }
   }
 
   Evidence {
-    training: all.filter(trial => trial.is_exact() and is_clearly_below(trial.size, largest)),
-    held_back: all.filter(trial => trial.is_exact() and not is_clearly_below(trial.size, largest)),
-    lower_bounds: all.filter(trial => not trial.is_exact()),
+    training: kept.filter(trial => trial.is_exact() and is_clearly_below(trial.size, largest)),
+    held_back: kept.filter(trial => trial.is_exact() and not is_clearly_below(trial.size, largest)),
+    lower_bounds: kept.filter(trial => not trial.is_exact()),
+    set_aside: all.filter(trial => trial.is_set_aside(from_size)),
   }
 }

@@ -23,3 +23,11 @@ test "a lower bound isn't one of the sizes" {
   bound = trial_of(800, 1, each(:hit_ceiling, :missed_peak))
   expect Evidence.of(finished([100, 200, 400]) + [bound]) fails TooFewSizes { found: 3 }
 }
+
+test "a smaller trial is set aside however it ended, and isn't one of the sizes" {
+  all = finished([800, 100, 400, 200]) + [trial_of(50, 1, each(trials.Ending.all))]
+  evidence = Evidence.of(all, 100 << 20)
+  expect extracts(evidence.training) == "100.pbf 400.pbf 200.pbf"
+  expect extracts(evidence.set_aside) == "50.pbf" and evidence.lower_bounds.is_empty()
+  expect Evidence.of(all, (100 << 20) + 1) fails TooFewSizes { found: 3 }
+}

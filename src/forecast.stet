@@ -2,7 +2,7 @@
 import ./amounts { Amount, KnownSize, off_the_scale }
 import ./caps { Cap, cap_of }
 import ./curves { Range }
-import ./evidence { Evidence }
+import ./evidence { Evidence, kept_from }
 import ./overlaps
 import ./stages { Prediction, Unpredictable }
 import ./trials { Snapshot, Trial }
@@ -138,13 +138,16 @@ spec fn leaves_room_above_bounds(
   }
 }
 
+spec fn saw_a_stage(runs: [Trial]) -> Bool {
+  any trial in runs { trial.peaks.size > 0 }
+}
+
 spec fn has_a_curve_for_each_stage(sorted: Evidence, all: [Trial], assumed: [Cap]) -> Bool {
-  (any trial in all { trial.peaks.size > 0 })
-    and (every trial in all {
-      every stage in trial.peaks.keys() {
-        stages.is_predictable(sorted, stage, cap_of(stage, assumed))
-      }
-    })
+  every trial in all {
+    every stage in trial.peaks.keys() {
+      stages.is_predictable(sorted, stage, cap_of(stage, assumed))
+    }
+  }
 }
 
 // The amount is no more than the low end of one stage, or of stages that were seen together.
@@ -169,14 +172,29 @@ spec fn begins_with_dominant(predictions: [Prediction]) -> Bool {
   predictions.size > 0 and every each in predictions { not outgrows(each, predictions[0]) }
 }
 
-pub fn make(all: [Trial], full_size: KnownSize, assumed: [Cap] = []) -> Forecast {
+// Trials that are smaller than `from_size` have no say in the curves. But the memory that they took
+// and the overlaps that they saw were real, so those still count.
+pub fn make(
+  all: [Trial],
+  full_size: KnownSize,
+  assumed: [Cap] = [],
+  from_size: KnownSize = evidence.least_size,
+) -> Forecast {
   proved require caps.contradict_no_trial(assumed, all)
 
   claim succeeds
-    == (evidence.has_four_sizes(all) and has_a_curve_for_each_stage(Evidence.of(all), all, assumed))
+    == (evidence.has_four_sizes(kept_from(from_size, all))
+      and saw_a_stage(kept_from(from_size, all))
+      and has_a_curve_for_each_stage(Evidence.of(all, from_size), all, assumed))
   claim if succeeds {
     every each in result.stages {
-      follows_curves_or_cap(each, cap_of(each.stage, assumed), Evidence.of(all), all, full_size)
+      follows_curves_or_cap(
+        each,
+        cap_of(each.stage, assumed),
+        Evidence.of(all, from_size),
+        all,
+        full_size,
+      )
     }
   }
 
@@ -218,7 +236,7 @@ pub fn make(all: [Trial], full_size: KnownSize, assumed: [Cap] = []) -> Forecast
   claim if succeeds { covers_every_stage(result.stages, all) }
   claim if succeeds {
     every each in result.stages {
-      is_earned(each, Evidence.of(all), cap_of(each.stage, assumed))
+      is_earned(each, Evidence.of(all, from_size), cap_of(each.stage, assumed))
     }
   }
 
@@ -236,7 +254,9 @@ pub fn make(all: [Trial], full_size: KnownSize, assumed: [Cap] = []) -> Forecast
 
   // A cap never raises a stage's range, or takes it below what a smaller trial saw.
   claim if succeeds {
-    every each in result.stages { is_not_raised(each, Evidence.of(all), all, full_size) }
+    every each in result.stages {
+      is_not_raised(each, Evidence.of(all, from_size), all, full_size)
+    }
   }
 
   claim if succeeds {
@@ -247,16 +267,19 @@ pub fn make(all: [Trial], full_size: KnownSize, assumed: [Cap] = []) -> Forecast
     }
   }
 
-  sorted = Evidence.of(all) catch evidence.TooFewSizes(few) {
+  sorted = Evidence.of(all, from_size) catch evidence.TooFewSizes(few) {
     fail Refusal.too_few_sizes(few.found)
   }
+
+  kept = kept_from(from_size, all)
+  if kept.all(trial => trial.peaks.is_empty()) { fail Refusal.nothing_seen }
 
   predictions = predict_stages(all, sorted, full_size, assumed)
   ranges = ranges_of(predictions)
   together = heaviest_group(all, ranges)
 
   // The range's type checks that the stages' tops add up to no less than what was measured.
-  low = max(measured_floor(all, full_size), lowest_peak(sorted.held_back, all, ranges, full_size))
+  low = max(measured_floor(all, full_size), lowest_peak(sorted.held_back, kept, ranges, full_size))
   range = Range { low, high: top_of(together, ranges) }
   largest_trial = sorted.held_back.map(trial => trial.size).max() else panic("a run is held back")
   Forecast { stages: predictions, rivals: rivals_of(predictions), range, together, largest_trial }
@@ -291,6 +314,7 @@ fn predict_stages(
 ) -> List<Prediction> {
   proved require caps.contradict_no_trial(assumed, sorted.held_back)
   proved require caps.contradict_no_trial(assumed, sorted.lower_bounds)
+  proved require saw_a_stage(all)
 
   claim if succeeds { covers_every_stage(result, all) }
   claim if succeeds { begins_with_dominant(result) }
@@ -337,7 +361,6 @@ fn predict_stages(
   }
 
   if not failures.is_empty() { fail Refusal.unpredictable(failures) }
-  if predictions.is_empty() { fail Refusal.nothing_seen }
   predictions.sorted_by(each => (-each.likely, -each.height))
 }
 
@@ -460,7 +483,7 @@ fn heaviest_group(all: [Trial], ranges: Map<Text, Range>) -> List<Text> {
 // At best, stages overlap only as much as they did in the largest runs.
 fn lowest_peak(
   largest: [Trial],
-  all: [Trial],
+  kept: [Trial],
   ranges: Map<Text, Range>,
   full_size: KnownSize,
 ) -> Amount {
@@ -470,7 +493,7 @@ fn lowest_peak(
   var peak: Amount = ranges.values().map(range => range.low).max() else 0
   for trial in largest {
     for snapshot in trial.snapshots {
-      peak = max(peak, lowest_total(snapshot, trial, all, ranges, full_size))
+      peak = max(peak, lowest_total(snapshot, trial, kept, ranges, full_size))
     }
   }
 
@@ -482,13 +505,13 @@ fn lowest_peak(
 fn lowest_total(
   snapshot: Snapshot,
   trial: Trial,
-  all: [Trial],
+  kept: [Trial],
   ranges: Map<Text, Range>,
   full_size: KnownSize,
 ) -> Amount {
   claim result <= bottom_of(snapshot, ranges)
 
-  during = overlaps.trials_during(snapshot.keys(), all)
+  during = overlaps.trials_during(snapshot.keys(), kept)
   amounts.total(snapshot.entry_list().map(entry => {
     share = scaled(range_of(entry.key, ranges).low, entry.value, trial.peak_of(entry.key))
     min(share, max(entry.value, overlaps.least_held(entry.key, during, full_size)))

@@ -283,3 +283,49 @@ test "a cap never raises a range, or contradicts a trial" (
     expect each.is_capped or each.range == range
   }
 }
+
+// Like `forecast_of`, with smaller trials that are set aside.
+fn forecast_above(small: [Trial], moments_at: fn(Int) -> List<List<(Str, Int)>>) -> Forecast {
+  make(sizes.map(n => trial_with(n, moments_at(n))) + small, full, from_size: sizes[0] * mib)
+}
+
+type Smaller = Int where 0 < it < 100
+type SmallRuns = List<(Smaller, u8, u8)> where it.size <= 4
+
+test "finished trials that saw nothing more than the rest did are set aside as if deleted" (
+  runs: SmallRuns,
+  nodes: Need,
+  ways: Need,
+) {
+  small = runs.map(((n, first, second)) => {
+    trial_with(n, [[("nodes", Int(first)), ("ways", Int(second))]])
+  })
+
+  rest = sizes.map(n => trial_with(n, [[("nodes", 255 + nodes.at(n)), ("ways", 255 + ways.at(n))]]))
+  expect make(small + rest, full, from_size: 100 * mib) == make(rest, full)
+}
+
+test "the range is never below what a trial that's set aside took" {
+  expect forecast_above([trial_of(50, 2000)], _ => [[("import", 1000)]]).in_mib() == (2000, 2000)
+}
+
+test "a lower bound that's set aside rules out no curve, and isn't taken to stop growing" {
+  stopped = trial_of(50, 1200, each(:hit_ceiling, :missed_peak))
+  expect forecast_of(_ => [[("import", 1000)]], [stopped]) fails :unpredictable(_)
+  expect forecast_above([stopped], _ => [[("import", 1000)]]).in_mib() == (1200, 1200 + 200 * 1600)
+
+  below = trial_of(50, 900, stopped.ending)
+  expect forecast_above([below], _ => [[("import", 1000)]]).in_mib() == (1000, 1050)
+}
+
+test "an overlap raises the top, even if the only trial that saw it is set aside" {
+  small = trial_with(50, [[("nodes", 50), ("ways", 100)]], each(Ending.all))
+  forecast = forecast_above([small], n => [[("nodes", n)], [("ways", 2 * n)]])
+  expect forecast.in_mib() == (152_000, 252_000) and forecast.together == ["nodes", "ways"]
+}
+
+test "a stage that no other trial saw still counts, but can't make a forecast by itself" {
+  small = trial_with(50, [[("ways", 100), ("setup", 300)]])
+  expect forecast_above([small], n => [[("ways", 2 * n)]]).in_mib() == (152_000, 168_300)
+  expect forecast_above([small], _ => []) fails :nothing_seen
+}

@@ -32,6 +32,8 @@ pub fn total_of(snapshot: Snapshot) -> Amount { amounts.total(snapshot.values())
 // Whether the peaks are the real ones. Otherwise they are only lower bounds.
 pub fn Trial.is_exact(self) -> Bool { @ending is :finished }
 
+pub fn Trial.is_set_aside(self, from_size: KnownSize) -> Bool { @size < from_size }
+
 // A stage that was never seen held nothing that a sample could find.
 pub fn Trial.peak_of(self, stage: Str) -> Amount { @peaks.get(stage) else 0 }
 
