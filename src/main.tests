@@ -4,7 +4,7 @@ import json
 import sim
 import system { FakeDisk, FakeEnv, FakeLog, FakeStdout }
 import unix
-import server/scenarios { CommandResult, run_command, write_file }
+import server/scenarios { CommandResult, read_file, run_command, write_file }
 import ./fake_kernel { FakeKernel, FakeServer }
 import ./logbook { Logbook }
 import ./made_up { sizes, trial_in_bytes, trial_of, trial_with }
@@ -338,6 +338,219 @@ test "a stage is capped under its name in the report" with scenarios {
       "forecast -t t.json --full-size 80G --cap {each("main", "/bin/a=b")}=1G",
       "no stage",
     )
+  })
+}
+
+const six_sizes: List<Int> = [100, 200, 400, 800, 2048, 4096]
+
+fn six_trials(stage: Str, peaks: [Int]) -> List<Trial> {
+  List.filled_by(6, at => trial_with(six_sizes[at], [[(stage, peaks[at])]]))
+}
+
+fn filling_buffers() -> List<Trial> { six_trials("postgres", [300, 500, 800, 800, 800, 800]) }
+
+test "trials that are set aside are listed and counted, and stay in the file" with scenarios {
+  with_tool(() => {
+    save_trials(filling_buffers(), ["postgres"])
+    saved = read_file("t.json")
+    report = """
+      Importer: import \{extract}
+      Watching: postgres
+
+      Extract       Size  Peak
+      100.pbf    100 MiB  300 MiB
+      200.pbf    200 MiB  500 MiB
+      400.pbf    400 MiB  800 MiB
+      800.pbf    800 MiB  800 MiB
+      2048.pbf  2.00 GiB  800 MiB
+      4096.pbf  4.00 GiB  800 MiB
+      Set aside: 2 trials smaller than 400 MiB
+
+      Stage     Growth    Peak on the full input
+      postgres  constant  800 MiB to 840 MiB
+
+      Full input:      80.0 GiB, 20.0 times the largest finished trial, which was held back
+      Predicted peak:  800 MiB to 840 MiB
+      Dominant stage:  postgres
+      Memory:          8.00 GiB
+
+      The whole map will fit.
+
+      """
+    expect forecast_with("--full-size 80G --memory 8G --from-size 400M")
+      == CommandResult { exit_code: 0, stdout: report }
+
+    refusal = """
+      Importer: import \{extract}
+      Watching: postgres
+
+      Extract       Size  Peak
+      100.pbf    100 MiB  300 MiB
+      200.pbf    200 MiB  500 MiB
+      400.pbf    400 MiB  800 MiB
+      800.pbf    800 MiB  800 MiB
+      2048.pbf  2.00 GiB  800 MiB
+      4096.pbf  4.00 GiB  800 MiB
+      Set aside: 3 trials smaller than 401 MiB
+
+      No forecast: trials finished at 3 distinct sizes, and 4 are needed.
+      Each has to be at least a quarter larger than the one before.
+      All that's known is that a trial no larger than the full input took 800 MiB.
+
+      """
+    expect forecast_with("--full-size 80G --memory 8G --from-size 401M")
+      == CommandResult { exit_code: 4, stdout: refusal }
+    expect read_file("t.json") == saved
+  })
+}
+
+test "a noisy level has a forecast once the rise to it is set aside" with scenarios {
+  with_tool(() => {
+    save_trials(six_trials("postgres", [70, 90, 116, 118, 119, 116]), ["postgres"])
+    options = "--full-size 80G --memory 1G --cap postgres=500M"
+    expect_ending(options, 4, "no curve predicts every stage")
+    expect_ending("{options} --from-size 400M", 0, "postgres  constant  119 MiB to")
+  })
+}
+
+test "a single trial can be set aside" with scenarios {
+  with_tool(() => {
+    save_trials(six_trials("ways", [200, 200, 400, 800, 2048, 4096]))
+    report = """
+      Importer: import \{extract}
+
+      Extract       Size  Peak
+      100.pbf    100 MiB  200 MiB
+      200.pbf    200 MiB  200 MiB
+      400.pbf    400 MiB  400 MiB
+      800.pbf    800 MiB  800 MiB
+      2048.pbf  2.00 GiB  2.00 GiB
+      4096.pbf  4.00 GiB  4.00 GiB
+      Set aside: 1 trial smaller than 150 MiB
+
+      Stage  Growth  Peak on the full input
+      ways   linear  76.0 GiB to 84.0 GiB
+
+      Full input:      80.0 GiB, 20.0 times the largest finished trial, which was held back
+      Predicted peak:  76.0 GiB to 84.0 GiB
+      Dominant stage:  ways
+      Memory:          64.0 GiB
+
+      The whole map will NOT fit.
+
+      """
+    expect forecast_with("--full-size 80G --memory 64G --from-size 150M")
+      == CommandResult { exit_code: 1, stdout: report }
+  })
+}
+
+test "a size that sets nothing aside leaves the report as it is" with scenarios {
+  with_tool(() => {
+    save_trials(six_trials("ways", six_sizes))
+    report = """
+      Importer: import \{extract}
+
+      Extract       Size  Peak
+      100.pbf    100 MiB  100 MiB
+      200.pbf    200 MiB  200 MiB
+      400.pbf    400 MiB  400 MiB
+      800.pbf    800 MiB  800 MiB
+      2048.pbf  2.00 GiB  2.00 GiB
+      4096.pbf  4.00 GiB  4.00 GiB
+
+      Stage  Growth  Peak on the full input
+      ways   linear  76.0 GiB to 84.0 GiB
+
+      Full input:      80.0 GiB, 20.0 times the largest finished trial, which was held back
+      Predicted peak:  76.0 GiB to 84.0 GiB
+      Dominant stage:  ways
+      Memory:          128 GiB
+
+      The whole map will fit.
+
+      """
+    expect forecast_with("--full-size 80G --memory 128G {each("", "--from-size 100M")}")
+      == CommandResult { exit_code: 0, stdout: report }
+  })
+}
+
+test "one stage can be capped while another's rise is set aside" with scenarios {
+  with_tool(() => {
+    save_trials(
+      six_sizes.map(n => trial_with(n, [
+        [("load", if n < 400 { n } else { 500 }), ("postgres", n)],
+      ])),
+      ["postgres"],
+    )
+    report = """
+      Importer: import \{extract}
+      Watching: postgres
+
+      Extract       Size  Peak
+      100.pbf    100 MiB  200 MiB
+      200.pbf    200 MiB  400 MiB
+      400.pbf    400 MiB  900 MiB
+      800.pbf    800 MiB  1.27 GiB
+      2048.pbf  2.00 GiB  2.49 GiB
+      4096.pbf  4.00 GiB  4.49 GiB
+      Set aside: 2 trials smaller than 400 MiB
+
+      Stage     Growth    Peak on the full input
+      postgres  capped    4.00 GiB to 8.00 GiB
+      load      constant  500 MiB to 525 MiB
+
+      Full input:      80.0 GiB, 20.0 times the largest finished trial, which was held back
+      Predicted peak:  4.49 GiB to 8.51 GiB
+      Dominant stage:  postgres
+      Seen together:   load + postgres
+      Assumed caps:    postgres 8.00 GiB
+      Memory:          6.00 GiB
+
+      Too close to call. A trial on a larger extract may narrow the range.
+
+      """
+    expect forecast_with("--full-size 80G --memory 6G --cap postgres=8G --from-size 400M")
+      == CommandResult { exit_code: 3, stdout: report }
+  })
+}
+
+test "a cap can't contradict a trial that's set aside, and can name its stage" with scenarios {
+  with_tool(() => {
+    small = trial_with(50, [[("postgres", 900)], [("setup", 20)]], each(Ending.all))
+    save_trials(filling_buffers() + [small])
+    options = "--full-size 80G --memory 8G --from-size 400M --cap setup=1G --cap"
+    expect_refusal("forecast -t t.json {options} postgres=899M", "900 MiB for 50.pbf")
+
+    // If the trial is a lower bound, setup may go on growing up to its cap.
+    peak = if small.is_exact() { "900 MiB" } else { "900 MiB to 1.00 GiB" }
+    expect_ending("{options} postgres=900M", 0, "Predicted peak:  {peak}\n")
+    expect_ending("{options} postgres=900M", 0, "Set aside: 3 trials smaller than 400 MiB\n")
+  })
+}
+
+test "--from-size is refused if it's above the full size, or else leaves no trial" with scenarios {
+  with_tool(() => {
+    save_trials(filling_buffers(), ["postgres"])
+    command = "forecast -t t.json --memory 8G --full-size"
+    expect_refusal("{command} 80G --from-size 5G", "leaves no trial")
+    expect_refusal("{command} 80G --from-size {(4 << 30) + 1}", "leaves no trial")
+    expect_ending(
+      "--full-size 80G --from-size 4G",
+      4,
+      "Set aside: 5 trials smaller than 4.00 GiB\n",
+    )
+    expect_refusal("{command} 300M --from-size 400M", "above --full-size")
+    expect_refusal("{command} 80 --from-size 5G", "above --full-size")
+    expect_ending("--full-size 400M --from-size 400M", 0, "The whole map will fit.")
+    expect_refusal("{command} 80G --from-size 0", "a size above zero")
+
+    // A lower bound is a trial too.
+    save_trials(filling_buffers() + [trial_of(5120, 700, :hit_ceiling)])
+    expect_ending("--full-size 80G --from-size 5G", 4, "no larger than the full input took 800 MiB")
+
+    save_trials([])
+    expect_refusal("{command} 300M --from-size 400M", "above --full-size")
+    expect forecast_with("--full-size 80G --from-size 5G") == forecast_with("--full-size 80G")
   })
 }
 

@@ -5,22 +5,26 @@ import io
 import unix
 import ./amounts { Amount, KnownSize, TypedSize }
 import ./caps { Cap }
+import ./evidence
 import ./forecast { Capacity, Verdict }
 import ./labels
 import ./logbook
 import ./report
 
 pub data Options {
-  trials: cli.File,      // the file that measure wrote
-  full_size: TypedSize,  // the size of the full input's file, such as 80G
-  memory: TypedSize?,    // the memory that the import may use (default: this machine's)
-  caps: List<Cap>,       // your word that a stage never takes more, such as postgres=4G
+  trials: cli.File,       // the file that measure wrote
+  full_size: TypedSize,   // the size of the full input's file, such as 80G
+  memory: TypedSize?,     // the memory that the import may use (default: this machine's)
+  caps: List<Cap>,        // your word that a stage never takes more, such as postgres=4G
+  from_size: TypedSize?,  // set aside the trials of extracts smaller than this
 }
 
 pub Options is cli.Cli {
   trials as "-t --trials FILE", full_size as "--full-size SIZE", memory as "--memory SIZE"
-  caps as "--cap STAGE=SIZE"
+  caps as "--cap STAGE=SIZE", from_size as "--from-size SIZE"
 }
+
+fn Options.least_kept(self) -> KnownSize { @from_size?.bytes else evidence.least_size }
 
 // Returns none if there's no forecast.
 pub fn run(options: Options) -> Verdict? {
@@ -28,12 +32,15 @@ pub fn run(options: Options) -> Verdict? {
   claim before report.of_forecast(made, _, listed, capacity, verdict) {
     listed == options.caps
       and verdict == forecast.verdict(made.range, capacity)
-      and any forecast.make(_, size, assumed) returned earlier {
-        size == options.full_size.bytes and assumed == options.caps and identical(made, earlier)
+      and any forecast.make(_, size, assumed, from) returned earlier {
+        size == options.full_size.bytes
+          and assumed == options.caps
+          and from == options.least_kept()
+          and identical(made, earlier)
       }
   }
 
-  claim before forecast.make(all, _, _) {
+  claim before forecast.make(all, _, _, _) {
     any logbook.read(_) returned book { identical(all, labels.shortened(book.trials)) }
   }
 
@@ -61,15 +68,21 @@ pub fn run(options: Options) -> Verdict? {
   }
 
   full_size = options.full_size.bytes
+  from_size = options.least_kept()
+  if from_size > full_size { fail error.other("--from-size is above --full-size") }
+  if not book.trials.is_empty() and book.trials.all(trial => trial.is_set_aside(from_size)) {
+    fail error.other("--from-size leaves no trial")
+  }
+
   if book.trials.map(trial => trial.size).min() is some(smallest) and full_size < smallest {
     fail error.other("--full-size is smaller than every extract; does it need a unit, as in 80G?")
   }
 
   labeled = labels.shortened(book.trials)
   caps.check(options.caps, labeled)
-  heading = report.of_trials(book)
+  heading = report.of_trials(book, from_size)
 
-  made = forecast.make(labeled, full_size, options.caps) catch refusal {
+  made = forecast.make(labeled, full_size, options.caps, from_size) catch refusal {
     io.write_stdout("{heading}\n{report.of_refusal(refusal, book.trials, full_size)}")
     return none
   }

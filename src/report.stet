@@ -10,7 +10,7 @@ import ./logbook { Logbook }
 import ./stages { Unpredictable }
 import ./trials { Trial }
 
-pub fn of_trials(book: Logbook) -> Text {
+pub fn of_trials(book: Logbook, from_size: KnownSize) -> Text {
   var rows: List<List<Text>> = [["Extract", "Size", "Peak"]]
   for trial in book.trials.sorted_by(trial => trial.size) {
     rows.push([trial.extract, show(trial.size), peak_of(trial)])
@@ -19,7 +19,15 @@ pub fn of_trials(book: Logbook) -> Text {
   var heading: List<Text> = ["Importer: {book.importer.join(" ")}"]
   if not book.servers.is_empty() { heading.push("Watching: {book.servers.join(", ")}") }
   heading.push("")
-  lines(heading) + unicode.format_table(rows, [:left, :right])
+  set_aside = book.trials.count(trial => trial.is_set_aside(from_size))
+  lines(heading)
+    + unicode.format_table(rows, [:left, :right])
+    + set_aside_line(set_aside, from_size)
+}
+
+fn set_aside_line(count: Int, from_size: KnownSize) -> Text {
+  if count == 0 { return "" }
+  "Set aside: {count.with_noun("trial", "trials")} smaller than {show(from_size)}\n"
 }
 
 pub fn peak_of(trial: Trial) -> Text {
