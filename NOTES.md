@@ -95,7 +95,8 @@
 - A larger input is taken to need no less memory than a smaller one.
 - A stage that looks flat gets a range that allows for linear growth within its noise, and no faster,
   except as rule 8 needs. So a line plus a square raises its top too, if its peaks lie within 256 KiB
-  of that curve and differ by over 10% and 8 MiB. A smaller or noisier rise is taken as flat.
+  of that curve and differ by over 10% and 8 MiB. A smaller or noisier rise is taken as flat. Finished
+  trials that are set aside count towards that rise, if they all lie on the curve too.
 - Any other stage's range also covers each power whose worst miss is within 256 KiB of the best
   remaining curve's, unless a trial rules it out. A line plus a square that meets the same test raises
   just the top, to 5% above it, however far away the full size is. A lower bound's excess is added

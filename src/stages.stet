@@ -82,6 +82,13 @@ fn clearly_follow(points: [Point], curve: Curve) -> Bool {
     and points.all(point => spread > max(point.peak / 10, 8 * mib))
 }
 
+// The bend needn't predict the trials that are set aside. But if it does, their rise counts too.
+fn is_clear_bend(bent: Curve, evidence: Evidence, stage: Str) -> Bool {
+  points = finished_points(evidence, stage)
+  smaller = points_of(evidence.set_aside.filter(trial => trial.is_exact()), stage)
+  clearly_follow(points, bent) or clearly_follow(smaller + points, bent)
+}
+
 // A stage with a large fixed cost lets nearly any curve pass, and the steepest would then make the
 // range useless. So a curve is dropped if another is clearly better.
 fn contenders(passed: [Candidate], points: [Point]) -> List<Candidate> {
@@ -208,7 +215,7 @@ spec fn may_bend(kept: [Candidate], evidence: Evidence, stage: Str) -> Bool {
   points = finished_points(evidence, stage)
   bent = curves.bent_line(points)
   has_passed(bent, evidence, stage) and every each in kept {
-    (each.curve.shape is not :constant or clearly_follow(points, bent))
+    (each.curve.shape is not :constant or is_clear_bend(bent, evidence, stage))
       and candidate(bent, points).miss <= each.miss + jitter
   }
 }
@@ -308,7 +315,7 @@ pub fn predict(evidence: Evidence, stage: Str, full_size: KnownSize) -> Predicti
 
   // A square that's still small beside a line passes for a low power, and then far outgrows it.
   bent = curves.bent_line(points)
-  if (is_growing or clearly_follow(points, bent))
+  if (is_growing or is_clear_bend(bent, evidence, stage))
       and is_as_good(bent, kept, points, evidence, stage) {
     top = curves.with_least_margin(bent.at(full_size)).high
     range = Range { ..range, high: max(range.high, top) }

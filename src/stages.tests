@@ -83,6 +83,20 @@ test "a bend on a stage that looks flat counts only if it rises by over a tenth"
   expect prediction.curve.shape is :constant and prediction.covers(fixed + 720) == counts
 }
 
+test "setting a trial aside doesn't hide a bend that it made clear" {
+  // With the first trial the peaks rise by just over a tenth, and without it by just under.
+  runs = [10, 100, 1000, 5000, 45_000].map(n => {
+    trial_in_bytes(n, 84_921_636 + mib * n / 45_000 + 8 * mib * n * n / (45_000 * 45_000))
+  })
+
+  prediction = predict(Evidence.of(runs, each(10, 100)), "import", 450_000)
+  expect prediction.curve.shape is :constant and prediction.covers(890)
+
+  // A lower bound says nothing of where the curve begins.
+  bound = Trial { ..runs[0], ending: :hit_ceiling }
+  expect not predict(Evidence.of([bound] + runs[1..], 100), "import", 450_000).covers(890)
+}
+
 // Each size is so many quarters of the one before.
 type Step = Int where 5 <= it <= 80
 type Distance = Int where 1 <= it <= 1_000_000
