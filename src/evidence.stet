@@ -56,6 +56,8 @@ fn distinct_sizes(all: [Trial]) -> List<KnownSize> {
     if trial.ending is :finished { is_covered(trial.size, result) }
   }
 
+  claim if result.size >= 4 { has_four_sizes(all) }
+
   var sizes = List<KnownSize>()
   by_size = all.sorted_by(trial => trial.size)
   for at, trial in reverse by_size {
