@@ -43,6 +43,10 @@ table exit_code_of(verdict: Verdict?) -> u8 {
 }
 
 fn run_forecast(options: predict.Options) -> u8 {
+  // A forecast changes no file, so the trials stay as they were measured.
+  claim never uses files except [files.read]
+  claim never uses programs
+
   verdict = predict.run(options) catch e { return io.report(trouble, "mapfit: {e}") }
   exit_code_of(verdict)
 }

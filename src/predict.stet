@@ -60,6 +60,25 @@ pub fn run(options: Options) -> Verdict? {
     any caps.check(checked, _) returned _ { checked == options.caps }
   }
 
+  // Or from a size that's above the full one, or that leaves none of the file's trials.
+  claim before io.write_stdout(_) {
+    if options.from_size is some(given) {
+      given.bytes <= options.full_size.bytes and any logbook.read(_) returned book {
+        book.trials.is_empty() or any trial in book.trials { trial.size >= given.bytes }
+      }
+    }
+  }
+
+  // Every report begins with the file's trials, and with how many of them were set aside.
+  claim before io.write_stdout(text) {
+    any report.of_trials(_, _) returned heading { text.starts_with(heading) }
+  }
+
+  claim before report.of_trials(listed, from) {
+    from == (options.from_size?.bytes else 1)
+      and any logbook.read(_) returned book { identical(listed, book) }
+  }
+
   book = logbook.read(options.trials.path())
   capacity = if options.memory is some(given) {
     Capacity { free: given.bytes, total: given.bytes }

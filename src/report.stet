@@ -11,6 +11,10 @@ import ./stages { Unpredictable }
 import ./trials { Trial }
 
 pub fn of_trials(book: Logbook, from_size: KnownSize) -> Text {
+  claim result.ends_with(
+    set_aside_line(book.trials.count(trial => trial.size < from_size), from_size)
+  )
+
   var rows: List<List<Text>> = [["Extract", "Size", "Peak"]]
   for trial in book.trials.sorted_by(trial => trial.size) {
     rows.push([trial.extract, show(trial.size), peak_of(trial)])
@@ -26,6 +30,12 @@ pub fn of_trials(book: Logbook, from_size: KnownSize) -> Text {
 }
 
 fn set_aside_line(count: Int, from_size: KnownSize) -> Text {
+  claim if count == 0 {
+    result == ""
+  } else {
+    result.starts_with("Set aside: {count.with_noun("trial", "trials")}")
+  }
+
   if count == 0 { return "" }
   "Set aside: {count.with_noun("trial", "trials")} smaller than {show(from_size)}\n"
 }
