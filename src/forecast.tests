@@ -329,3 +329,22 @@ test "a stage that no other trial saw still counts, but can't make a forecast by
   expect forecast_above([small], n => [[("ways", 2 * n)]]).in_mib() == (152_000, 168_300)
   expect forecast_above([small], _ => []) fails :nothing_seen
 }
+
+type AnySmallRuns = List<(Smaller, u16, u16, Ending)> where it.size <= 4
+
+test "whatever is set aside, there's a forecast that it doesn't contradict and no cap raises" (
+  runs: AnySmallRuns,
+  need: Need,
+  slack: u16,
+) {
+  small = runs.map(((n, first, second, ending)) => {
+    trial_with(n, [[("import", Int(first)), ("db", Int(second))]], ending)
+  })
+
+  all = sizes.map(n => trial_of(n, need.at(n) + 1)) + small
+  most = all.map(trial => trial.peak_of("import")).max() else panic("there are trials")
+  uncapped = make(all, full, from_size: 100 * mib)
+  capped = make(all, full, [Cap { stage: "import", most: most + Int(slack) * mib }], 100 * mib)
+  expect all.all(trial => trial.peak() <= capped.range.low)
+  expect capped.range.low <= uncapped.range.low and capped.range.high <= uncapped.range.high
+}

@@ -31,6 +31,12 @@ echo "predicted $range, and measured $peak"
 test "${range% *}" -le "$peak"
 test "$peak" -le "${range#* }"
 
+echo "Setting the smallest trial aside leaves three sizes, and the file as it was."
+cp trials.json before.json
+expect_exit 4 "$PROGRAM" forecast -t trials.json --full-size 24M --from-size 2M
+expect_text out '^Set aside: 1 trial smaller than 2.00 MiB$'
+cmp before.json trials.json
+
 echo "A script's growth isn't hidden behind a larger one that has the same name."
 mkdir flat steep
 echo 'import time; held = b"x" * (100 << 20); time.sleep(0.3)' > flat/main.py
