@@ -70,7 +70,32 @@ move a file of 32 MiB over x.pbf, as a nightly download would.
 - Got: "x.pbf (8.00 MiB): peak 327 MiB", saved as finished. That file then gives no forecast, though the
   importer is exactly linear.
 
-**5. A parent's memory counts twice while `posix_spawn` waits to open a named pipe.** A Python script holds
+**5. A server's shared memory can count twice as the importer unmaps it.** This one makes the gate fail
+now and then. The machine has other shared memory, as from `head -c 300M /dev/zero > /dev/shm/other`.
+The server is already running, as process PID:
+
+    import mmap, time
+    f = open("/dev/shm/cache", "w+b"); f.truncate(200 << 20)
+    m = mmap.mmap(f.fileno(), 0); m[::4096] = b"x" * (200 << 8); time.sleep(60)
+
+This client.py only reads the server's pages:
+
+    import mmap, time
+    f = open("/dev/shm/cache", "r+b")
+    for _ in range(50):
+        m = mmap.mmap(f.fileno(), 0); m[::4096]; time.sleep(.05); m.close()
+
+    mapfit measure -t t.json -e 1.pbf --interval 1ms --watch PID -- python3 client.py {extract}
+
+- Right: 214 MiB, which it gets if the client keeps the mapping. By rule 9, a page counts once even if
+  the importer shares it with a server.
+- Got: 311 to 314 MiB in every run, and about as much at the default interval. With `--ceiling 250M`,
+  the importer was killed. With only 13 MiB of other shared memory, it got 226 MiB.
+- test/measure.sh has this case with one mapping, under "A server's shared memory counts once", and
+  failed with "peak 227 MiB". That test is right. Its case read too high in 3 of 100 runs, and in 8 of
+  100 on a busy machine.
+
+**6. A parent's memory counts twice while `posix_spawn` waits to open a named pipe.** A Python script holds
 300 MiB, and calls `os.posix_spawn("/bin/cat", ["cat"], os.environ, file_actions=[(os.POSIX_SPAWN_OPEN, 0,
 "fifo", os.O_RDONLY, 0)])`. The pipe's writer opens it half a second later.
 - Right: 308 MiB, which it gets if cat opens the pipe itself. By rule 9, each page counts once.
