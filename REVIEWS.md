@@ -121,3 +121,116 @@ These follow README.md or NOTES.md, but could mislead a council. I saw each of t
 - **Some trials are saved as finished with too little.** A step that's killed inside `a | b` goes
   unnoticed. A file of 300 MiB in a tmpfs, not mapped, read as 228 KiB. A server that took 300 MiB just
   after its client had ended read as 7 MiB.
+
+## 2027-01-08, of commit 861799d
+The code is as it was for the review above, so its bugs remain, and aren't repeated here.
+
+**Tried, with nothing wrong.** Forecasts against a real run on four times the input: `sqlite3` was inside
+its range, and `sort` 3% below its bottom. 25 s of threads that start, end and call exec, at
+`--interval 1ms`. An importer that calls `kill 0`, and SIGKILL for mapfit's whole group. The importer's
+variables, limits and signals. Arguments that aren't UTF-8, an extract named `-x.pbf`, 16 ways to write a
+size, impossible numbers for `--watch`, and a file of trials that's piped in, huge or has its own mode.
+**Not tried:** swap, a real kill for memory, another user, PostgreSQL, a mapped file in a tmpfs other
+than /dev/shm.
+
+### Bugs, worst first
+`N.pbf` is as above. None of these gave a warning.
+
+**1. Half or more of a stage's memory is missed while it forks short-lived workers.** This batch.py builds
+an index of 32 times its input, and forks a worker for each batch, eight at a time:
+
+    import os, sys
+    index = []
+    for i in range(os.path.getsize(sys.argv[1]) >> 15):
+        index.append(b"x" * (1 << 20))
+        if i >= 8: os.wait()
+        if os.fork() == 0: sum(range(500000)); os._exit(0)
+    os._exit(0)
+
+    mapfit measure -t t.json -e 4.pbf -e 8.pbf -e 16.pbf -e 32.pbf -- python3 batch.py {extract}
+    mapfit forecast -t t.json --full-size 100M --memory 2560M
+
+- Right: at least 128, 256, 512 and 1024 MiB, which the index alone takes, and "will NOT fit", since
+  100.pbf took 3.14 GiB by `time`. By rule 9, each page counts once. With workers that sleep for 0.2 s
+  instead, mapfit gave 133, 261 and 518 MiB for the first three.
+- Got: finished trials of 52, 120, 253 and 514 MiB, "1.43 GiB to 1.81 GiB", and **"The whole map will
+  fit."** That was the verdict in 5 of 6 runs, and the other had no forecast. `--interval 1ms` is no better.
+- The ceiling doesn't hold either. With `--ceiling 700M`, 32.pbf took over 1 GiB and finished, 3 times in 3.
+
+**2. A peak is missed, and the trial saved as finished, when a worker hands its result to its parent.**
+Both hold the data until the worker ends. This is hand.py:
+
+    import os, sys, time
+    n = os.path.getsize(sys.argv[1]) * 25
+    r, w = os.pipe()
+    if os.fork() == 0:
+        part = b"x" * n; time.sleep(1.3); open(w, "wb").write(part); os._exit(0)
+    part = open(r, "rb").read(n); os.wait(); time.sleep(1.3)
+
+    mapfit measure -t t.json -e 1.pbf -e 2.pbf -e 4.pbf -e 8.pbf --interval 1s -- python3 hand.py {extract}
+    mapfit forecast -t t.json --full-size 40M --memory 1536M
+
+- Right: lower bounds, or else 51, 103, 201 and 402 MiB, as at `--interval 1ms`. 40.pbf took 1.94 GiB.
+  NOTES.md says that a trial is only a lower bound if a stage may have been over 10% and 8 MiB larger than
+  any sample showed, and this isn't among the misses that README.md lists.
+- Got: finished trials of 28, 53, 103 and 203 MiB, a top of 1.03 GiB, and **"will fit"**, 4 times in 4. At
+  the default interval, 1.pbf finished with 28 to 35 MiB in 5 of 8 runs.
+
+**3. Java programs that share a file of options are saved as one stage, named after that file.** The
+file `opts` holds `-Xmx4g -cp .`. Class Nodes fills 200 MiB for 0.3 s, and Ways ten times its input.
+
+    mapfit measure -t t.json -e 1.pbf -e 2.pbf -e 4.pbf -e 8.pbf -- \
+      sh -c 'java @opts Nodes; java @opts Ways {extract}'
+    mapfit forecast -t t.json --full-size 200M --memory 1G
+
+- Right: stages Nodes and Ways, and "will NOT fit", as with the options written out. 200.pbf took 2.02 GiB.
+  NOTES.md says that a stage is saved under the name of its Java class.
+- Got: one stage, "@opts constant 225 MiB to 239 MiB", and **"will fit"**.
+- Likewise, `node --unhandled-rejections strict a.js` was saved as a script named `strict`, and
+  `node --disable-warning X a.js` as `X`.
+
+**4. One program is sometimes saved under two names, which can cost the forecast.** This script runs a
+program from a new folder in each trial. Measure 1, 2, 4 and 8.pbf with `--interval 1ms`, and forecast 80M.
+
+    #!/bin/sh
+    d=$(mktemp -d); cp /bin/dd $d/tile
+    for i in $(seq 2000); do $d/tile if=/dev/null status=none; done
+    $d/tile if=/dev/zero bs=$(($(stat -c %s $1) * 10)) count=1 status=none | sleep 0.3
+    rm -r $d
+
+- Right: "tile linear 760 MiB to 840 MiB", as the other runs gave. NOTES.md lets a stage's folder change
+  between trials, unless one of them ran two files of that name, and none did.
+- Got: "No forecast" in 5 of 13 runs. In the one that I looked into, a trial had a nearly empty stage
+  `tile` beside `$d/tile`, so each folder's copy became a stage of its own. More trials in that file can't
+  mend it. A script that ran `perl tiny.pl` and `/usr/bin/true` in a loop got extra stages `perl` and
+  `true`. I didn't see this in 3 runs at the default interval.
+
+**5. A run whose importer failed is saved, with exit code 0, if what it left running reaches the ceiling.**
+hold.py takes 200 MiB for a second.
+
+    mapfit measure -t t.json -e 1.pbf --ceiling 100M -- sh -c '(sleep .5; python3 hold.py) & exit 3 # {extract}'
+
+- Right: "the importer failed with exit code 3", exit code 1 and no trial, as with no `--ceiling`.
+  README.md says that it exits with 1 if the importer fails, and NOTES.md that such a run isn't saved.
+- Got: "the importer has exited", a saved trial of "at least 143 MiB", exit code 0, and no word of the failure.
+
+### For the owner to decide
+These follow README.md or NOTES.md, or neither speaks of them. I saw each of them.
+- **Extracts that double in size hide an array that doubles.** README.md's example uses such sizes. A C++
+  vector took 128, 256, 511 and 1022 MiB for 4 to 32.pbf, a perfect line. For 43M, the top was 1.41 GiB, and
+  it "will fit" in 1792M. It took 2.00 GiB. Hash tables grow in such steps too.
+- **Workers from Python's `multiprocessing` in `spawn` mode count as inline code.** Those of nodes.py
+  (200 MiB) and ways.py (ten times the input) became one flat stage, `python3.11`. The top was 229 MiB, for
+  an input that took 1.97 GiB. Both scripts have rows of their own, so nothing looks amiss.
+- **A brief, tiny helper can set the top.** Beside a flat stage of 503 MiB, one sample caught
+  `python3 -c 'print(1)'` at 2.7 MiB. At 1,024 times the size, that stage's top was 9.34 GiB. In 25 runs, the
+  whole top was never below 6.3 GiB, and 8G was "too close to call" in 21.
+- **Many forks make the ceiling late.** With 64 forks of a 2 GiB process, `--ceiling 3G` stopped the
+  importer only at 4.1 GiB. That's well beyond the tenth that the default ceiling leaves.
+- **Page tables aren't counted,** and README.md doesn't list them as unseen. 128 forks of a 1 GiB process
+  read as 1.02 GiB, while their tables took 263 MiB more. That grows with the input.
+- **Forgetting one of two servers of the same name isn't refused.** Trials of 405 MiB, watching both, and
+  103 MiB, watching one, went into the same file.
+- **The importer doesn't get mapfit's other open files,** so `-- cat <(echo hi) {extract}` fails.
+- **A forecast's time grows with the square of the overlaps.** With 16 programs, a largest trial of 8,000
+  different sets took 6 s, and one of 20,000 took 34 s. Those files were generated.
