@@ -1,13 +1,7 @@
 # Notes
 
 ## Open questions about the spec
-- **Does what a trial saw still count once it's set aside?** Yes. The ticket takes it out of the sizes
-  and the curves, and rules 1, 2 and 13 need the rest. So the range is never below what it took, however
-  it ended, its overlaps count towards the top, and a cap below it is refused. `--from-size` can
-  therefore give a higher range than deleting those trials would.
-- **What if a lower bound that's set aside is above a stage's curve?** It no longer rules the curve out.
-  But by rule 1, its excess is still taken to grow in proportion to the input. From a small extract,
-  that can raise the top a long way, and turn "will fit" into "too close to call".
+None.
 
 ## Rules that must always hold
 1. A trial that was stopped at the ceiling is only a lower bound. No curve is fitted to it or passes
@@ -113,6 +107,11 @@
 - The dominant stage is the one whose simplest remaining curve is highest at the full size, even
   above 1 EiB. A curve is first cut off at its cap, and raised to what its stage took in a trial no
   larger than that. Any other stage whose range touches its range is named too.
+- What a trial saw still counts once it's set aside, as rules 1, 2 and 13 need. The range is never below
+  what it took, however it ended, its overlaps count towards the top, and a cap below it is refused.
+  `--from-size` can therefore give a higher range than deleting those trials would.
+- A lower bound that's set aside rules out no curve. But if it's above a stage's curve, its excess is
+  still taken to grow in proportion to the input, even from a small extract.
 - A stage that was seen only in trials that are set aside keeps its row, at what it took there, and can
   be capped. But there's no forecast if the other trials saw no stage at all.
 - Without `--memory`, what a running server holds isn't free, even if it's in the forecast too.
