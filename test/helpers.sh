@@ -20,6 +20,17 @@ expect_text() {
   grep -qE -- "$2" "$1" || { echo "expected '$2' in $1, but got: $(cat "$1")"; exit 1; }
 }
 
+# expect_trial EXTRACT MIB: the last trial of that extract finished, with a peak within 10% of MIB.
+expect_trial() {
+  "$python" - "$@" <<'END'
+import json, sys
+trial = [each for each in json.load(open("trials.json"))["trials"] if each["extract"] == sys.argv[1]][-1]
+peak, expected = max(sum(each.values()) for each in trial["snapshots"]) / 2**20, int(sys.argv[2])
+if trial["ending"] != "finished" or abs(peak - expected) > expected / 10:
+    sys.exit(f"{sys.argv[1]}: expected {expected} MiB, but got {peak:.0f} ({trial['ending']})")
+END
+}
+
 # Starts server.py, whose number is then in $server. It ends by itself within two minutes.
 start_server() {
   rm -f requests

@@ -58,6 +58,15 @@ held = b"x" * (100 << 20)
 os.fork(); os.fork(); time.sleep(1); os._exit(0)'
 expect_peak 1
 
+echo "Workers that come and go don't hide their parent's memory, or let it pass the ceiling."
+truncate -s 8M 8.pbf
+rm trials.json
+for ceiling in 1G 175M; do
+  expect_exit 0 "$PROGRAM" measure -t trials.json -e 8.pbf --ceiling $ceiling -- \
+    "$python" "$(dirname "$0")/batch.py" '{extract}'
+  if [ $ceiling = 1G ]; then expect_trial 8.pbf 256; else expect_text out 'stopped at the ceiling'; fi
+done
+
 echo "Shared memory still counts once the workers that filled it have ended."
 measure 0 -- "$python" -c '
 import mmap, os, time
