@@ -2,12 +2,14 @@
 import io
 
 // The amounts are in KiB. `shared` is anonymous memory that it shares with one other process, and
-// `shmem` is what it has touched of regions that are mapped as shared.
+// `shmem` is what it has touched of regions that are mapped as shared. `stack` is where its stack
+// begins, which a fork keeps and an exec changes.
 pub data FakeProcess {
   pid: Int,
   program: Text,
   parent: Int = 1,
   start_time: Int = 777,
+  stack: Int? = none,
   children: List<Int> = [],
   private: Int = 0,
   shared: Int = 0,
@@ -27,7 +29,8 @@ pub fn FakeProcess.folder(self) -> Path { "/proc/{@pid}/task/{@thread else @pid}
 pub fn FakeProcess.stat(self, address_space: Int = 4096) -> Text {
   flags = if @is_fork { 0x400040 } else { 0x400000 }
   times = "{@cpu_ticks} 0 0 0"
-  "{@pid} ({@program}) {@state} {@parent} 1 1 0 -1 {flags} {@faults} {@child_faults} 0 0 {times} 20 0 1 0 {@start_time} {address_space} 0\n"
+  memory = "{address_space} 0 0 0 0 {@stack else @pid}"
+  "{@pid} ({@program}) {@state} {@parent} 1 1 0 -1 {flags} {@faults} {@child_faults} 0 0 {times} 20 0 1 0 {@start_time} {memory}\n"
 }
 
 pub fn FakeProcess.appear(self) {
@@ -70,8 +73,11 @@ pub fn FakeProcess.rollup(self, part_of_shared: Int, part_of_shmem: Int) -> Text
     Pss_Anon:   {@private + part_of_shared} kB
     Pss_File:   {@files} kB
     Pss_Shmem:  {part_of_shmem} kB
+    Shared_Clean: {@files} kB
+    Shared_Dirty: {@shared + @shmem} kB
     Anonymous:  {@private + @shared} kB
     Private_Hugetlb: 0 kB
+    Swap:       {@swapped} kB
     SwapPss:    {@swapped} kB
     """
 }

@@ -1,5 +1,6 @@
 import system { FakeDisk }
 import unix { FakeMachine, ProcessInfo }
+import ./amounts { mib }
 import ./fake_proc { FakeProcess }
 
 with Fs, Disk, FileInfo, FileControl = FakeDisk.new(),
@@ -221,7 +222,7 @@ fn BusyProc.memory_file(self, path: Str) -> Text? {
 // They've all mapped one region of `size` MiB, and touched the four blocks in it.
 fn start_workers(size: Int) -> Sampler {
   for pid in 11..=13 {
-    process = FakeProcess { pid, program: "db", shmem: 4 * block_kib }
+    process = FakeProcess { pid, program: "db", stack: 11, shmem: 4 * block_kib }
     process.appear()
     io.save("{process.folder()}/smaps_rollup", process.rollup(0, process.shmem / 3))
     io.save("{process.folder()}/maps", "0-{(size << 20).hex(1)} rw-s 0 00:01 7  /dev/shm/db\n")
@@ -263,6 +264,76 @@ test "a page counts once, however workers take it up or let it go during a sampl
   // Even where the machine's total is no help, what's left out is in proportion to what moved.
   held = [0, 1, 2, 3].count(block => holds.any(blocks => blocks[block]))
   expect total >= (held - Set.of(moves.flat_map(each => each)).size * 2) * block_kib * kib
+}
+
+// What a process may do. The workers of a `batch` have its pages too, but are never read.
+type Deed = grow | fork | run_program | batch | finish_batch | free | overwrite | end
+type Deeds = List<(u8, Deed)> where it.size <= 12
+
+// Each of `blocks` is the number of a block of private memory, and `batch` has each worker's.
+data Member { process: FakeProcess, blocks: List<Int>, batch: List<List<Int>> = [] }
+
+// Whatever the deed makes, a block or a process, gets the number `next`.
+fn act(edit all: List<Member>, at: Int, deed: Deed, next: Int) {
+  child = FakeProcess { ..all[at].process, pid: next, start_time: next }
+  match deed {
+    :grow => all[at].blocks.push(next)
+    :fork =>
+      all.push(Member { process: FakeProcess { ..child, is_fork: true }, blocks: all[at].blocks })
+    :run_program => all.push(Member {
+      process: FakeProcess { ..child, program: "step{next}", stack: next, is_fork: false },
+      blocks: [next],
+    })
+    :batch => all[at].batch.push(all[at].blocks)
+    :finish_batch => all[at].batch.clear()
+    :free => _ = all[at].blocks.pop()
+    :overwrite => if not all[at].blocks.is_empty() { all[at].blocks[0] = next }
+    :end => _ = all.remove(at)
+  }
+}
+
+// The youngest is listed first, as an orphan may be.
+fn appear_together(all: [Member]) {
+  children = all.map(member => member.process.pid).reversed()
+  FakeProcess { pid: 10, program: "root", children }.appear()
+  holdings = all.flat_map(member => [member.blocks] + member.batch)
+  for member in all {
+    sharers = member.blocks.map(block => holdings.count(blocks => blocks.has(block)))
+    process = FakeProcess {
+      ..member.process,
+      private: sharers.count(n => n == 1) * block_kib,
+      shared: sharers.count(n => n > 1) * block_kib,
+    }
+
+    process.appear()
+    share = sharers.sum(n => if n > 1 { block_kib / n } else { 0 })
+    io.save("{process.folder()}/smaps_rollup", process.rollup(share, 0))
+  }
+}
+
+test "workers that come and go never hide their parent's memory, and a fork's counts once" (
+  deeds: Deeds,
+) {
+  var sampler = sampler_above([])
+  first = FakeProcess { pid: 100, program: "import", start_time: 100, stack: 100 }
+  var all: List<Member> = [Member { process: first, blocks: [0, 1] }], has_let_go = false
+  for step, (who, deed) in deeds {
+    act(edit all, who % all.size, deed, 101 + step)
+    if all.is_empty() { return }
+    has_let_go = has_let_go or deed is :free | :overwrite | :end
+    appear_together(all)
+    readings = sampler.sample().readings
+    for program, members in all.group_by(member => member.process.program[..]) {
+      charged = readings.filter(each => each.stage == program).sum(each => each.needed)
+      held = Set.of(members.flat_map(member => member.blocks)).size * block_kib * kib
+      expect charged <= held
+      expect members.all(member => charged >= member.blocks.size * block_kib * kib)
+
+      // Only then can it be unclear which pages two of them share. Shares are rounded down.
+      is_unclear = has_let_go and members.any(member => not member.batch.is_empty())
+      expect is_unclear or charged > held - mib
+    }
+  }
 }
 
 test "shared memory counts once among processes that hide their shares" {
