@@ -29,6 +29,7 @@ None.
 13. A cap never raises a range, or contradicts a trial.
 14. The file of trials is never changed by a forecast.
 15. A report always says how many trials were set aside, if any were.
+16. Workers that come and go never hide memory that their parent holds.
 
 ## Other rules
 - A run whose importer fails, is killed by something else or wants the terminal isn't saved, and no
@@ -58,6 +59,9 @@ None.
 - A file in a tmpfs or a memfd counts only while it's mapped.
 - Memory that's given back with MADV_FREE still counts, since using it again takes no fault.
 - A forked process that hasn't called exec counts while it sleeps, or once it has run for 20 ms.
+- Private pages that forks have in common are charged to the eldest that's sure to have them. Together,
+  a program and its forks count as no less than the sum of their shares, or than any one of them holds.
+  What a fork is seen to gain, or to have to itself, is added to what its elders hold.
 - Shared pages that a process takes up or lets go during a sample count only as far as the machine's
   gain since the trial began bears them out, or as one process's share does by itself. So does the
   shared memory of a process that hides its share, as a set-uid one does.

@@ -3,7 +3,8 @@ import error
 import io
 import system
 import unix
-import ./amounts { Amount, kib }
+import ./amounts { Amount, kib, off_the_scale }
+import ./forks { Member }
 import ./holders { Holder, Stock }
 import ./programs
 import ./regions { Region }
@@ -18,6 +19,7 @@ pub Garbled is Shown {
 }
 
 // What we need from /proc/PID/stat.
+// - `stack`: where its stack begins, or 0 if it hides that. A fork keeps it, and an exec moves it.
 // - `is_fork`: it hasn't called exec since it was forked.
 // - `has_memory`: false once it has begun to exit.
 // - `is_busy`: it's running, waiting for a processor or waiting for the disk.
@@ -29,6 +31,7 @@ data Stat {
   name: Text,
   parent: Int,
   start_time: Int,
+  stack: Int,
   is_fork: Bool,
   has_memory: Bool,
   is_busy: Bool,
@@ -49,14 +52,26 @@ data Found { pid: Int, folder: Path, stat: Stat, is_server: Bool = false }
 fn Found.id(self) -> ProcessId { ProcessId { pid: @pid, start_time: @stat.start_time } }
 
 // What a process has in RAM, counting shared pages in full. `private` includes those that it still
-// shares since a fork.
-data Resident { private: Amount, shared: Amount }
+// shares since a fork, and `swapped` is the rest of its private memory.
+data Resident { private: Amount, swapped: Amount, shared: Amount }
+
+fn Resident.all_private(self) -> Amount { amounts.total([@private, @swapped]) }
 
 // One process's memory, before its shares are squared with the others'.
 // - `reading`: its `needed` leaves out shared memory.
 // - `shared`: its share of that, unless it hides it.
-// - `inherited`: the most of `needed` that may be its share of pages from a fork.
-data Look { reading: Reading, resident: Resident, shared: Amount?, inherited: Amount }
+// - `private`: what its private pages have in common with others', unless it hides that.
+data Look { reading: Reading, resident: Resident, shared: Amount?, private: Private? }
+
+// A process's private pages, in RAM or in swap.
+// - `whole`: all of them, counted in full.
+// - `in_common`: the most of `whole` that its parent or a fork may have too.
+// - `common_share`: the most that its share of those in RAM may be.
+data Private { whole: Amount, in_common: Amount, common_share: Amount }
+
+// What's known of a process from earlier samples. `borrowed` is the least private memory that it
+// has ever had in common with others. It made the rest itself, so no older process has that.
+data Known { stage: Text, borrowed: Amount }
 
 // A process that lasted through the sample, with what it had before any was read and after all
 // were.
@@ -66,14 +81,14 @@ data Sampled { process: Found, before: Resident, look: Look, after: Resident }
 // - `watched`: the servers' processes, with parents first. It keeps each one that it has found,
 //   since one that loses its parent can't be found again.
 // - `stock`: the machine's shared memory, as of its last sample.
-// - `seen`: each process of its last sample, with the stage that it was in.
+// - `known`: each process that it has found, until that ends.
 // - `has_warned`: it has said that a server hides its shares.
 pub type Sampler {
   page: PageSize,
   root: Int? = none,
   watched: List<ProcessId>,
   stock: Stock = Stock {},
-  seen: Map<ProcessId, Text> = Map(),
+  known: Map<ProcessId, Known> = Map(),
   has_warned: Bool = false,
 }
 
@@ -141,7 +156,11 @@ pub fn Sampler.sample(edit self) -> Sample {
   }
 
   @stock.now = machine_shared()
-  seen_before = replace(edit @seen, Map())
+
+  // A listing can overlook a process while its siblings end.
+  ids = Set.of(listed.map(process => process.id()))
+  @known.retain((id, _) => ids.has(id) or identify(id.pid) == id)
+
   at_start = listed.map(read_resident)
   var looks = List<(Found, Resident, Look)>(), stages = Map<Int, Text>()
   for at, process in listed {
@@ -149,14 +168,17 @@ pub fn Sampler.sample(edit self) -> Sample {
 
     // The name is read before the memory, so that an exec can't put the old program's memory under
     // the new name. It can't be looked up once the first thread has exited.
-    stage = stage_of(process, stages) else seen_before.get(key) else process.stat.name
-    @seen[key] = stage
+    stage = stage_of(process, stages) else @known.get(key)?.stage else process.stat.name
     stages[process.pid] = stage
+    edit known = @known.get_or_insert(key, Known { stage, borrowed: off_the_scale })
+    known.stage = stage
 
+    before = at_start[at] else continue
+    known.borrowed = min(known.borrowed, before.all_private())
     if process.stat.may_be_vfork() { continue }
-    if at_start[at] is some(before) and read_memory(process, stage, @page) is some(look) {
-      looks.push((process, before, look))
-    }
+    look = read_memory(process, stage, @page) else continue
+    if look.private is some(private) { known.borrowed = min(known.borrowed, private.in_common) }
+    looks.push((process, before, look))
   }
 
   lasted = looks.filter_map(((process, before, look)) => {
@@ -174,10 +196,11 @@ pub fn Sampler.sample(edit self) -> Sample {
     @stock.servers_before = shares.least_total(lasted.map(each => each.share()))
   }
 
-  charges = shared_charges(lasted, @stock)
-  readings = List.filled_by(lasted.size, at => lasted[at].reading(charges[at]))
+  private = forks.charges(lasted.map(each => each.member(@known[each.process.id()].borrowed)))
+  shared = shared_charges(lasted, @stock)
+  readings = List.filled_by(lasted.size, at => lasted[at].reading(private[at], shared[at]))
   was_read = Set.of(readings.map(reading => reading.process))
-  Sample { readings, skipped: @seen.keys().filter(id => not was_read.has(id)), totals }
+  Sample { readings, skipped: ids.keys().filter(id => not was_read.has(id)), totals }
 }
 
 // Returns the importer's processes and then the servers', each once, and after its parent.
@@ -214,15 +237,29 @@ fn find_each(pids: [Int], is_server: Bool, edit listed: List<Found>) -> Int {
 }
 
 // Inherited pages that it let go may have been counted for the processes that still have them.
-fn Sampled.reading(self, shared: Amount) -> Reading {
+fn Sampled.passed_on(self) -> Amount {
   trend = Trend { before: @before.private, during: @look.resident.private, after: @after.private }
-  passed_on = min(trend.let_go(), @look.inherited)
+  min(trend.let_go(), @look.private?.common_share else 0)
+}
+
+fn Sampled.member(self, borrowed: Amount) -> Member {
+  Member {
+    family: @process.stat.stack,
+    birth: (@process.stat.start_time, @process.pid),
+    share: @look.reading.needed - @passed_on(),
+    whole: min(@look.private?.whole else 0, @after.all_private()),
+    borrowed,
+  }
+}
+
+fn Sampled.reading(self, private: Amount, shared: Amount) -> Reading {
+  fall = max(@look.resident.private - @after.private, 0)
   Reading {
     ..@look.reading,
-    needed: amounts.total([@look.reading.needed - passed_on, shared]),
+    needed: amounts.total([private, shared]),
 
-    // They may have been a spike of its own, which mustn't then pass for one that was seen.
-    anonymous: @look.reading.anonymous - min(passed_on, max(trend.during - trend.after, 0)),
+    // What it passed on may have been a spike of its own, which mustn't pass for one that was seen.
+    anonymous: @look.reading.anonymous - min(@passed_on(), fall),
   }
 }
 
@@ -351,6 +388,7 @@ fn parse_stat(line: Str) -> Stat? {
     name,
     parent: try (try fields.get(4 - 3)).to_int(),
     start_time,
+    stack: try (try fields.get(28 - 3)).to_int(),
     is_fork: (flags & forked_without_exec) != 0,
     has_memory: address_space != "0",
     is_busy: fields[0] == "R" or fields[0] == "D",
@@ -366,7 +404,11 @@ fn read_resident(process: Found) -> Resident? {
 }
 
 fn resident_in(status: Str) -> Resident? {
-  Resident { private: try sum_of(status, ["RssAnon"]), shared: try sum_of(status, ["RssShmem"]) }
+  Resident {
+    private: try sum_of(status, ["RssAnon"]),
+    swapped: try sum_of(status, ["VmSwap"]),
+    shared: try sum_of(status, ["RssShmem"]),
+  }
 }
 
 fn read_memory(found: Found, stage: Str, page: PageSize) -> Look? {
@@ -396,18 +438,22 @@ fn read_memory(found: Found, stage: Str, page: PageSize) -> Look? {
     is_server: found.is_server,
   }
 
-  Look {
-    reading,
-    resident,
-    shared: sum_of(rollup, ["Pss_Shmem"]),
-    inherited: inherited_in(rollup) else 0,
-  }
+  Look { reading, resident, shared: sum_of(rollup, ["Pss_Shmem"]), private: private_in(rollup) }
 }
 
-// Its share of a page that others have too is no more than theirs.
-fn inherited_in(rollup: Str) -> Amount? {
-  own = try sum_of(rollup, ["Pss_Anon"])
-  Amount.of(min(own, (try sum_of(rollup, ["Anonymous"])) - own))
+fn private_in(rollup: Str) -> Private? {
+  in_ram = try sum_of(rollup, ["Anonymous"])
+  share = try sum_of(rollup, ["Pss_Anon"])
+  swapped = try sum_of(rollup, ["Swap"])
+
+  // Its share of a page that others have too is no more than theirs.
+  common_share = try Amount.of(min(share, in_ram - share))
+  of_any_kind = try sum_of(rollup, ["Shared_Clean", "Shared_Dirty"])
+  Private {
+    whole: amounts.total([in_ram, swapped]),
+    in_common: amounts.total([min(in_ram - share + common_share, of_any_kind), swapped]),
+    common_share,
+  }
 }
 
 // `stages` has that of its parent, by pid.

@@ -113,7 +113,12 @@ test "swap counts, shared memory counts once, and mapped files don't count" {
     swapped: 3,
   }.appear()
 
-  expect sampler.described() == "ways=123"
+  expect sampler.described() == "ways=143"
+
+  // The process that it shares those 40 KiB with adds nothing.
+  FakeProcess { pid: 10, program: "root", children: [11, 12] }.appear()
+  FakeProcess { pid: 12, program: "ways", stack: 11, is_fork: true, shared: 40 }.appear()
+  expect sampler.described() == "ways=0 ways=143"
 }
 
 // These amounts are in MiB. Its process has touched `seen`, and workers that have ended `unseen`.
@@ -271,16 +276,16 @@ type Deed = grow | fork | run_program | batch | finish_batch | free | overwrite 
 type Deeds = List<(u8, Deed)> where it.size <= 12
 
 // Each of `blocks` is the number of a block of private memory, and `batch` has each worker's.
-data Member { process: FakeProcess, blocks: List<Int>, batch: List<List<Int>> = [] }
+data Modeled { process: FakeProcess, blocks: List<Int>, batch: List<List<Int>> = [] }
 
 // Whatever the deed makes, a block or a process, gets the number `next`.
-fn act(edit all: List<Member>, at: Int, deed: Deed, next: Int) {
+fn act(edit all: List<Modeled>, at: Int, deed: Deed, next: Int) {
   child = FakeProcess { ..all[at].process, pid: next, start_time: next }
   match deed {
     :grow => all[at].blocks.push(next)
     :fork =>
-      all.push(Member { process: FakeProcess { ..child, is_fork: true }, blocks: all[at].blocks })
-    :run_program => all.push(Member {
+      all.push(Modeled { process: FakeProcess { ..child, is_fork: true }, blocks: all[at].blocks })
+    :run_program => all.push(Modeled {
       process: FakeProcess { ..child, program: "step{next}", stack: next, is_fork: false },
       blocks: [next],
     })
@@ -293,7 +298,7 @@ fn act(edit all: List<Member>, at: Int, deed: Deed, next: Int) {
 }
 
 // The youngest is listed first, as an orphan may be.
-fn appear_together(all: [Member]) {
+fn appear_together(all: [Modeled]) {
   children = all.map(member => member.process.pid).reversed()
   FakeProcess { pid: 10, program: "root", children }.appear()
   holdings = all.flat_map(member => [member.blocks] + member.batch)
@@ -316,7 +321,7 @@ test "workers that come and go never hide their parent's memory, and a fork's co
 ) {
   var sampler = sampler_above([])
   first = FakeProcess { pid: 100, program: "import", start_time: 100, stack: 100 }
-  var all: List<Member> = [Member { process: first, blocks: [0, 1] }], has_let_go = false
+  var all: List<Modeled> = [Modeled { process: first, blocks: [0, 1] }], has_let_go = false
   for step, (who, deed) in deeds {
     act(edit all, who % all.size, deed, 101 + step)
     if all.is_empty() { return }
@@ -334,6 +339,20 @@ test "workers that come and go never hide their parent's memory, and a fork's co
       expect is_unclear or charged > held - mib
     }
   }
+}
+
+test "what a fork has made is remembered, even if a listing overlooks it" {
+  var sampler = sampler_above([11])
+  parent = FakeProcess { pid: 11, program: "ways", shared: 100, children: [12] }
+  fork = FakeProcess { pid: 12, program: "ways", stack: 11, is_fork: true, shared: 100 }
+  for process in [parent, fork] { process.appear() }
+  expect sampler.described() == "ways=0 ways=100"
+  FakeProcess { ..parent, children: [] }.appear()
+  expect sampler.described() == "ways=100"
+
+  // Each has built an index, which brief workers have too.
+  for process in [parent, fork] { FakeProcess { ..process, shared: 600 }.appear() }
+  expect sampler.described() == "ways=500 ways=600"
 }
 
 test "shared memory counts once among processes that hide their shares" {
