@@ -166,6 +166,54 @@ test "a refusal says why, and gives neither a range nor a verdict" with scenario
   })
 }
 
+fn noisy_flat(last: Int = 1010) -> List<Trial> {
+  peaks = [1000, 1010, 1020, last]
+  List.filled_by(4, at => trial_with(sizes[at], [[("ways", peaks[at])]]))
+}
+
+test "a flat stage whose peaks vary gets room to grow" with scenarios {
+  with_tool(() => {
+    save_trials(noisy_flat())
+    report = """
+      Importer: import \{extract}
+
+      Extract     Size  Peak
+      100.pbf  100 MiB  1000 MiB
+      200.pbf  200 MiB  1010 MiB
+      400.pbf  400 MiB  1020 MiB
+      800.pbf  800 MiB  1010 MiB
+
+      Stage  Growth    Peak on the full input
+      ways   constant  1020 MiB to 3.26 GiB
+
+      Full input:      80.0 GiB, 102.4 times the largest finished trial, which was held back
+      Predicted peak:  1020 MiB to 3.26 GiB
+      Dominant stage:  ways
+      Memory:          2.00 GiB
+
+      Too close to call. A trial on a larger extract may narrow the range.
+
+      """
+    expect forecast_with("--full-size 80G --memory 2G")
+      == CommandResult { exit_code: 3, stdout: report }
+    expect_ending("--full-size 80T --memory 4T", 0, "ways   constant  1020 MiB to 2.29 TiB\n")
+    expect_ending("--full-size 800M --memory 2G", 0, "ways   constant  1020 MiB to 1.04 GiB\n")
+    expect_ending(
+      "--full-size 80G --memory 2G --cap ways=1500M",
+      0,
+      "ways   capped  1020 MiB to 1.46 GiB\n",
+    )
+
+    // A lower bound isn't one of its peaks.
+    save_trials(noisy_flat() + [trial_with(1600, [[("ways", 500)]], :hit_ceiling)])
+    expect_ending("--full-size 80G --memory 2G", 3, "ways   constant  1020 MiB to 3.26 GiB\n")
+
+    // A higher top stays.
+    save_trials(noisy_flat(last: 1020))
+    expect_ending("--full-size 80G --memory 2G", 3, "ways   constant  1020 MiB to 9.00 GiB\n")
+  })
+}
+
 test "a full size that's smaller than every extract is refused" with scenarios {
   with_tool(() => {
     line = sizes.map(n => trial_of(n, 100 + n))
@@ -409,7 +457,8 @@ test "a noisy level has a forecast once the rise to it is set aside" with scenar
     save_trials(six_trials("postgres", [70, 90, 116, 118, 119, 116]), ["postgres"])
     options = "--full-size 80G --memory 1G --cap postgres=500M"
     expect_ending(options, 4, "no curve predicts every stage")
-    expect_ending("{options} --from-size 400M", 0, "postgres  constant  119 MiB to")
+    expect_ending("{options} --from-size 400M", 0, "postgres  constant  119 MiB to 203 MiB\n")
+    expect_ending("--full-size 80G --memory 1G --from-size 400M", 0, "119 MiB to 203 MiB\n")
   })
 }
 
