@@ -226,6 +226,39 @@ spec fn top_of_bend(evidence: Evidence, stage: Str, full_size: KnownSize) -> Int
   min(105 * value / 100, off_the_scale)
 }
 
+// The top is above the highest peak by the peaks' spread, for each time that the sizes' spread goes
+// into the distance to the full size.
+pub spec fn covers_hidden_growth(
+  top: Amount,
+  evidence: Evidence,
+  stage: Str,
+  full_size: KnownSize,
+) -> Bool {
+  runs = evidence.training + evidence.held_back
+  highest = runs.map(run => run.peak_of(stage)).max() else 0
+  lowest = runs.map(run => run.peak_of(stage)).min() else 0
+  largest = runs.map(run => run.size).max() else 0
+  smallest = runs.map(run => run.size).min() else 0
+  full_size <= largest
+    or top == off_the_scale
+    or (top - highest) * (largest - smallest) >= (highest - lowest) * (full_size - largest)
+}
+
+// Peaks that vary are never taken to have stopped growing, for an input that's larger than any run.
+pub spec fn has_room_to_grow(
+  top: Amount,
+  evidence: Evidence,
+  stage: Str,
+  full_size: KnownSize,
+) -> Bool {
+  runs = evidence.training + evidence.held_back
+  top == off_the_scale or (any run in runs { run.size >= full_size }) or every one in runs {
+    every other in runs {
+      one.peak_of(stage) == other.peak_of(stage) or top > one.peak_of(stage)
+    }
+  }
+}
+
 // It explains the runs as well as the best of `kept`, and no trial rules it out.
 fn is_as_good(
   curve: Curve,
@@ -294,6 +327,11 @@ pub fn predict(evidence: Evidence, stage: Str, full_size: KnownSize) -> Predicti
 
   claim if succeeds and may_bend(remaining_curves(evidence, stage), evidence, stage) {
     result.range.high >= top_of_bend(evidence, stage, full_size)
+  }
+
+  claim if succeeds and result.curve.shape is :constant {
+    covers_hidden_growth(result.range.high, evidence, stage, full_size)
+      and has_room_to_grow(result.range.high, evidence, stage, full_size)
   }
 
   points = finished_points(evidence, stage)

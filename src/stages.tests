@@ -130,6 +130,20 @@ test "peaks that lie on a line plus a square never give a top below that curve" 
   expect prediction.range.high >= truth.peak
 }
 
+// The peaks are in MiB, and vary by up to 5%.
+test "a flat stage's top covers the steepest line that its peaks span" (
+  noise: [u8; 4],
+  distance: Distance,
+) {
+  peaks = noise.map(each => 5000 + Int(each))
+  runs = List.filled_by(4, at => trial_of(sizes[at], peaks[at]))
+  prediction = predict(Evidence.of(runs), "import", (800 + 700 * distance) * mib)
+  (lowest, highest) = (peaks.sorted()[0], peaks.sorted()[3])
+  if prediction.curve.shape is :constant {
+    expect prediction.covers(highest + (highest - lowest) * distance)
+  }
+}
+
 fn true_peak(exponent: F64, size: Int) -> F64 { 200.0 + 1000.0 * (F64(size) / 800.0).pow(exponent) }
 
 test "the range nearly always holds the truth, when runs vary by 2%" {
