@@ -30,6 +30,7 @@ None.
 14. The file of trials is never changed by a forecast.
 15. A report always says how many trials were set aside, if any were.
 16. Workers that come and go never hide memory that their parent holds.
+17. A flat stage whose peaks vary always gets room to grow, unless its cap forbids it.
 
 ## Other rules
 - A run whose importer fails, is killed by something else or wants the terminal isn't saved, and no
@@ -91,10 +92,12 @@ None.
   it saw count too. If a stage's simplest curve falls short by less, that excess is taken to grow in
   proportion to the input, and is added to the top of the stage's range.
 - A larger input is taken to need no less memory than a smaller one.
-- A stage that looks flat gets a range that allows for linear growth within its noise, and no faster,
-  except as rule 8 needs. So a line plus a square raises its top too, if its peaks lie within 256 KiB
-  of that curve and differ by over 10% and 8 MiB. A smaller or noisier rise is taken as flat. Finished
-  trials that are set aside count towards that rise, if they all lie on the curve too.
+- A stage that looks flat gets a range that allows for linear growth within its noise, by README.md's
+  formula or by a line that passes, whichever is higher. A lower bound's excess is added after that.
+- It's taken to grow no faster, except as rule 8 needs. So a line plus a square raises its top too, if
+  its peaks lie within 256 KiB of that curve and differ by over 10% and 8 MiB. A smaller or noisier rise
+  is taken as flat. Finished trials that are set aside count towards that rise, if they all lie on the
+  curve too.
 - Any other stage's range also covers each power whose worst miss is within 256 KiB of the best
   remaining curve's, unless a trial rules it out. A line plus a square that meets the same test raises
   just the top, to 5% above it, however far away the full size is. A lower bound's excess is added

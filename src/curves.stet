@@ -141,6 +141,8 @@ pub fn Range.at_least(self, floor: Amount) -> Range {
   Range { low: max(@low, floor), high: max(@high, floor) }
 }
 
+pub fn Range.reaching(self, top: Amount) -> Range { Range { ..self, high: max(@high, top) } }
+
 // Even a perfect fit isn't trusted to better than 5%.
 pub fn with_least_margin(amount: Amount) -> Range {
   if amount == off_the_scale { return Range.of(amount) }

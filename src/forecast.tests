@@ -228,8 +228,11 @@ test "a cap overrides the room for a bend or for a lower bound" {
 
 test "a curve that passes only when it's cut off doesn't raise a range that's below the cap" {
   runs = [trial_of(100, 850), trial_of(200, 900), trial_of(400, 1000), trial_of(800, 1000)]
-  forecast = capped_import(runs, 1090)
-  expect forecast.range == make(runs, full).range and not forecast.stages[0].is_capped
+  forecast = capped_import(runs, 1090, 1000 * mib)
+  expect forecast.range == make(runs, 1000 * mib).range and not forecast.stages[0].is_capped
+
+  // Further away, the room for its noise is above the cap.
+  expect capped_import(runs, 1090).in_mib() == (1000, 1090)
 }
 
 test "the dominant stage is chosen by the curves as they're cut off" {

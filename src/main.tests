@@ -457,7 +457,10 @@ test "a noisy level has a forecast once the rise to it is set aside" with scenar
     save_trials(six_trials("postgres", [70, 90, 116, 118, 119, 116]), ["postgres"])
     options = "--full-size 80G --memory 1G --cap postgres=500M"
     expect_ending(options, 4, "no curve predicts every stage")
-    expect_ending("{options} --from-size 400M", 0, "postgres  constant  119 MiB to 203 MiB\n")
+    expect_ending("{options} --from-size 400M", 0, "postgres  constant  119 MiB to 182 MiB\n")
+
+    runs = [(100, 70), (200, 90), (400, 116), (800, 118), (1600, 119), (3200, 116)]
+    save_trials(runs.map(((size, peak)) => trial_with(size, [[("postgres", peak)]])), ["postgres"])
     expect_ending("--full-size 80G --memory 1G --from-size 400M", 0, "119 MiB to 203 MiB\n")
   })
 }

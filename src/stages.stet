@@ -259,6 +259,38 @@ pub spec fn has_room_to_grow(
   }
 }
 
+// Noise can hide growth, even if no line passes. So the peaks are taken to rise from the lowest to
+// the highest between the smallest size and the largest, and to go on like that.
+fn top_of_noise(evidence: Evidence, stage: Str, full_size: KnownSize) -> Amount {
+  claim every top: Amount {
+    covers_hidden_growth(top, evidence, stage, full_size) == (top >= result)
+  }
+
+  claim every top: Amount {
+    if top >= result { has_room_to_grow(top, evidence, stage, full_size) }
+  }
+
+  runs = evidence.training + evidence.held_back
+  (lowest, highest) = ends_of(runs.map(run => run.peak_of(stage)))
+  (smallest, largest) = ends_of(runs.map(run => run.size))
+  if full_size <= largest { return 0 }
+  extended(highest, highest - lowest, largest - smallest, full_size - largest)
+}
+
+// Where a line from `start` is after `distance`, if it gains `rise` in each `span`. It's rounded
+// up.
+fn extended(start: Amount, rise: Amount, span: KnownSize, distance: KnownSize) -> Amount {
+  claim every top: Amount {
+    (top >= result) == (top == off_the_scale or (top - start) * span >= rise * distance)
+  }
+
+  Int(min(start + (i128(rise) * distance + span - 1) / span, off_the_scale))
+}
+
+fn ends_of(values: [Int]) -> (Int, Int) {
+  (values.min() else panic("there are runs"), values.max() else panic("there are runs"))
+}
+
 // It explains the runs as well as the best of `kept`, and no trial rules it out.
 fn is_as_good(
   curve: Curve,
@@ -275,6 +307,26 @@ fn is_as_good(
 
   candidate(curve, points).miss <= best_miss(kept) + jitter
     and objection(evidence, stage, curve) is none
+}
+
+// A square that's still small beside a line passes for a low power, and then far outgrows it.
+fn room_for_bend(
+  kept: [Candidate],
+  evidence: Evidence,
+  stage: Str,
+  full_size: KnownSize,
+) -> Amount {
+  require kept.size > 0
+
+  claim result
+    == if may_bend(kept, evidence, stage) { top_of_bend(evidence, stage, full_size) } else { 0 }
+
+  points = finished_points(evidence, stage)
+  bent = curves.bent_line(points)
+  is_flat = kept.any(each => each.curve.shape is :constant)
+  if is_flat and not is_clear_bend(bent, evidence, stage) { return 0 }
+  if not is_as_good(bent, kept, points, evidence, stage) { return 0 }
+  curves.with_least_margin(bent.at(full_size)).high
 }
 
 pub fn predict(evidence: Evidence, stage: Str, full_size: KnownSize) -> Prediction {
@@ -323,6 +375,8 @@ pub fn predict(evidence: Evidence, stage: Str, full_size: KnownSize) -> Predicti
     is_supported(result.range.high, remaining_curves(evidence, stage), evidence, stage, full_size)
       or (may_bend(remaining_curves(evidence, stage), evidence, stage)
         and result.range.high == top_of_bend(evidence, stage, full_size))
+      or (result.curve.shape is :constant
+        and result.range.high == top_of_noise(evidence, stage, full_size))
   }
 
   claim if succeeds and may_bend(remaining_curves(evidence, stage), evidence, stage) {
@@ -351,12 +405,9 @@ pub fn predict(evidence: Evidence, stage: Str, full_size: KnownSize) -> Predicti
     }
   }
 
-  // A square that's still small beside a line passes for a low power, and then far outgrows it.
-  bent = curves.bent_line(points)
-  if (is_growing or is_clear_bend(bent, evidence, stage))
-      and is_as_good(bent, kept, points, evidence, stage) {
-    top = curves.with_least_margin(bent.at(full_size)).high
-    range = Range { ..range, high: max(range.high, top) }
+  range = range.reaching(room_for_bend(kept, evidence, stage, full_size))
+  if not is_growing {
+    range = range.reaching(top_of_noise(evidence, stage, full_size))
   }
 
   final = simplest.curve.refit(points)
