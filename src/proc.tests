@@ -1,3 +1,4 @@
+import file_details
 import system { FakeDisk }
 import unix { FakeMachine, ProcessInfo }
 import ./amounts { mib }
@@ -100,6 +101,90 @@ test "two processes are one stage exactly if they run the same file" (runs: Runs
       expect (readings[i].stage == readings[j].stage) == (one.0 == other.0 and one.1 == other.1)
     }
   }
+}
+
+// Ways to start a file. With a #! `line`, the kernel puts `words` before its path, and names the
+// process after it, unless `env` then starts another program.
+table Launch | line: Str                  | words: Str            | is_renamed: Bool {
+  by_name    | ""                         | "/bin/python3 -u"     | false
+  compiled   | ""                         | ""                    | true
+  known      | "#!/bin/sh -e"             | "/bin/sh -e"          | true
+  unknown    | "#!/bin/tclsh"             | "/bin/tclsh"          | true
+  option     | "#! /bin/awk -f"           | "/bin/awk -f"         | true
+  nested     | "#!/opt/runner"            | "/bin/sh /opt/runner" | true
+  by_env     | "#!/usr/bin/env tclsh"     | "tclsh"               | false
+  split      | "#!/bin/env -S A=1 awk -f" | "awk -f"              | false
+}
+
+table Program | file: Str {
+  short       | "main"
+  long        | "a-name-that-is-cut-off"
+}
+
+type Place = absolute | from_above | from_inside | from_beside
+data Start { folder: Folder, program: Program, place: Place, has_stale_pwd: Bool }
+type Starts = List<Start> where it.size <= 3
+
+fn Start.path(self) -> Text { "/maps/{@folder.name}/{@program.file}" }
+
+fn move_to(process: FakeProcess, folder: Str) {
+  io.remove("{process.folder()}/cwd")
+  file_details.make_symlink(system.any_path(folder), "{process.folder()}/cwd")
+}
+
+// A fork keeps all of its parent's command line and variables.
+fn Start.appear(self, launch: Launch, pid: Int, fork_of: Int? = none) -> FakeProcess {
+  (folder, path) = match @place {
+    :absolute => ("/", @path())
+    :from_above => ("/maps", "{@folder.name}/{@program.file}")
+    :from_inside => ("/maps/{@folder.name}", "./{@program.file}")
+    :from_beside => ("/maps/job", "../{@folder.name}/{@program.file}")
+  }
+
+  words: List<Text> = launch.words.words().map(word => copy word) + [path, "town.pbf"]
+  executable = programs.file_name(words[0])
+  name = if launch.is_renamed { @program.file.first_bytes(15) } else { executable }
+  process = FakeProcess { pid, program: name, stack: fork_of, is_fork: fork_of is not none }
+  process.appear()
+  io.save("{process.folder()}/cmdline", "{words.join("\0")}\0")
+  io.save(
+    "{process.folder()}/environ",
+    "PWD={if @has_stale_pwd { "/maps/ways" } else { folder }}\0",
+  )
+  Machine.processes[pid] = ProcessInfo { name: executable, parent: fork_of else 10, memory: none }
+  move_to(process, folder)
+  process
+}
+
+fn install(launch: Launch) {
+  for folder in ["job", "nodes", "ways"] { io.make_folders("/maps/{folder}") }
+  for folder in Folder.all {
+    for program in Program.all {
+      path: Path = "/maps/{folder.name}/{program.file}"
+      io.save(path, "{launch.line}\nits code\n")
+      file_details.chmod(path, 0o755)
+    }
+  }
+}
+
+test "a stage is the file that was started, whatever runs it and wherever it or its forks go" (
+  launch: Launch,
+  starts: Starts,
+  later: Folder,
+) {
+  install(launch)
+  pids = List.filled_by(starts.size, at => 30 + at)
+  var sampler = sampler_above(pids + pids.map(pid => pid + 10))
+  started = List.filled_by(starts.size, at => starts[at].appear(launch, pids[at]))
+  paths = starts.map(start => start.path())
+  expect sampler.sample().readings.map(each => each.stage) == paths
+
+  for at, process in started {
+    fork = starts[at].appear(launch, process.pid + 10, fork_of: process.pid)
+    for each in [process, fork] { move_to(each, "/maps/{later.name}") }
+  }
+
+  expect sampler.sample().readings.map(each => each.stage) == paths + paths
 }
 
 test "swap counts, shared memory counts once, and mapped files don't count" {
