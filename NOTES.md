@@ -74,9 +74,10 @@ None.
   with the largest region. A server that hides its regions has no such room, so of its earlier shared
   memory, only what one of its processes has touched is sure to count.
 - A stage is saved under the path of its executable or script, or the name of its Python module or
-  Java class. A relative path begins at the `PWD` that it was started with, and an executable that
-  was found through `PATH` has just its name. Inline code, and a script that overwrites its command
-  line, count as their interpreter.
+  Java class. An executable's relative path begins where a script's would, and one that was found through
+  `PATH` has just its name. If `PWD` leads to the process's folder through a link, the path keeps that link.
+- A process keeps its stage wherever it moves, and so do its forks, until it calls exec or changes its
+  command line.
 - A program that's run for several steps is one stage, as with `osmium cat` and `osmium sort`.
 - The forecast knows a stage by its file's name alone, so its folder may change between trials. But
   if some trial ran two files of that name, each goes by its path, which then has to stay the same.

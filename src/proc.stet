@@ -9,6 +9,7 @@ import ./holders { Holder, Stock }
 import ./programs
 import ./regions { Region }
 import ./samples { ProcessId, Reading, Sample, Totals }
+import ./scripts { Command }
 import ./shares { Share, Trend }
 
 // A file in /proc isn't in the form that Linux documents.
@@ -69,9 +70,14 @@ data Look { reading: Reading, resident: Resident, shared: Amount?, private: Priv
 // - `common_share`: the most that its share of those in RAM may be.
 data Private { whole: Amount, in_common: Amount, common_share: Amount }
 
-// What's known of a process from earlier samples. `borrowed` is the least private memory that it
-// has ever had in common with others. It made the rest itself, so no older process has that.
-data Known { stage: Text, borrowed: Amount }
+// One start of a program. Its forks have the same, until they call exec or take a title.
+data Run { stack: Int, command_line: Text }
+
+// What's known of a process from earlier samples.
+// - `run`: the one that its `stage` was worked out for, if it could be.
+// - `borrowed`: the least private memory that it has ever had in common with others. It made the
+//   rest itself, so no older process has that.
+data Known { stage: Text, run: Run? = none, borrowed: Amount = off_the_scale }
 
 // A process that lasted through the sample, with what it had before any was read and after all
 // were.
@@ -156,27 +162,19 @@ pub fn Sampler.sample(edit self) -> Sample {
   }
 
   @stock.now = machine_shared()
-
-  // A listing can overlook a process while its siblings end.
-  ids = Set.of(listed.map(process => process.id()))
-  @known.retain((id, _) => ids.has(id) or identify(id.pid) == id)
-
   at_start = listed.map(read_resident)
   var looks = List<(Found, Resident, Look)>(), stages = Map<Int, Text>()
   for at, process in listed {
-    key = process.id()
-
     // The name is read before the memory, so that an exec can't put the old program's memory under
-    // the new name. It can't be looked up once the first thread has exited.
-    stage = stage_of(process, stages) else @known.get(key)?.stage else process.stat.name
-    stages[process.pid] = stage
-    edit known = @known.get_or_insert(key, Known { stage, borrowed: off_the_scale })
-    known.stage = stage
+    // the new name.
+    @name(process, stages)
+    edit known = @known[process.id()]
+    stages[process.pid] = known.stage
 
     before = at_start[at] else continue
     known.borrowed = min(known.borrowed, before.all_private())
     if process.stat.may_be_vfork() { continue }
-    look = read_memory(process, stage, @page) else continue
+    look = read_memory(process, known.stage, @page) else continue
     if look.private is some(private) { known.borrowed = min(known.borrowed, private.in_common) }
     looks.push((process, before, look))
   }
@@ -199,8 +197,31 @@ pub fn Sampler.sample(edit self) -> Sample {
   private = forks.charges(lasted.map(each => each.member(@known[each.process.id()].borrowed)))
   shared = shared_charges(lasted, @stock)
   readings = List.filled_by(lasted.size, at => lasted[at].reading(private[at], shared[at]))
+
+  // A listing can overlook a process while its siblings end.
+  ids = Set.of(listed.map(process => process.id()))
+  @known.retain((id, _) => ids.has(id) or identify(id.pid) == id)
+
   was_read = Set.of(readings.map(reading => reading.process))
   Sample { readings, skipped: ids.keys().filter(id => not was_read.has(id)), totals }
+}
+
+// A run is named when it's first seen, since it may then move to another folder. A process can't be
+// looked up once its first thread has exited, and then keeps the stage that it had.
+fn Sampler.name(edit self, process: Found, stages: Map<Int, Text>) {
+  id = process.id()
+  known = copy @known.get_or_insert(id, Known { stage: process.stat.name })
+  run = run_of(process) else return
+  if known.run == run { return }
+  stage = @stage_of_fork(process, run) else stage_of(process, run, stages) else return
+  @known[id] = Known { ..known, stage, run }
+}
+
+// Its parent may have ended. But that one is preferred, since two runs can be alike by chance.
+fn Sampler.stage_of_fork(self, process: Found, run: Run) -> Text? {
+  if not process.stat.is_fork { return none }
+  alike = @known.filter_map((id, known) => if known.run == run { id } else { none })
+  @known[try alike.max_by(id => id.pid == process.stat.parent)].stage
 }
 
 // Returns the importer's processes and then the servers', each once, and after its parent.
@@ -347,7 +368,7 @@ pub fn lineage_of(pid: Int) -> List<Int> {
 
 pub fn stage_if_running(pid: Int) -> Text? {
   process = try find(pid)
-  stage_of(process, Map()) else process.stat.name
+  stage_of(process, try run_of(process), Map()) else process.stat.name
 }
 
 fn find(pid: Int) -> Found? {
@@ -365,6 +386,7 @@ fn is_unchanged(process: Found) -> Bool {
   now.has_memory
     and now.start_time == process.stat.start_time
     and now.is_fork == process.stat.is_fork
+    and now.stack == process.stat.stack
 }
 
 fn read_stat(pid: Int, folder: Path) -> Stat? {
@@ -456,17 +478,22 @@ fn private_in(rollup: Str) -> Private? {
   }
 }
 
-// `stages` has that of its parent, by pid.
-fn stage_of(process: Found, stages: Map<Int, Text>) -> Text? {
-  :ok(info) = Machine.process(process.pid) else return none
-  words = (try read_if_running("{process.folder}/cmdline")).split('\0').map(word => copy word)
-  executable = if words[0].ends_with("/{info.name}") { words[0] } else { info.name }
+fn run_of(process: Found) -> Run? {
+  Run { stack: process.stat.stack, command_line: try read_if_running("{process.folder}/cmdline") }
+}
 
-  // It may have changed its folder since it was given a relative path, but this still has the
-  // variables that it began with.
+// `stages` has that of its parent, by pid.
+fn stage_of(process: Found, run: Run, stages: Map<Int, Text>) -> Text? {
+  :ok(info) = Machine.process(process.pid) else return none
+  words = run.command_line.split('\0').map(word => copy word)
   variables = read_if_allowed("{process.folder}/environ") else ""
-  folder = variables.split('\0').filter_map(variable => variable.strip_prefix("PWD=")).first()
-  name = programs.name_of(executable, words[1..].filter(word => not word.is_empty()), folder)
+  name = Command {
+    executable: if words[0].ends_with("/{info.name}") { words[0] } else { info.name },
+    words: [words[0]] + words[1..].filter(word => not word.is_empty()),
+    short_name: process.stat.name,
+    folder: scripts.folder_at("{process.folder}/cwd"),
+    pwd: variables.split('\0').filter_map(variable => variable.strip_prefix("PWD=")).first(),
+  }.stage()
 
   // A forked worker may have written a title over its path, as PostgreSQL's do.
   if process.stat.is_fork

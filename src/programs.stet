@@ -43,7 +43,7 @@ pub fn name_of(executable: Str, arguments: [Text], folder: Str? = none) -> Text 
   }
 }
 
-fn located(path: Str, folder: Str?) -> Text {
+pub fn located(path: Str, folder: Str?) -> Text {
   if not path.starts_with("/") and folder is some(start) {
     tidied("{start}/{path}")
   } else {
