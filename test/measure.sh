@@ -78,6 +78,17 @@ for part in range(4):
     os.wait()'
 expect_peak 2
 
+echo "A cache that overwrites the last run's counts in full."
+CACHE=$(mktemp /dev/shm/mapfit.XXXXXX)
+export CACHE
+trap 'rm -f "$CACHE"' EXIT
+head -c 100M /dev/zero > "$CACHE"
+truncate -s 2M 2.pbf
+rm trials.json
+expect_exit 0 "$PROGRAM" measure -t trials.json -e 2.pbf -- "$python" "$(dirname "$0")/cache.py" '{extract}'
+expect_trial 2.pbf 107
+rm "$CACHE"
+
 echo "Shared memory counts once while workers are taking it up, or letting it go."
 cat > workers.py <<'END'
 import mmap, os, sys, time
