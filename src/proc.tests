@@ -255,6 +255,75 @@ test "shared memory counts once, whoever touched it, and others' only where it c
   expect sampler.sample().readings.sum(each => each.needed) == seen << 20
 }
 
+// One of the importer's regions, with what the last run `left` in it, and what workers that have
+// ended put there this time. These amounts are in pages.
+data Cache { left: u8, filled: u8, untouched: u8 }
+type Caches = List<Cache> where it.size <= 3
+
+fn Cache.line(self, number: Int, path: Str) -> Text {
+  "0-{((Int(@filled) + @untouched) << 12).hex(1)} rw-s 0 00:01 {number}     {path}\n"
+}
+
+fn set_shared_pages(pages: Int) {
+  io.make_folders("/proc")
+  io.save("/proc/meminfo", "Shmem:   {pages * 4} kB\n")
+}
+
+fn Sampler.pages(edit self) -> Int { @sample().readings.sum(each => each.needed) >> 12 }
+
+test "leftovers that a sample finds emptied make no difference, whatever takes their place" (
+  caches: Caches,
+  kind: Kind,
+  others: u16,
+) {
+  set_shared_pages(others + caches.sum(cache => Int(cache.left)))
+  var sampler = sampler_above([11])
+  loader.appear()
+  set_shared_pages(others)
+  expect sampler.pages() == 0
+
+  var maps = "", filled = 0
+  for at, cache in caches {
+    maps.add(cache.line(at, kind.path))
+    io.save("{loader.folder()}/maps", maps)
+    filled += cache.filled
+    set_shared_pages(others + filled)
+    expect sampler.pages() == filled
+  }
+}
+
+fn write_cache(number: Int, pages: Int, written: Moment) {
+  path: Path = "/dev/shm/maps/node cache {number}"
+  io.make_folders("/dev/shm/maps")
+  io.save(path, List.filled(pages << 12, u8(1)), durable: false)
+  file_details.set_times(path, system.FileTime.of(written), system.FileTime.of(written))
+}
+
+// Another program's file is mapped too, but isn't written to.
+test "nor do leftovers in /dev/shm that are overwritten in turn, between two samples" (
+  caches: Caches,
+  others: u8,
+) {
+  for at, cache in caches { write_cache(at, cache.left, Clock.now() - 1s) }
+  write_cache(9, others, Clock.now() - 1s)
+  var in_machine = others + caches.sum(cache => Int(cache.left))
+  set_shared_pages(in_machine)
+  var sampler = sampler_above([11])
+  loader.appear()
+
+  var maps = Cache { left: 0, filled: others, untouched: 0 }.line(9, "/dev/shm/maps/node cache 9")
+  var filled = 0
+  for at, cache in caches {
+    maps.add(cache.line(at, "/dev/shm/maps/node cache {at}"))
+    io.save("{loader.folder()}/maps", maps)
+    write_cache(at, cache.filled, Clock.now())
+    filled += cache.filled
+    in_machine += Int(cache.filled) - cache.left
+    set_shared_pages(in_machine)
+    expect sampler.pages() == filled
+  }
+}
+
 // Three workers and four blocks of 6 MiB, which are either shared memory or inherited from a fork.
 type Worker = Int where 0 <= it < 3
 type Block = Int where 0 <= it < 4
