@@ -64,11 +64,14 @@ None.
   a program and its forks count as no less than the sum of their shares, or than any one of them holds.
   What a fork is seen to gain, or to have to itself, is added to what its elders hold.
 - Shared pages that a process takes up or lets go during a sample count only as far as the machine's
-  gain since the trial began bears them out, or as one process's share does by itself. So does the
+  gain in the trial bears them out, or as one process's share does by itself. So does the
   shared memory of a process that hides its share, as a set-uid one does.
 - Shared memory that the machine has gained during a trial, and that no running process has touched,
   counts as far as the importer's mapped regions of shared memory have room for it. It's charged to
   the first process that has mapped the largest.
+- That gain is counted from the lowest that a sample has found the machine's shared memory in the trial.
+  Files in /dev/shm that the importer has mapped, and no server has, are left out of that lowest amount
+  once they've been written to in the trial.
 - The rest of the machine's shared memory, earlier or gained, counts as far as the servers' regions have
   room for it. It's charged to their stages in turn, each as far as its own regions have room, beginning
   with the largest region. A server that hides its regions has no such room, so of its earlier shared

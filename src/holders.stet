@@ -6,11 +6,26 @@ import ./shares { Share }
 // One process. If it `hides` its regions, `mapped` is a stand-in, which may overlap any other's.
 pub data Holder { stage: Text, is_server: Bool, share: Share, mapped: List<Region>, hides: Bool }
 
-// The machine's shared memory: all that it has `now`, what it had `before` the importer started,
-// and how much of that the servers were sure to have.
+// The machine's shared memory: all that it has `now`, the most that can be left of what it had
+// `before` the importer started, and how much of that the servers were sure to have.
 pub data Stock { now: Amount = 0, before: Amount = 0, servers_before: Amount = 0 }
 
 pub fn Stock.gained(self) -> Int { @now - @before }
+
+// No more than `left` is from before the trial, and the servers are sure to have `served` now. What
+// has been freed or overwritten, such as the last run's cache, mustn't hide what takes its place.
+pub fn Stock.write_off(edit self, left: Amount, served: Amount) {
+  gone = max(@before - left, 0)
+  @before -= gone
+  @servers_before -= min(gone, max(@servers_before - served, 0))
+}
+
+// The regions that are the importer's alone. If a server hides its own, any may be that server's.
+pub fn own_regions(all: [Holder]) -> List<Region> {
+  if all.any(each => each.is_server and each.hides) { return [] }
+  served = mapped_by(all.filter(each => each.is_server))
+  mapped_by(all).filter(region => not region.is_among(served))
+}
 
 // The process `at` may hold so much more than anyone's share shows.
 data Spare { at: Int, room: Amount }

@@ -86,6 +86,7 @@ data Sampled { process: Found, before: Resident, look: Look, after: Resident }
 // - `root`: the importer's processes are those below this one. It's none until the importer starts.
 // - `watched`: the servers' processes, with parents first. It keeps each one that it has found,
 //   since one that loses its parent can't be found again.
+// - `began`: when the trial did. It `has_leftovers` if there were files in /dev/shm then.
 // - `stock`: the machine's shared memory, as of its last sample.
 // - `known`: each process that it has found, until that ends.
 // - `has_warned`: it has said that a server hides its shares.
@@ -93,6 +94,8 @@ pub type Sampler {
   page: PageSize,
   root: Int? = none,
   watched: List<ProcessId>,
+  began: Moment = Moment.epoch(),
+  has_leftovers: Bool = false,
   stock: Stock = Stock {},
   known: Map<ProcessId, Known> = Map(),
   has_warned: Bool = false,
@@ -107,6 +110,8 @@ pub fn Sampler.new(page: PageSize, servers: [ProcessId]) -> Sampler {
 // leave out the faults of a server's worker that ends meanwhile.
 pub fn Sampler.begin_trial(edit self) -> List<Sample> {
   @root = none
+  @began = Clock.now()
+  @has_leftovers = regions.has_files()
   [@sample(), @sample()]
 }
 
@@ -189,13 +194,8 @@ pub fn Sampler.sample(edit self) -> Sample {
     @has_warned = true
   }
 
-  if @root is none {
-    @stock.before = @stock.now
-    @stock.servers_before = shares.least_total(lasted.map(each => each.share()))
-  }
-
   private = forks.charges(lasted.map(each => each.member(@known[each.process.id()].borrowed)))
-  shared = shared_charges(lasted, @stock)
+  shared = @shared_charges(lasted)
   readings = List.filled_by(lasted.size, at => lasted[at].reading(private[at], shared[at]))
 
   // A listing can overlook a process while its siblings end.
@@ -290,10 +290,16 @@ fn Sampled.share(self) -> Share {
   Share { amount, sure: max(amount - trend.taken_up() - trend.let_go(), 0) }
 }
 
-// The regions are only read if the machine has more that could count than the shares show.
-fn shared_charges(lasted: [Sampled], stock: Stock) -> List<Amount> {
-  most = if lasted.any(each => each.process.is_server) { stock.now } else { stock.gained() }
-  has_unseen = most > shares.least_total(lasted.map(each => each.share()))
+fn Sampler.shared_charges(edit self, lasted: [Sampled]) -> List<Amount> {
+  servers = lasted.filter(each => each.process.is_server)
+  served = shares.least_total(servers.map(each => each.share()))
+  if @root is none {
+    @stock = Stock { now: @stock.now, before: @stock.now, servers_before: served }
+  }
+
+  // The regions are only read if the machine has more that could count than the shares show.
+  could_count = if @has_leftovers or servers.size > 0 { @stock.now } else { @stock.gained() }
+  has_unseen = could_count > shares.least_total(lasted.map(each => each.share()))
   all = lasted.map(each => Holder {
     stage: each.look.reading.stage,
     is_server: each.process.is_server,
@@ -302,7 +308,11 @@ fn shared_charges(lasted: [Sampled], stock: Stock) -> List<Amount> {
     hides: each.look.shared is none,
   })
 
-  holders.charges(all, stock)
+  // The files may have grown since the machine's total was read.
+  written = regions.written_since(@began, holders.own_regions(all))
+  most = if written == 0 { @stock.now } else { max(@stock.now, machine_shared()) }
+  @stock.write_off(max(most - written, 0), served)
+  holders.charges(all, @stock)
 }
 
 // One that hides its share hides its regions too, and may be alone in all that it has touched.

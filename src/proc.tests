@@ -708,6 +708,27 @@ test "a server's shared memory still counts when other programs free theirs" {
   expect sampler.charged() == [40, 300]
 }
 
+test "a server's shared memory isn't taken for the importer's once it's freed, or written to" {
+  write_cache(1, 256, Clock.now() - 1s)
+  line = "0-100000 rw-s 0 00:01 1  /dev/shm/maps/node cache 1\n"
+  set_machine_shared(101)
+  appear_with(bare_database, [], 1)
+  io.save("{bare_database.folder()}/maps", line)
+  hides = each(false, true)
+  if hides { io.save("{bare_database.folder()}/smaps_rollup", "") }
+  var sampler = sampler_above([11], [50])
+
+  appear_with(loader, [])
+  io.save("{loader.folder()}/maps", line + "0-4000000 rw-s 0 00:01 2  /dev/zero\n")
+  write_cache(1, 256, Clock.now())
+  expect sampler.charged() == [0, 1]
+
+  appear_with(bare_database, [])
+  appear_with(loader, [(2, 900)])
+  set_machine_shared(100)
+  expect sampler.charged() == [0, 0]
+}
+
 test "each server is charged only as far as its own regions have room" {
   set_machine_shared(5000)
   appear_with(bare_database, [(1, 300)], 20)

@@ -1,10 +1,14 @@
 // Finds the shared memory that the importer or a server holds, but that no running process has
 // touched. Workers that have ended leave it behind, and the kernel then lists it only in the whole
 // machine's total.
+import file_details
+import io
+import system { FileTime }
 import ./amounts { Amount }
 
-// A region of shared memory. `size` is as far as it's mapped, whether or not it's in use.
-pub data Region { id: Text, size: Amount }
+// A region of shared memory. `size` is as far as it's mapped, whether or not it's in use. If it's a
+// file in /dev/shm, `file` is its path below that folder.
+pub data Region { id: Text, size: Amount, file: Text? = none }
 
 pub fn Region.is_among(self, others: [Region]) -> Bool { others.any(other => other.id == @id) }
 
@@ -18,7 +22,27 @@ pub fn parse(line: Str) -> Region? {
   (start, end) = addresses.cut('-')
   length = (try (try end).parse_digits(16)) - (try start.parse_digits(16))
   size = try Amount.of(try length.checked_add(try offset.parse_digits(16)))
-  Region { id: "{device} {inode} {name}", size }
+  Region { id: "{device} {inode} {name}", size, file: line.cut_text(" /dev/shm/").1 }
+}
+
+fn folder() -> Path { "/dev/shm" }
+
+// Whether an earlier run may have left any.
+pub fn has_files() -> Bool {
+  (io.list_names(folder()) catch _ { [] }).size > 0
+}
+
+// What's in those that are files, and have been written to since that moment.
+pub fn written_since(began: Moment, mapped: [Region]) -> Amount {
+  room(mapped.map(region => Region { ..region, size: region.written_since(began) else 0 }))
+}
+
+fn Region.written_since(self, began: Moment) -> Amount? {
+  // The file may be out of reach, as in a container. Then the machine's total has to do.
+  details =
+    try (file_details.metadata(try folder().inside(try @file), follow: false) catch _ { none })
+  if details.modified < FileTime.of(began) { return none }
+  Amount.of(min(@size, details.blocks * 512))
 }
 
 // `gained` is the shared memory that the machine has gained since the trial began, and `seen` is
