@@ -120,6 +120,18 @@ import mmap, time
 with open('/proc/$server/fd/99', 'r+b') as file: cache = mmap.mmap(file.fileno(), 0)
 cache[::4096]; time.sleep(0.5)"
 expect_peak 2
+
+echo "It still counts once while the importer unmaps it, though the machine has more."
+more=$(mktemp /dev/shm/mapfit.XXXXXX)
+trap 'rm -f "$more"; kill -KILL $server' EXIT
+head -c 300M /dev/zero > "$more"
+measure 0 --watch $server --interval 1ms --ceiling 250M -- "$python" -c "
+import mmap, time
+file = open('/proc/$server/fd/99', 'r+b')
+for pause in [0.05] * 25 + [0] * 25:
+    cache = mmap.mmap(file.fileno(), 0); cache[::4096]; time.sleep(pause); cache.close()"
+expect_peak 2
+rm "$more"
 kill -KILL $server
 wait $server || true
 trap - EXIT
