@@ -699,6 +699,86 @@ test "a server's shared memory counts once, though the importer shares it" {
   expect sampler.charged() == [100, 200]
 }
 
+// What a process does with a region, round and round. While it's `detached`, the region has left
+// its maps and its shares, but the kernel is still taking its pages away.
+type Phase = touched | detached | unmapped | mapped
+
+// A /proc in which the server has touched all of a region of 24 MiB, and two of the importer's
+// processes map it too. After each file that's read, the next of `moves` takes one of them a phase
+// on.
+type RemappingProc { phases: [Phase; 2], faults: [Int; 2] = [0, 0], moves: List<Mover> = [] }
+type Mover = nobody | first | second
+
+RemappingProc is Fs {
+  forward begin, write, list, list_with_stat, stat_path, prefetch
+  forward mkdir, mkdir_above, rename, remove
+
+  fn read(edit self, at: system.At, max_bytes: Int) -> Fs.read {
+    :path(path) = at else return Fs.read(at, max_bytes)
+    text = @file("{path}") else return Fs.read(at, max_bytes)
+    if @moves.pop() is some(mover) and mover is not :nobody { @advance(Int(mover) - 1) }
+    :ok(text.into_bytes())
+  }
+}
+
+// A fault brings in 64 KiB.
+fn RemappingProc.advance(edit self, at: Int) {
+  @phases[at] = Phase.all[(Int(@phases[at]) + 1) % 4]
+  if @phases[at] is :touched { @faults[at] += 24 * 16 }
+}
+
+fn RemappingProc.file(self, path: Str) -> Text? {
+  share = (24 << 10) / (1 + @phases.count(phase => phase is :touched))
+  all = [(11, @phases[0], @faults[0]), (12, @phases[1], @faults[1]), (50, Phase.touched, 0)]
+  for (pid, phase, faults) in all {
+    holder = FakeProcess { pid, program: "db", shmem: 24 << 10, faults }
+    other = FakeProcess { ..holder, shmem: 0 }
+    if path == "/proc/{pid}/stat" and faults > 0 { return holder.stat() }
+    match path.strip_prefix("{holder.folder()}/") else continue {
+      "status" => return if phase is :touched | :detached {
+        holder.status()
+      } else {
+        other.status()
+      }
+      "smaps_rollup" => return if phase is :touched {
+        holder.rollup(0, share)
+      } else {
+        other.rollup(0, 0)
+      }
+      "maps" => return if phase is :touched | :mapped {
+        "0-1800000 rw-s 0 00:01 7  /dev/shm/db\n"
+      } else {
+        ""
+      }
+      else => {}
+    }
+  }
+
+  none
+}
+
+// With no sample of its mapping, a whole round between two reads would look like other memory.
+test "a server's page counts once, however the importer maps and unmaps it during a sample" (
+  phases: [Phase; 2],
+  moves: [Mover; 32],
+  was_seen_mapped: Bool,
+  others: u8,
+) {
+  set_machine_shared(24 + Int(others))
+  for pid in [11, 12, 50] { FakeProcess { pid, program: "db" }.appear() }
+  var kernel = RemappingProc { phases: [if was_seen_mapped { :touched } else { :unmapped }; 2] }
+  var sampler = with Fs = edit kernel { sampler_above([11, 12], [50]) }
+  expect (with Fs = edit kernel { sampler.charged().sum() }) == 24
+
+  kernel.phases = phases
+  for mover in moves {
+    may_move = was_seen_mapped or kernel.moves.count(each => each == mover) < 3
+    kernel.moves.push(if may_move { mover } else { :nobody })
+  }
+
+  expect (with Fs = edit kernel { sampler.sample().readings.sum(each => each.needed) }) == 24 << 20
+}
+
 test "a server's shared memory still counts when other programs free theirs" {
   set_machine_shared(5000)
   appear_with(bare_database, [(1, 300)])
