@@ -31,6 +31,7 @@ None.
 15. A report always says how many trials were set aside, if any were.
 16. Workers that come and go never hide memory that their parent holds.
 17. A flat stage whose peaks vary always gets room to grow, unless its cap forbids it.
+18. A shared page counts once, even while it's being unmapped.
 
 ## Other rules
 - A run whose importer fails, is killed by something else or wants the terminal isn't saved, and no
@@ -57,7 +58,7 @@ None.
   mark, taking and freeing memory many times between two samples does, since it could be a real spike.
 - The warning about a server that hides its shares comes once for each `measure`, however many do.
 - A file with no trials takes any command and any servers.
-- A file in a tmpfs or a memfd counts only while it's mapped.
+- A file in a tmpfs or a memfd counts only while it's mapped, whether that mapping is shared or private.
 - Memory that's given back with MADV_FREE still counts, since using it again takes no fault.
 - A forked process that hasn't called exec counts while it sleeps, or once it has run for 20 ms.
 - Private pages that forks have in common are charged to the eldest that's sure to have them. Together,
@@ -65,7 +66,8 @@ None.
   What a fork is seen to gain, or to have to itself, is added to what its elders hold.
 - Shared pages that a process takes up or lets go during a sample count only as far as the machine's
   gain in the trial bears them out, or as one process's share does by itself. So does the
-  shared memory of a process that hides its share, as a set-uid one does.
+  shared memory of a process that hides its share, as a set-uid one does. A process that takes faults
+  during a sample may have let go and taken up 16 pages for each, in regions that others map too.
 - Shared memory that the machine has gained during a trial, and that no running process has touched,
   counts as far as the importer's mapped regions of shared memory have room for it. It's charged to
   the first process that has mapped the largest.

@@ -15,9 +15,6 @@ const samples_remembered = 50
 // The kernel counts resident pages in batches, so a smaller rise than this may not be real.
 const least_rise = mib
 
-// When a file is read through a mapping, a fault brings in this many of its pages.
-const file_pages_per_fault = 16
-
 // Starting and ending take a small program less than this in faults. Without it, a script's many
 // small commands would add up to a large process that no sample saw.
 const overhead_per_process = mib
@@ -70,7 +67,7 @@ fn Change.huge_growth(self) -> Int { max(@growth() - @faulted(), 0) }
 // The most that it may have taken and given back, if any fault may have brought `huge_pages`.
 fn Change.unseen_by_faults(self, huge_pages: Int) -> Int {
   if @faulted() == 0 { return 0 }
-  for_files = max(@after.files - @before.files, 0) / file_pages_per_fault
+  for_files = max(@after.files - @before.files, 0) / samples.pages_per_read_fault
   max(@faulted() - @growth() - for_files, 0) + huge_pages
 }
 

@@ -1,14 +1,24 @@
 // Works out how much shared memory the processes hold among them, and whom to charge for it.
 import ./amounts { Amount }
 import ./regions { Region }
+import ./samples
 import ./shares { Share }
 
-// One process. If it `hides` its regions, `mapped` is a stand-in, which may overlap any other's.
-pub data Holder { stage: Text, is_server: Bool, share: Share, mapped: List<Region>, hides: Bool }
+// One process. `faulted` has a page for each fault that it took during the sample. If it `hides`
+// its regions, `mapped` is a stand-in, which may overlap any other's.
+pub data Holder {
+  stage: Text,
+  is_server: Bool,
+  share: Share,
+  faulted: Int,
+  mapped: List<Region>,
+  hides: Bool,
+}
 
 // The machine's shared memory: all that it has `now`, the most that can be left of what it had
-// `before` the importer started, and how much of that the servers were sure to have.
-pub data Stock { now: Amount = 0, before: Amount = 0, servers_before: Amount = 0 }
+// `before` the importer started, and how much of that the servers were sure to have. `lent` is the
+// most of their regions that the importer has had mapped in the trial.
+pub data Stock { now: Amount = 0, before: Amount = 0, servers_before: Amount = 0, lent: Amount = 0 }
 
 pub fn Stock.gained(self) -> Int { @now - @before }
 
@@ -27,12 +37,35 @@ pub fn own_regions(all: [Holder]) -> List<Region> {
   mapped_by(all).filter(region => not region.is_among(served))
 }
 
+// How much of the servers' regions the importer has mapped too.
+pub fn lent(all: [Holder]) -> Amount {
+  served = mapped_by(all.filter(each => each.is_server and not each.hides))
+  importers = mapped_by(all.filter(each => not each.is_server and not each.hides))
+  regions.room(importers.filter(region => region.is_among(served)))
+}
+
+// A process can let pages go and take them up again between two looks, and another's share may have
+// had them meanwhile. Only its faults show that, and it can only matter where others map them too.
+fn without_retaken(all: [Holder], lent_so_far: Amount) -> List<Holder> {
+  var mappers = Map<Text, Int>()
+  for each in all {
+    for id in Set.of(each.mapped.map(region => region.id)) { mappers.increment(id) }
+  }
+
+  all.map(each => {
+    in_common = regions.room(each.mapped.filter(region => mappers[region.id] > 1))
+    retaken = min(each.faulted * samples.pages_per_read_fault, max(in_common, lent_so_far))
+    Holder { ..each, share: Share { ..each.share, sure: max(each.share.sure - retaken, 0) } }
+  })
+}
+
 // The process `at` may hold so much more than anyone's share shows.
 data Spare { at: Int, room: Amount }
 
 // Where the shares leave doubt, the machine's total decides. Its gain counts as far as anyone's
 // regions have room, and the rest of it as far as the servers' do.
-pub fn charges(all: [Holder], stock: Stock) -> List<Amount> {
+pub fn charges(sampled: [Holder], stock: Stock) -> List<Amount> {
+  all = without_retaken(sampled, stock.lent)
   owner = all.find_max_by(each => largest(each.mapped)) else return []
   parts = all.map(each => each.share)
   seen = shares.least_total(parts)
@@ -41,9 +74,8 @@ pub fn charges(all: [Holder], stock: Stock) -> List<Amount> {
   // The importer's own is what it holds outside the servers' regions.
   served = mapped_by(all.filter(each => each.is_server and not each.hides))
   importers = all.filter(each => not each.is_server and not each.hides)
-  in_common = regions.room(mapped_by(importers).filter(region => region.is_among(served)))
   own_room = regions.room(mapped_by(importers).filter(region => not region.is_among(served)))
-  own_seen = max(amounts.total(importers.map(each => each.share.sure)) - in_common, 0)
+  own_seen = max(amounts.total(importers.map(each => each.share.sure)) - lent(all), 0)
   own = max(own_seen, min(stock.gained(), own_room))
 
   total = max(seen + unseen, min(stock.now, regions.room(served) + own))

@@ -53,16 +53,24 @@ data Found { pid: Int, folder: Path, stat: Stat, is_server: Bool = false }
 fn Found.id(self) -> ProcessId { ProcessId { pid: @pid, start_time: @stat.start_time } }
 
 // What a process has in RAM, counting shared pages in full. `private` includes those that it still
-// shares since a fork, and `swapped` is the rest of its private memory.
-data Resident { private: Amount, swapped: Amount, shared: Amount }
+// shares since a fork, and `swapped` is the rest of its private memory. `faulted` has a page for
+// each of its minor faults, and is only read if it has shared memory.
+data Resident { private: Amount, swapped: Amount, shared: Amount, faulted: Int = 0 }
 
 fn Resident.all_private(self) -> Amount { amounts.total([@private, @swapped]) }
 
 // One process's memory, before its shares are squared with the others'.
 // - `reading`: its `needed` leaves out shared memory.
 // - `shared`: its share of that, unless it hides it.
+// - `mapped`: its regions just before that share was read, if it had shared memory.
 // - `private`: what its private pages have in common with others', unless it hides that.
-data Look { reading: Reading, resident: Resident, shared: Amount?, private: Private? }
+data Look {
+  reading: Reading,
+  resident: Resident,
+  shared: Amount?,
+  mapped: List<Region>,
+  private: Private?,
+}
 
 // A process's private pages, in RAM or in swap.
 // - `whole`: all of them, counted in full.
@@ -167,7 +175,7 @@ pub fn Sampler.sample(edit self) -> Sample {
   }
 
   @stock.now = machine_shared()
-  at_start = listed.map(read_resident)
+  at_start = listed.map(process => read_resident(process, @page))
   var looks = List<(Found, Resident, Look)>(), stages = Map<Int, Text>()
   for at, process in listed {
     // The name is read before the memory, so that an exec can't put the old program's memory under
@@ -179,13 +187,13 @@ pub fn Sampler.sample(edit self) -> Sample {
     before = at_start[at] else continue
     known.borrowed = min(known.borrowed, before.all_private())
     if process.stat.may_be_vfork() { continue }
-    look = read_memory(process, known.stage, @page) else continue
+    look = read_memory(process, before, known.stage, @page) else continue
     if look.private is some(private) { known.borrowed = min(known.borrowed, private.in_common) }
     looks.push((process, before, look))
   }
 
   lasted = looks.filter_map(((process, before, look)) => {
-    after = try read_resident(process)
+    after = try read_resident(process, @page)
     if is_unchanged(process) { Sampled { process, before, look, after } } else { none }
   })
 
@@ -286,7 +294,8 @@ fn Sampled.reading(self, private: Amount, shared: Amount) -> Reading {
 
 fn Sampled.share(self) -> Share {
   amount = @look.shared else return Share { amount: @look.resident.shared, sure: 0 }
-  trend = Trend { before: @before.shared, during: @look.resident.shared, after: @after.shared }
+  during = max(@look.resident.shared, amount)
+  trend = Trend { before: @before.shared, during, after: @after.shared }
   Share { amount, sure: max(amount - trend.taken_up() - trend.let_go(), 0) }
 }
 
@@ -297,14 +306,14 @@ fn Sampler.shared_charges(edit self, lasted: [Sampled]) -> List<Amount> {
     @stock = Stock { now: @stock.now, before: @stock.now, servers_before: served }
   }
 
-  // The regions are only read if the machine has more that could count than the shares show.
-  could_count = if @has_leftovers or servers.size > 0 { @stock.now } else { @stock.gained() }
-  has_unseen = could_count > shares.least_total(lasted.map(each => each.share()))
+  // The regions are only read if there's shared memory that could count.
+  could_count = @has_leftovers or servers.size > 0 or @stock.gained() > 0
   all = lasted.map(each => Holder {
     stage: each.look.reading.stage,
     is_server: each.process.is_server,
     share: each.share(),
-    mapped: if has_unseen { each.regions() } else { [] },
+    faulted: max(each.after.faulted - each.before.faulted, 0),
+    mapped: if could_count or each.before.shared > 0 { each.regions() } else { [] },
     hides: each.look.shared is none,
   })
 
@@ -312,6 +321,7 @@ fn Sampler.shared_charges(edit self, lasted: [Sampled]) -> List<Amount> {
   written = regions.written_since(@began, holders.own_regions(all))
   most = if written == 0 { @stock.now } else { max(@stock.now, machine_shared()) }
   @stock.write_off(max(most - written, 0), served)
+  @stock.lent = max(@stock.lent, holders.lent(all))
   holders.charges(all, @stock)
 }
 
@@ -321,7 +331,8 @@ fn Sampled.regions(self) -> List<Region> {
     return [Region { id: "{@process.pid}", size: @look.resident.shared }]
   }
 
-  (read_if_allowed("{@process.folder}/maps") else "").lines().filter_map(regions.parse)
+  // Its share may be of a region that it has unmapped since, or that it had only just mapped.
+  @look.mapped + read_regions(@process)
 }
 
 fn add_descendants(root: Int, edit found: Set<Int>) {
@@ -431,8 +442,19 @@ fn parse_stat(line: Str) -> Stat? {
   }
 }
 
-fn read_resident(process: Found) -> Resident? {
-  resident_in(try read_if_running("{process.folder}/status"))
+fn read_resident(process: Found, page: PageSize) -> Resident? {
+  resident = try resident_in(try read_if_running("{process.folder}/status"))
+  if resident.shared == 0 { return resident }
+  Resident { ..resident, faulted: try read_faulted(process, page) }
+}
+
+// This file has the faults of all its threads.
+fn read_faulted(process: Found, page: PageSize) -> Int? {
+  bytes_in((try read_stat(process.pid, "/proc/{process.pid}")).faults, page)
+}
+
+fn read_regions(process: Found) -> List<Region> {
+  (read_if_allowed("{process.folder}/maps") else "").lines().filter_map(regions.parse)
 }
 
 fn resident_in(status: Str) -> Resident? {
@@ -443,10 +465,9 @@ fn resident_in(status: Str) -> Resident? {
   }
 }
 
-fn read_memory(found: Found, stage: Str, page: PageSize) -> Look? {
-  // This has the faults of all its threads.
-  whole = try read_stat(found.pid, "/proc/{found.pid}")
-
+fn read_memory(found: Found, before: Resident, stage: Str, page: PageSize) -> Look? {
+  faulted = try read_faulted(found, page)
+  mapped = if before.shared > 0 { read_regions(found) } else { [] }
   rollup = try read_if_allowed("{found.folder}/smaps_rollup")
   status = try read_if_running("{found.folder}/status")
 
@@ -465,12 +486,18 @@ fn read_memory(found: Found, stage: Str, page: PageSize) -> Look? {
     files,
     code: min(files, try sum_of(status, ["VmExe", "VmLib"])),
     high_water: try sum_of(status, ["VmHWM"]),
-    faulted: bytes_in(whole.faults, page),
+    faulted,
     is_fork: found.stat.is_fork,
     is_server: found.is_server,
   }
 
-  Look { reading, resident, shared: sum_of(rollup, ["Pss_Shmem"]), private: private_in(rollup) }
+  Look {
+    reading,
+    resident,
+    shared: sum_of(rollup, ["Pss_Shmem"]),
+    mapped,
+    private: private_in(rollup),
+  }
 }
 
 fn private_in(rollup: Str) -> Private? {

@@ -699,8 +699,20 @@ test "a server's shared memory counts once, though the importer shares it" {
   expect sampler.charged() == [100, 200]
 }
 
+test "a private mapping of a server's file counts once too, and one of /dev/zero is no region" {
+  set_machine_shared(5000)
+  for (process, modes) in [(bare_database, "rw-s"), (loader, "r--p")] {
+    appear_with(process, [], 200, share: 100)
+    maps = "0-c800000 {modes} 0 00:01 1  /dev/shm/db\n0-c800000 rw-p 0 00:05 4  /dev/zero\n"
+    io.save("{process.folder()}/maps", maps)
+  }
+
+  var sampler = sampler_above([11], [50])
+  expect sampler.charged() == [100, 100]
+}
+
 // What a process does with a region, round and round. While it's `detached`, the region has left
-// its maps and its shares, but the kernel is still taking its pages away.
+// its maps and its shares, but it still has the pages, and others still split them with it.
 type Phase = touched | detached | unmapped | mapped
 
 // A /proc in which the server has touched all of a region of 24 MiB, and two of the importer's
@@ -728,7 +740,7 @@ fn RemappingProc.advance(edit self, at: Int) {
 }
 
 fn RemappingProc.file(self, path: Str) -> Text? {
-  share = (24 << 10) / (1 + @phases.count(phase => phase is :touched))
+  share = (24 << 10) / (1 + @phases.count(phase => phase is :touched | :detached))
   all = [(11, @phases[0], @faults[0]), (12, @phases[1], @faults[1]), (50, Phase.touched, 0)]
   for (pid, phase, faults) in all {
     holder = FakeProcess { pid, program: "db", shmem: 24 << 10, faults }

@@ -18,7 +18,10 @@ const names: List<Text> = ["/dev/zero", "[anon_shmem:", "/SYSV", "/memfd:", "/de
 // Reads a line of /proc/PID/maps, such as "7f00-7f80 rw-s 00000000 00:01 42  /dev/zero (deleted)".
 pub fn parse(line: Str) -> Region? {
   [addresses, modes, offset, device, inode, name, ..] = line.words().list() else return none
-  if not modes.ends_with("s") or not names.any(start => name.starts_with(start)) { return none }
+  if not names.any(start => name.starts_with(start)) { return none }
+
+  // A private mapping of a file shares its pages until it writes to them. This one has no file.
+  if name == "/dev/zero" and not modes.ends_with("s") { return none }
   (start, end) = addresses.cut('-')
   length = (try (try end).parse_digits(16)) - (try start.parse_digits(16))
   size = try Amount.of(try length.checked_add(try offset.parse_digits(16)))

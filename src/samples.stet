@@ -1,6 +1,9 @@
 // What one look at the importer's and the servers' processes found.
 import ./amounts { Amount }
 
+// When a file or shared memory is read through a mapping, a fault brings in this many pages.
+pub const pages_per_read_fault = 16
+
 // One process in one sample.
 // - `needed`: its share of the memory that the kernel can't simply drop, in RAM or in swap.
 // - `anonymous`: its pages in RAM that belong to no file, with those that it shares in full.

@@ -128,8 +128,8 @@ head -c 300M /dev/zero > "$more"
 measure 0 --watch $server --interval 1ms --ceiling 250M -- "$python" -c "
 import mmap, time
 file = open('/proc/$server/fd/99', 'r+b')
-for pause in [0.05] * 25 + [0] * 25:
-    cache = mmap.mmap(file.fileno(), 0); cache[::4096]; time.sleep(pause); cache.close()"
+for access in [mmap.ACCESS_WRITE] * 40 + [mmap.ACCESS_COPY] * 10:
+    cache = mmap.mmap(file.fileno(), 0, access=access); cache[::4096]; time.sleep(0.05); cache.close()"
 expect_peak 2
 rm "$more"
 kill -KILL $server
