@@ -495,6 +495,29 @@ test "workers that come and go never hide their parent's memory, and a fork's co
   }
 }
 
+// The machine's total is no help, since the region is older than the trial, or in another tmpfs.
+test "nor do they hide the shared memory that it has touched, even beside a server's" (
+  touched: u8,
+  workers: u8,
+  served: u8,
+  is_elsewhere: Bool,
+) {
+  set_machine_shared(5000)
+  appear_with(bare_database, [(1, Int(served))], served)
+  FakeProcess { pid: 12, program: "sh" }.appear()
+  var sampler = sampler_above([12, 11], [50])
+  mapped: List<(Int, Int)> = if is_elsewhere { [] } else { [(2, 900)] }
+  appear_with(loader, mapped, touched, share: Int(touched) / (Int(workers) + 1))
+  expect sampler.charged() == [0, Int(touched), Int(served)]
+}
+
+test "a page that one process has mapped twice counts once" {
+  set_machine_shared(5000)
+  var sampler = sampler_above([11])
+  appear_with(loader, [(1, 100), (1, 100)], 200, share: 100)
+  expect sampler.charged() == [100]
+}
+
 test "what a fork has made is remembered, even if a listing overlooks it" {
   var sampler = sampler_above([11])
   parent = FakeProcess { pid: 11, program: "ways", shared: 100, children: [12] }
