@@ -64,6 +64,8 @@ None.
 - Private pages that forks have in common are charged to the eldest that's sure to have them. Together,
   a program and its forks count as no less than the sum of their shares, or than any one of them holds.
   What a fork is seen to gain, or to have to itself, is added to what its elders hold.
+- The shared memory that counts is never less than any one process has touched and still has mapped,
+  even if a program that isn't watched has those pages too.
 - Shared pages that a process takes up or lets go during a sample count only as far as the machine's
   gain in the trial bears them out, or as one process's share does by itself. So does the
   shared memory of a process that hides its share, as a set-uid one does. A process that takes faults

@@ -4,12 +4,15 @@ import ./regions { Region }
 import ./samples
 import ./shares { Share }
 
-// One process. `faulted` has a page for each fault that it took during the sample. If it `hides`
-// its regions, `mapped` is a stand-in, which may overlap any other's.
+// One process.
+// - `touched`: what it's sure to hold by itself, even if the other shares are with unread workers.
+// - `faulted`: a page for each fault that it took during the sample.
+// - `hides`: it hides its regions, so `mapped` is a stand-in, which may overlap any other's.
 pub data Holder {
   stage: Text,
   is_server: Bool,
   share: Share,
+  touched: Amount,
   faulted: Int,
   mapped: List<Region>,
   hides: Bool,
@@ -55,7 +58,11 @@ fn without_retaken(all: [Holder], lent_so_far: Amount) -> List<Holder> {
   all.map(each => {
     in_common = regions.room(each.mapped.filter(region => mappers[region.id] > 1))
     retaken = min(each.faulted * samples.pages_per_read_fault, max(in_common, lent_so_far))
-    Holder { ..each, share: Share { ..each.share, sure: max(each.share.sure - retaken, 0) } }
+    Holder {
+      ..each,
+      share: Share { ..each.share, sure: max(each.share.sure - retaken, 0) },
+      touched: max(each.touched - retaken, 0),
+    }
   })
 }
 
@@ -68,18 +75,20 @@ pub fn charges(sampled: [Holder], stock: Stock) -> List<Amount> {
   all = without_retaken(sampled, stock.lent)
   owner = all.find_max_by(each => largest(each.mapped)) else return []
   parts = all.map(each => each.share)
-  seen = shares.least_total(parts)
+  seen = max(shares.least_total(parts), most_touched(sampled))
   unseen = regions.unseen(mapped_by(all), stock.gained() + stock.servers_before, seen)
 
   // The importer's own is what it holds outside the servers' regions.
   served = mapped_by(all.filter(each => each.is_server and not each.hides))
   importers = all.filter(each => not each.is_server and not each.hides)
   own_room = regions.room(mapped_by(importers).filter(region => not region.is_among(served)))
-  own_seen = max(amounts.total(importers.map(each => each.share.sure)) - lent(all), 0)
+  held = max(amounts.total(importers.map(each => each.share.sure)), most_touched(importers))
+  own_seen = max(held - lent(all), 0)
   own = max(own_seen, min(stock.gained(), own_room))
 
   total = max(seen + unseen, min(stock.now, regions.room(served) + own))
-  spares = importers_spare(all, served, own - own_seen) + servers_spares(all)
+  spares =
+    importers_spare(all, served, own - own_seen) + servers_spares(all) + touched_spares(sampled)
   var charged =
     shares.divide(total, parts + spares.map(spare => Share { amount: spare.room, sure: 0 }), owner)
   for i, spare in spares { charged[spare.at] += charged[all.size + i] }
@@ -88,6 +97,8 @@ pub fn charges(sampled: [Holder], stock: Stock) -> List<Amount> {
 }
 
 fn mapped_by(group: [Holder]) -> List<Region> { group.flat_map(each => each.mapped) }
+
+fn most_touched(group: [Holder]) -> Amount { group.map(each => each.touched).max() else 0 }
 
 fn largest(mapped: [Region]) -> Amount { mapped.map(region => region.size).max() else 0 }
 
@@ -115,4 +126,9 @@ fn servers_spares(all: [Holder]) -> List<Spare> {
       in_shares = amounts.total(group.map(each => each.share.amount))
       Spare { at: stage[0], room: max(regions.room(mapped_by(group)) - in_shares, 0) }
     })
+}
+
+// Each may be charged the shares of its workers that weren't read.
+fn touched_spares(all: [Holder]) -> List<Spare> {
+  List.filled_by(all.size, at => Spare { at, room: max(all[at].touched - all[at].share.amount, 0) })
 }

@@ -62,12 +62,14 @@ fn Resident.all_private(self) -> Amount { amounts.total([@private, @swapped]) }
 // One process's memory, before its shares are squared with the others'.
 // - `reading`: its `needed` leaves out shared memory.
 // - `shared`: its share of that, unless it hides it.
+// - `touched`: all that it had of that as its share was read, or 0 if it hides it.
 // - `mapped`: its regions just before that share was read, if it had shared memory.
 // - `private`: what its private pages have in common with others', unless it hides that.
 data Look {
   reading: Reading,
   resident: Resident,
   shared: Amount?,
+  touched: Amount,
   mapped: List<Region>,
   private: Private?,
 }
@@ -299,6 +301,14 @@ fn Sampled.share(self) -> Share {
   Share { amount, sure: max(amount - trend.taken_up() - trend.let_go(), 0) }
 }
 
+// The shared memory that it had all along, in full. The kernel counts a page for each mapping of
+// it.
+fn Sampled.touched(self) -> Amount {
+  all_mappings = amounts.total(@look.mapped.map(region => region.size))
+  repeated = all_mappings - regions.room(@look.mapped)
+  max(min(@look.touched, min(@before.shared, @after.shared)) - repeated, 0)
+}
+
 fn Sampler.shared_charges(edit self, lasted: [Sampled]) -> List<Amount> {
   servers = lasted.filter(each => each.process.is_server)
   served = shares.least_total(servers.map(each => each.share()))
@@ -312,6 +322,7 @@ fn Sampler.shared_charges(edit self, lasted: [Sampled]) -> List<Amount> {
     stage: each.look.reading.stage,
     is_server: each.process.is_server,
     share: each.share(),
+    touched: each.touched(),
     faulted: max(each.after.faulted - each.before.faulted, 0),
     mapped: if could_count or each.before.shared > 0 { each.regions() } else { [] },
     hides: each.look.shared is none,
@@ -495,9 +506,15 @@ fn read_memory(found: Found, before: Resident, stage: Str, page: PageSize) -> Lo
     reading,
     resident,
     shared: sum_of(rollup, ["Pss_Shmem"]),
+    touched: touched_in(rollup, files) else 0,
     mapped,
     private: private_in(rollup),
   }
+}
+
+// Unlike its status, this leaves out a region that's still being unmapped.
+fn touched_in(rollup: Str, files: Amount) -> Amount? {
+  Amount.of((try sum_of(rollup, ["Rss"])) - (try sum_of(rollup, ["Anonymous"])) - files)
 }
 
 fn private_in(rollup: Str) -> Private? {
