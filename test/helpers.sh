@@ -20,6 +20,17 @@ expect_text() {
   grep -qE -- "$2" "$1" || { echo "expected '$2' in $1, but got: $(cat "$1")"; exit 1; }
 }
 
+# measure CODE [OPTION...] -- COMMAND...: makes a new trials.json, with one trial of the file town.
+measure() {
+  expected=$1
+  shift
+  rm -f trials.json
+  expect_exit "$expected" "$PROGRAM" measure -t trials.json -e town "$@" '{extract}'
+}
+
+# The interpreter adds a few MiB to the hundreds that are asked for.
+expect_peak() { expect_text out "peak $1[01][0-9] MiB"; }
+
 # expect_trial EXTRACT MIB: the last trial of that extract finished, with a peak within 10% of MIB.
 expect_trial() {
   "$python" - "$@" <<'END'

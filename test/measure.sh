@@ -5,17 +5,6 @@ set -eu
 echo map > town
 echo larger map > county
 
-# measure CODE [OPTION...] -- COMMAND...
-measure() {
-  expected=$1
-  shift
-  rm -f trials.json
-  expect_exit "$expected" "$PROGRAM" measure -t trials.json -e town "$@" '{extract}'
-}
-
-# The interpreter adds a few MiB to the hundreds that are asked for.
-expect_peak() { expect_text out "peak $1[01][0-9] MiB"; }
-
 expect_missed() {
   expect_text out 'at least .*sampling may have missed'
   expect_text trials.json '"ending": "missed_peak"'
@@ -66,75 +55,6 @@ for ceiling in 1G 175M; do
     "$python" "$(dirname "$0")/batch.py" '{extract}'
   if [ $ceiling = 1G ]; then expect_trial 8.pbf 256; else expect_text out 'stopped at the ceiling'; fi
 done
-
-echo "Shared memory still counts once the workers that filled it have ended."
-measure 0 -- "$python" -c '
-import mmap, os, time
-shared = mmap.mmap(-1, 400 << 20)
-for part in range(4):
-    if os.fork() == 0:
-        shared[part * 50 << 20:(part + 1) * 50 << 20:4096] = b"x" * (50 << 8)
-        time.sleep(0.2); os._exit(0)
-    os.wait()'
-expect_peak 2
-
-echo "A cache that overwrites the last run's counts in full."
-CACHE=$(mktemp /dev/shm/mapfit.XXXXXX)
-export CACHE
-trap 'rm -f "$CACHE"' EXIT
-head -c 100M /dev/zero > "$CACHE"
-truncate -s 2M 2.pbf
-rm trials.json
-expect_exit 0 "$PROGRAM" measure -t trials.json -e 2.pbf -- "$python" "$(dirname "$0")/cache.py" '{extract}'
-expect_trial 2.pbf 107
-rm "$CACHE"
-
-echo "Shared memory counts once while workers are taking it up, or letting it go."
-cat > workers.py <<'END'
-import mmap, os, sys, time
-deed = sys.argv[1]
-pages = mmap.mmap(-1, 1000 << 20, flags=mmap.MAP_PRIVATE if deed == "free" else mmap.MAP_SHARED)
-pages[::4096] = b"x" * (1000 << 8)
-for _ in range(4):
-    if os.fork() == 0:
-        if deed == "read": pages[::4096]
-        if deed == "write": pages[::4096] = b"y" * (1000 << 8)
-        if deed == "free": time.sleep(0.2); pages.close()
-        time.sleep(0.5); os._exit(0)
-for _ in range(4): os.wait()
-END
-for deed in read write free; do
-  measure 0 -- "$python" workers.py $deed
-  expect_peak 10
-done
-
-echo "A server's shared memory counts once, though an ended worker filled it before the trial."
-start_server
-ask 'file = os.memfd_create("cache"); os.truncate(file, 200 << 20); cache = mmap.mmap(file, 0)'
-ask 'in_worker(lambda: cache.write(b"x" * (200 << 20))); os.wait(); os.dup2(file, 99)'
-measure 0 --watch $server -- sh -c 'sleep 0.2'
-expect_text trials.json 'server.py": 2[12][0-9]{7}'
-ask 'cache[::4096]'
-measure 0 --watch $server -- "$python" -c "
-import mmap, time
-with open('/proc/$server/fd/99', 'r+b') as file: cache = mmap.mmap(file.fileno(), 0)
-cache[::4096]; time.sleep(0.5)"
-expect_peak 2
-
-echo "It still counts once while the importer unmaps it, though the machine has more."
-more=$(mktemp /dev/shm/mapfit.XXXXXX)
-trap 'rm -f "$more"; kill -KILL $server' EXIT
-head -c 300M /dev/zero > "$more"
-measure 0 --watch $server --interval 1ms --ceiling 250M -- "$python" -c "
-import mmap, time
-file = open('/proc/$server/fd/99', 'r+b')
-for access in [mmap.ACCESS_WRITE] * 40 + [mmap.ACCESS_COPY] * 10:
-    cache = mmap.mmap(file.fileno(), 0, access=access); cache[::4096]; time.sleep(0.05); cache.close()"
-expect_peak 2
-rm "$more"
-kill -KILL $server
-wait $server || true
-trap - EXIT
 
 echo "Memory isn't doubled by vfork, and processes that come and go don't upset the sampling."
 measure 0 --interval 1ms -- "$python" -c '

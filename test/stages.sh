@@ -5,11 +5,6 @@ set -eu
 echo map > town
 mkdir nodes ways
 
-measure() {
-  rm -f trials.json
-  expect_exit 0 "$PROGRAM" measure -t trials.json -e town -- "$@" '{extract}'
-}
-
 # expect_stage PATH LEAST MOST: it's below this folder, and took between so many MiB.
 expect_stage() {
   "$python" - "$PWD/$1" "$2" "$3" <<'END'
@@ -27,7 +22,7 @@ for line in "#!$(command -v awk) -f" '#!/usr/bin/env -S awk -f'; do
       "$line" "${script#*:}" > "${script%:*}"
     chmod +x "${script%:*}"
   done
-  measure sh -c './nodes.awk "$0"; ./a-script-with-a-long-name.awk "$0"'
+  measure 0 -- sh -c './nodes.awk "$0"; ./a-script-with-a-long-name.awk "$0"'
   expect_stage nodes.awk 0 5
   expect_stage a-script-with-a-long-name.awk 10 500
 done
@@ -41,7 +36,7 @@ if os.fork() == 0: held = b"x" * (${step#*:} << 20); time.sleep(0.3); os._exit(0
 os.wait()
 END
 done
-measure "$python" -c '
+measure 0 -- "$python" -c '
 import subprocess, sys
 for step in ["nodes", "ways"]: subprocess.run([sys.executable, "main.py"], cwd=step, check=True)'
 expect_stage nodes/main.py 50 70

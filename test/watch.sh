@@ -1,5 +1,5 @@
 #!/bin/sh
-# Measures an importer beside a real server. Shared memory is in measure.sh, since the kernel counts
+# Measures an importer beside a real server. Shared memory is in shared.sh, since the kernel counts
 # it for the whole machine.
 set -eu
 . "$(dirname "$0")/helpers.sh"
