@@ -301,8 +301,7 @@ fn Sampled.share(self) -> Share {
   Share { amount, sure: max(amount - trend.taken_up() - trend.let_go(), 0) }
 }
 
-// The shared memory that it had all along, in full. The kernel counts a page for each mapping of
-// it.
+// The shared memory that it had all along, in full. The kernel counts a page once for each mapping.
 fn Sampled.touched(self) -> Amount {
   all_mappings = amounts.total(@look.mapped.map(region => region.size))
   repeated = all_mappings - regions.room(@look.mapped)
@@ -342,8 +341,10 @@ fn Sampled.regions(self) -> List<Region> {
     return [Region { id: "{@process.pid}", size: @look.resident.shared }]
   }
 
-  // Its share may be of a region that it has unmapped since, or that it had only just mapped.
-  @look.mapped + read_regions(@process)
+  // Its share may be of a region that it has unmapped since. But a server's regions count in full,
+  // so one mustn't be added to the one that has replaced it.
+  mapped = read_regions(@process)
+  if @process.is_server { mapped } else { @look.mapped + mapped }
 }
 
 fn add_descendants(root: Int, edit found: Set<Int>) {

@@ -814,6 +814,28 @@ test "a server's page counts once, however the importer maps and unmaps it durin
   expect (with Fs = edit kernel { sampler.sample().readings.sum(each => each.needed) }) == 24 << 20
 }
 
+// The server has another region each time that its maps are read.
+type RotatingProc { regions_made: Int = 0 }
+
+RotatingProc is Fs {
+  forward begin, write, list, list_with_stat, stat_path, prefetch
+  forward mkdir, mkdir_above, rename, remove
+
+  fn read(edit self, at: system.At, max_bytes: Int) -> Fs.read {
+    :path(path) = at else return Fs.read(at, max_bytes)
+    if "{path}" != "/proc/50/task/50/maps" { return Fs.read(at, max_bytes) }
+    @regions_made += 1
+    :ok("0-c800000 rw-s 0 00:01 {@regions_made}  /dev/zero\n".into_bytes())
+  }
+}
+
+test "a server's region isn't added to one that replaces it during a sample" {
+  set_machine_shared(5000)
+  appear_with(bare_database, [], 200)
+  var sampler = sampler_above([], [50]), kernel = RotatingProc {}
+  expect (with Fs = edit kernel { sampler.charged() }) == [200]
+}
+
 test "a server's shared memory still counts when other programs free theirs" {
   set_machine_shared(5000)
   appear_with(bare_database, [(1, 300)])
