@@ -1,7 +1,9 @@
 # Notes
 
 ## Open questions about the spec
-None.
+- **Is a file in /dev/shm the importer's if another program made it?** It's taken to be, once the importer
+  has it mapped and anything writes to it during the trial, since that looks just like a cache that's
+  overwritten. So the whole of an unwatched server's file can count, which errs against "will fit".
 
 ## Rules that must always hold
 1. A trial that was stopped at the ceiling is only a lower bound. No curve is fitted to it or passes

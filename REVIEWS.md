@@ -1,4 +1,5 @@
 # Reviews
+Fixed since: the first review's bugs 1, 2, 3 and 5, and the second's bug 1. The others remain.
 
 ## 2027-01-07, of commit 1dc87f8
 **Tried, with nothing wrong.** `--from-size` at each of its edges, and with `--cap`. 4,000 generated

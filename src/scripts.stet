@@ -1,5 +1,5 @@
 // Finds the file that a process runs, where its command line alone doesn't say. This is the only
-// module that looks at the importer's files.
+// module that may take a process's words for paths.
 import file_details
 import io
 import system

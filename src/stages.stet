@@ -277,8 +277,7 @@ fn top_of_noise(evidence: Evidence, stage: Str, full_size: KnownSize) -> Amount 
   extended(highest, highest - lowest, largest - smallest, full_size - largest)
 }
 
-// Where a line from `start` is after `distance`, if it gains `rise` in each `span`. It's rounded
-// up.
+// Where a line from `start` is after `distance`, rounded up, if it gains `rise` in each `span`.
 fn extended(start: Amount, rise: Amount, span: KnownSize, distance: KnownSize) -> Amount {
   claim every top: Amount {
     (top >= result) == (top == off_the_scale or (top - start) * span >= rise * distance)
