@@ -1,10 +1,5 @@
 # Notes
 
-## Open questions about the spec
-- **Is a file in /dev/shm the importer's if another program made it?** It's taken to be, once the importer
-  has it mapped and anything writes to it during the trial, since that looks just like a cache that's
-  overwritten. So the whole of an unwatched server's file can count, which errs against "will fit".
-
 ## Rules that must always hold
 1. A trial that was stopped at the ceiling is only a lower bound. No curve is fitted to it or passes
    by matching it, the forecast is never below what it reached, and it isn't taken to have stopped
@@ -17,23 +12,22 @@
    the range does.
 5. Every process that the importer starts is watched, even one that detaches, and none is left
    running after its trial.
-6. A saved trial is never lost, or mixed with those of another importer command or other servers.
+6. A saved trial is never lost, changed by a forecast, or mixed with those of another importer command
+   or other servers.
 7. A saved peak is never more than a sample showed, so a mapped file on disk never counts
    towards it.
-8. When a stage's peaks lie exactly on a line plus a square, and clearly aren't flat, its top is never
-   below that curve, unless its cap is.
+8. Unless its cap forbids it, a stage's top always has room for the growth that its peaks hint at. If
+   they lie exactly on a line plus a square, and clearly aren't flat, it's never below that curve. If
+   they're flat but vary, it leaves them room to grow.
 9. Each process and shared page counts once, however many processes are touching it, and even if it's
-   watched twice or the importer shares it with a server. But a fork that hides its shares is charged
-   in full for its private pages, since nothing shows which of them it still shares.
-10. A run during which the kernel killed for memory is never saved as finished.
-11. Nor is one during which a process that was given to `--watch` ended, even if its number is reused.
-12. A watched server is never signalled or waited for, however a trial ends.
-13. A cap never raises a range, or contradicts a trial.
-14. The file of trials is never changed by a forecast.
-15. A report always says how many trials were set aside, if any were.
-16. Workers that come and go never hide memory that their parent holds.
-17. A flat stage whose peaks vary always gets room to grow, unless its cap forbids it.
-18. A shared page counts once, even while it's being unmapped.
+   watched twice, is being unmapped, or is shared by the importer and a server. But a fork that hides its
+   shares is charged in full for its private pages, since nothing shows which of them it still shares.
+10. A run is never saved as finished if, during it, the kernel killed for memory or a process that was
+    given to `--watch` ended, even one whose number is reused.
+11. A watched server is never signalled or waited for, however a trial ends.
+12. A cap never raises a range, or contradicts a trial.
+13. A report always says how many trials were set aside, if any were.
+14. Workers that come and go never hide memory that their parent holds.
 
 ## Other rules
 - A run whose importer fails, is killed by something else or wants the terminal isn't saved, and no
@@ -124,7 +118,7 @@
 - The dominant stage is the one whose simplest remaining curve is highest at the full size, even
   above 1 EiB. A curve is first cut off at its cap, and raised to what its stage took in a trial no
   larger than that. Any other stage whose range touches its range is named too.
-- What a trial saw still counts once it's set aside, as rules 1, 2 and 13 need. The range is never below
+- What a trial saw still counts once it's set aside, as rules 1, 2 and 12 need. The range is never below
   what it took, however it ended, its overlaps count towards the top, and a cap below it is refused.
   `--from-size` can therefore give a higher range than deleting those trials would.
 - A lower bound that's set aside rules out no curve. But if it's above a stage's curve, its excess is
