@@ -43,6 +43,13 @@ fn save_trials(all: [Trial], servers: List<Text> = []) {
 
 fn forecast_with(options: Str) -> CommandResult { run_command("forecast -t t.json {options}") }
 
+test "measure refuses a file that has another importer's trials" with scenarios {
+  with_tool(() => {
+    save_trials([trial_with(100, [[("ways", 100)]])])
+    expect_refusal("measure -t t.json -e town -- true \{extract}", "another importer")
+  })
+}
+
 test "a whole report" with scenarios {
   with_tool(() => {
     stopped = trial_with(1600, [[("nodes", 1500)]], :hit_ceiling)
@@ -78,6 +85,78 @@ test "a whole report" with scenarios {
   })
 }
 
+test "a stage that runs throughout is added to each of the others, but they aren't added up"
+    with scenarios {
+  with_tool(() => {
+    save_trials(sizes.map(n => trial_with(n, [
+      [("nodes", n), ("db", 300)],
+      [("ways", 2 * n), ("db", 300)],
+    ])))
+
+    report = """
+      Importer: import \{extract}
+
+      Extract     Size  Peak
+      100.pbf  100 MiB  500 MiB
+      200.pbf  200 MiB  700 MiB
+      400.pbf  400 MiB  1.07 GiB
+      800.pbf  800 MiB  1.86 GiB
+
+      Stage  Growth    Peak on the full input
+      ways   linear    15.2 GiB to 16.8 GiB
+      nodes  linear    7.60 GiB to 8.40 GiB
+      db     constant  300 MiB to 315 MiB
+
+      Full input:      8.00 GiB, 10.2 times the largest finished trial, which was held back
+      Predicted peak:  15.5 GiB to 17.1 GiB
+      Dominant stage:  ways
+      Seen together:   db + ways
+      Memory:          18.0 GiB
+
+      The whole map will fit.
+
+      """
+    expect forecast_with("--full-size 8G --memory 18G")
+      == CommandResult { exit_code: 0, stdout: report }
+  })
+}
+
+test "files of one name go by their paths, and one whose folder changes by its name"
+    with scenarios {
+  with_tool(() => {
+    save_trials(sizes.map(n => trial_with(n, [
+      [("/maps/nodes/main.py", 8000)],
+      [("/maps/ways/main.py", n * n / 100)],
+      [("/build/{n}/tile", 60)],
+    ])))
+
+    report = """
+      Importer: import \{extract}
+
+      Extract     Size  Peak
+      100.pbf  100 MiB  7.81 GiB
+      200.pbf  200 MiB  7.81 GiB
+      400.pbf  400 MiB  7.81 GiB
+      800.pbf  800 MiB  7.81 GiB
+
+      Stage                Growth     Peak on the full input
+      /maps/ways/main.py   quadratic  623 GiB to 688 GiB
+      /maps/nodes/main.py  constant   7.81 GiB to 8.20 GiB
+      tile                 constant   60.0 MiB to 63.0 MiB
+
+      Full input:      8.00 GiB, 10.2 times the largest finished trial, which was held back
+      Predicted peak:  623 GiB to 688 GiB
+      Dominant stage:  /maps/ways/main.py
+      Memory:          512 GiB
+
+      The whole map will NOT fit.
+
+      """
+    expect forecast_with("--full-size 8G --memory 512G")
+      == CommandResult { exit_code: 1, stdout: report }
+  })
+}
+
 fn expect_ending(options: Str, exit_code: u8, text: Str) {
   result = forecast_with(options)
   expect result.exit_code == exit_code and result.stdout.contains(text)
@@ -109,6 +188,69 @@ test "the map isn't said to fit in little more than a stopped trial reached" wit
   with_tool(() => {
     save_trials(sizes.map(n => trial_of(n, 7000)) + [trial_of(1600, 7400, :hit_ceiling)])
     expect_ending("--full-size 80G --memory 8G", 3, "Too close to call.")
+  })
+}
+
+test "a flat stage may go on growing as it did in a trial that missed its peak" with scenarios {
+  with_tool(() => {
+    missed = trial_with(1600, [[("cache", 7400)]], :missed_peak)
+    save_trials(sizes.map(n => trial_with(n, [[("cache", 7000)]])) + [missed])
+    report = """
+      Importer: import \{extract}
+
+      Extract       Size  Peak
+      100.pbf    100 MiB  6.84 GiB
+      200.pbf    200 MiB  6.84 GiB
+      400.pbf    400 MiB  6.84 GiB
+      800.pbf    800 MiB  6.84 GiB
+      1600.pbf  1.56 GiB  at least 7.23 GiB (sampling may have missed the peak; try a shorter --interval)
+
+      Stage  Growth    Peak on the full input
+      cache  constant  7.23 GiB to 27.2 GiB
+
+      Full input:      80.0 GiB, 102.4 times the largest finished trial, which was held back
+      Predicted peak:  7.23 GiB to 27.2 GiB
+      Dominant stage:  cache
+      Memory:          8.00 GiB
+
+      Too close to call. A trial on a larger extract may narrow the range.
+
+      """
+    expect forecast_with("--full-size 80G --memory 8G")
+      == CommandResult { exit_code: 3, stdout: report }
+  })
+}
+
+test "stages that overlapped only in a stopped trial are added at the top of the range"
+    with scenarios {
+  with_tool(() => {
+    stopped = trial_with(1600, [[("nodes", 900), ("ways", 900)]], :hit_ceiling)
+    save_trials(sizes.map(n => trial_with(n, [[("nodes", n)], [("ways", n + 10)]])) + [stopped])
+    report = """
+      Importer: import \{extract}
+
+      Extract       Size  Peak
+      100.pbf    100 MiB  110 MiB
+      200.pbf    200 MiB  210 MiB
+      400.pbf    400 MiB  410 MiB
+      800.pbf    800 MiB  810 MiB
+      1600.pbf  1.56 GiB  at least 1.76 GiB (stopped at the ceiling)
+
+      Stage  Growth  Peak on the full input
+      ways   linear  76.0 GiB to 84.0 GiB
+      nodes  linear  76.0 GiB to 84.0 GiB
+
+      Full input:      80.0 GiB, 102.4 times the largest finished trial, which was held back
+      Predicted peak:  76.0 GiB to 168 GiB
+      Dominant stage:  ways, though it could be nodes
+      Seen together:   nodes + ways
+      Memory:          128 GiB
+
+      Too close to call. A trial on a larger extract may narrow the range.
+
+      """
+    expect forecast_with("--full-size 80G --memory 128G")
+      == CommandResult { exit_code: 3, stdout: report }
   })
 }
 
@@ -163,6 +305,52 @@ test "a refusal says why, and gives neither a range nor a verdict" with scenario
     expect_ending("--full-size 80G", 4, reason)
     printed = forecast_with("--full-size 80G").stdout
     expect not printed.contains("Predicted") and not printed.contains("fit")
+  })
+}
+
+test "there's no forecast if a stopped trial took more than every curve gives" with scenarios {
+  with_tool(() => {
+    stopped = trial_with(1600, [[("ways", 9000)]], :hit_ceiling)
+    save_trials(sizes.map(n => trial_with(n, [[("ways", n)]])) + [stopped])
+    report = """
+      Importer: import \{extract}
+
+      Extract       Size  Peak
+      100.pbf    100 MiB  100 MiB
+      200.pbf    200 MiB  200 MiB
+      400.pbf    400 MiB  400 MiB
+      800.pbf    800 MiB  800 MiB
+      1600.pbf  1.56 GiB  at least 8.79 GiB (stopped at the ceiling)
+
+      No forecast: no curve predicts every stage.
+        ways: the closest curve (linear) gave 1.56 GiB for 1600.pbf, which took at least 8.79 GiB.
+      All that's known is that a trial no larger than the full input took 8.79 GiB.
+
+      """
+    expect forecast_with("--full-size 80G --memory 128G")
+      == CommandResult { exit_code: 4, stdout: report }
+  })
+}
+
+test "a size that's less than a quarter above the last isn't a fourth" with scenarios {
+  with_tool(() => {
+    save_trials([100, 200, 400, 499].map(n => trial_with(n, [[("ways", n)]])))
+    report = """
+      Importer: import \{extract}
+
+      Extract     Size  Peak
+      100.pbf  100 MiB  100 MiB
+      200.pbf  200 MiB  200 MiB
+      400.pbf  400 MiB  400 MiB
+      499.pbf  499 MiB  499 MiB
+
+      No forecast: trials finished at 3 distinct sizes, and 4 are needed.
+      Each has to be at least a quarter larger than the one before.
+      All that's known is that a trial no larger than the full input took 499 MiB.
+
+      """
+    expect forecast_with("--full-size 80G --memory 128G")
+      == CommandResult { exit_code: 4, stdout: report }
   })
 }
 
@@ -695,6 +883,12 @@ test "just the runs before a kill for memory are saved, or one that's stopped at
   spoiled = if ending is :hit_ceiling or spared == 3 { 0 } else { 1 }
   expect measured.saved == List.filled(saved, ending) and measured.started == saved + spoiled
   expect measured.exit_code == spoiled and measured.log.count("lack of memory") == spoiled
+}
+
+test "an importer that fails gives no trial, and no further extract is tried" {
+  measured = measure_with(Script { ..one_second, code: 3 }, [])
+  expect measured.saved == [] and measured.started == 1
+  expect measured.exit_code == 1 and measured.log.contains("failed with exit code 3")
 }
 
 test "an importer that fails after a kill for memory is said to have run out" {
