@@ -59,19 +59,25 @@ data Resident { private: Amount, swapped: Amount, shared: Amount, faulted: Int =
 
 fn Resident.all_private(self) -> Amount { amounts.total([@private, @swapped]) }
 
-// One process's memory, before its shares are squared with the others'.
-// - `reading`: its `needed` leaves out shared memory.
-// - `shared`: its share of that, unless it hides it.
-// - `touched`: all that it had of that as its share was read, or 0 if it hides it.
+// One look at a process's memory. A share is the kernel's split of each page among all who have it.
+// - `private_share`, `shared_share`: its shares of private and of shared memory.
+// - `hides_shares`: the kernel won't tell us those, so they count each page in full.
+// - `touched`: all that it had of shared memory as its share was read, or 0 if it hides that.
 // - `mapped`: its regions just before that share was read, if it had shared memory.
 // - `private`: what its private pages have in common with others', unless it hides that.
+// - `files`, `code`, `high_water` and `faulted` are as in a Reading.
 data Look {
-  reading: Reading,
   resident: Resident,
-  shared: Amount?,
+  private_share: Amount,
+  shared_share: Amount,
+  hides_shares: Bool,
   touched: Amount,
   mapped: List<Region>,
   private: Private?,
+  files: Amount,
+  code: Amount,
+  high_water: Amount,
+  faulted: Int,
 }
 
 // A process's private pages, in RAM or in swap.
@@ -91,7 +97,7 @@ data Known { stage: Text, run: Run? = none, borrowed: Amount = off_the_scale }
 
 // A process that lasted through the sample, with what it had before any was read and after all
 // were.
-data Sampled { process: Found, before: Resident, look: Look, after: Resident }
+data Sampled { process: Found, stage: Text, before: Resident, look: Look, after: Resident }
 
 // - `root`: the importer's processes are those below this one. It's none until the importer starts.
 // - `watched`: the servers' processes, with parents first. It keeps each one that it has found,
@@ -189,17 +195,21 @@ pub fn Sampler.sample(edit self) -> Sample {
     before = at_start[at] else continue
     known.borrowed = min(known.borrowed, before.all_private())
     if process.stat.may_be_vfork() { continue }
-    look = read_memory(process, before, known.stage, @page) else continue
+    look = read_memory(process, before, @page) else continue
     if look.private is some(private) { known.borrowed = min(known.borrowed, private.in_common) }
     looks.push((process, before, look))
   }
 
   lasted = looks.filter_map(((process, before, look)) => {
     after = try read_resident(process, @page)
-    if is_unchanged(process) { Sampled { process, before, look, after } } else { none }
+    if is_unchanged(process) {
+      Sampled { process, stage: stages[process.pid], before, look, after }
+    } else {
+      none
+    }
   })
 
-  if not @has_warned and lasted.any(each => each.process.is_server and each.look.shared is none) {
+  if not @has_warned and lasted.any(each => each.process.is_server and each.look.hides_shares) {
     Log.line("mapfit: a server hides its shares, so its shared memory may be undercounted")
     @has_warned = true
   }
@@ -277,7 +287,7 @@ fn Sampled.member(self, borrowed: Amount) -> Member {
   Member {
     family: @process.stat.stack,
     birth: (@process.stat.start_time, @process.pid),
-    share: @look.reading.needed - @passed_on(),
+    share: @look.private_share - @passed_on(),
     whole: min(@look.private?.whole else 0, @after.all_private()),
     borrowed,
   }
@@ -285,17 +295,26 @@ fn Sampled.member(self, borrowed: Amount) -> Member {
 
 fn Sampled.reading(self, private: Amount, shared: Amount) -> Reading {
   fall = max(@look.resident.private - @after.private, 0)
+  anonymous = amounts.total([@look.resident.private, @look.resident.shared])
   Reading {
-    ..@look.reading,
+    process: @process.id(),
+    stage: @stage,
     needed: amounts.total([private, shared]),
 
     // What it passed on may have been a spike of its own, which mustn't pass for one that was seen.
-    anonymous: @look.reading.anonymous - min(@passed_on(), fall),
+    anonymous: anonymous - min(@passed_on(), fall),
+    files: @look.files,
+    code: @look.code,
+    high_water: @look.high_water,
+    faulted: @look.faulted,
+    is_fork: @process.stat.is_fork,
+    is_server: @process.is_server,
   }
 }
 
 fn Sampled.share(self) -> Share {
-  amount = @look.shared else return Share { amount: @look.resident.shared, sure: 0 }
+  amount = @look.shared_share
+  if @look.hides_shares { return Share { amount, sure: 0 } }
   during = max(@look.resident.shared, amount)
   trend = Trend { before: @before.shared, during, after: @after.shared }
   Share { amount, sure: max(amount - trend.taken_up() - trend.let_go(), 0) }
@@ -318,13 +337,13 @@ fn Sampler.shared_charges(edit self, lasted: [Sampled]) -> List<Amount> {
   // The regions are only read if there's shared memory that could count.
   could_count = @has_leftovers or servers.size > 0 or @stock.gained() > 0
   all = lasted.map(each => Holder {
-    stage: each.look.reading.stage,
+    stage: each.stage,
     is_server: each.process.is_server,
     share: each.share(),
     touched: each.touched(),
     faulted: max(each.after.faulted - each.before.faulted, 0),
     mapped: if could_count or each.before.shared > 0 { each.regions() } else { [] },
-    hides: each.look.shared is none,
+    hides: each.look.hides_shares,
   })
 
   // The files may have grown since the machine's total was read.
@@ -337,7 +356,7 @@ fn Sampler.shared_charges(edit self, lasted: [Sampled]) -> List<Amount> {
 
 // One that hides its share hides its regions too, and may be alone in all that it has touched.
 fn Sampled.regions(self) -> List<Region> {
-  if @look.shared is none {
+  if @look.hides_shares {
     return [Region { id: "{@process.pid}", size: @look.resident.shared }]
   }
 
@@ -477,7 +496,7 @@ fn resident_in(status: Str) -> Resident? {
   }
 }
 
-fn read_memory(found: Found, before: Resident, stage: Str, page: PageSize) -> Look? {
+fn read_memory(found: Found, before: Resident, page: PageSize) -> Look? {
   faulted = try read_faulted(found, page)
   mapped = if before.shared > 0 { read_regions(found) } else { [] }
   rollup = try read_if_allowed("{found.folder}/smaps_rollup")
@@ -485,31 +504,24 @@ fn read_memory(found: Found, before: Resident, stage: Str, page: PageSize) -> Lo
 
   // Where there are no shares, whole pages are counted, which can only be too much. A process that
   // has begun to exit has none of these fields.
-  needed = sum_of(rollup, ["Pss_Anon", "SwapPss", "Private_Hugetlb"])
+  private_share = sum_of(rollup, ["Pss_Anon", "SwapPss", "Private_Hugetlb"])
     else sum_of(status, ["RssAnon", "VmSwap", "HugetlbPages"])
     else try sum_of(status, ["RssAnon", "VmSwap"])  // The kernel has no huge pages.
   files = try sum_of(status, ["RssFile"])
   resident = try resident_in(status)
-  reading = Reading {
-    process: found.id(),
-    stage,
-    needed,
-    anonymous: amounts.total([resident.private, resident.shared]),
+  shared_share = sum_of(rollup, ["Pss_Shmem"])
+  Look {
+    resident,
+    private_share,
+    shared_share: shared_share else resident.shared,
+    hides_shares: shared_share is none,
+    touched: touched_in(rollup, files) else 0,
+    mapped,
+    private: private_in(rollup),
     files,
     code: min(files, try sum_of(status, ["VmExe", "VmLib"])),
     high_water: try sum_of(status, ["VmHWM"]),
     faulted,
-    is_fork: found.stat.is_fork,
-    is_server: found.is_server,
-  }
-
-  Look {
-    reading,
-    resident,
-    shared: sum_of(rollup, ["Pss_Shmem"]),
-    touched: touched_in(rollup, files) else 0,
-    mapped,
-    private: private_in(rollup),
   }
 }
 
