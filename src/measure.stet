@@ -10,6 +10,7 @@ import ./logbook
 import ./proc { PageSize }
 import ./report
 import ./runner { Extract, Plan }
+import ./sampler { Sampler }
 import ./servers
 import ./trials { Trial }
 
@@ -47,7 +48,7 @@ pub fn run(importer: Importer, options: Options) {
   extracts = options.extracts.map(examine).sorted_by(extract => extract.size)
   watched = servers.find(options.watched)
   server_names = servers.names_of(watched)
-  var sampler = proc.Sampler.new(page_size(), watched.map(server => server.process))
+  var sampler = Sampler.new(page_size(), watched.map(server => server.process))
   ceiling = options.ceiling?.bytes
     else default_ceiling(amounts.total(sampler.sample().readings.map(reading => reading.needed)))
   plan = Plan { importer, servers: watched, ceiling, interval: options.interval }

@@ -7,6 +7,7 @@ import unix
 import ./amounts { KnownSize }
 import ./proc
 import ./recorder { Recorder }
+import ./sampler { Sampler }
 import ./servers { Server }
 import ./trials { Ending, Trial }
 
@@ -57,7 +58,7 @@ pub Spoiled is Shown {
 // How long the importer has to clean up after Ctrl-C.
 pub const grace = 5s
 
-pub fn run(plan: Plan, extract: Extract, edit sampler: proc.Sampler) -> Trial {
+pub fn run(plan: Plan, extract: Extract, edit sampler: Sampler) -> Trial {
   // The trial is saved with the ending that it had.
   claim if succeeds {
     any watch(_, _, _, _) returned ending { result.ending == ending }
@@ -156,12 +157,7 @@ fn start(plan: Plan, extract: Extract) -> exec.Child {
   }
 }
 
-fn watch(
-  child: exec.Child,
-  edit sampler: proc.Sampler,
-  plan: Plan,
-  edit recorder: Recorder,
-) -> Ending {
+fn watch(child: exec.Child, edit sampler: Sampler, plan: Plan, edit recorder: Recorder) -> Ending {
   // A trial only counts as a measurement if no sample reached the ceiling, and no peak was missed.
   claim if succeeds and result is not :hit_ceiling {
     every Recorder.observe(_, _) returned total { total < plan.ceiling }

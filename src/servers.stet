@@ -2,6 +2,7 @@
 import unix
 import ./proc
 import ./programs
+import ./sampler
 import ./samples { ProcessId }
 
 // `name` is the file name of its stage, which a restart leaves as it is.
@@ -20,14 +21,14 @@ pub Problem is Shown {
 
 // Each comes after any that's its ancestor, as a Sampler needs.
 pub fn find(pids: [Int]) -> List<Server> {
-  pids.map(examine).sorted_by(server => proc.lineage_of(server.process.pid).size)
+  pids.map(examine).sorted_by(server => sampler.lineage_of(server.process.pid).size)
 }
 
 fn examine(pid: Int) -> Server {
   if pid <= 0 or proc.is_thread(pid) { fail Problem.no_process(pid) }
   process = proc.identify(pid) else fail Problem.no_process(pid)
-  stage = proc.stage_if_running(pid) else fail Problem.no_process(pid)
-  if proc.lineage_of(Process.pid()).has(pid) { fail Problem.above_mapfit(pid) }
+  stage = sampler.stage_if_running(pid) else fail Problem.no_process(pid)
+  if sampler.lineage_of(Process.pid()).has(pid) { fail Problem.above_mapfit(pid) }
   Server { process, name: programs.file_name(stage) }
 }
 

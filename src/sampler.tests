@@ -1,7 +1,9 @@
+import error
 import file_details
+import io
 import system { FakeDisk }
 import unix { FakeMachine, ProcessInfo }
-import ./amounts { mib }
+import ./amounts { kib, mib }
 import ./fake_proc { FakeProcess }
 
 with Fs, Disk, FileInfo, FileControl = FakeDisk.new(),
@@ -620,7 +622,7 @@ test "a file that makes no sense isn't taken for an ended process" {
   var sampler = sampler_above([11])
   FakeProcess { pid: 11, program: "ways" }.appear()
   io.save("/proc/11/task/11/stat", "11 (ways) S")
-  expect sampler.sample() fails Garbled { pid: 11 }
+  expect sampler.sample() fails proc.Garbled { pid: 11 }
 }
 
 test "an impossible count of faults is an error" {
