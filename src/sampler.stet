@@ -9,6 +9,7 @@ import ./regions { Region }
 import ./samples { ProcessId, Reading, Sample, Totals }
 import ./scripts { Command }
 import ./shares { Share, Trend }
+import ./trees
 
 // One start of a program. Its forks have the same, until they call exec or take a title.
 data Run { stack: Int, command_line: Text }
@@ -24,8 +25,7 @@ data Known { stage: Text, run: Run? = none, borrowed: Amount = off_the_scale }
 data Sampled { process: Found, stage: Text, before: Resident, look: Look, after: Resident }
 
 // - `root`: the importer's processes are those below this one. It's none until the importer starts.
-// - `watched`: the servers' processes, with parents first. It keeps each one that it has found,
-//   since one that loses its parent can't be found again.
+// - `watched`: the servers' processes, with parents first.
 // - `began`: when the trial did. It `has_leftovers` if there were files in /dev/shm then.
 // - `stock`: the machine's shared memory, as of its last sample.
 // - `known`: each process that it has found, until that ends.
@@ -61,16 +61,12 @@ pub fn Sampler.follow(edit self, root: Int) { @root = root }
 // called exec meanwhile. So those that it returns really did run at one moment, and a page that
 // passed from one to another isn't counted for both.
 pub fn Sampler.sample(edit self) -> Sample {
-  var ended_faults = if @root is some(root) { proc.stat_of(root)?.child_faults else 0 } else { 0 }
-
-  (importers, servers) = @list_processes()
-  var listed = List<Found>()
-  ended_faults += find_each(importers, is_server: false, edit listed)
-  servers_ended_faults = find_each(servers, is_server: true, edit listed)
+  listing = trees.list(@root, edit @watched)
+  listed = listing.running
   totals = Totals {
     ..proc.machine_totals(@page),
-    ended_faulted: proc.bytes_in(ended_faults, @page),
-    servers_ended_faulted: proc.bytes_in(servers_ended_faults, @page),
+    ended_faulted: proc.bytes_in(listing.ended_faults, @page),
+    servers_ended_faulted: proc.bytes_in(listing.servers_ended_faults, @page),
   }
 
   @stock.now = proc.machine_shared()
@@ -133,39 +129,6 @@ fn Sampler.stage_of_fork(self, process: Found, run: Run) -> Text? {
   if not process.stat.is_fork { return none }
   alike = @known.filter_map((id, known) => if known.run == run { id } else { none })
   @known[try alike.max_by(id => id.pid == process.stat.parent)].stage
-}
-
-// Returns the importer's processes and then the servers', each once, and after its parent.
-fn Sampler.list_processes(edit self) -> (List<Int>, List<Int>) {
-  // If a server adopts this program as an orphan, what's below it still isn't the server's.
-  var found = Set.of([Process.pid()])
-  if @root is some(root) { add_descendants(root, edit found) }
-  first_server = found.size
-  for process in @watched {
-    if found.has(process.pid) or proc.identify(process.pid) != process { continue }
-    found.add(process.pid)
-    add_descendants(process.pid, edit found)
-  }
-
-  pids = found.keys()
-  @watched = pids[first_server..].filter_map(proc.identify)
-  (pids[1..first_server], pids[first_server..])
-}
-
-// Adds those that are running to `listed`, and returns the faults of all that have ended. Parents
-// come first, so a child that's waited for meanwhile isn't counted in both places.
-fn find_each(pids: [Int], is_server: Bool, edit listed: List<Found>) -> Int {
-  var ended_faults = 0
-  for pid in pids {
-    if proc.find(pid) is some(process) {
-      ended_faults += process.stat.child_faults
-      listed.push(Found { ..process, is_server })
-    } else if proc.stat_of(pid) is some(ended) and not ended.is_reaped {
-      ended_faults += ended.faults + ended.child_faults
-    }
-  }
-
-  ended_faults
 }
 
 // Inherited pages that it let go may have been counted for the processes that still have them.
@@ -255,24 +218,6 @@ fn Sampled.regions(self) -> List<Region> {
   // so one mustn't be added to the one that has replaced it.
   mapped = proc.read_regions(@process)
   if @process.is_server { mapped } else { @look.mapped + mapped }
-}
-
-fn add_descendants(root: Int, edit found: Set<Int>) {
-  var waiting: List<Int> = [root]
-  while waiting.pop() is some(pid) {
-    for child in proc.children_of(pid) {
-      // A child can be listed twice, if the thread that started it exits while we read.
-      if not found.has(child) { waiting.push(child) }
-      found.add(child)
-    }
-  }
-}
-
-// The process, its parent and so on.
-pub fn lineage_of(pid: Int) -> List<Int> {
-  var lineage = Set<Int>(), next = pid
-  while next > 0 and lineage.add(next) { next = proc.stat_of(next)?.parent else 0 }
-  lineage.keys()
 }
 
 pub fn stage_if_running(pid: Int) -> Text? {

@@ -4,6 +4,7 @@ import ./proc
 import ./programs
 import ./sampler
 import ./samples { ProcessId }
+import ./trees
 
 // `name` is the file name of its stage, which a restart leaves as it is.
 pub data Server { process: ProcessId, name: Text }
@@ -21,14 +22,14 @@ pub Problem is Shown {
 
 // Each comes after any that's its ancestor, as a Sampler needs.
 pub fn find(pids: [Int]) -> List<Server> {
-  pids.map(examine).sorted_by(server => sampler.lineage_of(server.process.pid).size)
+  pids.map(examine).sorted_by(server => trees.lineage_of(server.process.pid).size)
 }
 
 fn examine(pid: Int) -> Server {
   if pid <= 0 or proc.is_thread(pid) { fail Problem.no_process(pid) }
   process = proc.identify(pid) else fail Problem.no_process(pid)
   stage = sampler.stage_if_running(pid) else fail Problem.no_process(pid)
-  if sampler.lineage_of(Process.pid()).has(pid) { fail Problem.above_mapfit(pid) }
+  if trees.lineage_of(Process.pid()).has(pid) { fail Problem.above_mapfit(pid) }
   Server { process, name: programs.file_name(stage) }
 }
 
