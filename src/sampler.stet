@@ -3,22 +3,12 @@ import unix
 import ./amounts { Amount, off_the_scale }
 import ./forks { Member }
 import ./holders { Holder, Stock }
+import ./naming { Namer }
 import ./proc { Found, Look, PageSize, Resident }
-import ./programs
 import ./regions { Region }
 import ./samples { ProcessId, Reading, Sample, Totals }
-import ./scripts { Command }
 import ./shares { Share, Trend }
 import ./trees
-
-// One start of a program. Its forks have the same, until they call exec or take a title.
-data Run { stack: Int, command_line: Text }
-
-// What's known of a process from earlier samples.
-// - `run`: the one that its `stage` was worked out for, if it could be.
-// - `borrowed`: the least private memory that it has ever had in common with others. It made the
-//   rest itself, so no older process has that.
-data Known { stage: Text, run: Run? = none, borrowed: Amount = off_the_scale }
 
 // A process that lasted through the sample, with what it had before any was read and after all
 // were.
@@ -28,7 +18,8 @@ data Sampled { process: Found, stage: Text, before: Resident, look: Look, after:
 // - `watched`: the servers' processes, with parents first.
 // - `began`: when the trial did. It `has_leftovers` if there were files in /dev/shm then.
 // - `stock`: the machine's shared memory, as of its last sample.
-// - `known`: each process that it has found, until that ends.
+// - `borrowed`: for each process that it has found, the least private memory that that one has ever
+//   had in common with others. It made the rest itself, so no older process has that.
 // - `has_warned`: it has said that a server hides its shares.
 pub type Sampler {
   page: PageSize,
@@ -37,7 +28,8 @@ pub type Sampler {
   began: Moment = Moment.epoch(),
   has_leftovers: Bool = false,
   stock: Stock = Stock {},
-  known: Map<ProcessId, Known> = Map(),
+  namer: Namer = Namer.new(),
+  borrowed: Map<ProcessId, Amount> = Map(),
   has_warned: Bool = false,
 }
 
@@ -71,29 +63,23 @@ pub fn Sampler.sample(edit self) -> Sample {
 
   @stock.now = proc.machine_shared()
   at_start = listed.map(process => proc.read_resident(process, @page))
-  var looks = List<(Found, Resident, Look)>(), stages = Map<Int, Text>()
+  var looks = List<(Found, Text, Resident, Look)>()
   for at, process in listed {
     // The name is read before the memory, so that an exec can't put the old program's memory under
     // the new name.
-    @name(process, stages)
-    edit known = @known[process.id()]
-    stages[process.pid] = known.stage
-
+    stage = @namer.stage_of(process, listed[..at])
+    edit borrowed = @borrowed.get_or_insert(process.id(), off_the_scale)
     before = at_start[at] else continue
-    known.borrowed = min(known.borrowed, before.all_private())
+    borrowed = min(borrowed, before.all_private())
     if process.stat.may_be_vfork() { continue }
     look = proc.read_memory(process, before, @page) else continue
-    if look.private is some(private) { known.borrowed = min(known.borrowed, private.in_common) }
-    looks.push((process, before, look))
+    if look.private is some(private) { borrowed = min(borrowed, private.in_common) }
+    looks.push((process, stage, before, look))
   }
 
-  lasted = looks.filter_map(((process, before, look)) => {
+  lasted = looks.filter_map(((process, stage, before, look)) => {
     after = try proc.read_resident(process, @page)
-    if proc.is_unchanged(process) {
-      Sampled { process, stage: stages[process.pid], before, look, after }
-    } else {
-      none
-    }
+    if proc.is_unchanged(process) { Sampled { process, stage, before, look, after } } else { none }
   })
 
   if not @has_warned and lasted.any(each => each.process.is_server and each.look.hides_shares) {
@@ -101,34 +87,18 @@ pub fn Sampler.sample(edit self) -> Sample {
     @has_warned = true
   }
 
-  private = forks.charges(lasted.map(each => each.member(@known[each.process.id()].borrowed)))
+  private = forks.charges(lasted.map(each => each.member(@borrowed[each.process.id()])))
   shared = @shared_charges(lasted)
   readings = List.filled_by(lasted.size, at => lasted[at].reading(private[at], shared[at]))
 
   // A listing can overlook a process while its siblings end.
   ids = Set.of(listed.map(process => process.id()))
-  @known.retain((id, _) => ids.has(id) or proc.identify(id.pid) == id)
+  ended = Set.of(@borrowed.keys().filter(id => not ids.has(id) and proc.identify(id.pid) != id))
+  @namer.forget(ended)
+  @borrowed.retain((id, _) => not ended.has(id))
 
   was_read = Set.of(readings.map(reading => reading.process))
   Sample { readings, skipped: ids.keys().filter(id => not was_read.has(id)), totals }
-}
-
-// A run is named when it's first seen, since it may then move to another folder. A process can't be
-// looked up once its first thread has exited, and then keeps the stage that it had.
-fn Sampler.name(edit self, process: Found, stages: Map<Int, Text>) {
-  id = process.id()
-  known = copy @known.get_or_insert(id, Known { stage: process.stat.name })
-  run = run_of(process) else return
-  if known.run == run { return }
-  stage = @stage_of_fork(process, run) else stage_of(process, run, stages) else return
-  @known[id] = Known { ..known, stage, run }
-}
-
-// Its parent may have ended. But that one is preferred, since two runs can be alike by chance.
-fn Sampler.stage_of_fork(self, process: Found, run: Run) -> Text? {
-  if not process.stat.is_fork { return none }
-  alike = @known.filter_map((id, known) => if known.run == run { id } else { none })
-  @known[try alike.max_by(id => id.pid == process.stat.parent)].stage
 }
 
 // Inherited pages that it let go may have been counted for the processes that still have them.
@@ -218,36 +188,4 @@ fn Sampled.regions(self) -> List<Region> {
   // so one mustn't be added to the one that has replaced it.
   mapped = proc.read_regions(@process)
   if @process.is_server { mapped } else { @look.mapped + mapped }
-}
-
-pub fn stage_if_running(pid: Int) -> Text? {
-  process = try proc.find(pid)
-  stage_of(process, try run_of(process), Map()) else process.stat.name
-}
-
-fn run_of(process: Found) -> Run? {
-  Run { stack: process.stat.stack, command_line: try proc.read_command_line(process) }
-}
-
-// `stages` has that of its parent, by pid.
-fn stage_of(process: Found, run: Run, stages: Map<Int, Text>) -> Text? {
-  :ok(info) = Machine.process(process.pid) else return none
-  words = run.command_line.split('\0').map(word => copy word)
-  pwd = proc.read_pwd(process)
-  name = Command {
-    executable: if words[0].ends_with("/{info.name}") { words[0] } else { info.name },
-    words: [words[0]] + words[1..].filter(word => not word.is_empty()),
-    short_name: process.stat.name,
-    folder: scripts.folder_at("{process.folder}/cwd"),
-    pwd,
-  }.stage()
-
-  // A forked worker may have written a title over its path, as PostgreSQL's do.
-  if process.stat.is_fork
-      and stages.get(info.parent) is some(parent)
-      and programs.file_name(parent) == name {
-    return parent
-  }
-
-  name
 }

@@ -5,6 +5,7 @@ import system { FakeDisk }
 import unix { FakeMachine, ProcessInfo }
 import ./amounts { kib, mib }
 import ./fake_proc { FakeProcess }
+import ./programs
 
 with Fs, Disk, FileInfo, FileControl = FakeDisk.new(),
   Process = unix.FakeProcess.new(),
@@ -63,7 +64,14 @@ test "a forked worker that gives itself a title stays in its parent's stage" {
   var sampler = sampler_above([11])
   server = FakeProcess { pid: 11, program: "/bin/postgres", private: 1, children: [12] }
   server.appear()
-  FakeProcess { pid: 12, program: "postgres: writer", private: 2, is_fork: true }.appear()
+  FakeProcess {
+    pid: 12,
+    program: "postgres: writer",
+    parent: 11,
+    private: 2,
+    is_fork: true,
+  }.appear()
+
   for pid in [11, 12] {
     Machine.processes[pid] = ProcessInfo { name: "postgres", parent: pid - 1, memory: none }
   }

@@ -1,8 +1,8 @@
 // The processes that `measure --watch` is given, which were running before any trial.
 import unix
+import ./naming
 import ./proc
 import ./programs
-import ./sampler
 import ./samples { ProcessId }
 import ./trees
 
@@ -28,7 +28,7 @@ pub fn find(pids: [Int]) -> List<Server> {
 fn examine(pid: Int) -> Server {
   if pid <= 0 or proc.is_thread(pid) { fail Problem.no_process(pid) }
   process = proc.identify(pid) else fail Problem.no_process(pid)
-  stage = sampler.stage_if_running(pid) else fail Problem.no_process(pid)
+  stage = naming.stage_if_running(pid) else fail Problem.no_process(pid)
   if trees.lineage_of(Process.pid()).has(pid) { fail Problem.above_mapfit(pid) }
   Server { process, name: programs.file_name(stage) }
 }
