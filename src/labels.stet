@@ -1,5 +1,5 @@
 // Shortens the paths that stages are saved under.
-import ./programs { file_name }
+import ./spelling { file_name }
 import ./trials { Snapshot, Trial }
 
 // A stage goes by its file's name, so that it's the same stage in every trial even if it was moved,

@@ -1,9 +1,11 @@
-// Decides which stage a process is, which is the name that its memory is counted under.
+// Decides which stage a process is, which is the name that its memory is counted under. The modules
+// that it asks only report what's in a command line or on the disk.
 import unix
+import ./interpreters
 import ./proc { Found }
-import ./programs { file_name }
 import ./samples { ProcessId }
-import ./scripts { Command }
+import ./scripts { Folders }
+import ./spelling { file_name }
 
 // One start of a program. Its forks have the same, until they call exec or take a title.
 data Run { stack: Int, command_line: Text }
@@ -68,12 +70,35 @@ fn Namer.stage_of_fork(self, fork: Found, run: Run, earlier: [Found]) -> Text? {
 fn own_stage(process: Found, run: Run) -> Text? {
   :ok(info) = Machine.process(process.pid) else return none
   words = run.command_line.split('\0').map(word => copy word)
-  pwd = proc.read_pwd(process)
   Command {
     executable: if words[0].ends_with("/{info.name}") { words[0] } else { info.name },
     words: [words[0]] + words[1..].filter(word => not word.is_empty()),
     short_name: process.stat.name,
-    folder: scripts.folder_at("{process.folder}/cwd"),
-    pwd,
+    folders: Folders {
+      pwd: proc.read_pwd(process),
+      current: scripts.folder_at("{process.folder}/cwd"),
+    },
   }.stage()
+}
+
+// `words` is its command line, and `short_name` is the kernel's name for it. `executable` is a
+// path, or else just its file's name.
+data Command { executable: Text, words: List<Text>, short_name: Text, folders: Folders }
+
+// Returns the path of its script or executable, or the name of its module or class. The stages of
+// an importer are often scripts, and under their interpreter's name they'd all be one.
+fn Command.stage(self) -> Text {
+  if scripts.started_script(@words, @short_name, @folders) is some(at) {
+    return @folders.locate(@words[at])
+  }
+
+  program = file_name(@executable)
+  interpreter = interpreters.named(program) else {
+    return if @executable == program { program } else { @folders.locate(@executable) }
+  }
+
+  match interpreter.script_in(@words[1..]) else return program {
+    :module(name) => name
+    :file(path) => @folders.locate(path)
+  }
 }

@@ -5,7 +5,7 @@ import system { FakeDisk }
 import unix { FakeMachine, ProcessInfo }
 import ./amounts { kib, mib }
 import ./fake_proc { FakeProcess }
-import ./programs
+import ./spelling { file_name }
 
 with Fs, Disk, FileInfo, FileControl = FakeDisk.new(),
   Process = unix.FakeProcess.new(),
@@ -152,7 +152,7 @@ fn Start.appear(self, launch: Launch, pid: Int, fork_of: Int? = none) -> FakePro
   }
 
   words: List<Text> = launch.words.words().map(word => copy word) + [path, "town.pbf"]
-  executable = programs.file_name(words[0])
+  executable = file_name(words[0])
   name = if launch.is_renamed { @program.file.first_bytes(15) } else { executable }
   process = FakeProcess { pid, program: name, stack: fork_of, is_fork: fork_of is not none }
   process.appear()

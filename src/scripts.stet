@@ -1,38 +1,26 @@
-// Finds the file that a process runs, where its command line alone doesn't say. This is the only
-// module that may take a process's words for paths.
+// Looks for the files that a process's words name. This is the only module that may take those
+// words for paths.
 import file_details
 import io
 import system
 import unix
-import ./programs { file_name }
+import ./spelling { file_name, located }
 
-// `words` is its command line, and `short_name` is the kernel's name for it. `executable` is a
-// path, or else just its file's name. `folder` is the one that it's in, and `pwd` is the variable
-// that it began with, which is out of date unless a shell started it.
-pub data Command {
-  executable: Text,
-  words: List<Text>,
-  short_name: Text,
-  folder: Text?,
-  pwd: Text?,
-}
+// Where a process's relative paths may begin. `current` is the folder that it's in, and `pwd` is
+// the variable that it began with, which is out of date unless a shell started it.
+pub data Folders { current: Text?, pwd: Text? }
 
 // Where a process's link to its folder leads. It may hide that, or have ended or lost its folder.
 pub fn folder_at(link: Path) -> Text? {
   io.real_path(link.any_links()) catch _ { none }
 }
 
-pub fn Command.stage(self) -> Text {
-  if @script() is some(path) { return @find(folder => programs.located(path, folder)) }
-  @find(folder => programs.name_of(@executable, @words[1..], folder))
-}
-
-// A relative path begins at its folder if the file is there. Otherwise it may have moved since it
-// was given that path.
-fn Command.find(self, path_from: fn(Str?) -> Text) -> Text {
-  by_pwd = path_from(@pwd)
-  folder = @folder else return by_pwd
-  here = path_from(folder)
+// A relative path begins at the current folder if the file is there. Otherwise the process may have
+// moved since it was given that path.
+pub fn Folders.locate(self, path: Str) -> Text {
+  by_pwd = located(path, @pwd)
+  folder = @current else return by_pwd
+  here = located(path, folder)
   if here == by_pwd or details_of(here) is none { return by_pwd }
 
   // A folder that was reached through a link keeps that name.
@@ -44,26 +32,28 @@ fn Command.find(self, path_from: fn(Str?) -> Text) -> Text {
 const longest_line = 256
 const longest_name = 15
 
-// The script that was started through its #! line, if any was.
-fn Command.script(self) -> Str? {
+// Which of a command line's words is a script that was started through its #! line, if any is.
+// `short_name` is the kernel's name for the process.
+pub fn started_script(words: [Text], short_name: Str, folders: Folders) -> Int? {
   // The kernel names the process after it, unless `env` has since started the interpreter. That can
   // be a script too.
-  var at = @words.find_where(word => @is_named_after(word)) else 0
-  for next in at + 1..@words.size {
-    command = @words[at..next].join(" ")
+  var at = words.find_where(word => is_named_after(short_name, word)) else 0
+  for next in at + 1..words.size {
+    command = words[at..next].join(" ")
     if command.size > longest_line { break }
-    path = @find(folder => programs.located(@words[next], folder))
-    if first_line_of(path) is some(line) and runs(line, command) { at = next }
+    if first_line_of(folders.locate(words[next])) is some(line) and runs(line, command) {
+      at = next
+    }
   }
 
-  if at == 0 { none } else { @words[at] }
+  if at == 0 { none } else { at }
 }
 
-fn Command.is_named_after(self, path: Str) -> Bool {
-  if @short_name.size < longest_name { return file_name(path) == @short_name }
+fn is_named_after(short_name: Str, path: Str) -> Bool {
+  if short_name.size < longest_name { return file_name(path) == short_name }
 
   // It may have been cut in the middle of a character.
-  file_name(path).starts_with(@short_name.trim_suffix("\u{FFFD}"))
+  file_name(path).starts_with(short_name.trim_suffix("\u{FFFD}"))
 }
 
 // Whether the line ends with the command, whichever folder its program is in.

@@ -2,8 +2,8 @@
 import unix
 import ./naming
 import ./proc
-import ./programs
 import ./samples { ProcessId }
+import ./spelling { file_name }
 import ./trees
 
 // `name` is the file name of its stage, which a restart leaves as it is.
@@ -30,7 +30,7 @@ fn examine(pid: Int) -> Server {
   process = proc.identify(pid) else fail Problem.no_process(pid)
   stage = naming.stage_if_running(pid) else fail Problem.no_process(pid)
   if trees.lineage_of(Process.pid()).has(pid) { fail Problem.above_mapfit(pid) }
-  Server { process, name: programs.file_name(stage) }
+  Server { process, name: file_name(stage) }
 }
 
 pub fn names_of(all: [Server]) -> List<Text> {

@@ -1,20 +1,19 @@
-// Names the program that a process runs, which is the stage that its memory is counted under.
+// Reads an interpreter's command line, to find the script or module that it was given.
 
-// The stages of an importer are often scripts. Under their interpreter's name they'd all be one.
 // The script is the first word that's neither an option nor an option's value. These options are
 // letters, which can be run together as in -euo:
 // - `inline`: the code is on the command line or the standard input, so there's no script.
 // - `valued`: its value is the rest of the word, or else the next word.
 // - `joined`: any value is the rest of the word.
-table Interpreter | programs: Str          | inline: Str | valued: Str | joined: Str {
-  shell           | "sh ash dash bash zsh" | "cs"        | "oO"        | ""
-  python          | "python pypy"          | "c"         | "WX"        | ""
-  perl            | "perl"                 | "eE"        | "I"         | "CDFMVdimx"
-  ruby            | "ruby"                 | "e"         | "CEIr"      | "FKWix"
-  node            | "node nodejs"          | "ep"        | "Cr"        | ""
-  lua             | "lua luajit"           | ""          | "ejl"       | "O"
-  php             | "php"                  | "BERr"      | "cdz"       | ""
-  java            | "java"                 | ""          | ""          | ""
+pub table Interpreter | programs: Str          | inline: Str | valued: Str | joined: Str {
+  shell               | "sh ash dash bash zsh" | "cs"        | "oO"        | ""
+  python              | "python pypy"          | "c"         | "WX"        | ""
+  perl                | "perl"                 | "eE"        | "I"         | "CDFMVdimx"
+  ruby                | "ruby"                 | "e"         | "CEIr"      | "FKWix"
+  node                | "node nodejs"          | "ep"        | "Cr"        | ""
+  lua                 | "lua luajit"           | ""          | "ejl"       | "O"
+  php                 | "php"                  | "BERr"      | "cdz"       | ""
+  java                | "java"                 | ""          | ""          | ""
 }
 
 // These options are whole words.
@@ -28,43 +27,8 @@ const valued_options: List<Text> = [
   "--patch-module", "--source",
 ]
 
-// Returns the path of its script or executable, or the name of its module or class. `executable` is
-// a path, or else just its file's name. `arguments` leaves that out, and `folder` is the one that
-// it was started in, if that's known.
-pub fn name_of(executable: Str, arguments: [Text], folder: Str? = none) -> Text {
-  program = file_name(executable)
-  interpreter = Interpreter.all.first_where(each => each.is_named(program)) else {
-    return if executable == program { program } else { located(executable, folder) }
-  }
-
-  match interpreter.script_in(arguments) else return program {
-    :module(name) => name
-    :file(path) => located(path, folder)
-  }
-}
-
-pub fn located(path: Str, folder: Str?) -> Text {
-  if not path.starts_with("/") and folder is some(start) {
-    tidied("{start}/{path}")
-  } else {
-    tidied(path)
-  }
-}
-
-pub fn file_name(path: Str) -> Str { path.cut_last('/').1 else path }
-
-// Takes out each . and .. that it can, so that a file has one name wherever it's run from.
-fn tidied(path: Str) -> Text {
-  var names = List<Str>()
-  for name in path.split('/') {
-    if name == ".." and names.last() is some(last) and last != ".." {
-      _ = names.pop()
-    } else if name != "." and name != "" {
-      names.push(name)
-    }
-  }
-
-  "{if path.starts_with("/") { "/" } else { "" }}{names.join("/")}"
+pub fn named(program: Str) -> Interpreter? {
+  Interpreter.all.first_where(each => each.is_named(program))
 }
 
 // The name may end with a version, as in python3.11.
@@ -74,9 +38,11 @@ fn Interpreter.is_named(self, program: Str) -> Bool {
   })
 }
 
-type Script = file(Str) | module(Str)
+// A Java class counts as a module.
+pub type Script = file(Str) | module(Str)
 
-fn Interpreter.script_in(self, arguments: [Text]) -> Script? {
+// Returns none if its code is inline, or on the standard input.
+pub fn Interpreter.script_in(self, arguments: [Text]) -> Script? {
   var at = 0
   loop {
     word = try arguments.get(at)
