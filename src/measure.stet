@@ -50,7 +50,7 @@ pub fn run(importer: Importer, options: Options) {
   server_names = servers.names_of(watched)
   var sampler = Sampler.new(page_size(), watched.map(server => server.process))
   ceiling = options.ceiling?.bytes
-    else default_ceiling(amounts.total(sampler.sample().readings.map(reading => reading.needed)))
+    else default_ceiling(amounts.total(sampler.baseline().readings.map(reading => reading.needed)))
   plan = Plan { importer, servers: watched, ceiling, interval: options.interval }
   trials_file = options.trials.path()
   logbook.add(trials_file, importer, server_names, [])

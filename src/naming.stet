@@ -31,6 +31,8 @@ pub fn Namer.stage_of(edit self, process: Found, earlier: [Found]) -> Text {
   stage
 }
 
+pub fn Namer.processes(self) -> List<ProcessId> { @names.keys() }
+
 pub fn Namer.forget(edit self, ended: Set<ProcessId>) {
   @names.retain((id, _) => not ended.has(id))
 }

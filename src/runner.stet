@@ -61,12 +61,12 @@ pub const grace = 5s
 pub fn run(plan: Plan, extract: Extract, edit sampler: Sampler) -> Trial {
   // The trial is saved with the ending that it had.
   claim if succeeds {
-    any watch(_, _, _, _) returned ending { result.ending == ending }
+    any watch(_, _, _, _, _) returned ending { result.ending == ending }
   }
 
   // Unless we stopped it, the kernel's count of kills was the same before it and after it.
   claim before start(_, _) { memory_kills returned _ }
-  claim after watch(_, _, _, _) returned ending { ending is :hit_ceiling or memory_kills called }
+  claim after watch(_, _, _, _, _) returned ending { ending is :hit_ceiling or memory_kills called }
   claim if succeeds {
     every memory_kills() returned one {
       every memory_kills() returned other { one == other }
@@ -78,7 +78,7 @@ pub fn run(plan: Plan, extract: Extract, edit sampler: Sampler) -> Trial {
     any check_servers(checked) returned _ { checked == plan.servers }
   }
 
-  claim after watch(_, _, _, _) returned ending {
+  claim after watch(_, _, _, _, _) returned ending {
     fails
       or ending is :hit_ceiling
       or any check_servers(checked) returned _ { checked == plan.servers }
@@ -87,7 +87,7 @@ pub fn run(plan: Plan, extract: Extract, edit sampler: Sampler) -> Trial {
   // The only process that's stopped or waited for is the one that was started.
   claim before exec.stop(stopped, _, _) { start(_, _) returned stopped }
   claim before exec.wait_for_end(awaited) { start(_, _) returned awaited }
-  claim before watch(watched, _, _, _) { start(_, _) returned watched }
+  claim before watch(watched, _, _, _, _) { start(_, _) returned watched }
 
   check_servers(plan.servers)
   me = Process.pid()
@@ -99,8 +99,7 @@ pub fn run(plan: Plan, extract: Extract, edit sampler: Sampler) -> Trial {
   kills_before = memory_kills()
   child = start(plan, extract)
   [keeper] = proc.children_of(me).filter(pid => not others.has(pid)) else fail Spoiled.lost
-  sampler.follow(keeper)
-  ending = watch(child, edit sampler, plan, edit recorder) catch e {
+  ending = watch(child, keeper, edit sampler, plan, edit recorder) catch e {
     _ = exec.stop(child, :term, grace)
     if not tasks.is_canceled() {
       if memory_kills() != kills_before { fail Spoiled.out_of_memory }
@@ -157,7 +156,14 @@ fn start(plan: Plan, extract: Extract) -> exec.Child {
   }
 }
 
-fn watch(child: exec.Child, edit sampler: Sampler, plan: Plan, edit recorder: Recorder) -> Ending {
+// The importer's processes are those below `keeper`.
+fn watch(
+  child: exec.Child,
+  keeper: Int,
+  edit sampler: Sampler,
+  plan: Plan,
+  edit recorder: Recorder,
+) -> Ending {
   // A trial only counts as a measurement if no sample reached the ceiling, and no peak was missed.
   claim if succeeds and result is not :hit_ceiling {
     every Recorder.observe(_, _) returned total { total < plan.ceiling }
@@ -175,7 +181,7 @@ fn watch(child: exec.Child, edit sampler: Sampler, plan: Plan, edit recorder: Re
   var has_said_why = false
   loop {
     has_exited = not proc.is_running(importer)
-    sample = sampler.sample()
+    sample = sampler.sample(keeper)
     if recorder.observe(sample) >= plan.ceiling { return :hit_ceiling }
 
     // If what's left is a daemon, the wait would otherwise look like a hang.
@@ -198,10 +204,10 @@ fn watch(child: exec.Child, edit sampler: Sampler, plan: Plan, edit recorder: Re
 
   // None of the importer's processes is left, but the keeper has the faults that the last ones
   // took.
-  if recorder.observe(sampler.sample()) >= plan.ceiling { return :hit_ceiling }
+  if recorder.observe(sampler.sample(keeper)) >= plan.ceiling { return :hit_ceiling }
 
   // A server's worker often ends just after its client, and then that sample may lack its faults.
-  if not plan.servers.is_empty() and recorder.observe(sampler.sample()) >= plan.ceiling {
+  if not plan.servers.is_empty() and recorder.observe(sampler.sample(keeper)) >= plan.ceiling {
     return :hit_ceiling
   }
 

@@ -1,35 +1,19 @@
-// Samples the importer's tree of processes, and any servers'.
-import unix
-import ./amounts { Amount, off_the_scale }
-import ./forks { Member }
-import ./holders { Holder, Stock }
+// Takes samples of the importer's processes and any servers': lists them, names them, reads their
+// memory and has it charged.
+import ./amounts { Amount }
+import ./charges { Meter, Sampled }
 import ./naming { Namer }
 import ./proc { Found, Look, PageSize, Resident }
-import ./regions { Region }
-import ./samples { ProcessId, Reading, Sample, Totals }
-import ./shares { Share, Trend }
-import ./trees
+import ./samples { ProcessId, Sample, Totals }
+import ./trees { Listing }
 
-// A process that lasted through the sample, with what it had before any was read and after all
-// were.
-data Sampled { process: Found, stage: Text, before: Resident, look: Look, after: Resident }
-
-// - `root`: the importer's processes are those below this one. It's none until the importer starts.
 // - `watched`: the servers' processes, with parents first.
-// - `began`: when the trial did. It `has_leftovers` if there were files in /dev/shm then.
-// - `stock`: the machine's shared memory, as of its last sample.
-// - `borrowed`: for each process that it has found, the least private memory that that one has ever
-//   had in common with others. It made the rest itself, so no older process has that.
 // - `has_warned`: it has said that a server hides its shares.
 pub type Sampler {
   page: PageSize,
-  root: Int? = none,
   watched: List<ProcessId>,
-  began: Moment = Moment.epoch(),
-  has_leftovers: Bool = false,
-  stock: Stock = Stock {},
   namer: Namer = Namer.new(),
-  borrowed: Map<ProcessId, Amount> = Map(),
+  meter: Meter = Meter.new(),
   has_warned: Bool = false,
 }
 
@@ -41,151 +25,87 @@ pub fn Sampler.new(page: PageSize, servers: [ProcessId]) -> Sampler {
 // Returns how things stand just before the importer starts. That takes two samples, since one can
 // leave out the faults of a server's worker that ends meanwhile.
 pub fn Sampler.begin_trial(edit self) -> List<Sample> {
-  @root = none
-  @began = Clock.now()
-  @has_leftovers = regions.has_files()
-  [@sample(), @sample()]
+  @meter.begin_trial()
+  [@baseline(), @baseline()]
 }
 
-pub fn Sampler.follow(edit self, root: Int) { @root = root }
+// Samples the servers while no importer is running. Later gains are counted from here.
+pub fn Sampler.baseline(edit self) -> Sample {
+  survey = @survey(root: none)
+  @meter.set_baseline(survey.lasted, survey.machine_shared)
+  @settle(survey)
+}
 
-// Reading takes time, so this lists the processes, reads them, and then drops any that has ended or
-// called exec meanwhile. So those that it returns really did run at one moment, and a page that
-// passed from one to another isn't counted for both.
-pub fn Sampler.sample(edit self) -> Sample {
-  listing = trees.list(@root, edit @watched)
-  listed = listing.running
-  totals = Totals {
-    ..proc.machine_totals(@page),
-    ended_faulted: proc.bytes_in(listing.ended_faults, @page),
-    servers_ended_faulted: proc.bytes_in(listing.servers_ended_faults, @page),
-  }
+// The importer's processes are those below `root`.
+pub fn Sampler.sample(edit self, root: Int) -> Sample {
+  survey = @survey(root)
+  @settle(survey)
+}
 
-  @stock.now = proc.machine_shared()
-  at_start = listed.map(process => proc.read_resident(process, @page))
-  var looks = List<(Found, Text, Resident, Look)>()
-  for at, process in listed {
-    // The name is read before the memory, so that an exec can't put the old program's memory under
-    // the new name.
-    stage = @namer.stage_of(process, listed[..at])
-    edit borrowed = @borrowed.get_or_insert(process.id(), off_the_scale)
-    before = at_start[at] else continue
-    borrowed = min(borrowed, before.all_private())
-    if process.stat.may_be_vfork() { continue }
-    look = proc.read_memory(process, before, @page) else continue
-    if look.private is some(private) { borrowed = min(borrowed, private.in_common) }
-    looks.push((process, stage, before, look))
-  }
+// What a sample found, before anyone is charged.
+data Survey {
+  listed: Set<ProcessId>,
+  lasted: List<Sampled>,
+  machine_shared: Amount,
+  totals: Totals,
+}
 
-  lasted = looks.filter_map(((process, stage, before, look)) => {
-    after = try proc.read_resident(process, @page)
-    if proc.is_unchanged(process) { Sampled { process, stage, before, look, after } } else { none }
-  })
-
+fn Sampler.survey(edit self, root: Int?) -> Survey {
+  listing = trees.list(root, edit @watched)
+  totals = totals_of(listing, @page)
+  machine_shared = proc.machine_shared()
+  lasted = @read_all(listing.running)
   if not @has_warned and lasted.any(each => each.process.is_server and each.look.hides_shares) {
     Log.line("mapfit: a server hides its shares, so its shared memory may be undercounted")
     @has_warned = true
   }
 
-  private = forks.charges(lasted.map(each => each.member(@borrowed[each.process.id()])))
-  shared = @shared_charges(lasted)
-  readings = List.filled_by(lasted.size, at => lasted[at].reading(private[at], shared[at]))
-
-  // A listing can overlook a process while its siblings end.
-  ids = Set.of(listed.map(process => process.id()))
-  ended = Set.of(@borrowed.keys().filter(id => not ids.has(id) and proc.identify(id.pid) != id))
-  @namer.forget(ended)
-  @borrowed.retain((id, _) => not ended.has(id))
-
-  was_read = Set.of(readings.map(reading => reading.process))
-  Sample { readings, skipped: ids.keys().filter(id => not was_read.has(id)), totals }
+  listed = Set.of(listing.running.map(process => process.id()))
+  Survey { listed, lasted, machine_shared, totals }
 }
 
-// Inherited pages that it let go may have been counted for the processes that still have them.
-fn Sampled.passed_on(self) -> Amount {
-  trend = Trend { before: @before.private, during: @look.resident.private, after: @after.private }
-  min(trend.let_go(), @look.private?.common_share else 0)
-}
-
-fn Sampled.member(self, borrowed: Amount) -> Member {
-  Member {
-    family: @process.stat.stack,
-    birth: (@process.stat.start_time, @process.pid),
-    share: @look.private_share - @passed_on(),
-    whole: min(@look.private?.whole else 0, @after.all_private()),
-    borrowed,
+fn totals_of(listing: Listing, page: PageSize) -> Totals {
+  Totals {
+    ..proc.machine_totals(page),
+    ended_faulted: proc.bytes_in(listing.ended_faults, page),
+    servers_ended_faulted: proc.bytes_in(listing.servers_ended_faults, page),
   }
 }
 
-fn Sampled.reading(self, private: Amount, shared: Amount) -> Reading {
-  fall = max(@look.resident.private - @after.private, 0)
-  anonymous = amounts.total([@look.resident.private, @look.resident.shared])
-  Reading {
-    process: @process.id(),
-    stage: @stage,
-    needed: amounts.total([private, shared]),
-
-    // What it passed on may have been a spike of its own, which mustn't pass for one that was seen.
-    anonymous: anonymous - min(@passed_on(), fall),
-    files: @look.files,
-    code: @look.code,
-    high_water: @look.high_water,
-    faulted: @look.faulted,
-    is_fork: @process.stat.is_fork,
-    is_server: @process.is_server,
-  }
-}
-
-fn Sampled.share(self) -> Share {
-  amount = @look.shared_share
-  if @look.hides_shares { return Share { amount, sure: 0 } }
-  during = max(@look.resident.shared, amount)
-  trend = Trend { before: @before.shared, during, after: @after.shared }
-  Share { amount, sure: max(amount - trend.taken_up() - trend.let_go(), 0) }
-}
-
-// The shared memory that it had all along, in full. The kernel counts a page once for each mapping.
-fn Sampled.touched(self) -> Amount {
-  all_mappings = amounts.total(@look.mapped.map(region => region.size))
-  repeated = all_mappings - regions.room(@look.mapped)
-  max(min(@look.touched, min(@before.shared, @after.shared)) - repeated, 0)
-}
-
-fn Sampler.shared_charges(edit self, lasted: [Sampled]) -> List<Amount> {
-  servers = lasted.filter(each => each.process.is_server)
-  served = shares.least_total(servers.map(each => each.share()))
-  if @root is none {
-    @stock = Stock { now: @stock.now, before: @stock.now, servers_before: served }
+// Reading takes time, so this drops any process that has ended or called exec meanwhile. So those
+// that it returns really did run at one moment, and a page that passed from one to another isn't
+// counted for both.
+fn Sampler.read_all(edit self, listed: [Found]) -> List<Sampled> {
+  at_start = listed.map(process => proc.read_resident(process, @page))
+  var looks = List<(Found, Text, Resident, Look)>()
+  for at, process in listed {
+    // The name is read before the memory, so that an exec can't put the old program's memory under
+    // the new name.
+    stage = @namer.stage_of(process, earlier: listed[..at])
+    before = at_start[at] else continue
+    look = if process.stat.may_be_vfork() { none } else { proc.read_memory(process, before, @page) }
+    @meter.note(process.id(), before, look)
+    looks.push((process, stage, before, look else continue))
   }
 
-  // The regions are only read if there's shared memory that could count.
-  could_count = @has_leftovers or servers.size > 0 or @stock.gained() > 0
-  all = lasted.map(each => Holder {
-    stage: each.stage,
-    is_server: each.process.is_server,
-    share: each.share(),
-    touched: each.touched(),
-    faulted: max(each.after.faulted - each.before.faulted, 0),
-    mapped: if could_count or each.before.shared > 0 { each.regions() } else { [] },
-    hides: each.look.hides_shares,
+  looks.filter_map(((process, stage, before, look)) => {
+    after = try proc.read_resident(process, @page)
+    if proc.is_unchanged(process) { Sampled { process, stage, before, look, after } } else { none }
   })
-
-  // The files may have grown since the machine's total was read.
-  written = regions.written_since(@began, holders.own_regions(all))
-  most = if written == 0 { @stock.now } else { max(@stock.now, proc.machine_shared()) }
-  @stock.write_off(max(most - written, 0), served)
-  @stock.lent = max(@stock.lent, holders.lent(all))
-  holders.charges(all, @stock)
 }
 
-// One that hides its share hides its regions too, and may be alone in all that it has touched.
-fn Sampled.regions(self) -> List<Region> {
-  if @look.hides_shares {
-    return [Region { id: "{@process.pid}", size: @look.resident.shared }]
-  }
+fn Sampler.settle(edit self, survey: Survey) -> Sample {
+  readings = @meter.charge(survey.lasted, survey.machine_shared)
+  @forget_ended(survey.listed)
+  was_read = Set.of(readings.map(reading => reading.process))
+  skipped = survey.listed.keys().filter(id => not was_read.has(id))
+  Sample { readings, skipped, totals: survey.totals }
+}
 
-  // Its share may be of a region that it has unmapped since. But a server's regions count in full,
-  // so one mustn't be added to the one that has replaced it.
-  mapped = proc.read_regions(@process)
-  if @process.is_server { mapped } else { @look.mapped + mapped }
+// A listing can overlook a process while its siblings end, so each that it lacks is looked up.
+fn Sampler.forget_ended(edit self, listed: Set<ProcessId>) {
+  ended =
+    Set.of(@namer.processes().filter(id => not listed.has(id) and proc.identify(id.pid) != id))
+  @namer.forget(ended)
+  @meter.forget(ended)
 }

@@ -22,12 +22,11 @@ fn sampler_above(children: [Int], servers: [Int] = []) -> Sampler {
   FakeProcess { pid: 10, program: "root", children, private: 999 }.appear()
   var sampler = Sampler.new(4096, servers.map(pid => ProcessId { pid, start_time: 777 }))
   _ = sampler.begin_trial()
-  sampler.follow(10)
   sampler
 }
 
 fn Sampler.described(edit self) -> Text {
-  @sample().readings.map(each => "{each.stage}={each.needed / kib}").sorted().join(" ")
+  @sample(10).readings.map(each => "{each.stage}={each.needed / kib}").sorted().join(" ")
 }
 
 test "it finds the children of every thread, at any depth, and no other process" {
@@ -104,7 +103,7 @@ test "two processes are one stage exactly if they run the same file" (runs: Runs
     Machine.processes[process.pid] = ProcessInfo { name, parent: 10, memory: none }
   }
 
-  readings = sampler.sample().readings
+  readings = sampler.sample(10).readings
   expect readings.size == runs.size
   for i, one in runs {
     for j, other in runs {
@@ -187,14 +186,14 @@ test "a stage is the file that was started, whatever runs it and wherever it or 
   var sampler = sampler_above(pids + pids.map(pid => pid + 10))
   started = List.filled_by(starts.size, at => starts[at].appear(launch, pids[at]))
   paths = starts.map(start => start.path())
-  expect sampler.sample().readings.map(each => each.stage) == paths
+  expect sampler.sample(10).readings.map(each => each.stage) == paths
 
   for at, process in started {
     fork = starts[at].appear(launch, process.pid + 10, fork_of: process.pid)
     for each in [process, fork] { move_to(each, "/maps/{later.name}") }
   }
 
-  expect sampler.sample().readings.map(each => each.stage) == paths + paths
+  expect sampler.sample(10).readings.map(each => each.stage) == paths + paths
 }
 
 test "swap counts, shared memory counts once, and mapped files don't count" {
@@ -256,13 +255,13 @@ test "shared memory counts once, whoever touched it, and others' only where it c
   }
 
   set_machine_shared(Int(earlier) + held)
-  expect sampler.sample().readings.map(each => each.needed) == [held << 20, 0]
+  expect sampler.sample(10).readings.map(each => each.needed) == [held << 20, 0]
 
   set_machine_shared(Int(earlier) + held + others)
-  expect held << 20 <= sampler.sample().readings.sum(each => each.needed) <= room << 20
+  expect held << 20 <= sampler.sample(10).readings.sum(each => each.needed) <= room << 20
 
   set_machine_shared(0)
-  expect sampler.sample().readings.sum(each => each.needed) == seen << 20
+  expect sampler.sample(10).readings.sum(each => each.needed) == seen << 20
 }
 
 // One of the importer's regions, with what the last run `left` in it, and what workers that have
@@ -279,7 +278,7 @@ fn set_shared_pages(pages: Int) {
   io.save("/proc/meminfo", "Shmem:   {pages * 4} kB\n")
 }
 
-fn Sampler.pages(edit self) -> Int { @sample().readings.sum(each => each.needed) >> 12 }
+fn Sampler.pages(edit self) -> Int { @sample(10).readings.sum(each => each.needed) >> 12 }
 
 test "leftovers that a sample finds emptied make no difference, whatever takes their place" (
   caches: Caches,
@@ -426,7 +425,7 @@ test "a page counts once, however workers take it up or let it go during a sampl
     moves,
   }
 
-  total = with Fs = edit kernel { sampler.sample().readings.sum(each => each.needed) }
+  total = with Fs = edit kernel { sampler.sample(10).readings.sum(each => each.needed) }
   expect total <= 24 << 20
   if memory is :ours_alone | :among_others { expect total == 24 << 20 }
 
@@ -491,7 +490,7 @@ test "workers that come and go never hide their parent's memory, and a fork's co
     if all.is_empty() { return }
     has_let_go = has_let_go or deed is :free | :overwrite | :end
     appear_together(all)
-    readings = sampler.sample().readings
+    readings = sampler.sample(10).readings
     for program, members in all.group_by(member => member.process.program[..]) {
       charged = readings.filter(each => each.stage == program).sum(each => each.needed)
       held = Set.of(members.flat_map(member => member.blocks)).size * block_kib * kib
@@ -550,7 +549,7 @@ test "shared memory counts once among processes that hide their shares" {
     for file in ["smaps_rollup", "maps"] { Fs.denied.push("/proc/{pid}/task/{pid}/{file}") }
   }
 
-  expect sampler.sample().readings.sum(each => each.needed) == 24 << 20
+  expect sampler.sample(10).readings.sum(each => each.needed) == 24 << 20
 }
 
 test "a reading has the faults of every thread, and a sample has the machine's huge pages" {
@@ -559,7 +558,7 @@ test "a reading has the faults of every thread, and a sample has the machine's h
   process.appear()
   io.save("/proc/11/stat", FakeProcess { ..process, faults: 7 }.stat())
   io.save("/proc/vmstat", "pgfault 9\nthp_fault_alloc 3\nthp_fault_fallback 5\n")
-  sample = sampler.sample()
+  sample = sampler.sample(10)
   expect sample.totals.huge_faulted == 6 << 20
   reading = sample.readings[0]
   expect reading.faulted == 28 * kib and reading.anonymous == 140 * kib
@@ -577,7 +576,7 @@ test "the faults of processes that have ended are counted once, wherever they ar
   }
 
   io.save("/proc/stat", "ctxt 5\nprocesses 77\nprocs_running 1\n")
-  expect sampler.sample().totals == Totals { started: 77, ended_faulted: 4321 * 4096 }
+  expect sampler.sample(10).totals == Totals { started: 77, ended_faulted: 4321 * 4096 }
 }
 
 test "a process that hides its shares is counted by whole pages" {
@@ -601,7 +600,7 @@ test "a fork counts once it sleeps or works, and a vfork never does" {
   fork = FakeProcess { pid: 12, program: "tiles", private: 50, is_fork: true }
   FakeProcess { ..fork, state: each("R", "D") }.appear()
   for _ in 0..3 { expect sampler.described() == "tiles=100" }
-  expect sampler.sample().skipped == [ProcessId { pid: 12, start_time: 777 }]
+  expect sampler.sample(10).skipped == [ProcessId { pid: 12, start_time: 777 }]
 
   each(fork, FakeProcess { ..fork, state: "R", cpu_ticks: 2 }).appear()
   expect sampler.described() == "tiles=100 tiles=50"
@@ -630,7 +629,7 @@ test "a file that makes no sense isn't taken for an ended process" {
   var sampler = sampler_above([11])
   FakeProcess { pid: 11, program: "ways" }.appear()
   io.save("/proc/11/task/11/stat", "11 (ways) S")
-  expect sampler.sample() fails proc.Garbled { pid: 11 }
+  expect sampler.sample(10) fails proc.Garbled { pid: 11 }
 }
 
 test "an impossible count of faults is an error" {
@@ -638,7 +637,7 @@ test "an impossible count of faults is an error" {
   (faults, child_faults, huge) = each((1 << 53, 0, 0), (0, 1 << 53, 0), (0, 0, 1 << 43))
   FakeProcess { pid: 11, program: "ways", faults, child_faults }.appear()
   io.save("/proc/vmstat", "pgfault 9\nthp_fault_alloc {huge}\n")
-  expect sampler.sample() fails error.Error { .. }
+  expect sampler.sample(10) fails error.Error { .. }
 }
 
 const database = FakeProcess { pid: 50, program: "db", private: 100, children: [51] }
@@ -652,7 +651,7 @@ test "a server's processes are sampled with the importer's, once however they're
   servers: List<Int> = each([50], [50, 50], [50, 51])
   var sampler = sampler_above([11], servers)
   expect sampler.described() == "db=100 load=1 worker=20"
-  expect sampler.sample().readings.map(each => each.is_server) == [false, true, true]
+  expect sampler.sample(10).readings.map(each => each.is_server) == [false, true, true]
 }
 
 test "a server's later descendants are watched too, even once they've lost their parent" {
@@ -689,7 +688,7 @@ test "the faults of a server's ended workers are kept apart from the importer's"
   FakeProcess { ..database, faults: 9, child_faults: 300 }.appear()
   FakeProcess { pid: 11, program: "load", child_faults: 20 }.appear()
   var sampler = sampler_above([11], [50])
-  expect sampler.sample().totals
+  expect sampler.sample(10).totals
     == Totals { ended_faulted: 20 * 4096, servers_ended_faulted: 300 * 4096 }
 }
 
@@ -702,7 +701,7 @@ fn appear_with(process: FakeProcess, mapped: [(Int, Int)], touched: Int = 0, sha
   io.save("{sharer.folder()}/maps", lines.join(""))
 }
 
-fn Sampler.charged(edit self) -> List<Int> { @sample().readings.map(each => each.needed >> 20) }
+fn Sampler.charged(edit self) -> List<Int> { @sample(10).readings.map(each => each.needed >> 20) }
 
 const loader = FakeProcess { pid: 11, program: "load" }
 const bare_database = FakeProcess { pid: 50, program: "db" }
@@ -821,7 +820,8 @@ test "a server's page counts once, however the importer maps and unmaps it durin
     kernel.moves.push(if may_move { mover } else { :nobody })
   }
 
-  expect (with Fs = edit kernel { sampler.sample().readings.sum(each => each.needed) }) == 24 << 20
+  expect (with Fs = edit kernel { sampler.sample(10).readings.sum(each => each.needed) })
+    == 24 << 20
 }
 
 // The server has another region each time that its maps are read.
