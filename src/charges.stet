@@ -2,7 +2,7 @@
 // shared memory among all its holders.
 import ./amounts { Amount, off_the_scale }
 import ./forks { Member }
-import ./holders { Holder, Stock }
+import ./holders { Holder, Ownership, Stock }
 import ./proc { Found, Look, Resident }
 import ./regions { Region }
 import ./samples { ProcessId, Reading }
@@ -61,9 +61,10 @@ fn Meter.shared_charges(edit self, all: [Sampled], in_machine: Amount) -> List<A
   // The regions are only read if there's shared memory that could count.
   could_count = @has_leftovers or all.any(each => each.process.is_server) or @stock.gained() > 0
   group = all.map(each => each.holder(needs_regions: could_count or each.before.shared > 0))
-  @stock.write_off(@left_from_before(holders.own_regions(group)), held_by_servers(all))
-  @stock.lent = max(@stock.lent, holders.lent(group))
-  holders.charges(group, @stock)
+  ownership = Ownership.of(group)
+  @stock.write_off(@left_from_before(ownership.surely_own()), held_by_servers(all))
+  @stock.lent = max(@stock.lent, ownership.lent)
+  holders.charges(group, ownership, @stock)
 }
 
 // The most of the machine's shared memory that can be older than the trial. That leaves out the

@@ -18,6 +18,8 @@ pub data Holder {
   hides: Bool,
 }
 
+fn Holder.is_shown_importer(self) -> Bool { not @is_server and not @hides }
+
 // The machine's shared memory: all that it has `now`, the most that can be left of what it had
 // `before` the importer started, and how much of that the servers were sure to have. `lent` is the
 // most of their regions that the importer has had mapped in the trial.
@@ -33,18 +35,26 @@ pub fn Stock.write_off(edit self, left: Amount, served: Amount) {
   @servers_before -= min(gone, max(@servers_before - served, 0))
 }
 
-// The regions that are the importer's alone. If a server hides its own, any may be that server's.
-pub fn own_regions(all: [Holder]) -> List<Region> {
-  if all.any(each => each.is_server and each.hides) { return [] }
-  served = mapped_by(all.filter(each => each.is_server))
-  mapped_by(all).filter(region => not region.is_among(served))
+// Whose the regions are, going by the processes that show theirs.
+// - `served`: those that a server has mapped.
+// - `lent`: how much of those the importer has mapped too.
+// - `own`: the importer's other regions.
+// - `is_doubtful`: a server hides its regions, so any of `own` may be that server's too.
+pub data Ownership { served: List<Region>, lent: Amount, own: List<Region>, is_doubtful: Bool }
+
+pub fn Ownership.of(all: [Holder]) -> Ownership {
+  served = mapped_by(all.filter(each => each.is_server and not each.hides))
+  var lent = List<Region>(), own = List<Region>()
+  for region in mapped_by(all.filter(each => each.is_shown_importer())) {
+    if region.is_among(served) { lent.push(region) } else { own.push(region) }
+  }
+
+  is_doubtful = all.any(each => each.is_server and each.hides)
+  Ownership { served, lent: regions.room(lent), own, is_doubtful }
 }
 
-// How much of the servers' regions the importer has mapped too.
-pub fn lent(all: [Holder]) -> Amount {
-  served = mapped_by(all.filter(each => each.is_server and not each.hides))
-  importers = mapped_by(all.filter(each => not each.is_server and not each.hides))
-  regions.room(importers.filter(region => region.is_among(served)))
+pub fn Ownership.surely_own(self) -> List<Region> {
+  if @is_doubtful { [] } else { @own }
 }
 
 // A process can let pages go and take them up again between two looks, and another's share may have
@@ -71,7 +81,7 @@ data Spare { at: Int, room: Amount }
 
 // Where the shares leave doubt, the machine's total decides. Its gain counts as far as anyone's
 // regions have room, and the rest of it as far as the servers' do.
-pub fn charges(sampled: [Holder], stock: Stock) -> List<Amount> {
+pub fn charges(sampled: [Holder], ownership: Ownership, stock: Stock) -> List<Amount> {
   all = without_retaken(sampled, stock.lent)
   owner = all.find_max_by(each => largest(each.mapped)) else return []
   parts = all.map(each => each.share)
@@ -79,11 +89,11 @@ pub fn charges(sampled: [Holder], stock: Stock) -> List<Amount> {
   unseen = regions.unseen(mapped_by(all), stock.gained() + stock.servers_before, seen)
 
   // The importer's own is what it holds outside the servers' regions.
-  served = mapped_by(all.filter(each => each.is_server and not each.hides))
-  importers = all.filter(each => not each.is_server and not each.hides)
-  own_room = regions.room(mapped_by(importers).filter(region => not region.is_among(served)))
+  served = ownership.served
+  importers = all.filter(each => each.is_shown_importer())
+  own_room = regions.room(ownership.own)
   held = max(amounts.total(importers.map(each => each.share.sure)), most_touched(importers))
-  own_seen = max(held - lent(all), 0)
+  own_seen = max(held - ownership.lent, 0)
   own = max(own_seen, min(stock.gained(), own_room))
 
   total = max(seen + unseen, min(stock.now, regions.room(served) + own))
