@@ -122,7 +122,7 @@ fn Sampled.holder(self, needs_regions: Bool) -> Holder {
     stage: @stage,
     is_server: @process.is_server,
     share: @share(),
-    touched: @touched(),
+    touched: Share.sure_of(@touched()),
     faulted: max(@after.faulted - @before.faulted, 0),
     mapped: if needs_regions { @regions() } else { [] },
     hides: @look.hides_shares,

@@ -2,17 +2,18 @@
 import ./amounts { Amount }
 import ./regions { Region }
 import ./samples
-import ./shares { Share }
+import ./shares { Share, Spare }
 
 // One process.
-// - `touched`: what it's sure to hold by itself, even if the other shares are with unread workers.
+// - `touched`: what it holds by itself, counting each page in full. Its share can be far less, if
+//   the other shares are with workers that weren't read.
 // - `faulted`: a page for each fault that it took during the sample.
 // - `hides`: it hides its regions, so `mapped` is a stand-in, which may overlap any other's.
 pub data Holder {
   stage: Text,
   is_server: Bool,
   share: Share,
-  touched: Amount,
+  touched: Share,
   faulted: Int,
   mapped: List<Region>,
   hides: Bool,
@@ -57,9 +58,20 @@ pub fn Ownership.surely_own(self) -> List<Region> {
   if @is_doubtful { [] } else { @own }
 }
 
+// First finds how much they hold among them, and then divides it. What their shares don't explain
+// was touched by workers that have ended or weren't read, and goes to whoever has room for it.
+pub fn charges(sampled: [Holder], ownership: Ownership, stock: Stock) -> List<Amount> {
+  all = doubting_retaken(sampled, stock.lent)
+  owner = all.find_max_by(each => largest(each.mapped)) else return []
+  own = importers_own(all, ownership, stock)
+  total = max(held_by_gain(all, stock), held_by_room(own, ownership, stock))
+  spares = importers_spare(all, ownership, own) + servers_spares(all) + touched_spares(all)
+  shares.divide(total, all.map(each => each.share), spares, owner)
+}
+
 // A process can let pages go and take them up again between two looks, and another's share may have
 // had them meanwhile. Only its faults show that, and it can only matter where others map them too.
-fn without_retaken(all: [Holder], lent_so_far: Amount) -> List<Holder> {
+fn doubting_retaken(all: [Holder], lent_so_far: Amount) -> List<Holder> {
   var mappers = Map<Text, Int>()
   for each in all {
     for id in Set.of(each.mapped.map(region => region.id)) { mappers.increment(id) }
@@ -68,61 +80,49 @@ fn without_retaken(all: [Holder], lent_so_far: Amount) -> List<Holder> {
   all.map(each => {
     in_common = regions.room(each.mapped.filter(region => mappers[region.id] > 1))
     retaken = min(each.faulted * samples.pages_per_read_fault, max(in_common, lent_so_far))
-    Holder {
-      ..each,
-      share: Share { ..each.share, sure: max(each.share.sure - retaken, 0) },
-      touched: max(each.touched - retaken, 0),
-    }
+    Holder { ..each, share: each.share.doubting(retaken), touched: each.touched.doubting(retaken) }
   })
 }
 
-// The process `at` may hold so much more than anyone's share shows.
-data Spare { at: Int, room: Amount }
+// What running processes are `seen` to have, and what only the machine's total shows beyond that.
+data Held { seen: Amount, unseen: Amount }
 
-// Where the shares leave doubt, the machine's total decides. Its gain counts as far as anyone's
-// regions have room, and the rest of it as far as the servers' do.
-pub fn charges(sampled: [Holder], ownership: Ownership, stock: Stock) -> List<Amount> {
-  all = without_retaken(sampled, stock.lent)
-  owner = all.find_max_by(each => largest(each.mapped)) else return []
-  parts = all.map(each => each.share)
-  seen = max(shares.least_total(parts), most_touched(sampled))
-  unseen = regions.unseen(mapped_by(all), stock.gained() + stock.servers_before, seen)
-
-  // The importer's own is what it holds outside the servers' regions.
-  served = ownership.served
+// What the importer holds outside the servers' regions. It's added to those, so only sure parts
+// count as seen, and any page that it may have from a server is taken off.
+fn importers_own(all: [Holder], ownership: Ownership, stock: Stock) -> Held {
   importers = all.filter(each => each.is_shown_importer())
-  own_room = regions.room(ownership.own)
-  held = max(amounts.total(importers.map(each => each.share.sure)), most_touched(importers))
-  own_seen = max(held - ownership.lent, 0)
-  own = max(own_seen, min(stock.gained(), own_room))
-
-  total = max(seen + unseen, min(stock.now, regions.room(served) + own))
-  spares =
-    importers_spare(all, served, own - own_seen) + servers_spares(all) + touched_spares(sampled)
-  var charged =
-    shares.divide(total, parts + spares.map(spare => Share { amount: spare.room, sure: 0 }), owner)
-  for i, spare in spares { charged[spare.at] += charged[all.size + i] }
-  charged.truncate(all.size)
-  charged
+  in_shares = amounts.total(importers.map(each => each.share.sure))
+  by_one = importers.map(each => each.touched.sure).max() else 0
+  seen = max(max(in_shares, by_one) - ownership.lent, 0)
+  Held { seen, unseen: regions.unseen(ownership.own, stock.gained(), seen) }
 }
 
-fn mapped_by(group: [Holder]) -> List<Region> { group.flat_map(each => each.mapped) }
+// They hold what's seen, or else as much of the machine's gain, and of what the servers were sure
+// to have before it, as anyone's regions have room for.
+fn held_by_gain(all: [Holder], stock: Stock) -> Int {
+  by_one = all.map(each => each.touched.amount).max() else 0
+  seen = max(shares.least_total(all.map(each => each.share)), by_one)
+  seen + regions.unseen(mapped_by(all), stock.gained() + stock.servers_before, seen)
+}
 
-fn most_touched(group: [Holder]) -> Amount { group.map(each => each.touched).max() else 0 }
+// A server may have filled its regions before the trial, which shows as no gain. So they count as
+// full, beside the importer's own, as far as the machine has that much.
+fn held_by_room(own: Held, ownership: Ownership, stock: Stock) -> Int {
+  min(stock.now, regions.room(ownership.served) + own.seen + own.unseen)
+}
 
-fn largest(mapped: [Region]) -> Amount { mapped.map(region => region.size).max() else 0 }
-
-// It goes to the first process that has mapped the largest region, which is usually its maker.
-fn importers_spare(all: [Holder], served: [Region], room: Amount) -> List<Spare> {
+// What's unseen of the importer's own goes to the first process that has mapped the largest such
+// region, which is usually its maker. The stand-in for hidden regions counts as one.
+fn importers_spare(all: [Holder], ownership: Ownership, own: Held) -> List<Spare> {
   at = all.find_max_by(each => {
     if each.is_server {
       -1
     } else {
-      largest(each.mapped.filter(region => not region.is_among(served)))
+      largest(each.mapped.filter(region => not region.is_among(ownership.served)))
     }
   }) else return []
 
-  [Spare { at, room }]
+  [Spare { at, room: own.unseen }]
 }
 
 // Each stage has the room that its shares leave in its regions. The largest region's comes first.
@@ -140,5 +140,12 @@ fn servers_spares(all: [Holder]) -> List<Spare> {
 
 // Each may be charged the shares of its workers that weren't read.
 fn touched_spares(all: [Holder]) -> List<Spare> {
-  List.filled_by(all.size, at => Spare { at, room: max(all[at].touched - all[at].share.amount, 0) })
+  List.filled_by(all.size, at => Spare {
+    at,
+    room: max(all[at].touched.amount - all[at].share.amount, 0),
+  })
 }
+
+fn mapped_by(group: [Holder]) -> List<Region> { group.flat_map(each => each.mapped) }
+
+fn largest(mapped: [Region]) -> Amount { mapped.map(region => region.size).max() else 0 }

@@ -15,26 +15,51 @@ pub fn Trend.let_go(self) -> Amount { max(@before, @during) - min(@during, @afte
 // One process's share. `sure` is as much of it as can't be in another's sure part too.
 pub data Share { amount: Amount, sure: Amount } where sure <= amount
 
+pub fn Share.sure_of(amount: Amount) -> Share { Share { amount, sure: amount } }
+
+// That much more of it may be in another's too.
+pub fn Share.doubting(self, part: Amount) -> Share { Share { ..self, sure: max(@sure - part, 0) } }
+
 // The least that they can hold among them.
 pub fn least_total(all: [Share]) -> Amount {
   max(amounts.total(all.map(share => share.sure)), all.map(share => share.amount).max() else 0)
 }
 
-// Each is charged its sure part, and then in turn the rest of its share, for as long as `total`
-// lasts. Anything beyond all their shares is charged to `owner`.
-pub fn divide(total: Amount, all: [Share], owner: Int) -> List<Amount> {
+// The process `at` may hold so much more than its share shows.
+pub data Spare { at: Int, room: Amount }
+
+spec fn room_of(at: Int, spares: [Spare]) -> Int {
+  spares.sum(spare => if spare.at == at { spare.room } else { 0 })
+}
+
+// Each is charged its sure part. Then, for as long as `total` lasts, each in turn is charged the
+// rest of its share, and each spare in turn is filled. Anything beyond that is charged to `owner`.
+pub fn divide(total: Amount, all: [Share], spares: [Spare], owner: Int) -> List<Amount> {
   require 0 <= owner < all.size, amounts.total(all.map(share => share.sure)) <= total
+  require every spare in spares { 0 <= spare.at < all.size }
 
   claim result.size == all.size
   claim total == off_the_scale or result.sum() == total
   claim every at, share in all {
-    share.sure <= result[at] and (at == owner or result[at] <= share.amount)
+    share.sure <= result[at] and (at == owner or result[at] <= share.amount + room_of(at, spares))
   }
 
   var charges = all.map(share => share.sure), left: Amount = total - amounts.total(charges)
   for at, share in all {
     more = min(left, share.amount - share.sure)
     charges[at] += more
+    left -= more
+  }
+
+  for done, spare in spares {
+    invariant charges.size == all.size
+    invariant total == off_the_scale or charges.sum() + left == total
+    invariant every at, share in all {
+      share.sure <= charges[at] <= share.amount + room_of(at, spares[..done])
+    }
+
+    more = min(left, spare.room)
+    charges[spare.at] += more
     left -= more
   }
 
