@@ -101,31 +101,36 @@ pub fn run(plan: Plan, extract: Extract, edit sampler: Sampler) -> Trial {
   [keeper] = proc.children_of(me).filter(pid => not others.has(pid)) else fail Spoiled.lost
   ending = watch(child, keeper, edit sampler, plan, edit recorder) catch e {
     _ = exec.stop(child, :term, grace)
-    if not tasks.is_canceled() {
-      if memory_kills() != kills_before { fail Spoiled.out_of_memory }
-      check_servers(plan.servers)
-    }
-
+    if not tasks.is_canceled() { check_unspoiled(plan, kills_before) }
     fail e
   }
 
-  // The importer may not have noticed, as the shell doesn't if it's the first stage of `a | b`.
-  if ending is not :hit_ceiling {
-    if memory_kills() != kills_before { fail Spoiled.out_of_memory }
-    check_servers(plan.servers)
+  if ending is :hit_ceiling {
+    stop_at_ceiling(child, plan)
+  } else {
+    check_unspoiled(plan, kills_before)
   }
 
-  // There's no grace here, since it could go on growing until the machine ran out.
-  if ending is :hit_ceiling and exec.stop(child, :kill, 0s) is :timed_out {
+  recorder.finish(extract.name, extract.size, ending)
+}
+
+// Fails if the kernel has killed for memory or a server has ended. That may be why the importer
+// failed. Or it may not have noticed, as the shell doesn't if it's the first stage of `a | b`.
+fn check_unspoiled(plan: Plan, kills_before: Int) {
+  if memory_kills() != kills_before { fail Spoiled.out_of_memory }
+  check_servers(plan.servers)
+}
+
+// There's no grace here, since it could go on growing until the machine ran out.
+fn stop_at_ceiling(child: exec.Child, plan: Plan) {
+  if exec.stop(child, :kill, 0s) is :timed_out {
     // Freeing a lot of memory takes a while, and the next trial mustn't start meanwhile.
     if exec.wait_for_end(child) is :timed_out { fail Spoiled.interrupted }
   }
 
-  if ending is :hit_ceiling and not plan.servers.is_empty() {
+  if not plan.servers.is_empty() {
     Log.line("mapfit: only the importer was stopped; the server may still be busy")
   }
-
-  recorder.finish(extract.name, extract.size, ending)
 }
 
 fn check_servers(all: [Server]) {
