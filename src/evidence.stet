@@ -7,6 +7,7 @@ pub const sizes_needed = 4
 
 // No extract is smaller, so a forecast from this size sets nothing aside.
 pub const least_size = 1
+claim every size: KnownSize { least_size <= size }
 
 // Curves are fitted to `training` and tested on `held_back`. They only have to reach
 // `lower_bounds`, and may be anywhere at `set_aside`.

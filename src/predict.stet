@@ -8,8 +8,9 @@ import ./caps { Cap }
 import ./evidence
 import ./forecast { Capacity, Verdict }
 import ./labels
-import ./logbook
+import ./logbook { Logbook }
 import ./report
+import ./trials { Trial }
 
 pub data Options {
   trials: cli.File,       // the file that measure wrote
@@ -75,32 +76,45 @@ pub fn run(options: Options) -> Verdict? {
   }
 
   claim before report.of_trials(listed, from) {
-    from == (options.from_size?.bytes else 1)
+    from == (options.from_size?.bytes else evidence.least_size)
       and any logbook.read(_) returned book { identical(listed, book) }
   }
 
   book = logbook.read(options.trials.path())
-  capacity = if options.memory is some(given) {
-    Capacity { free: given.bytes, total: given.bytes }
-  } else {
-    this_machine()
-  }
+  capacity = options.capacity()
+  options.check_sizes(book.trials)
+  labeled = labels.shortened(book.trials)
+  caps.check(options.caps, labeled)
+  print_report(book, labeled, options, capacity)
+}
 
-  full_size = options.full_size.bytes
-  from_size = options.least_kept()
-  if from_size > full_size { fail error.other("--from-size is above --full-size") }
-  if not book.trials.is_empty() and book.trials.all(trial => trial.is_set_aside(from_size)) {
+fn Options.capacity(self) -> Capacity {
+  given = @memory else return this_machine()
+  Capacity { free: given.bytes, total: given.bytes }
+}
+
+// Refuses a --from-size or a --full-size that makes no sense for these trials.
+fn Options.check_sizes(self, all: [Trial]) {
+  from_size = @least_kept()
+  if from_size > @full_size.bytes { fail error.other("--from-size is above --full-size") }
+  if all.is_empty() { return }
+
+  if all.all(trial => trial.is_set_aside(from_size)) {
     fail error.other("--from-size leaves no trial")
   }
 
-  if book.trials.map(trial => trial.size).min() is some(smallest) and full_size < smallest {
+  if all.all(trial => trial.size > @full_size.bytes) {
     fail error.other("--full-size is smaller than every extract; does it need a unit, as in 80G?")
   }
+}
 
-  labeled = labels.shortened(book.trials)
-  caps.check(options.caps, labeled)
+// `labeled` has the book's trials, under the names that a report gives their stages.
+fn print_report(book: Logbook, labeled: [Trial], options: Options, capacity: Capacity) -> Verdict? {
+  proved require caps.contradict_no_trial(options.caps, labeled)
+
+  full_size = options.full_size.bytes
+  from_size = options.least_kept()
   heading = report.of_trials(book, from_size)
-
   made = forecast.make(labeled, full_size, options.caps, from_size) catch refusal {
     io.write_stdout("{heading}\n{report.of_refusal(refusal, book.trials, full_size)}")
     return none
