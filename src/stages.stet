@@ -89,6 +89,11 @@ fn is_clear_bend(bent: Curve, evidence: Evidence, stage: Str) -> Bool {
   clearly_follow(points, bent) or clearly_follow(smaller + points, bent)
 }
 
+// A stage looks flat if a constant is among the curves that explain it.
+fn looks_flat(candidates: [Candidate]) -> Bool {
+  candidates.any(each => each.curve.shape is :constant)
+}
+
 // A stage with a large fixed cost lets nearly any curve pass, and the steepest would then make the
 // range useless. So a curve is dropped if another is clearly better.
 fn contenders(passed: [Candidate], points: [Point]) -> List<Candidate> {
@@ -109,8 +114,7 @@ fn contenders(passed: [Candidate], points: [Point]) -> List<Candidate> {
   close = passed.filter(each => each.miss <= limit)
 
   // If the peaks look flat, slow growth may hide in their noise, but nothing suggests a bend.
-  looks_flat = close.any(each => each.curve.shape is :constant)
-  close.filter(each => not looks_flat or each.curve.shape is :constant | :linear)
+  close.filter(each => not looks_flat(close) or each.curve.shape is :constant | :linear)
 }
 
 spec fn is_near_best(one: Candidate, passed: [Candidate], noise: Int) -> Bool {
@@ -322,8 +326,7 @@ fn room_for_bend(
 
   points = finished_points(evidence, stage)
   bent = curves.bent_line(points)
-  is_flat = kept.any(each => each.curve.shape is :constant)
-  if is_flat and not is_clear_bend(bent, evidence, stage) { return 0 }
+  if looks_flat(kept) and not is_clear_bend(bent, evidence, stage) { return 0 }
   if not is_as_good(bent, kept, points, evidence, stage) { return 0 }
   curves.with_least_margin(bent.at(full_size)).high
 }
@@ -393,10 +396,12 @@ pub fn predict(evidence: Evidence, stage: Str, full_size: KnownSize) -> Predicti
   var range = simplest.range_at(full_size, points)
   for each in kept { range = range.spanning(each.range_at(full_size, points)) }
 
-  // A few noisy points don't fix an exponent, and far beyond them it matters more than anything. So
-  // the range also covers each power that explains the runs as well. These can't make a stage pass.
-  is_growing = simplest.curve.shape is not :constant
-  if is_growing {
+  if looks_flat(kept) {
+    range = range.reaching(top_of_noise(evidence, stage, full_size))
+  } else {
+    // A few noisy points don't fix an exponent, and far beyond them it matters more than anything.
+    // So the range also covers each power that explains the runs as well. These can't make a stage
+    // pass.
     for power in curves.powers(points) {
       if is_as_good(power, kept, points, evidence, stage) {
         range = range.spanning(Range.of(power.at(full_size)))
@@ -405,9 +410,6 @@ pub fn predict(evidence: Evidence, stage: Str, full_size: KnownSize) -> Predicti
   }
 
   range = range.reaching(room_for_bend(kept, evidence, stage, full_size))
-  if not is_growing {
-    range = range.reaching(top_of_noise(evidence, stage, full_size))
-  }
 
   final = simplest.curve.refit(points)
   Prediction {
