@@ -1,5 +1,6 @@
 // Writes the files that Linux would have in /proc, on a test's fake disk.
 import io
+import system
 
 // The amounts are in KiB. `shared` is anonymous memory that it shares with one other process, and
 // `shmem` is what it has touched of regions that are mapped as shared. `stack` is where its stack
@@ -80,4 +81,23 @@ pub fn FakeProcess.rollup(self, part_of_shared: Int, part_of_shmem: Int) -> Text
     Swap:       {@swapped} kB
     SwapPss:    {@swapped} kB
     """
+}
+
+// Files whose text is made up each time that they're read.
+pub trait LiveFiles {
+  file(edit self, path: Str, now: Moment) -> Text? uses nothing
+}
+
+// Lays them over the fake disk.
+pub data Overlay<T> { live: T }
+
+pub Overlay<T: LiveFiles> is Fs {
+  forward begin, write, list, list_with_stat, stat_path, prefetch
+  forward mkdir, mkdir_above, rename, remove
+
+  fn read(edit self, at: system.At, max_bytes: Int) -> Fs.read {
+    :path(path) = at else return Fs.read(at, max_bytes)
+    text = @live.file("{path}", Clock.now()) else return Fs.read(at, max_bytes)
+    :ok(text.into_bytes())
+  }
 }

@@ -6,6 +6,7 @@ import system { FakeDisk, FakeEnv, FakeLog, FakeStdout }
 import unix
 import server/scenarios { CommandResult, read_file, run_command, write_file }
 import ./fake_kernel { FakeKernel, FakeServer }
+import ./fake_proc { Overlay }
 import ./logbook { Logbook }
 import ./made_up { sizes, trial_in_bytes, trial_of, trial_with }
 import ./trials { Ending, Trial }
@@ -832,7 +833,7 @@ fn measure_with(
   limit = if ceiling is some(size) { "--ceiling {size}" } else { "" }
   watch = if server is none { "" } else { "--watch 50 --watch 50" }
   command = "measure -t t.json -e a -e b -e c {limit} {watch} -- import \{extract}"
-  var kernel = FakeKernel {
+  kernel = FakeKernel {
     kills: kills.map(times => times.map(time => Clock.now() + time)),
     first_seen: Clock.now() + 900ms,
     server: server else FakeServer {},
@@ -851,7 +852,7 @@ fn measure_with(
     for extract in ["a", "b", "c"] { io.save("./{extract}", "map") }
     for (time, signal) in signals { Signals.after(time, signal) }
     Exec.register("import", importer)
-    exit_code = with Fs = edit kernel { main() }
+    exit_code = with Fs = Overlay { live: kernel } { main() }
     book = logbook.read("t.json")
     saved = book.trials.map(trial => trial.ending)
     Measured { exit_code, started: Exec.calls.size, saved, book, log: Log.lines.join("\n") }

@@ -4,7 +4,7 @@ import io
 import system { FakeDisk }
 import unix { FakeMachine, ProcessInfo }
 import ./amounts { kib, mib }
-import ./fake_proc { FakeProcess }
+import ./fake_proc { FakeProcess, LiveFiles, Overlay }
 import ./spelling { file_name }
 
 with Fs, Disk, FileInfo, FileControl = FakeDisk.new(),
@@ -347,23 +347,11 @@ type BusyProc {
   moves: List<List<(Worker, Block)>>,
 }
 
-BusyProc is Fs {
-  forward begin,
-    write,
-    list,
-    list_with_stat,
-    stat_path,
-    prefetch,
-    mkdir,
-    mkdir_above,
-    rename,
-    remove
-
-  fn read(edit self, at: system.At, max_bytes: Int) -> Fs.read {
-    :path(path) = at else return Fs.read(at, max_bytes)
-    text = @memory_file("{path}") else return Fs.read(at, max_bytes)
+BusyProc is LiveFiles {
+  fn file(edit self, path: Str, _now: Moment) -> Text? {
+    text = try @memory_file(path)
     for (worker, block) in @moves.pop() else [] { @holds[worker][block] = @is_taking[worker] }
-    :ok(text.into_bytes())
+    text
   }
 }
 
@@ -418,14 +406,14 @@ test "a page counts once, however workers take it up or let it go during a sampl
   })
 
   is_inherited = memory is :inherited
-  var kernel = BusyProc {
+  busy = BusyProc {
     is_inherited,
     holds,
     is_taking: if is_inherited { [false; 3] } else { is_taking },
     moves,
   }
 
-  total = with Fs = edit kernel { sampler.sample(10).readings.sum(each => each.needed) }
+  total = with Fs = Overlay { live: busy } { sampler.sample(10).readings.sum(each => each.needed) }
   expect total <= 24 << 20
   if memory is :ours_alone | :among_others { expect total == 24 << 20 }
 
@@ -753,15 +741,11 @@ type Phase = touched | detached | unmapped | mapped
 type RemappingProc { phases: [Phase; 2], faults: [Int; 2] = [0, 0], moves: List<Mover> = [] }
 type Mover = nobody | first | second
 
-RemappingProc is Fs {
-  forward begin, write, list, list_with_stat, stat_path, prefetch
-  forward mkdir, mkdir_above, rename, remove
-
-  fn read(edit self, at: system.At, max_bytes: Int) -> Fs.read {
-    :path(path) = at else return Fs.read(at, max_bytes)
-    text = @file("{path}") else return Fs.read(at, max_bytes)
+RemappingProc is LiveFiles {
+  fn file(edit self, path: Str, _now: Moment) -> Text? {
+    text = try @process_file(path)
     if @moves.pop() is some(mover) and mover is not :nobody { @advance(Int(mover) - 1) }
-    :ok(text.into_bytes())
+    text
   }
 }
 
@@ -771,7 +755,7 @@ fn RemappingProc.advance(edit self, at: Int) {
   if @phases[at] is :touched { @faults[at] += 24 * 16 }
 }
 
-fn RemappingProc.file(self, path: Str) -> Text? {
+fn RemappingProc.process_file(self, path: Str) -> Text? {
   share = (24 << 10) / (1 + @phases.count(phase => phase is :touched | :detached))
   all = [(11, @phases[0], @faults[0]), (12, @phases[1], @faults[1]), (50, Phase.touched, 0)]
   for (pid, phase, faults) in all {
@@ -810,14 +794,15 @@ test "a server's page counts once, however the importer maps and unmaps it durin
 ) {
   set_machine_shared(24 + Int(others))
   for pid in [11, 12, 50] { FakeProcess { pid, program: "db" }.appear() }
-  var kernel = RemappingProc { phases: [if was_seen_mapped { :touched } else { :unmapped }; 2] }
+  first: Phase = if was_seen_mapped { :touched } else { :unmapped }
+  var kernel = Overlay { live: RemappingProc { phases: [first; 2] } }
   var sampler = with Fs = edit kernel { sampler_above([11, 12], [50]) }
   expect (with Fs = edit kernel { sampler.charged().sum() }) == 24
 
-  kernel.phases = phases
+  kernel.live.phases = phases
   for mover in moves {
-    may_move = was_seen_mapped or kernel.moves.count(each => each == mover) < 3
-    kernel.moves.push(if may_move { mover } else { :nobody })
+    may_move = was_seen_mapped or kernel.live.moves.count(each => each == mover) < 3
+    kernel.live.moves.push(if may_move { mover } else { :nobody })
   }
 
   expect (with Fs = edit kernel { sampler.sample(10).readings.sum(each => each.needed) })
@@ -827,22 +812,18 @@ test "a server's page counts once, however the importer maps and unmaps it durin
 // The server has another region each time that its maps are read.
 type RotatingProc { regions_made: Int = 0 }
 
-RotatingProc is Fs {
-  forward begin, write, list, list_with_stat, stat_path, prefetch
-  forward mkdir, mkdir_above, rename, remove
-
-  fn read(edit self, at: system.At, max_bytes: Int) -> Fs.read {
-    :path(path) = at else return Fs.read(at, max_bytes)
-    if "{path}" != "/proc/50/task/50/maps" { return Fs.read(at, max_bytes) }
+RotatingProc is LiveFiles {
+  fn file(edit self, path: Str, _now: Moment) -> Text? {
+    if path != "/proc/50/task/50/maps" { return none }
     @regions_made += 1
-    :ok("0-c800000 rw-s 0 00:01 {@regions_made}  /dev/zero\n".into_bytes())
+    "0-c800000 rw-s 0 00:01 {@regions_made}  /dev/zero\n"
   }
 }
 
 test "a server's region isn't added to one that replaces it during a sample" {
   set_machine_shared(5000)
   appear_with(bare_database, [], 200)
-  var sampler = sampler_above([], [50]), kernel = RotatingProc {}
+  var sampler = sampler_above([], [50]), kernel = Overlay { live: RotatingProc {} }
   expect (with Fs = edit kernel { sampler.charged() }) == [200]
 }
 
