@@ -2,9 +2,9 @@
 import io
 import system
 
-// The amounts are in KiB. `shared` is anonymous memory that it shares with one other process, and
-// `shmem` is what it has touched of regions that are mapped as shared. `stack` is where its stack
-// begins, which a fork keeps and an exec changes.
+// The amounts are in KiB. `inherited` is private memory that it has in common with one other
+// process since a fork, and `shared` is what it has touched of shared memory. `stack` is where its
+// stack begins, which a fork keeps and an exec changes.
 pub data FakeProcess {
   pid: Int,
   program: Text,
@@ -13,8 +13,8 @@ pub data FakeProcess {
   stack: Int? = none,
   children: List<Int> = [],
   private: Int = 0,
+  inherited: Int = 0,
   shared: Int = 0,
-  shmem: Int = 0,
   files: Int = 0,
   swapped: Int = 0,
   is_fork: Bool = false,
@@ -46,10 +46,10 @@ pub fn FakeProcess.appear(self) {
   io.save("{folder}/children", @children.map(pid => "{pid} ").join(""))
   io.save("{folder}/cmdline", "{@program}\0")
   io.save("{folder}/status", @status())
-  io.save("{folder}/smaps_rollup", @rollup(@shared / 2, @shmem))
+  io.save("{folder}/smaps_rollup", @rollup(@inherited / 2, @shared))
 }
 
-fn FakeProcess.resident(self) -> Int { @private + @shared + @shmem + @files }
+fn FakeProcess.resident(self) -> Int { @private + @inherited + @shared + @files }
 
 pub fn FakeProcess.status(self) -> Text {
   """
@@ -57,9 +57,9 @@ pub fn FakeProcess.status(self) -> Text {
     Tgid:\t{@pid}
     VmHWM:\t {@resident()} kB
     VmRSS:\t {@resident()} kB
-    RssAnon:\t {@private + @shared} kB
+    RssAnon:\t {@private + @inherited} kB
     RssFile:\t {@files} kB
-    RssShmem:\t {@shmem} kB
+    RssShmem:\t {@shared} kB
     VmExe:\t 1 kB
     VmLib:\t 2 kB
     VmSwap:\t {@swapped} kB
@@ -67,20 +67,46 @@ pub fn FakeProcess.status(self) -> Text {
     """
 }
 
-pub fn FakeProcess.rollup(self, part_of_shared: Int, part_of_shmem: Int) -> Text {
+pub fn FakeProcess.rollup(self, part_of_inherited: Int, part_of_shared: Int) -> Text {
   """
     563de6e22000-7fff4a428000 ---p 00000000 00:00 0    [rollup]
     Rss:        {@resident()} kB
-    Pss_Anon:   {@private + part_of_shared} kB
+    Pss_Anon:   {@private + part_of_inherited} kB
     Pss_File:   {@files} kB
-    Pss_Shmem:  {part_of_shmem} kB
+    Pss_Shmem:  {part_of_shared} kB
     Shared_Clean: {@files} kB
-    Shared_Dirty: {@shared + @shmem} kB
-    Anonymous:  {@private + @shared} kB
+    Shared_Dirty: {@inherited + @shared} kB
+    Anonymous:  {@private + @inherited} kB
     Private_Hugetlb: 0 kB
     Swap:       {@swapped} kB
     SwapPss:    {@swapped} kB
     """
+}
+
+// A mapping of `size` bytes. Those with the same number and path are of one region.
+pub data FakeRegion {
+  number: Int,
+  size: Int,
+  path: Text = "/dev/zero",
+  modes: Text = "rw-s",
+  device: Text = "00:01",
+  start: Int = 0,
+}
+
+pub fn maps_of(all: [FakeRegion]) -> Text {
+  all
+    .map(each => {
+      addresses = "{each.start.hex(1)}-{(each.start + each.size).hex(1)}"
+      "{addresses} {each.modes} 00000000 {each.device} {each.number}     {each.path}\n"
+    })
+    .join("")
+}
+
+pub fn FakeProcess.set_maps(self, all: [FakeRegion]) { io.save("{@folder()}/maps", maps_of(all)) }
+
+pub fn set_machine_shared(bytes: Int) {
+  io.make_folders("/proc")
+  io.save("/proc/meminfo", "MemTotal: 9 kB\nShmem:   {bytes >> 10} kB\nShmemHugePages: 0 kB\n")
 }
 
 // Files whose text is made up each time that they're read.

@@ -4,7 +4,7 @@ import io
 import system { FakeDisk }
 import unix { FakeMachine, ProcessInfo }
 import ./amounts { kib, mib }
-import ./fake_proc { FakeProcess, LiveFiles, Overlay }
+import ./fake_proc { FakeProcess, FakeRegion, LiveFiles, Overlay, maps_of, set_machine_shared }
 import ./spelling { file_name }
 
 with Fs, Disk, FileInfo, FileControl = FakeDisk.new(),
@@ -202,7 +202,7 @@ test "swap counts, shared memory counts once, and mapped files don't count" {
     pid: 11,
     program: "ways",
     private: 100,
-    shared: 40,
+    inherited: 40,
     files: 9000,
     swapped: 3,
   }.appear()
@@ -211,7 +211,7 @@ test "swap counts, shared memory counts once, and mapped files don't count" {
 
   // The process that it shares those 40 KiB with adds nothing.
   FakeProcess { pid: 10, program: "root", children: [11, 12] }.appear()
-  FakeProcess { pid: 12, program: "ways", stack: 11, is_fork: true, shared: 40 }.appear()
+  FakeProcess { pid: 12, program: "ways", stack: 11, is_fork: true, inherited: 40 }.appear()
   expect sampler.described() == "ways=0 ways=143"
 }
 
@@ -227,37 +227,33 @@ table Kind  | path: Str {
   posix     | "/dev/shm/psm_1"
 }
 
-fn set_machine_shared(amount: Int) {
-  io.make_folders("/proc")
-  io.save("/proc/meminfo", "MemTotal: 9 kB\nShmem:   {amount << 10} kB\nShmemHugePages: 0 kB\n")
-}
-
 test "shared memory counts once, whoever touched it, and others' only where it could be ours" (
   mappings: Mappings,
   earlier: u8,
   others: u8,
 ) {
-  set_machine_shared(earlier)
+  set_machine_shared(Int(earlier) * mib)
   var sampler = sampler_above([11, 12])
-  var maps = "0-40000000 rw-s 00000000 08:01 7     /maps/flat nodes\n", seen = 0, held = 0, room = 0
+  on_disk = FakeRegion { number: 7, size: 1024 * mib, path: "/maps/flat nodes", device: "08:01" }
+  var maps: List<FakeRegion> = [on_disk], seen = 0, held = 0, room = 0
   for at, region in mappings {
     size = Int(region.seen) + region.unseen + region.untouched
-    maps.add("100000-{((1 + size) << 20).hex(1)} rw-s 00000000 00:01 {at}     {region.kind.path}\n")
+    maps.push(FakeRegion { number: at, size: size * mib, path: region.kind.path, start: mib })
     seen += region.seen
     held += Int(region.seen) + region.unseen
     room += size
   }
 
-  for (pid, shmem) in [(11, seen), (12, 0)] {
-    process = FakeProcess { pid, program: "db", shmem: shmem << 10 }
+  for (pid, shared) in [(11, seen), (12, 0)] {
+    process = FakeProcess { pid, program: "db", shared: shared << 10 }
     process.appear()
-    io.save("{process.folder()}/maps", maps)
+    process.set_maps(maps)
   }
 
-  set_machine_shared(Int(earlier) + held)
+  set_machine_shared((Int(earlier) + held) * mib)
   expect sampler.sample(10).readings.map(each => each.needed) == [held << 20, 0]
 
-  set_machine_shared(Int(earlier) + held + others)
+  set_machine_shared((Int(earlier) + held + others) * mib)
   expect held << 20 <= sampler.sample(10).readings.sum(each => each.needed) <= room << 20
 
   set_machine_shared(0)
@@ -269,13 +265,10 @@ test "shared memory counts once, whoever touched it, and others' only where it c
 data Cache { left: u8, filled: u8, untouched: u8 }
 type Caches = List<Cache> where it.size <= 3
 
-fn Cache.line(self, number: Int, path: Str) -> Text {
-  "0-{((Int(@filled) + @untouched) << 12).hex(1)} rw-s 0 00:01 {number}     {path}\n"
-}
+const page = 4 * kib
 
-fn set_shared_pages(pages: Int) {
-  io.make_folders("/proc")
-  io.save("/proc/meminfo", "Shmem:   {pages * 4} kB\n")
+fn Cache.region(self, number: Int, path: Str) -> FakeRegion {
+  FakeRegion { number, size: (Int(@filled) + @untouched) * page, path }
 }
 
 fn Sampler.pages(edit self) -> Int { @sample(10).readings.sum(each => each.needed) >> 12 }
@@ -285,18 +278,18 @@ test "leftovers that a sample finds emptied make no difference, whatever takes t
   kind: Kind,
   others: u16,
 ) {
-  set_shared_pages(others + caches.sum(cache => Int(cache.left)))
+  set_machine_shared((others + caches.sum(cache => Int(cache.left))) * page)
   var sampler = sampler_above([11])
   loader.appear()
-  set_shared_pages(others)
+  set_machine_shared(Int(others) * page)
   expect sampler.pages() == 0
 
-  var maps = "", filled = 0
+  var maps = List<FakeRegion>(), filled = 0
   for at, cache in caches {
-    maps.add(cache.line(at, kind.path))
-    io.save("{loader.folder()}/maps", maps)
+    maps.push(cache.region(at, kind.path))
+    loader.set_maps(maps)
     filled += cache.filled
-    set_shared_pages(others + filled)
+    set_machine_shared((others + filled) * page)
     expect sampler.pages() == filled
   }
 }
@@ -316,19 +309,20 @@ test "nor do leftovers in /dev/shm that are overwritten in turn, between two sam
   for at, cache in caches { write_cache(at, cache.left, Clock.now() - 1s) }
   write_cache(9, others, Clock.now() - 1s)
   var in_machine = others + caches.sum(cache => Int(cache.left))
-  set_shared_pages(in_machine)
+  set_machine_shared(in_machine * page)
   var sampler = sampler_above([11])
   loader.appear()
 
-  var maps = Cache { left: 0, filled: others, untouched: 0 }.line(9, "/dev/shm/maps/node cache 9")
+  unwritten = FakeRegion { number: 9, size: Int(others) * page, path: "/dev/shm/maps/node cache 9" }
+  var maps: List<FakeRegion> = [unwritten]
   var filled = 0
   for at, cache in caches {
-    maps.add(cache.line(at, "/dev/shm/maps/node cache {at}"))
-    io.save("{loader.folder()}/maps", maps)
+    maps.push(cache.region(at, "/dev/shm/maps/node cache {at}"))
+    loader.set_maps(maps)
     write_cache(at, cache.filled, Clock.now())
     filled += cache.filled
     in_machine += Int(cache.filled) - cache.left
-    set_shared_pages(in_machine)
+    set_machine_shared(in_machine * page)
     expect sampler.pages() == filled
   }
 }
@@ -364,11 +358,11 @@ fn BusyProc.memory_file(self, path: Str) -> Text? {
       share += block_kib / @holds.count(other => other[block])
     }
 
-    (shared, shmem) = if @is_inherited { (whole, 0) } else { (0, whole) }
-    process = FakeProcess { pid: 11 + worker, program: "db", shared, shmem }
+    (inherited, shared) = if @is_inherited { (whole, 0) } else { (0, whole) }
+    process = FakeProcess { pid: 11 + worker, program: "db", inherited, shared }
     if path == "{process.folder()}/status" { return process.status() }
     if path == "{process.folder()}/smaps_rollup" {
-      return process.rollup(min(share, shared), min(share, shmem))
+      return process.rollup(min(share, inherited), min(share, shared))
     }
   }
 
@@ -378,10 +372,10 @@ fn BusyProc.memory_file(self, path: Str) -> Text? {
 // They've all mapped one region of `size` MiB, and touched the four blocks in it.
 fn start_workers(size: Int) -> Sampler {
   for pid in 11..=13 {
-    process = FakeProcess { pid, program: "db", stack: 11, shmem: 4 * block_kib }
+    process = FakeProcess { pid, program: "db", stack: 11, shared: 4 * block_kib }
     process.appear()
-    io.save("{process.folder()}/smaps_rollup", process.rollup(0, process.shmem / 3))
-    io.save("{process.folder()}/maps", "0-{(size << 20).hex(1)} rw-s 0 00:01 7  /dev/shm/db\n")
+    io.save("{process.folder()}/smaps_rollup", process.rollup(0, process.shared / 3))
+    process.set_maps([FakeRegion { number: 7, size: size * mib, path: "/dev/shm/db" }])
   }
 
   sampler_above([11, 12, 13])
@@ -397,14 +391,15 @@ test "a page counts once, however workers take it up or let it go during a sampl
   is_taking: [Bool; 3],
   moves: List<List<(Worker, Block)>>,
 ) {
-  set_machine_shared(100)
+  set_machine_shared(100 * mib)
   var sampler = start_workers(if memory is :among_others { 24 } else { 1000 })
-  set_machine_shared(match memory {
+  in_machine = match memory {
     :ours_alone => 124
     :among_others => 500
     else => 100
-  })
+  }
 
+  set_machine_shared(in_machine * mib)
   is_inherited = memory is :inherited
   busy = BusyProc {
     is_inherited,
@@ -458,7 +453,7 @@ fn appear_together(all: [Modeled]) {
     process = FakeProcess {
       ..member.process,
       private: sharers.count(n => n == 1) * block_kib,
-      shared: sharers.count(n => n > 1) * block_kib,
+      inherited: sharers.count(n => n > 1) * block_kib,
     }
 
     process.appear()
@@ -499,7 +494,7 @@ test "nor do they hide the shared memory that it has touched, even beside a serv
   served: u8,
   is_elsewhere: Bool,
 ) {
-  set_machine_shared(5000)
+  set_machine_shared(5000 * mib)
   appear_with(bare_database, [(1, Int(served))], served)
   FakeProcess { pid: 12, program: "sh" }.appear()
   var sampler = sampler_above([12, 11], [50])
@@ -509,7 +504,7 @@ test "nor do they hide the shared memory that it has touched, even beside a serv
 }
 
 test "a page that one process has mapped twice counts once" {
-  set_machine_shared(5000)
+  set_machine_shared(5000 * mib)
   var sampler = sampler_above([11])
   appear_with(loader, [(1, 100), (1, 100)], 200, share: 100)
   expect sampler.charged() == [100]
@@ -517,22 +512,22 @@ test "a page that one process has mapped twice counts once" {
 
 test "what a fork has made is remembered, even if a listing overlooks it" {
   var sampler = sampler_above([11])
-  parent = FakeProcess { pid: 11, program: "ways", shared: 100, children: [12] }
-  fork = FakeProcess { pid: 12, program: "ways", stack: 11, is_fork: true, shared: 100 }
+  parent = FakeProcess { pid: 11, program: "ways", inherited: 100, children: [12] }
+  fork = FakeProcess { pid: 12, program: "ways", stack: 11, is_fork: true, inherited: 100 }
   for process in [parent, fork] { process.appear() }
   expect sampler.described() == "ways=0 ways=100"
   FakeProcess { ..parent, children: [] }.appear()
   expect sampler.described() == "ways=100"
 
   // Each has built an index, which brief workers have too.
-  for process in [parent, fork] { FakeProcess { ..process, shared: 600 }.appear() }
+  for process in [parent, fork] { FakeProcess { ..process, inherited: 600 }.appear() }
   expect sampler.described() == "ways=500 ways=600"
 }
 
 test "shared memory counts once among processes that hide their shares" {
-  set_machine_shared(100)
+  set_machine_shared(100 * mib)
   var sampler = start_workers(1000)
-  set_machine_shared(each(100, 124))
+  set_machine_shared(each(100, 124) * mib)
   for pid in each(11, 12, 13)..=13 {
     for file in ["smaps_rollup", "maps"] { Fs.denied.push("/proc/{pid}/task/{pid}/{file}") }
   }
@@ -542,7 +537,15 @@ test "shared memory counts once among processes that hide their shares" {
 
 test "a reading has the faults of every thread, and a sample has the machine's huge pages" {
   var sampler = sampler_above([11])
-  process = FakeProcess { pid: 11, program: "ways", private: 100, shared: 40, files: 9, faults: 2 }
+  process = FakeProcess {
+    pid: 11,
+    program: "ways",
+    private: 100,
+    inherited: 40,
+    files: 9,
+    faults: 2,
+  }
+
   process.appear()
   io.save("/proc/11/stat", FakeProcess { ..process, faults: 7 }.stat())
   io.save("/proc/vmstat", "pgfault 9\nthp_fault_alloc 3\nthp_fault_fallback 5\n")
@@ -573,7 +576,7 @@ test "a process that hides its shares is counted by whole pages" {
     pid: 11,
     program: "ways",
     private: 100,
-    shared: 40,
+    inherited: 40,
     files: 9000,
     swapped: 3,
   }.appear()
@@ -682,11 +685,10 @@ test "the faults of a server's ended workers are kept apart from the importer's"
 
 // The amounts are in MiB. It has mapped each of `mapped`, which is a region's number and its size.
 fn appear_with(process: FakeProcess, mapped: [(Int, Int)], touched: Int = 0, share: Int? = none) {
-  sharer = FakeProcess { ..process, shmem: touched << 10 }
+  sharer = FakeProcess { ..process, shared: touched << 10 }
   sharer.appear()
   io.save("{sharer.folder()}/smaps_rollup", sharer.rollup(0, (share else touched) << 10))
-  lines = mapped.map(((id, size)) => "0-{(size << 20).hex(1)} rw-s 0 00:01 {id}  /dev/zero\n")
-  io.save("{sharer.folder()}/maps", lines.join(""))
+  sharer.set_maps(mapped.map(((number, size)) => FakeRegion { number, size: size * mib }))
 }
 
 fn Sampler.charged(edit self) -> List<Int> { @sample(10).readings.map(each => each.needed >> 20) }
@@ -701,17 +703,17 @@ test "earlier shared memory counts only as far as the server's regions have room
   others: u8,
 ) {
   (filled, own_filled) = (Int(served.seen) + served.unseen, Int(own.seen) + own.unseen)
-  set_machine_shared(filled + others)
+  set_machine_shared((filled + others) * mib)
   appear_with(bare_database, [(1, filled + served.untouched)], served.seen)
   var sampler = sampler_above([11], [50])
 
   appear_with(loader, [(2, own_filled + own.untouched)], own.seen)
-  set_machine_shared(filled + others + own_filled)
+  set_machine_shared((filled + others + own_filled) * mib)
   expect sampler.charged() == [own_filled, filled + min(others, served.untouched)]
 }
 
 test "a server's shared memory counts once, though the importer shares it" {
-  set_machine_shared(each(300, 5000))
+  set_machine_shared(each(300, 5000) * mib)
   appear_with(bare_database, [(1, 300)], 200)
   var sampler = sampler_above([11], [50])
   appear_with(bare_database, [(1, 300)], 200, share: 100)
@@ -720,11 +722,13 @@ test "a server's shared memory counts once, though the importer shares it" {
 }
 
 test "a private mapping of a server's file counts once too, and one of /dev/zero is no region" {
-  set_machine_shared(5000)
+  set_machine_shared(5000 * mib)
   for (process, modes) in [(bare_database, "rw-s"), (loader, "r--p")] {
     appear_with(process, [], 200, share: 100)
-    maps = "0-c800000 {modes} 0 00:01 1  /dev/shm/db\n0-c800000 rw-p 0 00:05 4  /dev/zero\n"
-    io.save("{process.folder()}/maps", maps)
+    process.set_maps([
+      FakeRegion { number: 1, size: 200 * mib, path: "/dev/shm/db", modes },
+      FakeRegion { number: 4, size: 200 * mib, modes: "rw-p", device: "00:05" },
+    ])
   }
 
   var sampler = sampler_above([11], [50])
@@ -759,8 +763,8 @@ fn RemappingProc.process_file(self, path: Str) -> Text? {
   share = (24 << 10) / (1 + @phases.count(phase => phase is :touched | :detached))
   all = [(11, @phases[0], @faults[0]), (12, @phases[1], @faults[1]), (50, Phase.touched, 0)]
   for (pid, phase, faults) in all {
-    holder = FakeProcess { pid, program: "db", shmem: 24 << 10, faults }
-    other = FakeProcess { ..holder, shmem: 0 }
+    holder = FakeProcess { pid, program: "db", shared: 24 << 10, faults }
+    other = FakeProcess { ..holder, shared: 0 }
     if path == "/proc/{pid}/stat" and faults > 0 { return holder.stat() }
     match path.strip_prefix("{holder.folder()}/") else continue {
       "status" => return if phase is :touched | :detached {
@@ -774,7 +778,7 @@ fn RemappingProc.process_file(self, path: Str) -> Text? {
         other.rollup(0, 0)
       }
       "maps" => return if phase is :touched | :mapped {
-        "0-1800000 rw-s 0 00:01 7  /dev/shm/db\n"
+        maps_of([FakeRegion { number: 7, size: 24 * mib, path: "/dev/shm/db" }])
       } else {
         ""
       }
@@ -792,7 +796,7 @@ test "a server's page counts once, however the importer maps and unmaps it durin
   was_seen_mapped: Bool,
   others: u8,
 ) {
-  set_machine_shared(24 + Int(others))
+  set_machine_shared((24 + Int(others)) * mib)
   for pid in [11, 12, 50] { FakeProcess { pid, program: "db" }.appear() }
   first: Phase = if was_seen_mapped { :touched } else { :unmapped }
   var kernel = Overlay { live: RemappingProc { phases: [first; 2] } }
@@ -816,60 +820,60 @@ RotatingProc is LiveFiles {
   fn file(edit self, path: Str, _now: Moment) -> Text? {
     if path != "/proc/50/task/50/maps" { return none }
     @regions_made += 1
-    "0-c800000 rw-s 0 00:01 {@regions_made}  /dev/zero\n"
+    maps_of([FakeRegion { number: @regions_made, size: 200 * mib }])
   }
 }
 
 test "a server's region isn't added to one that replaces it during a sample" {
-  set_machine_shared(5000)
+  set_machine_shared(5000 * mib)
   appear_with(bare_database, [], 200)
   var sampler = sampler_above([], [50]), kernel = Overlay { live: RotatingProc {} }
   expect (with Fs = edit kernel { sampler.charged() }) == [200]
 }
 
 test "a server's shared memory still counts when other programs free theirs" {
-  set_machine_shared(5000)
+  set_machine_shared(5000 * mib)
   appear_with(bare_database, [(1, 300)])
   var sampler = sampler_above([11], [50])
   appear_with(loader, [(2, 900)], 40)
-  set_machine_shared(each(340, 1000))
+  set_machine_shared(each(340, 1000) * mib)
   expect sampler.charged() == [40, 300]
 }
 
 test "a server's shared memory isn't taken for the importer's once it's freed, or written to" {
   write_cache(1, 256, Clock.now() - 1s)
-  line = "0-100000 rw-s 0 00:01 1  /dev/shm/maps/node cache 1\n"
-  set_machine_shared(101)
+  cache = FakeRegion { number: 1, size: mib, path: "/dev/shm/maps/node cache 1" }
+  set_machine_shared(101 * mib)
   appear_with(bare_database, [], 1)
-  io.save("{bare_database.folder()}/maps", line)
+  bare_database.set_maps([cache])
   hides = each(false, true)
   if hides { io.save("{bare_database.folder()}/smaps_rollup", "") }
   var sampler = sampler_above([11], [50])
 
   appear_with(loader, [])
-  io.save("{loader.folder()}/maps", line + "0-4000000 rw-s 0 00:01 2  /dev/zero\n")
+  loader.set_maps([cache, FakeRegion { number: 2, size: 64 * mib }])
   write_cache(1, 256, Clock.now())
   expect sampler.charged() == [0, 1]
 
   appear_with(bare_database, [])
   appear_with(loader, [(2, 900)])
-  set_machine_shared(100)
+  set_machine_shared(100 * mib)
   expect sampler.charged() == [0, 0]
 }
 
 test "each server is charged only as far as its own regions have room" {
-  set_machine_shared(5000)
+  set_machine_shared(5000 * mib)
   appear_with(bare_database, [(1, 300)], 20)
   appear_with(FakeProcess { pid: 60, program: "cache" }, [(2, 400), (3, 50)])
   var sampler = sampler_above([], [50, 60])
   expect sampler.charged() == [300, 450]
-  set_machine_shared(600)
+  set_machine_shared(600 * mib)
   expect sampler.charged() == [150, 450]
 }
 
 test "the shared memory of a server that hides its shares counts once, beside the importer's" {
   others = each(0, 5000)
-  set_machine_shared(others + 300)
+  set_machine_shared((others + 300) * mib)
   appear_with(FakeProcess { ..bare_database, children: [51] }, [], 300)
   appear_with(FakeProcess { ..bare_database, pid: 51 }, [], 300)
   for pid in [50, 51] {
@@ -881,6 +885,6 @@ test "the shared memory of a server that hides its shares counts once, beside th
   expect sampler.charged() == [100, 200, 0]
 
   appear_with(loader, [(2, 900)], 40)
-  set_machine_shared(others + 340)
+  set_machine_shared((others + 340) * mib)
   expect sampler.charged() == [40, 300, 0]
 }
