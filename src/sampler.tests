@@ -5,29 +5,15 @@ import system { FakeDisk }
 import unix { FakeMachine, ProcessInfo }
 import ./amounts { kib, mib }
 import ./fake_proc { FakeProcess, FakeRegion, LiveFiles, Overlay, maps_of, set_machine_shared }
+import ./sampled {
+  appear_with, bare_database, block_kib, charged, described, loader, page, root, sampler_above,
+  total_charged, write_cache,
+}
 import ./spelling { file_name }
 
 with Fs, Disk, FileInfo, FileControl = FakeDisk.new(),
   Process = unix.FakeProcess.new(),
-  Machine = machine()
-
-// Only process 20 can be looked up, so the others go by their short names.
-fn machine() -> FakeMachine {
-  var fake = FakeMachine.new()
-  fake.processes[20] = ProcessInfo { name: "python3.11", parent: 10, memory: none }
-  fake
-}
-
-fn sampler_above(children: [Int], servers: [Int] = []) -> Sampler {
-  FakeProcess { pid: 10, program: "root", children, private: 999 }.appear()
-  var sampler = Sampler.new(4096, servers.map(pid => ProcessId { pid, start_time: 777 }))
-  _ = sampler.begin_trial()
-  sampler
-}
-
-fn Sampler.described(edit self) -> Text {
-  @sample(10).readings.map(each => "{each.stage}={each.needed / kib}").sorted().join(" ")
-}
+  Machine = FakeMachine.new()
 
 test "it finds the children of every thread, at any depth, and no other process" {
   var sampler = sampler_above([11, 404])
@@ -35,28 +21,30 @@ test "it finds the children of every thread, at any depth, and no other process"
   FakeProcess { pid: 11, thread: 12, program: "import", private: 1, children: [13] }.appear()
   FakeProcess { pid: 13, program: "a) S (b", private: 2 }.appear()
   FakeProcess { pid: 14, program: "stranger", private: 3 }.appear()
-  expect sampler.described() == "a) S (b=2 import=1"
+  expect described(edit sampler) == "a) S (b=2 import=1"
 }
 
 test "a script is a stage of its own" {
   var sampler = sampler_above([20])
+  Machine.processes[20] = ProcessInfo { name: "python3.11", parent: root, memory: none }
   script = FakeProcess { pid: 20, program: "python3", private: 5 }
   script.appear()
   io.save("{script.folder()}/cmdline", "python3\0bin/ways.py\0town.pbf\0")
-  expect sampler.described() == "bin/ways.py=5"
+  expect described(edit sampler) == "bin/ways.py=5"
 
   // It keeps that name when it can't be looked up any more.
   Machine.processes.clear()
-  expect sampler.described() == "bin/ways.py=5"
+  expect described(edit sampler) == "bin/ways.py=5"
 }
 
 test "a process that hides its variables still has a stage" {
   var sampler = sampler_above([20])
+  Machine.processes[20] = ProcessInfo { name: "python3.11", parent: root, memory: none }
   script = FakeProcess { pid: 20, program: "python3", private: 5 }
   script.appear()
   io.save("{script.folder()}/cmdline", "python3\0ways.py\0")
   Fs.denied = ["/proc/20/task/20/environ"]
-  expect sampler.described() == "ways.py=5"
+  expect described(edit sampler) == "ways.py=5"
 }
 
 test "a forked worker that gives itself a title stays in its parent's stage" {
@@ -75,7 +63,7 @@ test "a forked worker that gives itself a title stays in its parent's stage" {
     Machine.processes[pid] = ProcessInfo { name: "postgres", parent: pid - 1, memory: none }
   }
 
-  expect sampler.described() == "/bin/postgres=1 /bin/postgres=2"
+  expect described(edit sampler) == "/bin/postgres=1 /bin/postgres=2"
 }
 
 type Folder = nodes | ways
@@ -100,10 +88,10 @@ test "two processes are one stage exactly if they run the same file" (runs: Runs
     io.save("{process.folder()}/cmdline", "{executable}\0{script}\0")
     io.save("{process.folder()}/environ", "OLDPWD=/old\0PWD={started_in}\0")
     name = executable.cut_last('/').1 else executable
-    Machine.processes[process.pid] = ProcessInfo { name, parent: 10, memory: none }
+    Machine.processes[process.pid] = ProcessInfo { name, parent: root, memory: none }
   }
 
-  readings = sampler.sample(10).readings
+  readings = sampler.sample(root).readings
   expect readings.size == runs.size
   for i, one in runs {
     for j, other in runs {
@@ -160,7 +148,7 @@ fn Start.appear(self, launch: Launch, pid: Int, fork_of: Int? = none) -> FakePro
     "{process.folder()}/environ",
     "PWD={if @has_stale_pwd { "/maps/ways" } else { folder }}\0",
   )
-  Machine.processes[pid] = ProcessInfo { name: executable, parent: fork_of else 10, memory: none }
+  Machine.processes[pid] = ProcessInfo { name: executable, parent: fork_of else root, memory: none }
   move_to(process, folder)
   process
 }
@@ -186,14 +174,14 @@ test "a stage is the file that was started, whatever runs it and wherever it or 
   var sampler = sampler_above(pids + pids.map(pid => pid + 10))
   started = List.filled_by(starts.size, at => starts[at].appear(launch, pids[at]))
   paths = starts.map(start => start.path())
-  expect sampler.sample(10).readings.map(each => each.stage) == paths
+  expect sampler.sample(root).readings.map(each => each.stage) == paths
 
   for at, process in started {
     fork = starts[at].appear(launch, process.pid + 10, fork_of: process.pid)
     for each in [process, fork] { move_to(each, "/maps/{later.name}") }
   }
 
-  expect sampler.sample(10).readings.map(each => each.stage) == paths + paths
+  expect sampler.sample(root).readings.map(each => each.stage) == paths + paths
 }
 
 test "swap counts, shared memory counts once, and mapped files don't count" {
@@ -207,12 +195,12 @@ test "swap counts, shared memory counts once, and mapped files don't count" {
     swapped: 3,
   }.appear()
 
-  expect sampler.described() == "ways=143"
+  expect described(edit sampler) == "ways=143"
 
   // The process that it shares those 40 KiB with adds nothing.
-  FakeProcess { pid: 10, program: "root", children: [11, 12] }.appear()
+  FakeProcess { pid: root, program: "root", children: [11, 12] }.appear()
   FakeProcess { pid: 12, program: "ways", stack: 11, is_fork: true, inherited: 40 }.appear()
-  expect sampler.described() == "ways=0 ways=143"
+  expect described(edit sampler) == "ways=0 ways=143"
 }
 
 // These amounts are in MiB. Its process has touched `seen`, and workers that have ended `unseen`.
@@ -251,13 +239,13 @@ test "shared memory counts once, whoever touched it, and others' only where it c
   }
 
   set_machine_shared((Int(earlier) + held) * mib)
-  expect sampler.sample(10).readings.map(each => each.needed) == [held << 20, 0]
+  expect sampler.sample(root).readings.map(each => each.needed) == [held << 20, 0]
 
   set_machine_shared((Int(earlier) + held + others) * mib)
-  expect held << 20 <= sampler.sample(10).readings.sum(each => each.needed) <= room << 20
+  expect held << 20 <= total_charged(edit sampler) <= room << 20
 
   set_machine_shared(0)
-  expect sampler.sample(10).readings.sum(each => each.needed) == seen << 20
+  expect total_charged(edit sampler) == seen << 20
 }
 
 // One of the importer's regions, with what the last run `left` in it, and what workers that have
@@ -265,13 +253,9 @@ test "shared memory counts once, whoever touched it, and others' only where it c
 data Cache { left: u8, filled: u8, untouched: u8 }
 type Caches = List<Cache> where it.size <= 3
 
-const page = 4 * kib
-
 fn Cache.region(self, number: Int, path: Str) -> FakeRegion {
   FakeRegion { number, size: (Int(@filled) + @untouched) * page, path }
 }
-
-fn Sampler.pages(edit self) -> Int { @sample(10).readings.sum(each => each.needed) >> 12 }
 
 test "leftovers that a sample finds emptied make no difference, whatever takes their place" (
   caches: Caches,
@@ -282,7 +266,7 @@ test "leftovers that a sample finds emptied make no difference, whatever takes t
   var sampler = sampler_above([11])
   loader.appear()
   set_machine_shared(Int(others) * page)
-  expect sampler.pages() == 0
+  expect total_charged(edit sampler) == 0
 
   var maps = List<FakeRegion>(), filled = 0
   for at, cache in caches {
@@ -290,15 +274,8 @@ test "leftovers that a sample finds emptied make no difference, whatever takes t
     loader.set_maps(maps)
     filled += cache.filled
     set_machine_shared((others + filled) * page)
-    expect sampler.pages() == filled
+    expect total_charged(edit sampler) == filled * page
   }
-}
-
-fn write_cache(number: Int, pages: Int, written: Moment) {
-  path: Path = "/dev/shm/maps/node cache {number}"
-  io.make_folders("/dev/shm/maps")
-  io.save(path, List.filled(pages << 12, u8(1)), durable: false)
-  file_details.set_times(path, system.FileTime.of(written), system.FileTime.of(written))
 }
 
 // Another program's file is mapped too, but isn't written to.
@@ -323,14 +300,13 @@ test "nor do leftovers in /dev/shm that are overwritten in turn, between two sam
     filled += cache.filled
     in_machine += Int(cache.filled) - cache.left
     set_machine_shared(in_machine * page)
-    expect sampler.pages() == filled
+    expect total_charged(edit sampler) == filled * page
   }
 }
 
 // Three workers and four blocks of 6 MiB, which are either shared memory or inherited from a fork.
 type Worker = Int where 0 <= it < 3
 type Block = Int where 0 <= it < 4
-const block_kib = 6 << 10
 
 // A /proc that changes while it's read. After each look at a process's memory, the next list of
 // `moves` is made. A worker that `is_taking` touches the block, and any other lets it go.
@@ -408,7 +384,7 @@ test "a page counts once, however workers take it up or let it go during a sampl
     moves,
   }
 
-  total = with Fs = Overlay { live: busy } { sampler.sample(10).readings.sum(each => each.needed) }
+  total = with Fs = Overlay { live: busy } { total_charged(edit sampler) }
   expect total <= 24 << 20
   if memory is :ours_alone | :among_others { expect total == 24 << 20 }
 
@@ -446,7 +422,7 @@ fn act(edit all: List<Modeled>, at: Int, deed: Deed, next: Int) {
 // The youngest is listed first, as an orphan may be.
 fn appear_together(all: [Modeled]) {
   children = all.map(member => member.process.pid).reversed()
-  FakeProcess { pid: 10, program: "root", children }.appear()
+  FakeProcess { pid: root, program: "root", children }.appear()
   holdings = all.flat_map(member => [member.blocks] + member.batch)
   for member in all {
     sharers = member.blocks.map(block => holdings.count(blocks => blocks.has(block)))
@@ -473,16 +449,16 @@ test "workers that come and go never hide their parent's memory, and a fork's co
     if all.is_empty() { return }
     has_let_go = has_let_go or deed is :free | :overwrite | :end
     appear_together(all)
-    readings = sampler.sample(10).readings
+    readings = sampler.sample(root).readings
     for program, members in all.group_by(member => member.process.program[..]) {
-      charged = readings.filter(each => each.stage == program).sum(each => each.needed)
+      in_stage = readings.filter(each => each.stage == program).sum(each => each.needed)
       held = Set.of(members.flat_map(member => member.blocks)).size * block_kib * kib
-      expect charged <= held
-      expect members.all(member => charged >= member.blocks.size * block_kib * kib)
+      expect in_stage <= held
+      expect members.all(member => in_stage >= member.blocks.size * block_kib * kib)
 
       // Only then can it be unclear which pages two of them share. Shares are rounded down.
       is_unclear = has_let_go and members.any(member => not member.batch.is_empty())
-      expect is_unclear or charged > held - mib
+      expect is_unclear or in_stage > held - mib
     }
   }
 }
@@ -500,14 +476,14 @@ test "nor do they hide the shared memory that it has touched, even beside a serv
   var sampler = sampler_above([12, 11], [50])
   mapped: List<(Int, Int)> = if is_elsewhere { [] } else { [(2, 900)] }
   appear_with(loader, mapped, touched, share: Int(touched) / (Int(workers) + 1))
-  expect sampler.charged() == [0, Int(touched), Int(served)]
+  expect charged(edit sampler) == [0, Int(touched), Int(served)]
 }
 
 test "a page that one process has mapped twice counts once" {
   set_machine_shared(5000 * mib)
   var sampler = sampler_above([11])
   appear_with(loader, [(1, 100), (1, 100)], 200, share: 100)
-  expect sampler.charged() == [100]
+  expect charged(edit sampler) == [100]
 }
 
 test "what a fork has made is remembered, even if a listing overlooks it" {
@@ -515,13 +491,13 @@ test "what a fork has made is remembered, even if a listing overlooks it" {
   parent = FakeProcess { pid: 11, program: "ways", inherited: 100, children: [12] }
   fork = FakeProcess { pid: 12, program: "ways", stack: 11, is_fork: true, inherited: 100 }
   for process in [parent, fork] { process.appear() }
-  expect sampler.described() == "ways=0 ways=100"
+  expect described(edit sampler) == "ways=0 ways=100"
   FakeProcess { ..parent, children: [] }.appear()
-  expect sampler.described() == "ways=100"
+  expect described(edit sampler) == "ways=100"
 
   // Each has built an index, which brief workers have too.
   for process in [parent, fork] { FakeProcess { ..process, inherited: 600 }.appear() }
-  expect sampler.described() == "ways=500 ways=600"
+  expect described(edit sampler) == "ways=500 ways=600"
 }
 
 test "shared memory counts once among processes that hide their shares" {
@@ -532,7 +508,7 @@ test "shared memory counts once among processes that hide their shares" {
     for file in ["smaps_rollup", "maps"] { Fs.denied.push("/proc/{pid}/task/{pid}/{file}") }
   }
 
-  expect sampler.sample(10).readings.sum(each => each.needed) == 24 << 20
+  expect total_charged(edit sampler) == 24 << 20
 }
 
 test "a reading has the faults of every thread, and a sample has the machine's huge pages" {
@@ -549,7 +525,7 @@ test "a reading has the faults of every thread, and a sample has the machine's h
   process.appear()
   io.save("/proc/11/stat", FakeProcess { ..process, faults: 7 }.stat())
   io.save("/proc/vmstat", "pgfault 9\nthp_fault_alloc 3\nthp_fault_fallback 5\n")
-  sample = sampler.sample(10)
+  sample = sampler.sample(root)
   expect sample.totals.huge_faulted == 6 << 20
   reading = sample.readings[0]
   expect reading.faulted == 28 * kib and reading.anonymous == 140 * kib
@@ -558,7 +534,7 @@ test "a reading has the faults of every thread, and a sample has the machine's h
 
 test "the faults of processes that have ended are counted once, wherever they are" {
   var sampler = sampler_above([])
-  FakeProcess { pid: 10, program: "root", children: [11], faults: 9, child_faults: 1 }.appear()
+  FakeProcess { pid: root, program: "root", children: [11], faults: 9, child_faults: 1 }.appear()
   FakeProcess { pid: 11, program: "sh", children: [12, 13], faults: 9, child_faults: 20 }.appear()
   zombie = FakeProcess { pid: 12, program: "sh", state: "Z", faults: 300, child_faults: 4000 }
   for ended in [zombie, FakeProcess { ..zombie, pid: 13, state: "X" }] {
@@ -567,7 +543,7 @@ test "the faults of processes that have ended are counted once, wherever they ar
   }
 
   io.save("/proc/stat", "ctxt 5\nprocesses 77\nprocs_running 1\n")
-  expect sampler.sample(10).totals == Totals { started: 77, ended_faulted: 4321 * 4096 }
+  expect sampler.sample(root).totals == Totals { started: 77, ended_faulted: 4321 * 4096 }
 }
 
 test "a process that hides its shares is counted by whole pages" {
@@ -582,7 +558,7 @@ test "a process that hides its shares is counted by whole pages" {
   }.appear()
 
   Fs.denied = ["/proc/11/task/11/smaps_rollup"]
-  expect sampler.described() == "ways=143"
+  expect described(edit sampler) == "ways=143"
 }
 
 test "a fork counts once it sleeps or works, and a vfork never does" {
@@ -590,11 +566,11 @@ test "a fork counts once it sleeps or works, and a vfork never does" {
   FakeProcess { pid: 11, program: "tiles", private: 100, children: [12] }.appear()
   fork = FakeProcess { pid: 12, program: "tiles", private: 50, is_fork: true }
   FakeProcess { ..fork, state: each("R", "D") }.appear()
-  for _ in 0..3 { expect sampler.described() == "tiles=100" }
-  expect sampler.sample(10).skipped == [ProcessId { pid: 12, start_time: 777 }]
+  for _ in 0..3 { expect described(edit sampler) == "tiles=100" }
+  expect sampler.sample(root).skipped == [ProcessId { pid: 12, start_time: 777 }]
 
   each(fork, FakeProcess { ..fork, state: "R", cpu_ticks: 2 }).appear()
-  expect sampler.described() == "tiles=100 tiles=50"
+  expect described(edit sampler) == "tiles=100 tiles=50"
 }
 
 test "a process is read through another thread once its first has exited" {
@@ -602,25 +578,26 @@ test "a process is read through another thread once its first has exited" {
   first = FakeProcess { pid: 11, program: "ways" }
   first.appear()
   io.save("{first.folder()}/stat", first.stat(address_space: 0))
-  expect sampler.described() == ""
+  expect described(edit sampler) == ""
   FakeProcess { ..first, thread: 12, private: 7 }.appear()
-  expect sampler.described() == "ways=7"
+  expect described(edit sampler) == "ways=7"
 }
 
 test "a process that ends while it's read is left out" {
   var sampler = sampler_above([20])
+  Machine.processes[20] = ProcessInfo { name: "python3.11", parent: root, memory: none }
   ending = FakeProcess { pid: 20, program: "ways", private: 7 }
   ending.appear()
   files = each("stat", "cmdline smaps_rollup status", "smaps_rollup", "status")
   for file in files.words() { io.remove("{ending.folder()}/{file}") }
-  expect sampler.described() == ""
+  expect described(edit sampler) == ""
 }
 
 test "a file that makes no sense isn't taken for an ended process" {
   var sampler = sampler_above([11])
   FakeProcess { pid: 11, program: "ways" }.appear()
   io.save("/proc/11/task/11/stat", "11 (ways) S")
-  expect sampler.sample(10) fails proc.Garbled { pid: 11 }
+  expect sampler.sample(root) fails proc.Garbled { pid: 11 }
 }
 
 test "an impossible count of faults is an error" {
@@ -628,7 +605,7 @@ test "an impossible count of faults is an error" {
   (faults, child_faults, huge) = each((1 << 53, 0, 0), (0, 1 << 53, 0), (0, 0, 1 << 43))
   FakeProcess { pid: 11, program: "ways", faults, child_faults }.appear()
   io.save("/proc/vmstat", "pgfault 9\nthp_fault_alloc {huge}\n")
-  expect sampler.sample(10) fails error.Error { .. }
+  expect sampler.sample(root) fails error.Error { .. }
 }
 
 const database = FakeProcess { pid: 50, program: "db", private: 100, children: [51] }
@@ -641,60 +618,47 @@ test "a server's processes are sampled with the importer's, once however they're
 
   servers: List<Int> = each([50], [50, 50], [50, 51])
   var sampler = sampler_above([11], servers)
-  expect sampler.described() == "db=100 load=1 worker=20"
-  expect sampler.sample(10).readings.map(each => each.is_server) == [false, true, true]
+  expect described(edit sampler) == "db=100 load=1 worker=20"
+  expect sampler.sample(root).readings.map(each => each.is_server) == [false, true, true]
 }
 
 test "a server's later descendants are watched too, even once they've lost their parent" {
   database.appear()
   var sampler = sampler_above([], [50])
-  expect sampler.described() == "db=100"
+  expect described(edit sampler) == "db=100"
   backend.appear()
-  expect sampler.described() == "db=100 worker=20"
+  expect described(edit sampler) == "db=100 worker=20"
 
   FakeProcess { ..database, children: [] }.appear()
   FakeProcess { ..backend, children: [52] }.appear()
   FakeProcess { pid: 52, program: "helper", private: 3 }.appear()
   _ = sampler.begin_trial()
-  expect sampler.described() == "db=100 helper=3 worker=20"
+  expect described(edit sampler) == "db=100 helper=3 worker=20"
 }
 
 test "a process that takes a server's number isn't watched" {
   database.appear()
   var sampler = sampler_above([], [50])
-  expect sampler.described() == "db=100"
+  expect described(edit sampler) == "db=100"
   for process in [FakeProcess { ..database, start_time: 778 }, backend] { process.appear() }
-  expect sampler.described() == ""
+  expect described(edit sampler) == ""
 }
 
 test "a server that adopts mapfit isn't charged for it, or for the importer" {
   FakeProcess { ..database, children: [4242] }.appear()
-  FakeProcess { pid: 4242, program: "mapfit", private: 9, children: [10] }.appear()
+  FakeProcess { pid: 4242, program: "mapfit", private: 9, children: [root] }.appear()
   FakeProcess { pid: 11, program: "load", private: 1 }.appear()
   var sampler = sampler_above([11], [50])
-  expect sampler.described() == "db=100 load=1"
+  expect described(edit sampler) == "db=100 load=1"
 }
 
 test "the faults of a server's ended workers are kept apart from the importer's" {
   FakeProcess { ..database, faults: 9, child_faults: 300 }.appear()
   FakeProcess { pid: 11, program: "load", child_faults: 20 }.appear()
   var sampler = sampler_above([11], [50])
-  expect sampler.sample(10).totals
+  expect sampler.sample(root).totals
     == Totals { ended_faulted: 20 * 4096, servers_ended_faulted: 300 * 4096 }
 }
-
-// The amounts are in MiB. It has mapped each of `mapped`, which is a region's number and its size.
-fn appear_with(process: FakeProcess, mapped: [(Int, Int)], touched: Int = 0, share: Int? = none) {
-  sharer = FakeProcess { ..process, shared: touched << 10 }
-  sharer.appear()
-  io.save("{sharer.folder()}/smaps_rollup", sharer.rollup(0, (share else touched) << 10))
-  sharer.set_maps(mapped.map(((number, size)) => FakeRegion { number, size: size * mib }))
-}
-
-fn Sampler.charged(edit self) -> List<Int> { @sample(10).readings.map(each => each.needed >> 20) }
-
-const loader = FakeProcess { pid: 11, program: "load" }
-const bare_database = FakeProcess { pid: 50, program: "db" }
 
 // The server's region was filled before the trial, and the importer's during it.
 test "earlier shared memory counts only as far as the server's regions have room" (
@@ -709,7 +673,7 @@ test "earlier shared memory counts only as far as the server's regions have room
 
   appear_with(loader, [(2, own_filled + own.untouched)], own.seen)
   set_machine_shared((filled + others + own_filled) * mib)
-  expect sampler.charged() == [own_filled, filled + min(others, served.untouched)]
+  expect charged(edit sampler) == [own_filled, filled + min(others, served.untouched)]
 }
 
 test "a server's shared memory counts once, though the importer shares it" {
@@ -718,7 +682,7 @@ test "a server's shared memory counts once, though the importer shares it" {
   var sampler = sampler_above([11], [50])
   appear_with(bare_database, [(1, 300)], 200, share: 100)
   appear_with(loader, [(1, 300)], 200, share: 100)
-  expect sampler.charged() == [100, 200]
+  expect charged(edit sampler) == [100, 200]
 }
 
 test "a private mapping of a server's file counts once too, and one of /dev/zero is no region" {
@@ -732,7 +696,7 @@ test "a private mapping of a server's file counts once too, and one of /dev/zero
   }
 
   var sampler = sampler_above([11], [50])
-  expect sampler.charged() == [100, 100]
+  expect charged(edit sampler) == [100, 100]
 }
 
 // What a process does with a region, round and round. While it's `detached`, the region has left
@@ -801,7 +765,7 @@ test "a server's page counts once, however the importer maps and unmaps it durin
   first: Phase = if was_seen_mapped { :touched } else { :unmapped }
   var kernel = Overlay { live: RemappingProc { phases: [first; 2] } }
   var sampler = with Fs = edit kernel { sampler_above([11, 12], [50]) }
-  expect (with Fs = edit kernel { sampler.charged().sum() }) == 24
+  expect (with Fs = edit kernel { charged(edit sampler).sum() }) == 24
 
   kernel.live.phases = phases
   for mover in moves {
@@ -809,8 +773,7 @@ test "a server's page counts once, however the importer maps and unmaps it durin
     kernel.live.moves.push(if may_move { mover } else { :nobody })
   }
 
-  expect (with Fs = edit kernel { sampler.sample(10).readings.sum(each => each.needed) })
-    == 24 << 20
+  expect (with Fs = edit kernel { total_charged(edit sampler) }) == 24 << 20
 }
 
 // The server has another region each time that its maps are read.
@@ -828,7 +791,7 @@ test "a server's region isn't added to one that replaces it during a sample" {
   set_machine_shared(5000 * mib)
   appear_with(bare_database, [], 200)
   var sampler = sampler_above([], [50]), kernel = Overlay { live: RotatingProc {} }
-  expect (with Fs = edit kernel { sampler.charged() }) == [200]
+  expect (with Fs = edit kernel { charged(edit sampler) }) == [200]
 }
 
 test "a server's shared memory still counts when other programs free theirs" {
@@ -837,7 +800,7 @@ test "a server's shared memory still counts when other programs free theirs" {
   var sampler = sampler_above([11], [50])
   appear_with(loader, [(2, 900)], 40)
   set_machine_shared(each(340, 1000) * mib)
-  expect sampler.charged() == [40, 300]
+  expect charged(edit sampler) == [40, 300]
 }
 
 test "a server's shared memory isn't taken for the importer's once it's freed, or written to" {
@@ -853,12 +816,12 @@ test "a server's shared memory isn't taken for the importer's once it's freed, o
   appear_with(loader, [])
   loader.set_maps([cache, FakeRegion { number: 2, size: 64 * mib }])
   write_cache(1, 256, Clock.now())
-  expect sampler.charged() == [0, 1]
+  expect charged(edit sampler) == [0, 1]
 
   appear_with(bare_database, [])
   appear_with(loader, [(2, 900)])
   set_machine_shared(100 * mib)
-  expect sampler.charged() == [0, 0]
+  expect charged(edit sampler) == [0, 0]
 }
 
 test "each server is charged only as far as its own regions have room" {
@@ -866,9 +829,9 @@ test "each server is charged only as far as its own regions have room" {
   appear_with(bare_database, [(1, 300)], 20)
   appear_with(FakeProcess { pid: 60, program: "cache" }, [(2, 400), (3, 50)])
   var sampler = sampler_above([], [50, 60])
-  expect sampler.charged() == [300, 450]
+  expect charged(edit sampler) == [300, 450]
   set_machine_shared(600 * mib)
-  expect sampler.charged() == [150, 450]
+  expect charged(edit sampler) == [150, 450]
 }
 
 test "the shared memory of a server that hides its shares counts once, beside the importer's" {
@@ -882,9 +845,9 @@ test "the shared memory of a server that hides its shares counts once, beside th
 
   var sampler = sampler_above([11], [50])
   appear_with(loader, [(1, 300)], 300, share: 100)
-  expect sampler.charged() == [100, 200, 0]
+  expect charged(edit sampler) == [100, 200, 0]
 
   appear_with(loader, [(2, 900)], 40)
   set_machine_shared((others + 340) * mib)
-  expect sampler.charged() == [40, 300, 0]
+  expect charged(edit sampler) == [40, 300, 0]
 }
