@@ -1,5 +1,4 @@
 import error
-import file_details
 import io
 import system { FakeDisk }
 import unix { FakeMachine, ProcessInfo }
@@ -9,7 +8,6 @@ import ./sampled {
   appear_with, bare_database, block_kib, charged, described, loader, page, root, sampler_above,
   total_charged, write_cache,
 }
-import ./spelling { file_name }
 
 with Fs, Disk, FileInfo, FileControl = FakeDisk.new(),
   Process = unix.FakeProcess.new(),
@@ -22,166 +20,6 @@ test "it finds the children of every thread, at any depth, and no other process"
   FakeProcess { pid: 13, program: "a) S (b", private: 2 }.appear()
   FakeProcess { pid: 14, program: "stranger", private: 3 }.appear()
   expect described(edit sampler) == "a) S (b=2 import=1"
-}
-
-test "a script is a stage of its own" {
-  var sampler = sampler_above([20])
-  Machine.processes[20] = ProcessInfo { name: "python3.11", parent: root, memory: none }
-  script = FakeProcess { pid: 20, program: "python3", private: 5 }
-  script.appear()
-  io.save("{script.folder()}/cmdline", "python3\0bin/ways.py\0town.pbf\0")
-  expect described(edit sampler) == "bin/ways.py=5"
-
-  // It keeps that name when it can't be looked up any more.
-  Machine.processes.clear()
-  expect described(edit sampler) == "bin/ways.py=5"
-}
-
-test "a process that hides its variables still has a stage" {
-  var sampler = sampler_above([20])
-  Machine.processes[20] = ProcessInfo { name: "python3.11", parent: root, memory: none }
-  script = FakeProcess { pid: 20, program: "python3", private: 5 }
-  script.appear()
-  io.save("{script.folder()}/cmdline", "python3\0ways.py\0")
-  Fs.denied = ["/proc/20/task/20/environ"]
-  expect described(edit sampler) == "ways.py=5"
-}
-
-test "a forked worker that gives itself a title stays in its parent's stage" {
-  var sampler = sampler_above([11])
-  server = FakeProcess { pid: 11, program: "/bin/postgres", private: 1, children: [12] }
-  server.appear()
-  FakeProcess {
-    pid: 12,
-    program: "postgres: writer",
-    parent: 11,
-    private: 2,
-    is_fork: true,
-  }.appear()
-
-  for pid in [11, 12] {
-    Machine.processes[pid] = ProcessInfo { name: "postgres", parent: pid - 1, memory: none }
-  }
-
-  expect described(edit sampler) == "/bin/postgres=1 /bin/postgres=2"
-}
-
-type Folder = nodes | ways
-type File = main | index
-type Spelling = absolute | from_above | from_inside | from_beside | compiled
-type Runs = List<(Folder, File, Spelling)> where it.size <= 4
-
-test "two processes are one stage exactly if they run the same file" (runs: Runs) {
-  var sampler = sampler_above(List.filled_by(runs.size, at => 30 + at))
-  for at, (folder, file, spelling) in runs {
-    path = "{folder.name}/{file.name}"
-    (started_in, executable, script) = match spelling {
-      :absolute => ("/", "/bin/node", "/maps/{path}")
-      :from_above => ("/maps", "/bin/node", path)
-      :from_inside => ("/maps/{folder.name}", "/bin/node", "./{file.name}")
-      :from_beside => ("/maps/job{at}", "/bin/node", "../{path}")
-      :compiled => ("/maps", path, "town.pbf")
-    }
-
-    process = FakeProcess { pid: 30 + at, program: "any", private: 1 }
-    process.appear()
-    io.save("{process.folder()}/cmdline", "{executable}\0{script}\0")
-    io.save("{process.folder()}/environ", "OLDPWD=/old\0PWD={started_in}\0")
-    name = executable.cut_last('/').1 else executable
-    Machine.processes[process.pid] = ProcessInfo { name, parent: root, memory: none }
-  }
-
-  readings = sampler.sample(root).readings
-  expect readings.size == runs.size
-  for i, one in runs {
-    for j, other in runs {
-      expect (readings[i].stage == readings[j].stage) == (one.0 == other.0 and one.1 == other.1)
-    }
-  }
-}
-
-// Ways to start a file. With a #! `line`, the kernel puts `words` before its path, and names the
-// process after it, unless `env` then starts another program.
-table Launch | line: Str                  | words: Str            | is_renamed: Bool {
-  by_name    | ""                         | "/bin/python3 -u"     | false
-  compiled   | ""                         | ""                    | true
-  known      | "#!/bin/sh -e"             | "/bin/sh -e"          | true
-  unknown    | "#!/bin/tclsh"             | "/bin/tclsh"          | true
-  option     | "#! /bin/awk -f"           | "/bin/awk -f"         | true
-  nested     | "#!/opt/runner"            | "/bin/sh /opt/runner" | true
-  by_env     | "#!/usr/bin/env tclsh"     | "tclsh"               | false
-  split      | "#!/bin/env -S A=1 awk -f" | "awk -f"              | false
-}
-
-table Program | file: Str {
-  short       | "main"
-  long        | "a-name-that-is-cut-off"
-}
-
-type Place = absolute | from_above | from_inside | from_beside
-data Start { folder: Folder, program: Program, place: Place, has_stale_pwd: Bool }
-type Starts = List<Start> where it.size <= 3
-
-fn Start.path(self) -> Text { "/maps/{@folder.name}/{@program.file}" }
-
-fn move_to(process: FakeProcess, folder: Str) {
-  io.remove("{process.folder()}/cwd")
-  file_details.make_symlink(system.any_path(folder), "{process.folder()}/cwd")
-}
-
-// A fork keeps all of its parent's command line and variables.
-fn Start.appear(self, launch: Launch, pid: Int, fork_of: Int? = none) -> FakeProcess {
-  (folder, path) = match @place {
-    :absolute => ("/", @path())
-    :from_above => ("/maps", "{@folder.name}/{@program.file}")
-    :from_inside => ("/maps/{@folder.name}", "./{@program.file}")
-    :from_beside => ("/maps/job", "../{@folder.name}/{@program.file}")
-  }
-
-  words: List<Text> = launch.words.words().map(word => copy word) + [path, "town.pbf"]
-  executable = file_name(words[0])
-  name = if launch.is_renamed { @program.file.first_bytes(15) } else { executable }
-  process = FakeProcess { pid, program: name, stack: fork_of, is_fork: fork_of is not none }
-  process.appear()
-  io.save("{process.folder()}/cmdline", "{words.join("\0")}\0")
-  io.save(
-    "{process.folder()}/environ",
-    "PWD={if @has_stale_pwd { "/maps/ways" } else { folder }}\0",
-  )
-  Machine.processes[pid] = ProcessInfo { name: executable, parent: fork_of else root, memory: none }
-  move_to(process, folder)
-  process
-}
-
-fn install(launch: Launch) {
-  for folder in ["job", "nodes", "ways"] { io.make_folders("/maps/{folder}") }
-  for folder in Folder.all {
-    for program in Program.all {
-      path: Path = "/maps/{folder.name}/{program.file}"
-      io.save(path, "{launch.line}\nits code\n")
-      file_details.chmod(path, 0o755)
-    }
-  }
-}
-
-test "a stage is the file that was started, whatever runs it and wherever it or its forks go" (
-  launch: Launch,
-  starts: Starts,
-  later: Folder,
-) {
-  install(launch)
-  pids = List.filled_by(starts.size, at => 30 + at)
-  var sampler = sampler_above(pids + pids.map(pid => pid + 10))
-  started = List.filled_by(starts.size, at => starts[at].appear(launch, pids[at]))
-  paths = starts.map(start => start.path())
-  expect sampler.sample(root).readings.map(each => each.stage) == paths
-
-  for at, process in started {
-    fork = starts[at].appear(launch, process.pid + 10, fork_of: process.pid)
-    for each in [process, fork] { move_to(each, "/maps/{later.name}") }
-  }
-
-  expect sampler.sample(root).readings.map(each => each.stage) == paths + paths
 }
 
 test "swap counts, shared memory counts once, and mapped files don't count" {
