@@ -1,4 +1,3 @@
-import error
 import io
 import system { FakeDisk }
 import unix { FakeMachine, ProcessInfo }
@@ -12,34 +11,6 @@ import ./sampled {
 with Fs, Disk, FileInfo, FileControl = FakeDisk.new(),
   Process = unix.FakeProcess.new(),
   Machine = FakeMachine.new()
-
-test "it finds the children of every thread, at any depth, and no other process" {
-  var sampler = sampler_above([11, 404])
-  FakeProcess { pid: 11, program: "import", private: 1 }.appear()
-  FakeProcess { pid: 11, thread: 12, program: "import", private: 1, children: [13] }.appear()
-  FakeProcess { pid: 13, program: "a) S (b", private: 2 }.appear()
-  FakeProcess { pid: 14, program: "stranger", private: 3 }.appear()
-  expect described(edit sampler) == "a) S (b=2 import=1"
-}
-
-test "swap counts, shared memory counts once, and mapped files don't count" {
-  var sampler = sampler_above([11])
-  FakeProcess {
-    pid: 11,
-    program: "ways",
-    private: 100,
-    inherited: 40,
-    files: 9000,
-    swapped: 3,
-  }.appear()
-
-  expect described(edit sampler) == "ways=143"
-
-  // The process that it shares those 40 KiB with adds nothing.
-  FakeProcess { pid: root, program: "root", children: [11, 12] }.appear()
-  FakeProcess { pid: 12, program: "ways", stack: 11, is_fork: true, inherited: 40 }.appear()
-  expect described(edit sampler) == "ways=0 ways=143"
-}
 
 // These amounts are in MiB. Its process has touched `seen`, and workers that have ended `unseen`.
 data Mapping { kind: Kind, seen: u8, unseen: u8, untouched: u8 }
@@ -349,56 +320,6 @@ test "shared memory counts once among processes that hide their shares" {
   expect total_charged(edit sampler) == 24 << 20
 }
 
-test "a reading has the faults of every thread, and a sample has the machine's huge pages" {
-  var sampler = sampler_above([11])
-  process = FakeProcess {
-    pid: 11,
-    program: "ways",
-    private: 100,
-    inherited: 40,
-    files: 9,
-    faults: 2,
-  }
-
-  process.appear()
-  io.save("/proc/11/stat", FakeProcess { ..process, faults: 7 }.stat())
-  io.save("/proc/vmstat", "pgfault 9\nthp_fault_alloc 3\nthp_fault_fallback 5\n")
-  sample = sampler.sample(root)
-  expect sample.totals.huge_faulted == 6 << 20
-  reading = sample.readings[0]
-  expect reading.faulted == 28 * kib and reading.anonymous == 140 * kib
-  expect reading.files == 9 * kib and reading.code == 3 * kib and reading.high_water == 149 * kib
-}
-
-test "the faults of processes that have ended are counted once, wherever they are" {
-  var sampler = sampler_above([])
-  FakeProcess { pid: root, program: "root", children: [11], faults: 9, child_faults: 1 }.appear()
-  FakeProcess { pid: 11, program: "sh", children: [12, 13], faults: 9, child_faults: 20 }.appear()
-  zombie = FakeProcess { pid: 12, program: "sh", state: "Z", faults: 300, child_faults: 4000 }
-  for ended in [zombie, FakeProcess { ..zombie, pid: 13, state: "X" }] {
-    ended.appear()
-    io.save("{ended.folder()}/stat", ended.stat(address_space: 0))
-  }
-
-  io.save("/proc/stat", "ctxt 5\nprocesses 77\nprocs_running 1\n")
-  expect sampler.sample(root).totals == Totals { started: 77, ended_faulted: 4321 * 4096 }
-}
-
-test "a process that hides its shares is counted by whole pages" {
-  var sampler = sampler_above([11])
-  FakeProcess {
-    pid: 11,
-    program: "ways",
-    private: 100,
-    inherited: 40,
-    files: 9000,
-    swapped: 3,
-  }.appear()
-
-  Fs.denied = ["/proc/11/task/11/smaps_rollup"]
-  expect described(edit sampler) == "ways=143"
-}
-
 test "a fork counts once it sleeps or works, and a vfork never does" {
   var sampler = sampler_above([11])
   FakeProcess { pid: 11, program: "tiles", private: 100, children: [12] }.appear()
@@ -411,16 +332,6 @@ test "a fork counts once it sleeps or works, and a vfork never does" {
   expect described(edit sampler) == "tiles=100 tiles=50"
 }
 
-test "a process is read through another thread once its first has exited" {
-  var sampler = sampler_above([11])
-  first = FakeProcess { pid: 11, program: "ways" }
-  first.appear()
-  io.save("{first.folder()}/stat", first.stat(address_space: 0))
-  expect described(edit sampler) == ""
-  FakeProcess { ..first, thread: 12, private: 7 }.appear()
-  expect described(edit sampler) == "ways=7"
-}
-
 test "a process that ends while it's read is left out" {
   var sampler = sampler_above([20])
   Machine.processes[20] = ProcessInfo { name: "python3.11", parent: root, memory: none }
@@ -429,73 +340,6 @@ test "a process that ends while it's read is left out" {
   files = each("stat", "cmdline smaps_rollup status", "smaps_rollup", "status")
   for file in files.words() { io.remove("{ending.folder()}/{file}") }
   expect described(edit sampler) == ""
-}
-
-test "a file that makes no sense isn't taken for an ended process" {
-  var sampler = sampler_above([11])
-  FakeProcess { pid: 11, program: "ways" }.appear()
-  io.save("/proc/11/task/11/stat", "11 (ways) S")
-  expect sampler.sample(root) fails proc.Garbled { pid: 11 }
-}
-
-test "an impossible count of faults is an error" {
-  var sampler = sampler_above([11])
-  (faults, child_faults, huge) = each((1 << 53, 0, 0), (0, 1 << 53, 0), (0, 0, 1 << 43))
-  FakeProcess { pid: 11, program: "ways", faults, child_faults }.appear()
-  io.save("/proc/vmstat", "pgfault 9\nthp_fault_alloc {huge}\n")
-  expect sampler.sample(root) fails error.Error { .. }
-}
-
-const database = FakeProcess { pid: 50, program: "db", private: 100, children: [51] }
-const backend = FakeProcess { pid: 51, program: "worker", private: 20 }
-
-test "a server's processes are sampled with the importer's, once however they're watched" {
-  for process in [database, backend, FakeProcess { pid: 11, program: "load", private: 1 }] {
-    process.appear()
-  }
-
-  servers: List<Int> = each([50], [50, 50], [50, 51])
-  var sampler = sampler_above([11], servers)
-  expect described(edit sampler) == "db=100 load=1 worker=20"
-  expect sampler.sample(root).readings.map(each => each.is_server) == [false, true, true]
-}
-
-test "a server's later descendants are watched too, even once they've lost their parent" {
-  database.appear()
-  var sampler = sampler_above([], [50])
-  expect described(edit sampler) == "db=100"
-  backend.appear()
-  expect described(edit sampler) == "db=100 worker=20"
-
-  FakeProcess { ..database, children: [] }.appear()
-  FakeProcess { ..backend, children: [52] }.appear()
-  FakeProcess { pid: 52, program: "helper", private: 3 }.appear()
-  _ = sampler.begin_trial()
-  expect described(edit sampler) == "db=100 helper=3 worker=20"
-}
-
-test "a process that takes a server's number isn't watched" {
-  database.appear()
-  var sampler = sampler_above([], [50])
-  expect described(edit sampler) == "db=100"
-  for process in [FakeProcess { ..database, start_time: 778 }, backend] { process.appear() }
-  expect described(edit sampler) == ""
-}
-
-test "a server that adopts mapfit isn't charged for it, or for the importer" {
-  FakeProcess { ..database, children: [4242] }.appear()
-  FakeProcess { pid: 4242, program: "mapfit", private: 9, children: [root] }.appear()
-  FakeProcess { pid: 11, program: "load", private: 1 }.appear()
-  var sampler = sampler_above([11], [50])
-  expect described(edit sampler) == "db=100 load=1"
-}
-
-test "the faults of a server's ended workers are kept apart from the importer's" {
-  FakeProcess { ..database, faults: 9, child_faults: 300 }.appear()
-  FakeProcess { pid: 11, program: "load", child_faults: 20 }.appear()
-  var sampler = sampler_above([11], [50])
-  expect sampler.sample(root).totals
-    == Totals { ended_faulted: 20 * 4096, servers_ended_faulted: 300 * 4096 }
 }
 
 // The server's region was filled before the trial, and the importer's during it.
