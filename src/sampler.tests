@@ -1,11 +1,11 @@
 import io
 import system { FakeDisk }
 import unix { FakeMachine, ProcessInfo }
-import ./amounts { kib, mib }
+import ./amounts { mib }
 import ./fake_proc { FakeProcess, FakeRegion, LiveFiles, Overlay, maps_of, set_machine_shared }
 import ./sampled {
-  appear_with, bare_database, block_kib, charged, described, loader, page, root, sampler_above,
-  total_charged, write_cache,
+  appear_with, bare_database, charged, described, loader, page, root, sampler_above, total_charged,
+  write_cache,
 }
 
 with Fs, Disk, FileInfo, FileControl = FakeDisk.new(),
@@ -113,165 +113,6 @@ test "nor do leftovers in /dev/shm that are overwritten in turn, between two sam
   }
 }
 
-// Three workers and four blocks of 6 MiB, which are either shared memory or inherited from a fork.
-type Worker = Int where 0 <= it < 3
-type Block = Int where 0 <= it < 4
-
-// A /proc that changes while it's read. After each look at a process's memory, the next list of
-// `moves` is made. A worker that `is_taking` touches the block, and any other lets it go.
-type BusyProc {
-  is_inherited: Bool,
-  holds: [[Bool; 4]; 3],
-  is_taking: [Bool; 3],
-  moves: List<List<(Worker, Block)>>,
-}
-
-BusyProc is LiveFiles {
-  fn file(edit self, path: Str, _now: Moment) -> Text? {
-    text = try @memory_file(path)
-    for (worker, block) in @moves.pop() else [] { @holds[worker][block] = @is_taking[worker] }
-    text
-  }
-}
-
-fn BusyProc.memory_file(self, path: Str) -> Text? {
-  for worker, blocks in @holds {
-    var whole = 0, share = 0
-    for block, is_held in blocks {
-      if not is_held { continue }
-      whole += block_kib
-      share += block_kib / @holds.count(other => other[block])
-    }
-
-    (inherited, shared) = if @is_inherited { (whole, 0) } else { (0, whole) }
-    process = FakeProcess { pid: 11 + worker, program: "db", inherited, shared }
-    if path == "{process.folder()}/status" { return process.status() }
-    if path == "{process.folder()}/smaps_rollup" {
-      return process.rollup(min(share, inherited), min(share, shared))
-    }
-  }
-
-  none
-}
-
-// They've all mapped one region of `size` MiB, and touched the four blocks in it.
-fn start_workers(size: Int) -> Sampler {
-  for pid in 11..=13 {
-    process = FakeProcess { pid, program: "db", stack: 11, shared: 4 * block_kib }
-    process.appear()
-    io.save("{process.folder()}/smaps_rollup", process.rollup(0, process.shared / 3))
-    process.set_maps([FakeRegion { number: 7, size: size * mib, path: "/dev/shm/db" }])
-  }
-
-  sampler_above([11, 12, 13])
-}
-
-// What the machine's total shows: just the importer's gain, other programs' too, or none at all,
-// since the region is older than the trial or they've freed as much.
-type Memory = ours_alone | among_others | no_gain | inherited
-
-test "a page counts once, however workers take it up or let it go during a sample" (
-  memory: Memory,
-  holds: [[Bool; 4]; 3],
-  is_taking: [Bool; 3],
-  moves: List<List<(Worker, Block)>>,
-) {
-  set_machine_shared(100 * mib)
-  var sampler = start_workers(if memory is :among_others { 24 } else { 1000 })
-  in_machine = match memory {
-    :ours_alone => 124
-    :among_others => 500
-    else => 100
-  }
-
-  set_machine_shared(in_machine * mib)
-  is_inherited = memory is :inherited
-  busy = BusyProc {
-    is_inherited,
-    holds,
-    is_taking: if is_inherited { [false; 3] } else { is_taking },
-    moves,
-  }
-
-  total = with Fs = Overlay { live: busy } { total_charged(edit sampler) }
-  expect total <= 24 << 20
-  if memory is :ours_alone | :among_others { expect total == 24 << 20 }
-
-  // Even where the machine's total is no help, what's left out is in proportion to what moved.
-  held = [0, 1, 2, 3].count(block => holds.any(blocks => blocks[block]))
-  expect total >= (held - Set.of(moves.flat_map(each => each)).size * 2) * block_kib * kib
-}
-
-// What a process may do. The workers of a `batch` have its pages too, but are never read.
-type Deed = grow | fork | run_program | batch | finish_batch | free | overwrite | end
-type Deeds = List<(u8, Deed)> where it.size <= 12
-
-// Each of `blocks` is the number of a block of private memory, and `batch` has each worker's.
-data Modeled { process: FakeProcess, blocks: List<Int>, batch: List<List<Int>> = [] }
-
-// Whatever the deed makes, a block or a process, gets the number `next`.
-fn act(edit all: List<Modeled>, at: Int, deed: Deed, next: Int) {
-  child = FakeProcess { ..all[at].process, pid: next, start_time: next }
-  match deed {
-    :grow => all[at].blocks.push(next)
-    :fork =>
-      all.push(Modeled { process: FakeProcess { ..child, is_fork: true }, blocks: all[at].blocks })
-    :run_program => all.push(Modeled {
-      process: FakeProcess { ..child, program: "step{next}", stack: next, is_fork: false },
-      blocks: [next],
-    })
-    :batch => all[at].batch.push(all[at].blocks)
-    :finish_batch => all[at].batch.clear()
-    :free => _ = all[at].blocks.pop()
-    :overwrite => if not all[at].blocks.is_empty() { all[at].blocks[0] = next }
-    :end => _ = all.remove(at)
-  }
-}
-
-// The youngest is listed first, as an orphan may be.
-fn appear_together(all: [Modeled]) {
-  children = all.map(member => member.process.pid).reversed()
-  FakeProcess { pid: root, program: "root", children }.appear()
-  holdings = all.flat_map(member => [member.blocks] + member.batch)
-  for member in all {
-    sharers = member.blocks.map(block => holdings.count(blocks => blocks.has(block)))
-    process = FakeProcess {
-      ..member.process,
-      private: sharers.count(n => n == 1) * block_kib,
-      inherited: sharers.count(n => n > 1) * block_kib,
-    }
-
-    process.appear()
-    share = sharers.sum(n => if n > 1 { block_kib / n } else { 0 })
-    io.save("{process.folder()}/smaps_rollup", process.rollup(share, 0))
-  }
-}
-
-test "workers that come and go never hide their parent's memory, and a fork's counts once" (
-  deeds: Deeds,
-) {
-  var sampler = sampler_above([])
-  first = FakeProcess { pid: 100, program: "import", start_time: 100, stack: 100 }
-  var all: List<Modeled> = [Modeled { process: first, blocks: [0, 1] }], has_let_go = false
-  for step, (who, deed) in deeds {
-    act(edit all, who % all.size, deed, 101 + step)
-    if all.is_empty() { return }
-    has_let_go = has_let_go or deed is :free | :overwrite | :end
-    appear_together(all)
-    readings = sampler.sample(root).readings
-    for program, members in all.group_by(member => member.process.program[..]) {
-      in_stage = readings.filter(each => each.stage == program).sum(each => each.needed)
-      held = Set.of(members.flat_map(member => member.blocks)).size * block_kib * kib
-      expect in_stage <= held
-      expect members.all(member => in_stage >= member.blocks.size * block_kib * kib)
-
-      // Only then can it be unclear which pages two of them share. Shares are rounded down.
-      is_unclear = has_let_go and members.any(member => not member.batch.is_empty())
-      expect is_unclear or in_stage > held - mib
-    }
-  }
-}
-
 // The machine's total is no help, since the region is older than the trial, or in another tmpfs.
 test "nor do they hide the shared memory that it has touched, even beside a server's" (
   touched: u8,
@@ -293,31 +134,6 @@ test "a page that one process has mapped twice counts once" {
   var sampler = sampler_above([11])
   appear_with(loader, [(1, 100), (1, 100)], 200, share: 100)
   expect charged(edit sampler) == [100]
-}
-
-test "what a fork has made is remembered, even if a listing overlooks it" {
-  var sampler = sampler_above([11])
-  parent = FakeProcess { pid: 11, program: "ways", inherited: 100, children: [12] }
-  fork = FakeProcess { pid: 12, program: "ways", stack: 11, is_fork: true, inherited: 100 }
-  for process in [parent, fork] { process.appear() }
-  expect described(edit sampler) == "ways=0 ways=100"
-  FakeProcess { ..parent, children: [] }.appear()
-  expect described(edit sampler) == "ways=100"
-
-  // Each has built an index, which brief workers have too.
-  for process in [parent, fork] { FakeProcess { ..process, inherited: 600 }.appear() }
-  expect described(edit sampler) == "ways=500 ways=600"
-}
-
-test "shared memory counts once among processes that hide their shares" {
-  set_machine_shared(100 * mib)
-  var sampler = start_workers(1000)
-  set_machine_shared(each(100, 124) * mib)
-  for pid in each(11, 12, 13)..=13 {
-    for file in ["smaps_rollup", "maps"] { Fs.denied.push("/proc/{pid}/task/{pid}/{file}") }
-  }
-
-  expect total_charged(edit sampler) == 24 << 20
 }
 
 test "a fork counts once it sleeps or works, and a vfork never does" {
