@@ -196,12 +196,12 @@ test "a stage that grew after its last sample is missed, even if it isn't the la
   expect is_missed_after_large_stage([seen, sample_of([], ended: 166)])
 }
 
-test "so is one that no sample saw, but not many small commands" {
+test "a stage that no sample saw is missed, but many small commands aren't" {
   expect is_missed_after_large_stage([sample_of([], ended: 190, started: 1)])
   expect not is_missed_after_large_stage([sample_of([], ended: 190, started: 200)])
 }
 
-test "so is one that grew and then became another program" {
+test "a stage that grew and then became another program is missed" {
   seen = sample_of([reading(3, "ways", 56 * mib)], ended: 100)
   next = reading(3, "gzip", mib)
   expect is_missed_after_large_stage([
@@ -220,7 +220,7 @@ test "a large stage's last faults aren't a small one's, even if they're reported
   expect not is_missed_after_large_stage([seen, late, sample_of([], ended: 1051)])
 }
 
-test "nor are a small stage's those of a large one that ended just before" {
+test "a small stage's last faults aren't put down to a large one that ended just before" {
   large = sample_of([reading(3, "ways", 900 * mib)], ended: 100)
   small = sample_of([reading(4, "gzip", 56 * mib)], ended: 1000)
   expect is_missed_after_large_stage([large, small, sample_of([], ended: 1090)])
@@ -262,7 +262,7 @@ test "nothing that a server did before the trial makes a lower bound" (past: Lis
   expect not outcome.is_lower_bound and outcome.peak == outcome.true_peak
 }
 
-test "but a spike during it does, even below the server's old mark" {
+test "a server's spike during the trial makes a lower bound, even below its old mark" {
   past: List<Step> = [:allocate(250), :free(200)]
   expect outcome_of([each(:allocate(20), :allocate_huge(20)), :free(20)], past).is_lower_bound
 }

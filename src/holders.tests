@@ -12,7 +12,7 @@ with Fs, Disk, FileInfo, FileControl = FakeDisk.new(),
   Machine = FakeMachine.new()
 
 // The machine's total is no help, since the region is older than the trial, or in another tmpfs.
-test "brief workers don't hide the shared memory that their parent has touched, even beside a server's" (
+test "brief workers don't hide their parent's shared memory, even beside a server's" (
   touched: u8,
   workers: u8,
   served: u8,

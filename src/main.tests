@@ -460,7 +460,8 @@ test "a database that's still growing is forecast up to its cap" with scenarios 
   })
 }
 
-test "one that has leveled off has a forecast only if its cap is near that level" with scenarios {
+test "a database that has leveled off has a forecast only if its cap is near that level"
+    with scenarios {
   with_tool(() => {
     save_trials(loads_beside("postgres", [300, 500, 900, 1000]), ["postgres"])
     report = """
@@ -865,25 +866,47 @@ test "a run isn't saved if the kernel killed a stage for memory, though the impo
   expect measured.exit_code == 1 and measured.log.contains("lack of memory")
 }
 
-// Each run takes a second, so those up to 0 come before the first.
+// Each of the three runs takes a second, and would have this ending. The first to be under way at
+// one of the moments `kills`, or when the server ends, is spoiled for `reason`. They're in ms.
+fn expect_spoiled(ending: Ending, reason: Str, kills: [Int] = [], server_end: Int? = none) {
+  largest_process = (if ending is :missed_peak { 900 } else { 100 }) << 20
+  measured = measure_with(
+    Script { ..one_second, resource_usage: (0, 0, largest_process) },
+    kills.map(time => Duration.from_ms(time)),
+    if ending is :hit_ceiling { "50M" } else { "1G" },
+    server: server_end.map(time => FakeServer {
+      held: 1,
+      ends: Clock.now() + Duration.from_ms(time),
+    }),
+  )
+
+  spared = [1000, 2000, 3000].count(end => {
+    not kills.any(time => 0 < time <= end) and not (server_end is some(time) and time <= end)
+  })
+
+  saved = if ending is :hit_ceiling { 1 } else { spared }
+  spoiled = if ending is :hit_ceiling or spared == 3 { 0 } else { 1 }
+  expect measured.saved == List.filled(saved, ending) and measured.started == saved + spoiled
+  expect measured.exit_code == spoiled and measured.log.count(reason) == spoiled
+}
+
+// Those up to 0 come before the first run.
 type Milliseconds = Int where -1000 <= it <= 4000
 
 test "just the runs before a kill for memory are saved, or one that's stopped at the ceiling" (
   kills: List<Milliseconds>,
   ending: Ending,
 ) {
-  largest_process = (if ending is :missed_peak { 900 } else { 100 }) << 20
-  measured = measure_with(
-    Script { ..one_second, resource_usage: (0, 0, largest_process) },
-    kills.map(time => Duration.from_ms(time)),
-    if ending is :hit_ceiling { "50M" } else { "1G" },
-  )
+  expect_spoiled(ending, "lack of memory", kills: kills.map(time => Int(time)))
+}
 
-  spared = [1000, 2000, 3000].count(end => not kills.any(time => 0 < time <= end))
-  saved = if ending is :hit_ceiling { 1 } else { spared }
-  spoiled = if ending is :hit_ceiling or spared == 3 { 0 } else { 1 }
-  expect measured.saved == List.filled(saved, ending) and measured.started == saved + spoiled
-  expect measured.exit_code == spoiled and measured.log.count("lack of memory") == spoiled
+type DuringRuns = Int where 0 < it <= 4000
+
+test "just the runs before a server's end are saved, or one that's stopped at the ceiling" (
+  end: DuringRuns,
+  ending: Ending,
+) {
+  expect_spoiled(ending, "50 (db) has ended", server_end: end)
 }
 
 test "an importer that fails gives no trial, and no further extract is tried" {
@@ -943,27 +966,6 @@ test "there's one warning about a server that hides its shares, and it's still m
     measure_with(one_second, [], each(some("1G"), none), server: FakeServer { hides: true })
   expect measured.log.count("may be undercounted") == 1
   expect measured.book.trials.map(trial => trial.peak() >> 20) == [400, 400, 400]
-}
-
-type DuringRuns = Int where 0 < it <= 4000
-
-test "just the runs before a server's end are saved, or one that's stopped at the ceiling" (
-  end: DuringRuns,
-  ending: Ending,
-) {
-  largest_process = (if ending is :missed_peak { 900 } else { 100 }) << 20
-  measured = measure_with(
-    Script { ..one_second, resource_usage: (0, 0, largest_process) },
-    [],
-    if ending is :hit_ceiling { "50M" } else { "1G" },
-    server: FakeServer { held: 1, ends: Clock.now() + Duration.from_ms(end) },
-  )
-
-  spared = [1000, 2000, 3000].count(run_end => run_end < end)
-  saved = if ending is :hit_ceiling { 1 } else { spared }
-  spoiled = if ending is :hit_ceiling or spared == 3 { 0 } else { 1 }
-  expect measured.saved == List.filled(saved, ending) and measured.started == saved + spoiled
-  expect measured.exit_code == spoiled and measured.log.count("50 (db) has ended") == spoiled
 }
 
 test "an importer that fails after its server has ended is given that reason, or else a kill's" {
