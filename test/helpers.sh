@@ -1,5 +1,7 @@
 # Shared by the scripts here, which run the built program, $PROGRAM, in an empty folder.
 
+tests="$(dirname "$0")/../test"
+
 # This skips any wrapper that a version manager puts around Python.
 python=$(python3 -c 'import sys; print(sys.executable)')
 
@@ -20,25 +22,36 @@ expect_text() {
   grep -qE -- "$2" "$1" || { echo "expected '$2' in $1, but got: $(cat "$1")"; exit 1; }
 }
 
-# measure CODE [OPTION...] -- COMMAND...: makes a new trials.json, with one trial of the file town.
+# measure CODE OPTION... -- COMMAND...: adds trials to trials.json, and checks the exit code. The
+# extract is the command's last argument.
 measure() {
   expected=$1
   shift
-  rm -f trials.json
-  expect_exit "$expected" "$PROGRAM" measure -t trials.json -e town "$@" '{extract}'
+  expect_exit "$expected" "$PROGRAM" measure -t trials.json "$@" '{extract}'
 }
 
-# The interpreter adds a few MiB to the hundreds that are asked for.
-expect_peak() { expect_text out "peak $1[01][0-9] MiB"; }
+# The same, but it makes a new trials.json, and begins with the extract town.
+measure_town() {
+  expected=$1
+  shift
+  rm -f trials.json
+  measure "$expected" -e town "$@"
+}
 
-# expect_trial EXTRACT MIB: the last trial of that extract finished, with a peak within 10% of MIB.
-expect_trial() {
-  "$python" - "$@" <<'END'
-import json, sys
-trial = [each for each in json.load(open("trials.json"))["trials"] if each["extract"] == sys.argv[1]][-1]
-peak, expected = max(sum(each.values()) for each in trial["snapshots"]) / 2**20, int(sys.argv[2])
-if trial["ending"] != "finished" or abs(peak - expected) > expected / 10:
-    sys.exit(f"{sys.argv[1]}: expected {expected} MiB, but got {peak:.0f} ({trial['ending']})")
+# expect_peak LEAST MOST [EXTRACT]: the last measure's trial of that extract, or else of town,
+# finished. Its peak is between so many MiB, both as it was printed and as it was saved.
+expect_peak() {
+  "$python" - "$1" "$2" "${3:-town}" <<'END'
+import json, re, sys
+least, most, extract = int(sys.argv[1]), int(sys.argv[2]), sys.argv[3]
+out = open("out").read()
+line = re.search(rf"^{re.escape(extract)} .*: peak ([0-9.]+) ([MG])iB$", out, re.MULTILINE)
+if not line: sys.exit(f"expected a finished trial of {extract}, but got: {out}")
+printed = float(line[1]) * (1024 if line[2] == "G" else 1)
+trial = [each for each in json.load(open("trials.json"))["trials"] if each["extract"] == extract][-1]
+saved = max(sum(each.values()) for each in trial["snapshots"]) / 2**20
+if trial["ending"] != "finished" or not (least <= printed <= most and least <= saved <= most):
+    sys.exit(f"expected {least} to {most} MiB, but saved {saved:.1f} ({trial['ending']}), and printed: {out}")
 END
 }
 
@@ -46,7 +59,7 @@ END
 start_server() {
   rm -f requests
   mkfifo requests
-  "$python" "$(dirname "$0")/server.py" &
+  "$python" "$tests/server.py" &
   server=$!
   trap 'kill -KILL $server 2> /dev/null || true' EXIT
 }

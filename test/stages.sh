@@ -22,7 +22,7 @@ for line in "#!$(command -v awk) -f" '#!/usr/bin/env -S awk -f'; do
       "$line" "${script#*:}" > "${script%:*}"
     chmod +x "${script%:*}"
   done
-  measure 0 -- sh -c './nodes.awk "$0"; ./a-script-with-a-long-name.awk "$0"'
+  measure_town 0 -- sh -c './nodes.awk "$0"; ./a-script-with-a-long-name.awk "$0"'
   expect_stage nodes.awk 0 5
   expect_stage a-script-with-a-long-name.awk 10 500
 done
@@ -36,7 +36,7 @@ if os.fork() == 0: held = b"x" * (${step#*:} << 20); time.sleep(0.3); os._exit(0
 os.wait()
 END
 done
-measure 0 -- "$python" -c '
+measure_town 0 -- "$python" -c '
 import subprocess, sys
 for step in ["nodes", "ways"]: subprocess.run([sys.executable, "main.py"], cwd=step, check=True)'
 expect_stage nodes/main.py 50 70
