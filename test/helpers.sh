@@ -5,6 +5,13 @@ tests="$(dirname "$0")/../test"
 # This skips any wrapper that a version manager puts around Python.
 python=$(python3 -c 'import sys; print(sys.executable)')
 
+# The scripts run side by side, and each holds a shared lock on this file until it ends.
+exec 9< "$tests/helpers.sh"
+flock --shared 9
+
+# Waits until no other script is running, and lets none start until this one ends.
+run_alone() { flock --exclusive 9; }
+
 # Runs a command, saves what it prints in the files out and err, and checks its exit code.
 expect_exit() {
   expected_code=$1

@@ -176,7 +176,8 @@ for ending in 'exit 3' 'kill -TERM $(cat mapfit_pid); sleep 60'; do
   test "$(wc -l < tried)" = 2
 done
 
-# Huge pages are counted for the whole machine, so this comes after the other scripts have ended.
+# Huge pages are counted for the whole machine, so these could make another script's trial a lower bound.
+run_alone
 echo "A file that was mapped doesn't hide a spike, even one of huge pages."
 for advice in MADV_NORMAL MADV_HUGEPAGE; do
   measure_town 0 --interval 2s -- "$python" -c '
