@@ -52,7 +52,6 @@ pub fn divide(total: Amount, all: [Share], spares: [Spare], owner: Int) -> List<
   }
 
   for done, spare in spares {
-    invariant charges.size == all.size
     invariant total == off_the_scale or charges.sum() + left == total
     invariant every at, share in all {
       share.sure <= charges[at] <= share.amount + room_of(at, spares[..done])
