@@ -6,7 +6,8 @@ import ./shares { Share, Spare }
 
 // One process.
 // - `touched`: what it holds by itself, counting each page in full. Its share can be far less, if
-//   the other shares are with workers that weren't read.
+//   the other shares are with workers that weren't read. Only the sure part can be added to
+//   others'.
 // - `faulted`: a page for each fault that it took during the sample.
 // - `hides`: it hides its regions, so `mapped` is a stand-in, which may overlap any other's.
 pub data Holder {
@@ -59,7 +60,8 @@ pub fn Ownership.surely_own(self) -> List<Region> {
 }
 
 // First finds how much they hold among them, and then divides it. What their shares don't explain
-// was touched by workers that have ended or weren't read, and goes to whoever has room for it.
+// was touched by workers that have ended or weren't read, and goes to whoever has room for it. Any
+// that's left goes to the first process that has mapped the largest region.
 pub fn charges(sampled: [Holder], ownership: Ownership, stock: Stock) -> List<Amount> {
   all = doubting_retaken(sampled, stock.lent)
   owner = all.find_max_by(each => largest(each.mapped)) else return []

@@ -145,6 +145,7 @@ pub fn is_thread(pid: Int) -> Bool {
   count_in("/proc/{pid}/status", "Tgid:\t") is some(process) and process != pid
 }
 
+// Returns none if every thread has begun to exit.
 pub fn find(pid: Int) -> Found? {
   for folder in threads_of(pid) {
     if read_stat(pid, folder) is some(stat) and stat.has_memory {
@@ -155,6 +156,7 @@ pub fn find(pid: Int) -> Found? {
   none
 }
 
+// It hasn't ended or called exec since it was found.
 pub fn is_unchanged(process: Found) -> Bool {
   now = read_stat(process.pid, process.folder) else return false
   now.has_memory
