@@ -396,12 +396,9 @@ pub fn predict(evidence: Evidence, stage: Str, full_size: KnownSize) -> Predicti
   var range = simplest.range_at(full_size, points)
   for each in kept { range = range.spanning(each.range_at(full_size, points)) }
 
-  if looks_flat(kept) {
-    range = range.reaching(top_of_noise(evidence, stage, full_size))
-  } else {
-    // A few noisy points don't fix an exponent, and far beyond them it matters more than anything.
-    // So the range also covers each power that explains the runs as well. These can't make a stage
-    // pass.
+  // A few noisy points don't fix an exponent, and far beyond them it matters more than anything. So
+  // the range also covers each power that explains the runs as well. These can't make a stage pass.
+  if not looks_flat(kept) {
     for power in curves.powers(points) {
       if is_as_good(power, kept, points, evidence, stage) {
         range = range.spanning(Range.of(power.at(full_size)))
@@ -410,6 +407,9 @@ pub fn predict(evidence: Evidence, stage: Str, full_size: KnownSize) -> Predicti
   }
 
   range = range.reaching(room_for_bend(kept, evidence, stage, full_size))
+  if looks_flat(kept) {
+    range = range.reaching(top_of_noise(evidence, stage, full_size))
+  }
 
   final = simplest.curve.refit(points)
   Prediction {
